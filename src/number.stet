@@ -1,0 +1,104 @@
+// Decimal numbers of any size.
+
+import big { Integer }
+
+// The number `units` / 10^`places`. It keeps its trailing zeros, so 1.50 + 1.50 is 3.00, and two
+// numbers have to be compared with `compare`.
+pub data Number { units: Integer, places: Size }
+
+// The most digits that a cell's number may have, both in all and after its point. Without a limit,
+// a few dozen columns that each square the last would use up the host's memory.
+pub const max_digits = 1000
+
+const too_many_units = Integer.from_int(10).pow(max_digits)
+
+// The number as a count of 10^-`places`. That's exact if it has no more places of its own.
+pub spec fn Number.in_places(self, places: Int) -> Int {
+  @units.value() * big.power(10, places - @places)
+}
+
+pub spec fn is_sum(total: Number, a: Number, b: Number) -> Bool {
+  total.places == max(a.places, b.places)
+    and total.units.value() == a.in_places(total.places) + b.in_places(total.places)
+}
+
+pub spec fn is_difference(rest: Number, a: Number, b: Number) -> Bool {
+  rest.places == max(a.places, b.places)
+    and rest.units.value() == a.in_places(rest.places) - b.in_places(rest.places)
+}
+
+pub fn Number.whole(n: Int) -> Number { Number { units: Integer.from_int(n), places: 0 } }
+
+// Reads a number such as 12, -0.50 or +.5. Returns none for anything else, and for a number that's
+// over the limit on digits.
+pub fn Number.read(text: [u8]) -> Number? {
+  is_negative = text.starts_with("-")
+  unsigned = if is_negative or text.starts_with("+") { text[1..] } else { text }
+  (whole, after_point) = unsigned.cut('.')
+  fraction = after_point else unsigned[..0]
+  if fraction.size > max_digits or (whole.is_empty() and fraction.is_empty()) { return none }
+
+  digits = concat([whole, fraction])
+  significant = digits[digits.skip(0, "0")..]
+  magnitude = if significant.is_empty() {
+    big.Nat.zero()
+  } else {
+    try big.Nat.parse_decimal(try significant.utf8(), max_digits)
+  }
+
+  Number { units: Integer.from_sign_and_magnitude(is_negative, magnitude), places: fraction.size }
+}
+
+pub Number is Shown {
+  fn text(self) -> Text {
+    var text = @units.magnitude.decimal().pad_start(@places + 1, '0')
+    if @places > 0 { text.insert(text.size - @places, ".") }
+    if @units.negative { text.insert(0, "-") }
+    text
+  }
+}
+
+pub fn Number.is_within_limit(self) -> Bool {
+  @places <= max_digits and @units.magnitude.compare(too_many_units.magnitude) < 0
+}
+
+pub fn Number.plus(self, other: Number) -> Number {
+  claim is_sum(result, self, other)
+
+  if @places < other.places {
+    Number { units: shift(@units, other.places - @places).add(other.units), places: other.places }
+  } else if @places > other.places {
+    Number { units: @units.add(shift(other.units, @places - other.places)), places: @places }
+  } else {
+    Number { units: @units.add(other.units), places: @places }
+  }
+}
+
+pub fn Number.minus(self, other: Number) -> Number {
+  claim is_difference(result, self, other)
+
+  @plus(other.negated())
+}
+
+pub fn Number.negated(self) -> Number { Number { units: @units.neg(), places: @places } }
+
+// Returns -1, 0 or 1, as this number is less than, equal to or greater than the other.
+pub fn Number.compare(self, other: Number) -> Int {
+  spec places = max(@places, other.places)
+  claim result == (@in_places(places) - other.in_places(places)).sign()
+
+  if @places < other.places {
+    shift(@units, other.places - @places).compare(other.units)
+  } else if @places > other.places {
+    @units.compare(shift(other.units, @places - other.places))
+  } else {
+    @units.compare(other.units)
+  }
+}
+
+// Appends zeros to a whole number.
+fn shift(units: Integer, zeros: Size) -> Integer {
+  claim result.value() == units.value() * big.power(10, zeros)
+
+  units.mul(Integer.from_int(10).pow(zeros))
+}
