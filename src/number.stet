@@ -10,6 +10,9 @@ pub data Number { units: Integer, places: Size }
 // a few dozen columns that each square the last would use up the host's memory.
 pub const max_digits = 1000
 
+// A quotient that doesn't come out exactly keeps at least this many significant digits.
+const quotient_digits = 28
+
 const too_many_units = Integer.from_int(10).pow(max_digits)
 
 // The number as a count of 10^-`places`. That's exact if it has no more places of its own.
@@ -25,6 +28,11 @@ pub spec fn is_sum(total: Number, a: Number, b: Number) -> Bool {
 pub spec fn is_difference(rest: Number, a: Number, b: Number) -> Bool {
   rest.places == max(a.places, b.places)
     and rest.units.value() == a.in_places(rest.places) - b.in_places(rest.places)
+}
+
+pub spec fn is_product(product: Number, a: Number, b: Number) -> Bool {
+  product.places == a.places + b.places
+    and product.units.value() == a.units.value() * b.units.value()
 }
 
 pub fn Number.whole(n: Int) -> Number { Number { units: Integer.from_int(n), places: 0 } }
@@ -82,6 +90,60 @@ pub fn Number.minus(self, other: Number) -> Number {
 
 pub fn Number.negated(self) -> Number { Number { units: @units.neg(), places: @places } }
 
+pub fn Number.abs(self) -> Number { Number { units: @units.abs(), places: @places } }
+
+pub fn Number.times(self, other: Number) -> Number {
+  claim is_product(result, self, other)
+
+  Number { units: @units.mul(other.units), places: @places + other.places }
+}
+
+// Returns the quotient, rounded half to even, or none if the divisor is zero. It has at least as
+// many places as this number, and no trailing zeros beyond those.
+pub fn Number.divided_by(self, divisor: Number) -> Number? {
+  claim (result is none) == (divisor.units.value() == 0)
+
+  places = max(@places, quotient_digits - @whole_digits() + divisor.whole_digits())
+  dividend = shift(@units, places - @places + divisor.places)
+  units = try dividend.div_rounded(divisor.units, :half_even)
+  Number { units, places }.without_zeros_after(@places)
+}
+
+// Rounds to exactly `places` places, with a half going away from zero, as on an invoice. With -2
+// places, it rounds to hundreds.
+pub fn Number.rounded(self, places: Int) -> Number {
+  require -max_digits <= places <= max_digits
+
+  claim result.places == max(places, 0)
+  claim if places >= @places { result.units.value() == @in_places(places) }
+  claim if 0 <= places < @places {
+    big.is_rounded_quotient(
+      result.units.value(),
+      @units.value(),
+      big.power(10, @places - places),
+      :half_up,
+    )
+  }
+
+  if places >= @places {
+    return Number { units: shift(@units, places - @places), places }
+  }
+
+  units = @units.div_rounded(power_of_ten(@places - places), :half_up)
+    else panic("a power of ten isn't zero")
+  if places >= 0 {
+    Number { units, places }
+  } else {
+    Number { units: shift(units, -places), places: 0 }
+  }
+}
+
+// Returns none if the number has a fraction, or doesn't fit.
+pub fn Number.to_int(self) -> Int? {
+  whole = @without_zeros_after(0)
+  if whole.places == 0 { whole.units.to_int() } else { none }
+}
+
 // Returns -1, 0 or 1, as this number is less than, equal to or greater than the other.
 pub fn Number.compare(self, other: Number) -> Int {
   spec places = max(@places, other.places)
@@ -96,9 +158,31 @@ pub fn Number.compare(self, other: Number) -> Int {
   }
 }
 
+// How many digits come before the point. That's 0 for 0.5, and -1 for 0.05.
+fn Number.whole_digits(self) -> Int { @units.magnitude.decimal().size - @places }
+
+// Drops the trailing zeros that come after the first `kept_places` places.
+fn Number.without_zeros_after(self, kept_places: Size) -> Number {
+  if @places <= kept_places { return self }
+  if @units.is_zero() { return Number { units: @units, places: kept_places } }
+
+  digits = @units.magnitude.decimal()
+  zeros = min(digits.size - digits.trim_chars("0").size, @places - kept_places)
+  if zeros == 0 { return self }
+
+  units = @units.div_rounded(power_of_ten(zeros), :down) else panic("a power of ten isn't zero")
+  Number { units, places: @places - zeros }
+}
+
 // Appends zeros to a whole number.
 fn shift(units: Integer, zeros: Size) -> Integer {
   claim result.value() == units.value() * big.power(10, zeros)
 
-  units.mul(Integer.from_int(10).pow(zeros))
+  units.mul(power_of_ten(zeros))
+}
+
+fn power_of_ten(zeros: Size) -> Integer {
+  claim result.value() == big.power(10, zeros)
+
+  Integer.from_int(10).pow(zeros)
 }
