@@ -1,0 +1,112 @@
+// The operators that go between two values: how they're written, typed and worked out.
+
+import time
+import ./number { Number }
+import ./value { Datum, Fault, Type }
+
+// From the loosest to the tightest. Operators on one level go from left to right.
+pub type Level = disjunction | conjunction | comparison | sum | product
+
+pub table Operator | symbol: Str | level: Level {
+  either           | "or"        | :disjunction
+  both             | "and"       | :conjunction
+  equal            | "="         | :comparison
+  not_equal        | "<>"        | :comparison
+  less             | "<"         | :comparison
+  at_most          | "<="        | :comparison
+  greater          | ">"         | :comparison
+  at_least         | ">="        | :comparison
+  add              | "+"         | :sum
+  subtract         | "-"         | :sum
+  multiply         | "*"         | :product
+  divide           | "/"         | :product
+}
+
+// Returns none if the operator doesn't take those types.
+pub fn Operator.result_type(self, left: Type, right: Type) -> Type? {
+  match (self, left, right) {
+    (:either | :both, :boolean, :boolean) => :boolean
+    (:equal | :not_equal, _, _) if left == right => :boolean
+    (:less | :at_most | :greater | :at_least, _, _) if left == right and left != :boolean =>
+      :boolean
+    (:add | :subtract | :multiply | :divide, :number, :number) => :number
+    (:add | :subtract, :date, :number) | (:add, :number, :date) => :date
+    (:subtract, :date, :date) => :number
+    else => none
+  }
+}
+
+pub fn Operator.apply(self, left: Datum, right: Datum) -> Datum fails Fault {
+  require @result_type(left.value_type(), right.value_type()) is not none
+
+  claim if succeeds {
+    @result_type(left.value_type(), right.value_type()) == result.value_type()
+  }
+
+  // A sum, a difference or a product is exact, or else it's blank for having too many digits.
+  claim if left is :number(a) and right is :number(b) {
+    match self {
+      :add => if succeeds { result is :number(c) and number.is_sum(c, a, b) }
+      :subtract => if succeeds { result is :number(c) and number.is_difference(c, a, b) }
+      :multiply => if succeeds { result is :number(c) and number.is_product(c, a, b) }
+      else => true
+    }
+  }
+
+  claim if left is :number(a) and right is :number(b) {
+    match self {
+      :add => succeeds == a.plus(b).is_within_limit()
+      :subtract => succeeds == a.minus(b).is_within_limit()
+      :multiply => succeeds == a.times(b).is_within_limit()
+      else => true
+    }
+  }
+
+  match (self, left, right) {
+    (:either, :boolean(a), :boolean(b)) => :boolean(a or b)
+    (:both, :boolean(a), :boolean(b)) => :boolean(a and b)
+    (:equal, _, _) => :boolean(compare(left, right) == 0)
+    (:not_equal, _, _) => :boolean(compare(left, right) != 0)
+    (:less, _, _) => :boolean(compare(left, right) < 0)
+    (:at_most, _, _) => :boolean(compare(left, right) <= 0)
+    (:greater, _, _) => :boolean(compare(left, right) > 0)
+    (:at_least, _, _) => :boolean(compare(left, right) >= 0)
+    (:add, :number(a), :number(b)) => limited(a.plus(b))
+    (:subtract, :number(a), :number(b)) => limited(a.minus(b))
+    (:multiply, :number(a), :number(b)) => limited(a.times(b))
+    (:divide, :number(a), :number(b)) =>
+      limited(a.divided_by(b) else fail Fault { reason: :division_by_zero })
+    (:add, :date(date), :number(days)) | (:add, :number(days), :date(date)) => moved(date, days)
+    (:subtract, :date(date), :number(days)) => moved(date, days.negated())
+    (:subtract, :date(a), :date(b)) => :number(Number.whole(time.days_between(b, a)))
+    else => panic("result_type allows no other operands")
+  }
+}
+
+// Returns a negative number, zero or a positive one. Text is in the order of its code points.
+pub fn compare(left: Datum, right: Datum) -> Int {
+  require left.value_type() == right.value_type()
+
+  match (left, right) {
+    (:number(a), :number(b)) => a.compare(b)
+    (:text(a), :text(b)) => Int(a > b) - Int(a < b)
+    (:boolean(a), :boolean(b)) => Int(a) - Int(b)
+    (:date(a), :date(b)) => a.compare(b)
+    else => panic("the types are the same")
+  }
+}
+
+// Every result that may have more digits than its operands goes through this.
+pub fn limited(take exact: Number) -> Datum fails Fault {
+  if not exact.is_within_limit() { fail Fault { reason: :too_many_digits } }
+  :number(exact)
+}
+
+fn moved(date: time.Date, days: Number) -> Datum fails Fault {
+  if days.to_int() is some(count) and date.plus_days(count) is some(later) { return :date(later) }
+
+  fail Fault {
+    reason: :bad_argument,
+    detail: "a date can only move by whole days, within the years 0 to 9999",
+  }
+}

@@ -1,0 +1,45 @@
+// What a formula works with: values of four types, and the reasons for having none.
+
+import time
+import ./number { Number }
+
+pub type Type = number | text | boolean | date
+
+// Why a cell has no value. The first three mean that it's missing, and the others are errors.
+pub table Reason    | is_missing: Bool {
+  missing_input     | true
+  no_condition_held | true
+  no_answer         | true
+  bad_input         | false
+  division_by_zero  | false
+  too_many_digits   | false
+  bad_argument      | false
+  function_failed   | false
+}
+
+// Why an operator or a function has no answer. `detail` adds to what `reason` says, if need be.
+pub data Fault { reason: Reason, detail: Text = "" }
+
+// A value that's there. A blank is never a Datum, so no operator can mistake one for zero.
+pub type Datum = number(Number) | text(Text) | boolean(Bool) | date(time.Date)
+
+pub fn Datum.value_type(self) -> Type {
+  match self {
+    :number(_) => :number
+    :text(_) => :text
+    :boolean(_) => :boolean
+    :date(_) => :date
+  }
+}
+
+// Writes the value as a formula would.
+pub Datum is Shown {
+  fn text(self) -> Text {
+    match self {
+      :number(number) => "{number}"
+      :text(text) => "\"{text.replace("\"", "\"\"")}\""
+      :boolean(truth) => "{truth}"
+      :date(date) => "date({date.year}, {date.month}, {date.day})"
+    }
+  }
+}
