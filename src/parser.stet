@@ -1,0 +1,232 @@
+// Reads the text of a formula.
+
+import scan
+import unicode
+import ./number { Number, max_digits }
+import ./operators { Level, Operator }
+import ./syntax { Builtin, Expr, Form, Mistake, Span }
+
+// How deeply parentheses, calls, `not` and `-` may nest. Everything that walks a formula recurses,
+// and does so on the host's stack.
+pub const max_nesting = 64
+
+// The position of each column and each of the caller's functions, by its name's `key`.
+pub data Names { columns: Map<Text, Size>, functions: Map<Text, Size> }
+
+// Names are the same whatever their case.
+pub fn key(name: Str) -> Text { unicode.name_key(name) }
+
+// Whether a formula can use this name without brackets.
+pub fn is_plain_name(name: Str) -> Bool {
+  name.get(0) is some(first)
+    and not first.is_digit()
+    and name.chars.all(is_word_char)
+    and key(name) is not ("and" | "or" | "not" | "true" | "false")
+}
+
+pub fn parse(formula: Str, names: Names) -> Expr fails Mistake {
+  var parser = Parser { input: scan.new(formula), names }
+  root = parser.chain(:disjunction)
+  if parser.input.skip_to_token() is not none { fail parser.expected("an operator") }
+  root
+}
+
+fn is_word_char(c: Char) -> Bool {
+  c == '_'
+    or unicode.is_letter(c)
+    or unicode.is_digit(c)
+    or unicode.category(c).label.starts_with("M")
+}
+
+const number_chars = ascii_set("0123456789.")
+
+type Parser { input: scan.Scanner, names: read Names, nesting: Size = 0 }
+
+// Reads one or more operands, joined by the operators of one level.
+fn Parser.chain(edit self, level: Level) -> Expr fails Mistake {
+  first = @operand(level)
+  var operators = List<Operator>(), operands = List<Expr>()
+  loop {
+    start = @token_start()
+    operator = @eat_operator(level) else break
+    if level == :comparison and not operators.is_empty() {
+      fail @mistake_since(start, "comparisons have to be joined by \"and\" or \"or\"")
+    }
+
+    operators.push(operator)
+    operands.push(@operand(level))
+  }
+
+  last = operands.last() else return first
+  span = Span { start: first.span.start, end: last.span.end }
+  operands.insert(0, first)
+  Expr { form: :chain(operators), operands, span }
+}
+
+fn Parser.operand(edit self, level: Level) -> Expr fails Mistake {
+  start = @token_start()
+  match level {
+    :disjunction => @chain(:conjunction)
+    :conjunction if @eat_keyword("not") => @prefixed(:negation, start, level)
+    :conjunction => @chain(:comparison)
+    :comparison => @chain(:sum)
+    :sum => @chain(:product)
+    :product if @input.eat("-") => @prefixed(:minus, start, level)
+    :product => @atom()
+  }
+}
+
+fn Parser.prefixed(edit self, take form: Form, start: Size, level: Level) -> Expr fails Mistake {
+  @enter(start)
+  operand = @operand(level)
+  @nesting -= 1
+  Expr { form, span: Span { start, end: operand.span.end }, operands: [operand] }
+}
+
+fn Parser.atom(edit self) -> Expr fails Mistake {
+  start = @token_start()
+  if @input.eat("(") {
+    @enter(start)
+    inner = @chain(:disjunction)
+    @close("an operator or \")\"")
+    return Expr { ..inner, span: @span_since(start) }
+  }
+
+  if @input.eat("\"") {
+    text = @quoted(start, '"')
+    return @leaf(:literal(:text(text)), start)
+  }
+
+  if @input.eat("[") {
+    name = @quoted(start, ']')
+    return @column(name, start)
+  }
+
+  digits = @input.eat_while(number_chars)
+  if not digits.is_empty() {
+    literal = Number.read(digits)
+      else fail @mistake_since(start, "expected a number of at most {max_digits} digits")
+    return @leaf(:literal(:number(literal)), start)
+  }
+
+  word = copy @input.eat_chars_while(is_word_char)
+  match key(word) {
+    "true" => @leaf(:literal(:boolean(true)), start)
+    "false" => @leaf(:literal(:boolean(false)), start)
+    "" => fail @expected("a value")
+    "and" | "or" | "not" => fail @mistake_since(start, "expected a value, but found \"{word}\"")
+    _ if @input.rest.trim_start().starts_with("(") => @call(word, start)
+    _ => @column(word, start)
+  }
+}
+
+fn Parser.column(self, name: Str, start: Size) -> Expr fails Mistake {
+  column = @names.columns.get(key(name)) else fail @unknown("column", name, start)
+  @leaf(:column(column), start)
+}
+
+fn Parser.call(edit self, name: Str, start: Size) -> Expr fails Mistake {
+  form: Form = if Builtin.named(key(name)) is some(builtin) {
+    :builtin(builtin)
+  } else {
+    :call(@names.functions.get(key(name)) else fail @unknown("function", name, start))
+  }
+
+  _ = @input.eat_token("(")
+  @enter(start)
+  var operands = List<Expr>()
+  if @input.skip_to_token() != ')' {
+    operands.push(@chain(:disjunction))
+    while @input.eat_token(",") { operands.push(@chain(:disjunction)) }
+  }
+
+  @close("an operator, \",\" or \")\"")
+  Expr { form, operands, span: @span_since(start) }
+}
+
+// Reads up to the closing mark. Two of those together stand for one that's part of the text.
+fn Parser.quoted(edit self, start: Size, mark: Ascii) -> Text fails Mistake {
+  closing = "{Char(mark)}"
+  var text = ""
+  loop {
+    text.add(@input.eat_until(mark))
+    if not @input.eat(closing) {
+      fail @mistake_since(start, "the closing {closing} is missing")
+    }
+
+    if not @input.eat(closing) { return text }
+    text.push(mark)
+  }
+}
+
+fn Parser.eat_operator(edit self, level: Level) -> Operator? {
+  match level {
+    :disjunction if @eat_keyword("or") => :either
+    :conjunction if @eat_keyword("and") => :both
+    :comparison if @input.eat("<>") or @input.eat("!=") => :not_equal
+    :comparison if @input.eat("<=") => :at_most
+    :comparison if @input.eat(">=") => :at_least
+    :comparison if @input.eat("==") or @input.eat("=") => :equal
+    :comparison if @input.eat("<") => :less
+    :comparison if @input.eat(">") => :greater
+    :sum if @input.eat("+") => :add
+    :sum if @input.eat("-") => :subtract
+    :product if @input.eat("*") => :multiply
+    :product if @input.eat("/") => :divide
+    else => none
+  }
+}
+
+fn Parser.eat_keyword(edit self, keyword: Str) -> Bool {
+  var ahead = @input
+  if not ahead.eat_chars_while(is_word_char).equals_no_case_ascii(keyword) { return false }
+  @input = ahead
+  true
+}
+
+fn Parser.enter(edit self, start: Size) fails Mistake {
+  if @nesting == max_nesting {
+    fail @mistake_since(start, "this is nested more than {max_nesting} levels deep")
+  }
+
+  @nesting += 1
+}
+
+fn Parser.close(edit self, allowed: Str) fails Mistake {
+  if not @input.eat_token(")") { fail @expected(allowed) }
+  @nesting -= 1
+}
+
+fn Parser.token_start(edit self) -> Size {
+  _ = @input.skip_to_token()
+  @input.offset()
+}
+
+fn Parser.span_since(self, start: Size) -> Span { Span { start, end: @input.offset() } }
+
+fn Parser.leaf(self, take form: Form, start: Size) -> Expr {
+  Expr { form, operands: [], span: @span_since(start) }
+}
+
+fn Parser.mistake_since(self, start: Size, message: Str) -> Mistake {
+  Mistake { kind: :bad_syntax, span: @span_since(start), message }
+}
+
+fn Parser.unknown(self, what: Str, name: Str, start: Size) -> Mistake {
+  Mistake {
+    kind: :unknown_name,
+    span: @span_since(start),
+    message: "there's no {what} named \"{name}\"",
+  }
+}
+
+// Points at the next word or character.
+fn Parser.expected(edit self, wanted: Str) -> Mistake {
+  start = @token_start()
+  if @input.is_at_end() {
+    return @mistake_since(start, "expected {wanted}, but the formula ends")
+  }
+
+  if @input.eat_chars_while(is_word_char).is_empty() { _ = @input.next() }
+  @mistake_since(start, "expected {wanted}, but found \"{@input.text_since(start)}\"")
+}

@@ -1,0 +1,82 @@
+fn names() -> Names {
+  columns = ["a", "b", "c", "Unit Price", "größe", "x]y", "order", "मूल्य"]
+  var names = Names { columns: Map(), functions: Map.of_pairs([("rate", 0)]) }
+  for index, name in columns { names.columns[key(name)] = index }
+  names
+}
+
+// Writes a tree with its operators first, and with # for a column.
+fn shape(expr: Expr) -> Text {
+  head = match expr.form {
+    :literal(datum) => return "{datum}"
+    :column(column) => return "#{column}"
+    :minus => "minus"
+    :negation => "not"
+    :chain(operators) => operators.map(operator => operator.symbol).join("")
+    :builtin(builtin) => copy builtin.word
+    :call(function) => "call{function}"
+  }
+
+  "{head}({expr.operands.map(operand => shape(operand)).join(" ")})"
+}
+
+fn parsed(formula: Str) -> Text { shape(parse(formula, names())) }
+
+// Returns the part that's pointed at, and the message.
+fn refusal(formula: Str) -> Text {
+  _ = parse(formula, names()) catch mistake {
+    return "{formula[mistake.span.start..mistake.span.end]}|{mistake.message}"
+  }
+
+  "accepted"
+}
+
+test "operators bind as they do in arithmetic and SQL" {
+  expect parsed("a - b + c * 2 / -a") == "-+(#0 #1 */(#2 2 minus(#0)))"
+  expect parsed("a-(b+c)") == "-(#0 +(#1 #2))"
+  expect parsed("a or not b+1 >= c and a") == "or(#0 and(not(>=(+(#1 1) #2)) #0))"
+  expect parsed("a<>b or a!=b or a==b or a<=-b")
+    == "ororor(<>(#0 #1) <>(#0 #1) =(#0 #1) <=(#0 minus(#1)))"
+}
+
+test "names ignore case, and go in brackets if they aren't plain words" {
+  expect parsed("[unit price] * GRÖßE * [x]]y] * मूल्य") == "***(#3 #4 #5 #7)"
+  expect parsed("NOT order Or\n  True") == "or(not(#6) true)"
+  expect is_plain_name("net_2") and not ["", "2x", "a b", "Not"].any(name => is_plain_name(name))
+}
+
+test "calls and literals" {
+  expect parsed(`IF (a, rate(), Rate(.50, "say ""hi"""))`)
+    == `if(#0 call0() call0(0.50 "say ""hi"""))`
+}
+
+test "a mistake is pointed at" {
+  expect refusal("") == "|expected a value, but the formula ends"
+  expect refusal("a + * b") == `*|expected a value, but found "*"`
+  expect refusal("a × b") == `×|expected an operator, but found "×"`
+  expect refusal("1e3") == `e3|expected an operator, but found "e3"`
+  expect refusal("(a") == `|expected an operator or ")", but the formula ends`
+  expect refusal("abs(a,)") == `)|expected a value, but found ")"`
+  expect refusal("a + and") == `and|expected a value, but found "and"`
+  expect refusal("1.2.3") == "1.2.3|expected a number of at most 1000 digits"
+  expect refusal(`a = "b`) == `"b|the closing " is missing`
+  expect refusal("a < b < c") == `<|comparisons have to be joined by "and" or "or"`
+  expect refusal("a + cost ") == `cost|there's no column named "cost"`
+  expect refusal("sqrt(a)") == `sqrt|there's no function named "sqrt"`
+}
+
+test "nesting is limited, and length isn't" {
+  (open, close) = each(("(", ")"), ("abs(", ")"), ("-", ""), ("not ", ""))
+  expect refusal("{open.repeat(64)}a{close.repeat(64)}") == "accepted"
+  expect refusal("{open.repeat(65)}a{close.repeat(65)}").ends_with("more than 64 levels deep")
+  expect refusal("{open}a{close} or ".repeat(200) + "a") == "accepted"
+}
+
+const tokens: List<Text> = [
+  "a", "[", "]", "\"", "(", ")", ",", " ", "-", "*", "<", "=", "not", "or", "if", "rate", "1", ".",
+  "é",
+]
+
+test "any text is parsed or refused, with a span that's inside it" (picks: List<u8>, tail: Text) {
+  expect not refusal(picks.map(pick => tokens[pick % u8(tokens.size)]).join("") + tail).is_empty()
+}

@@ -1,0 +1,41 @@
+// A formula as a tree, with its names already looked up.
+
+import ./operators { Operator }
+import ./value { Datum }
+
+// A part of a formula, in bytes from its start. It doesn't include `end`.
+pub data Span { start: Size, end: Size }
+
+pub data Expr { form: Form, operands: List<Expr>, span: Span }
+
+// - `column` and `call` have a position among the columns, or the caller's functions.
+// - A `chain` such as `a - b + c` has an operator between each two operands. It's flat, so that a
+//   long sum doesn't make a deep tree.
+pub type Form =
+  | literal(Datum)
+  | column(Size)
+  | minus
+  | negation
+  | chain(List<Operator>)
+  | builtin(Builtin)
+  | call(Size)
+
+pub table Builtin | word: Str    | usage: Str {
+  choice          | "if"         | "if(condition, value, ..., otherwise)"
+  coalesce        | "coalesce"   | "coalesce(value, fallback, ...)"
+  is_missing      | "is_missing" | "is_missing(value)"
+  round           | "round"      | "round(number, places)"
+  abs             | "abs"        | "abs(number)"
+  min             | "min"        | "min(value, value, ...)"
+  max             | "max"        | "max(value, value, ...)"
+  date            | "date"       | "date(year, month, day)"
+}
+
+pub fn Builtin.named(word: Str) -> Builtin? {
+  try Builtin.all.first_where(each => each.word == word)
+}
+
+pub type ProblemKind = bad_name | bad_syntax | unknown_name | circle | wrong_type
+
+// What's wrong with one formula.
+pub data Mistake { kind: ProblemKind, span: Span, message: Text }
