@@ -3,7 +3,12 @@
 import time
 import ./number { Number }
 
-pub type Type = number | text | boolean | date
+pub table Type | noun: Str {
+  number       | "a number"
+  text         | "text"
+  boolean      | "a condition"
+  date         | "a date"
+}
 
 // Why a cell has no value. The first three mean that it's missing, and the others are errors.
 pub table Reason    | is_missing: Bool {
