@@ -39,3 +39,9 @@ pub type ProblemKind = bad_name | bad_syntax | unknown_name | circle | wrong_typ
 
 // What's wrong with one formula.
 pub data Mistake { kind: ProblemKind, span: Span, message: Text }
+
+// Calls `visit` with each column that's mentioned, from left to right, and where it's mentioned.
+pub fn Expr.each_mention(self, visit: fn(Size, Span)) {
+  if @form is :column(column) { visit(column, @span) }
+  for operand in @operands { operand.each_mention(visit) }
+}
