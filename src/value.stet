@@ -37,6 +37,16 @@ pub fn Datum.value_type(self) -> Type {
   }
 }
 
+pub fn Datum.as_number(self) -> read Number {
+  :number(number) = self else panic("the type check found a number")
+  number
+}
+
+pub fn Datum.as_boolean(self) -> Bool {
+  :boolean(truth) = self else panic("the type check found a condition")
+  truth
+}
+
 // Writes the value as a formula would.
 pub Datum is Shown {
   fn text(self) -> Text {

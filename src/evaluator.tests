@@ -1,0 +1,83 @@
+import ./parser
+import ./value { Reason }
+
+fn blank_cell(reason: Reason) -> Outcome? {
+  :blank(Blank { fault: Fault { reason }, span: Span { start: 0, end: 0 } })
+}
+
+// Returns the value, or else the reason and the part that was blank first. `gone` is a missing
+// number, `unsure` a missing condition and `bad` an unreadable number. `forbidden()` mustn't be
+// called.
+fn run(formula: Str) -> Text {
+  names = parser.Names {
+    columns: Map.of_pairs([("gone", 0), ("unsure", 1), ("bad", 2)]),
+    functions: Map.of_pairs([("forbidden", 0)]),
+  }
+
+  cells = [blank_cell(:missing_input), blank_cell(:missing_input), blank_cell(:bad_input)]
+  var evaluator = Evaluator { cells }
+  match evaluator.outcome(parser.parse(formula, names), (_, _) => panic("it was called")) {
+    :known(datum) => "{datum}"
+    :blank(blank) => "{blank.fault.reason.name} at {formula[blank.span.start..blank.span.end]}"
+  }
+}
+
+test "arithmetic and the built-in functions" {
+  expect run("10 - 2 - 3 * -0.5") == "9.5"
+  expect run("0.1 + 0.2 = 0.3") == "true"
+  expect run("round(100 / 3, 2) + abs(-1)") == "34.33"
+  expect run("min(3, 1.0, 1) + max(-1, 20, 2)") == "21.0"
+  expect run("max(date(2024, 2, 29), date(2024, 1, 1) + 60)") == "date(2024, 3, 1)"
+}
+
+test "a missing value never counts as zero, or as false" {
+  number = each(
+    "gone + 1",
+    "0 * gone",
+    "-gone",
+    "gone / 0",
+    "max(1, gone)",
+    "gone = gone",
+    "round(1, gone)",
+  )
+  expect run(number) == "missing_input at gone"
+
+  condition = each("not unsure", "if(unsure, 1, 2)", "unsure or true", "true and unsure")
+  expect run(condition) == "missing_input at unsure"
+}
+
+test "a function isn't called with a blank" {
+  expect run("forbidden(1, gone)") == "missing_input at gone"
+}
+
+test "a branch that isn't taken isn't worked out" {
+  spoiler = each("1 / 0", "gone", "bad", "forbidden()")
+  expect run("if(true, 1, {spoiler})") == "1"
+  expect run("if(false, {spoiler}, 2)") == "2"
+  expect run("if(false, {spoiler}, true, 3, {spoiler} > 0, {spoiler})") == "3"
+  expect run("true or {spoiler} > 0") == "true"
+  expect run("true and false and {spoiler} > 0") == "false"
+  expect run("coalesce(gone, 4, {spoiler})") == "4"
+}
+
+test "a formula can stand in for a missing value, and not for an error" {
+  expect run("coalesce(gone * 2, if(false, 1), 0)") == "0"
+  expect run("is_missing(gone + 1) and not is_missing(0)") == "true"
+  expect run("coalesce(gone, if(false, 1))") == "no_condition_held at if(false, 1)"
+  expect run("coalesce(bad, 0)") == "bad_input at bad"
+  expect run("is_missing(1 / 0)") == "division_by_zero at 1 / 0"
+}
+
+test "an error points at the part that has no answer" {
+  expect run("1 + 6 * 2 / (3 - 3) * 4") == "division_by_zero at 6 * 2 / (3 - 3)"
+  expect run("round(1, 1000)") == "too_many_digits at round(1, 1000)"
+
+  formula = each(
+    "round(1, 0.5)",
+    "round(1, -1001)",
+    "date(2027, 2, 29)",
+    "date(2027.5, 1, 1)",
+    "date(10000, 1, 1)",
+  )
+  expect run(formula) == "bad_argument at {formula}"
+}
