@@ -1,7 +1,9 @@
 // Compiles the formulas of a report's computed columns, fills in its rows and explains its cells.
 
 import ./src/checker { Function }
+import ./src/exchange { Answer, Value }
 import ./src/plan { Column, Formula, Input, Plan, Refusal }
+import ./src/row { Row }
 
 // A report's columns, compiled. They're numbered from 0, with the inputs first and then the
 // formulas, each in the order that they were given. Nothing changes a Report, so threads can share
@@ -22,3 +24,11 @@ export fn Report.find(self, name: Str) -> Size? { @plan.find(name) }
 
 // The computed columns, in the order in which they're worked out.
 export fn Report.order(self) -> [Size] { @plan.order }
+
+// Works out a row's computed columns. `call` is given the position of one of the caller's
+// functions, and arguments of the types that it declared, none of which is blank.
+export fn Report.fill(self, inputs: [Value], call: fn(Size, [Value]) -> Answer) -> Row {
+  require inputs.size == @plan.input_count, "a row needs one value for each input"
+
+  row.fill(@plan, inputs, call)
+}

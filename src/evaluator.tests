@@ -2,7 +2,7 @@ import ./parser
 import ./value { Reason }
 
 fn blank_cell(reason: Reason) -> Outcome? {
-  :blank(Blank { fault: Fault { reason }, span: Span { start: 0, end: 0 } })
+  :blank(Blank { fault: Fault { reason }, span: Span.empty() })
 }
 
 // Returns the value, or else the reason and the part that was blank first. `gone` is a missing

@@ -148,7 +148,7 @@ fn problem_in(name: Str, mistake: Mistake) -> Problem {
 }
 
 fn bad_name(name: Str, message: Str) -> Problem {
-  Problem { kind: :bad_name, name, span: Span { start: 0, end: 0 }, message }
+  Problem { kind: :bad_name, name, span: Span.empty(), message }
 }
 
 // Blames the circle's first column, and points at where that mentions the next.

@@ -6,6 +6,8 @@ import ./value { Datum }
 // A part of a formula, in bytes from its start. It doesn't include `end`.
 pub data Span { start: Size, end: Size }
 
+pub fn Span.empty() -> Span { Span { start: 0, end: 0 } }
+
 pub data Expr { form: Form, operands: List<Expr>, span: Span }
 
 // - `column` and `call` have a position among the columns, or the caller's functions.

@@ -1,5 +1,6 @@
 import ../columns { Report }
 import ../src/checker { Function }
+import ../src/exchange { Answer, Day, Value }
 import ../src/plan { Formula, Input }
 
 // Compiles definitions such as "margin: price - cost", beside five inputs and two functions.
@@ -21,4 +22,28 @@ pub fn compile(definitions: [Str]) -> Report {
   })
 
   Report.compile(inputs, formulas, functions)
+}
+
+pub fn number(digits: Str) -> Value { :number(copy digits.bytes) }
+pub fn text(words: Str) -> Value { :text(copy words.bytes) }
+pub fn date(year: Int, month: Int, day: Int) -> Value { :date(Day { year, month, day }) }
+
+// An unpaid invoice that was due on the first of December.
+pub fn invoice(
+  price: Value = number("80.00"),
+  cost: Value = number("60.00"),
+  currency: Value = text("EUR"),
+  paid: Value = :boolean(false),
+  due: Value = date(2026, 12, 1),
+) -> List<Value> {
+  [price, cost, currency, paid, due]
+}
+
+// The two functions of `compile`. Each currency but EUR gets another kind of blank from `rate`.
+pub fn answer(function: Size, arguments: [Value]) -> Answer {
+  if function == 1 { return :value(date(2027, 1, 6)) }
+  if arguments == [text("EUR")] { return :value(number("1.10")) }
+  if arguments == [text("XXX")] { return :failed(copy "the service is down".bytes) }
+  if arguments == [text("BAD")] { return :value(text("1.10")) }
+  :value(:blank)
 }

@@ -1,0 +1,84 @@
+import ../src/exchange { Answer, Value }
+import ./helpers { answer, compile, date, invoice, number, text }
+
+fn computed(definitions: [Str], inputs: [Value]) -> List<Value> {
+  row = compile(definitions).fill(inputs, answer)
+  List.filled_by(definitions.size, index => row.value(inputs.size + index))
+}
+
+test "a row is filled in, whatever the order of its formulas" {
+  definitions = [
+    `label: if(overdue > 30, "chase", "wait")`,
+    "margin: profit / price",
+    "overdue: if(paid, 0, max(0, today() - due))",
+    "profit: price - cost",
+    "dollars: round(price * rate(currency), 2)",
+    "reminder: due + 45",
+  ]
+  expect computed(definitions, invoice()) == [
+    text("chase"),
+    number("0.25"),
+    number("36"),
+    number("20.00"),
+    number("88.00"),
+    date(2027, 1, 15),
+  ]
+}
+
+test "a blank reaches only the columns that need it" {
+  definitions = [
+    "profit: price - cost",
+    "double: profit * 2",
+    "tax: price * 0.2",
+    "safe: coalesce(double, 0)",
+  ]
+  expect computed(definitions, invoice(cost: :blank))
+    == [:blank, :blank, number("16.000"), number("0")]
+}
+
+test "a damaged input is blank, and isn't taken for a missing one" {
+  cost = each(number("12,5"), number(""), number("9".repeat(1001)), text("1"), Value.boolean(true))
+  expect computed(["a: coalesce(cost, 0)", "b: if(paid, cost, price)"], invoice(cost: cost))
+    == [:blank, number("80.00")]
+  expect computed(
+    ["a: is_missing(currency)", "b: is_missing(due)"],
+    invoice(currency: :text([0xff]), due: date(0, 0, 0)),
+  ) == [:blank, :blank]
+}
+
+test "empty text and zero aren't missing" {
+  expect computed(
+    ["a: is_missing(currency) or is_missing(cost)"],
+    invoice(cost: number("0"), currency: text("")),
+  ) == [:boolean(false)]
+}
+
+test "a function with no answer gives a missing value, and one that fails gives an error" {
+  definitions = ["a: coalesce(rate(currency), 1)"]
+  expect computed(definitions, invoice(currency: text("GBP"))) == [number("1")]
+  expect computed(definitions, invoice(currency: text(each("XXX", "BAD")))) == [:blank]
+}
+
+test "a column is worked out once, however often it's mentioned" {
+  var calls = 0
+  _ = compile(["a: b + b * b", "b: rate(currency)"]).fill(invoice(), (function, arguments) => {
+    calls += 1
+    answer(function, arguments)
+  })
+
+  expect calls == 1
+}
+
+test "a number that keeps growing goes blank, and doesn't use up the memory" {
+  var definitions: List<Text> = ["c0: price"]
+  for step in 1..60 { definitions.push("c{step}: c{step - 1} * c{step - 1}") }
+
+  values = computed(definitions.map(definition => definition[..]), invoice(price: number("10")))
+  expect values[9] == number("1{"0".repeat(512)}") and values[10] == :blank and values[59] == :blank
+}
+
+test "no input or answer stops a row" (inputs: [Value; 5], given: Answer) {
+  report = compile(["a: if(paid, price / cost, rate(currency))", "b: max(due, today()) + price"])
+  row = report.fill(inputs, (_, _) => given)
+  expect row.value(5) is :blank | :number(_) and row.value(6) is :blank | :date(_)
+}
