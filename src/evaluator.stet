@@ -26,6 +26,7 @@ pub fn Evaluator.outcome(edit self, expr: Expr, ask: Ask) -> Outcome {
   :known(@evaluate(expr, ask) catch blank { return :blank(blank) })
 }
 
+// allow(may-not-terminate): Each call is on an operand, and the parser limits a tree's depth.
 fn Evaluator.evaluate(edit self, expr: Expr, ask: Ask) -> Datum fails Blank {
   match expr.form {
     :literal(datum) => datum

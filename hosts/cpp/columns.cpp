@@ -1,0 +1,195 @@
+// Puts the C++ interface over the library's generated C one.
+#include "columns.hpp"
+
+#include "columns.h"
+
+namespace columns {
+namespace {
+
+static_assert(int(Type::number) == columns_Type_number);
+static_assert(int(Type::text) == columns_Type_text);
+static_assert(int(Type::boolean) == columns_Type_boolean);
+static_assert(int(Type::date) == columns_Type_date);
+static_assert(int(ProblemKind::bad_name) == columns_ProblemKind_bad_name);
+static_assert(int(ProblemKind::bad_syntax) == columns_ProblemKind_bad_syntax);
+static_assert(int(ProblemKind::unknown_name) == columns_ProblemKind_unknown_name);
+static_assert(int(ProblemKind::circle) == columns_ProblemKind_circle);
+static_assert(int(ProblemKind::wrong_type) == columns_ProblemKind_wrong_type);
+
+// A call that stops jumps out of `call`, so that mustn't hold anything with a destructor.
+template <class Call> void guarded(Call call) {
+  if (columns_TRY(nullptr, call()) != columns_RETURNED) throw Stopped(columns_stopped());
+}
+
+// Frees a value that the library made.
+template <class T, void (*drop)(T *)> class Owned {
+public:
+  explicit Owned(T made) : value_(made) {}
+  Owned(Owned &&other) noexcept : value_(std::exchange(other.value_, std::nullopt)) {}
+  ~Owned() {
+    if (value_) drop(&*value_);
+  }
+  const T *get() const { return &*value_; }
+  const T *operator->() const { return get(); }
+
+private:
+  std::optional<T> value_;
+};
+
+template <class List, class Convert> auto copy_list(const List &list, Convert convert) {
+  std::vector<decltype(convert(*list.data))> items;
+  items.reserve(list.size);
+  for (size_t i = 0; i < list.size; i++) items.push_back(convert(list.data[i]));
+  return items;
+}
+
+std::string copy_text(const columns_Text &text) { return {text.data, text.data + text.size}; }
+std::string copy_bytes(const columns_U8List &bytes) { return {bytes.data, bytes.data + bytes.size}; }
+Span copy_span(columns_Span span) { return {size_t(span.start), size_t(span.end)}; }
+
+Value copy_value(const columns_Value &value) {
+  switch (value.kind) {
+  case columns_Value_number: return Decimal{copy_bytes(value.number)};
+  case columns_Value_text: return copy_bytes(value.text);
+  case columns_Value_boolean: return value.boolean;
+  case columns_Value_date: return Date{int(value.date.year), int(value.date.month), int(value.date.day)};
+  default: return Blank{};
+  }
+}
+
+Problem copy_problem(const columns_Problem &problem) {
+  return {ProblemKind(problem.kind), copy_text(problem.name), copy_span(problem.span),
+          copy_text(problem.message), copy_list(problem.circle, copy_text)};
+}
+
+// A capacity of 0 tells the library that the memory is ours, and that it may only read it.
+columns_Text lend_text(const std::string &text) { return {text.data(), text.size(), 0}; }
+columns_U8List lend_bytes(const std::string &text) {
+  return {reinterpret_cast<uint8_t *>(const_cast<char *>(text.data())), text.size(), 0};
+}
+
+columns_Value lend_value(const Value &value) {
+  columns_Value lent{};
+  lent.kind = columns_Value_blank;
+  if (auto *number = std::get_if<Decimal>(&value)) {
+    lent.kind = columns_Value_number;
+    lent.number = lend_bytes(number->digits);
+  } else if (auto *text = std::get_if<std::string>(&value)) {
+    lent.kind = columns_Value_text;
+    lent.text = lend_bytes(*text);
+  } else if (auto *truth = std::get_if<bool>(&value)) {
+    lent.kind = columns_Value_boolean;
+    lent.boolean = *truth;
+  } else if (auto *date = std::get_if<Date>(&value)) {
+    lent.kind = columns_Value_date;
+    lent.date = {date->year, date->month, date->day};
+  }
+  return lent;
+}
+
+// Answers the library's calls for one row. It keeps the latest answer, which the library borrows.
+struct Caller {
+  const std::vector<Function> &functions;
+  Value result{};
+  std::string failure{};
+
+  static columns_Answer call(void *context, int64_t function, columns_ValueSlice arguments) noexcept {
+    auto &self = *static_cast<Caller *>(context);
+    columns_Answer answer{};
+    try {
+      self.result = self.functions[size_t(function)].call(copy_list(arguments, copy_value));
+      answer.kind = columns_Answer_value;
+      answer.value = lend_value(self.result);
+      return answer;
+    } catch (const std::exception &error) {
+      self.failure = error.what();
+    } catch (...) {
+      self.failure = "it threw an exception";
+    }
+    answer.kind = columns_Answer_failed;
+    answer.failed = lend_bytes(self.failure);
+    return answer;
+  }
+};
+
+using OwnedReport = Owned<columns_Report, columns_drop_Report>;
+using OwnedRow = Owned<columns_Row, columns_drop_Row>;
+
+OwnedReport compile(const std::vector<Input> &inputs, const std::vector<Formula> &formulas,
+                           const std::vector<Function> &functions) {
+  std::vector<columns_Input> lent_inputs;
+  for (auto &input : inputs) lent_inputs.push_back({lend_text(input.name), columns_Type(input.type)});
+
+  std::vector<columns_Formula> lent_formulas;
+  for (auto &formula : formulas) lent_formulas.push_back({lend_text(formula.name), lend_text(formula.text)});
+
+  std::vector<columns_Function> lent_functions;
+  for (auto &function : functions) {
+    auto *types = reinterpret_cast<columns_Type *>(const_cast<Type *>(function.parameters.data()));
+    lent_functions.push_back(
+        {lend_text(function.name), {types, function.parameters.size(), 0}, columns_Type(function.result)});
+  }
+
+  columns_ReportOrRefusal result;
+  guarded([&] {
+    result = columns_Report_compile({lent_inputs.data(), lent_inputs.size()},
+                                    {lent_formulas.data(), lent_formulas.size()},
+                                    {lent_functions.data(), lent_functions.size()});
+  });
+  if (result.kind == columns_ReportOrRefusal_ok) return OwnedReport(result.ok);
+
+  Owned<columns_Refusal, columns_drop_Refusal> refusal(result.failed);
+  throw Refused(copy_list(refusal->problems, copy_problem));
+}
+
+} // namespace
+
+struct Report::State {
+  OwnedReport report;
+  std::vector<Function> functions;
+};
+
+struct Row::State {
+  OwnedRow row;
+};
+
+Report::Report(const std::vector<Input> &inputs, const std::vector<Formula> &formulas,
+               const std::vector<Function> &functions)
+    : state_(std::make_shared<State>(State{compile(inputs, formulas, functions), functions})) {}
+
+std::vector<Column> Report::columns() const {
+  return copy_list(columns_Report_columns(state_->report.get()), [](const columns_Column &column) {
+    return Column{copy_text(column.name), Type(column.value_type)};
+  });
+}
+
+std::optional<size_t> Report::find(std::string_view name) const {
+  columns_IntOrNone found;
+  guarded([&] { found = columns_Report_find(state_->report.get(), {name.data(), name.size()}); });
+  return found.is_some ? std::optional(size_t(found.value)) : std::nullopt;
+}
+
+std::vector<size_t> Report::order() const {
+  return copy_list(columns_Report_order(state_->report.get()), [](int64_t column) { return size_t(column); });
+}
+
+Row Report::fill(const std::vector<Value> &inputs) const {
+  std::vector<columns_Value> lent;
+  lent.reserve(inputs.size());
+  for (auto &input : inputs) lent.push_back(lend_value(input));
+
+  Caller caller{state_->functions};
+  columns_Row row;
+  guarded([&] {
+    columns_Report_fill(state_->report.get(), {lent.data(), lent.size()}, Caller::call, &caller, &row);
+  });
+  return Row(std::make_shared<Row::State>(Row::State{OwnedRow(row)}));
+}
+
+Value Row::operator[](size_t column) const {
+  columns_Value value;
+  guarded([&] { value = columns_Row_value(state_->row.get(), int64_t(column)); });
+  return copy_value(*Owned<columns_Value, columns_drop_Value>(value).get());
+}
+
+} // namespace columns

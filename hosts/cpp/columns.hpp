@@ -1,0 +1,130 @@
+// The C++20 interface to computed report columns. It owns the library's memory, and turns its
+// failures into exceptions. All text is UTF-8.
+#pragma once
+
+#include <cstdint>
+#include <functional>
+#include <memory>
+#include <optional>
+#include <stdexcept>
+#include <string>
+#include <string_view>
+#include <utility>
+#include <variant>
+#include <vector>
+
+namespace columns {
+
+enum class Type : uint8_t { number, text, boolean, date };
+
+struct Blank {
+  bool operator==(const Blank &) const = default;
+};
+
+// Plain decimal text, such as "-12.50". `==` compares the text, so 1.5 and 1.50 differ.
+struct Decimal {
+  std::string digits;
+  bool operator==(const Decimal &) const = default;
+};
+
+struct Date {
+  int year, month, day;
+  bool operator==(const Date &) const = default;
+};
+
+using Value = std::variant<Blank, Decimal, std::string, bool, Date>;
+
+struct Input {
+  std::string name;
+  Type type;
+};
+
+struct Formula {
+  std::string name, text;
+};
+
+// `call` gets arguments of the declared types, and never a blank. It returns Blank if it has no
+// answer. If it throws, the cell is blank with the exception's message as its cause.
+struct Function {
+  std::string name;
+  std::vector<Type> parameters;
+  Type result;
+  std::function<Value(const std::vector<Value> &)> call;
+};
+
+struct Column {
+  std::string name;
+  Type type;
+};
+
+// A part of a formula, in bytes from its start. It doesn't include `end`.
+struct Span {
+  size_t start, end;
+  bool operator==(const Span &) const = default;
+};
+
+enum class ProblemKind : uint8_t { bad_name, bad_syntax, unknown_name, circle, wrong_type };
+
+// What's wrong with the column or function called `name`. In a `circle`, each column mentions the
+// next, and the last mentions the first.
+struct Problem {
+  ProblemKind kind;
+  std::string name;
+  Span span;
+  std::string message;
+  std::vector<std::string> circle;
+};
+
+// The definitions have mistakes. There's at least one problem, and what() gives the first.
+struct Refused : std::runtime_error {
+  explicit Refused(std::vector<Problem> found)
+      : std::runtime_error(found[0].name + ": " + found[0].message), problems(std::move(found)) {}
+  std::vector<Problem> problems;
+};
+
+// The library stopped a call, because it was misused or ran out of memory or stack. The misuses are
+// a row of the wrong size, a column that doesn't exist, and a name or formula that isn't UTF-8.
+struct Stopped : std::runtime_error {
+  using std::runtime_error::runtime_error;
+};
+
+// A row that's been filled in. Its columns are numbered as its Report's are. It's cheap to copy.
+class Row {
+public:
+  Value operator[](size_t column) const;
+
+private:
+  friend class Report;
+  struct State;
+  explicit Row(std::shared_ptr<const State> state) : state_(std::move(state)) {}
+
+  std::shared_ptr<const State> state_;
+};
+
+// A report's columns, compiled. They're numbered from 0, with the inputs first and then the
+// formulas, each in the order given. A Report is cheap to copy, and threads can share one if its
+// functions allow that.
+class Report {
+public:
+  // Throws Refused if the definitions have mistakes.
+  Report(const std::vector<Input> &inputs, const std::vector<Formula> &formulas,
+         const std::vector<Function> &functions = {});
+
+  std::vector<Column> columns() const;
+
+  // The column with this name, whatever its case.
+  std::optional<size_t> find(std::string_view name) const;
+
+  // The computed columns, in the order in which they're worked out.
+  std::vector<size_t> order() const;
+
+  // Takes one value for each input. One that's damaged or of the wrong type makes a blank cell.
+  Row fill(const std::vector<Value> &inputs) const;
+
+private:
+  struct State;
+
+  std::shared_ptr<const State> state_;
+};
+
+} // namespace columns

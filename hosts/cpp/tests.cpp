@@ -1,0 +1,108 @@
+// Tests the library as a C++ program sees it.
+#include <cstdlib>
+#include <iostream>
+#include <thread>
+
+#include "columns.hpp"
+
+using namespace columns;
+using Values = std::vector<Value>;
+
+#define CHECK(...) check((__VA_ARGS__), #__VA_ARGS__, __LINE__)
+
+static void check(bool holds, const char *condition, int line) {
+  if (holds) return;
+  std::cerr << "tests.cpp:" << line << ": failed: " << condition << "\n";
+  std::exit(1);
+}
+
+template <class Error, class Action> static std::optional<Error> thrown(Action action) {
+  try {
+    action();
+  } catch (const Error &error) {
+    return error;
+  }
+  return std::nullopt;
+}
+
+static void every_type_crosses_both_ways() {
+  std::vector<Value> values{Decimal{"-123456789012345678901234567890.10"}, std::string("a\0é", 4), std::string(),
+                            true, Date{2024, 2, 29}};
+  std::vector<Type> types{Type::number, Type::text, Type::text, Type::boolean, Type::date};
+  for (size_t i = 0; i < values.size(); i++) {
+    Function same{"same", {types[i]}, types[i], [](const Values &arguments) { return arguments[0]; }};
+    Report report({{"x", types[i]}}, {{"y", "same(same(x))"}}, {same});
+    CHECK(report.columns()[1].name == "y" && report.columns()[1].type == types[i]);
+    CHECK(report.fill({values[i]})[1] == values[i]);
+    CHECK(report.fill({Blank{}})[1] == Value(Blank{}));
+  }
+}
+
+static void columns_are_ordered_and_found() {
+  Report report({}, {{"Total", "part + 0.2"}, {"part", "0.1"}});
+  CHECK(report.order() == std::vector<size_t>{1, 0});
+  CHECK(report.find("TOTAL") == 0u && !report.find("") && !report.find({}));
+  CHECK(report.fill({})[0] == Value(Decimal{"0.3"}));
+}
+
+static void a_circle_is_named() {
+  auto refused = thrown<Refused>([] { Report({}, {{"a", "1 + b"}, {"b", "a"}}); });
+  CHECK(refused && refused->problems.size() == 1);
+  CHECK(refused->what() == std::string("a: the formulas go in a circle: a -> b -> a"));
+
+  auto &problem = refused->problems[0];
+  CHECK(problem.kind == ProblemKind::circle && problem.span == Span{4, 5});
+  CHECK(problem.circle == std::vector<std::string>{"a", "b"});
+}
+
+static void an_exception_only_blanks_its_cell() {
+  Function boom{"boom", {}, Type::number, [](const Values &) -> Value { throw std::runtime_error("down"); }};
+  Function odd{"odd", {}, Type::number, [](const Values &) -> Value { throw 1; }};
+  Row row = Report({}, {{"a", "boom()"}, {"b", "odd()"}, {"c", "if(false, boom(), 1)"}}, {boom, odd}).fill({});
+  CHECK(row[0] == Value(Blank{}) && row[1] == Value(Blank{}) && row[2] == Value(Decimal{"1"}));
+}
+
+static void a_function_may_use_another_report() {
+  Report inner({{"x", Type::number}}, {{"y", "x * 2"}});
+  Function twice{"twice", {Type::number}, Type::number, [&](const Values &given) { return inner.fill(given)[1]; }};
+  Function misuse{"misuse", {}, Type::number, [&](const Values &) { return inner.fill({})[1]; }};
+  Row row = Report({}, {{"a", "misuse()"}, {"b", "twice(twice(1.5))"}}, {twice, misuse}).fill({});
+  CHECK(row[0] == Value(Blank{}) && row[1] == Value(Decimal{"6.0"}));
+}
+
+static void misuse_throws_and_harms_nothing() {
+  Report report({{"x", Type::text}}, {{"y", "x"}});
+  Row row = report.fill({std::string("\xff")});
+  CHECK(thrown<Stopped>([&] { report.fill({}); }).has_value());
+  CHECK(thrown<Stopped>([&] { row[2]; }).has_value());
+  CHECK(thrown<Stopped>([&] { row[size_t(-1)]; }).has_value());
+  CHECK(thrown<Stopped>([] { Report({}, {{"a", "\"\xff\""}}); }).has_value());
+  CHECK(row[1] == Value(Blank{}));
+
+  row = report.fill({std::string("ok")});
+  CHECK(row[1] == Value(std::string("ok")));
+}
+
+static void threads_share_a_report() {
+  Function same{"same", {Type::number}, Type::number, [](const Values &arguments) { return arguments[0]; }};
+  Report report({{"x", Type::number}}, {{"y", "same(x) * 3 + 1"}}, {same});
+  std::vector<std::jthread> threads;
+  for (int first = 0; first < 40'000; first += 10'000) {
+    threads.emplace_back([&report, first] {
+      for (int x = first; x < first + 10'000; x++) {
+        CHECK(report.fill({Decimal{std::to_string(x)}})[1] == Value(Decimal{std::to_string(x * 3 + 1)}));
+      }
+    });
+  }
+}
+
+int main() {
+  every_type_crosses_both_ways();
+  columns_are_ordered_and_found();
+  a_circle_is_named();
+  an_exception_only_blanks_its_cell();
+  a_function_may_use_another_report();
+  misuse_throws_and_harms_nothing();
+  threads_share_a_report();
+  std::cout << "C++ tests passed\n";
+}
