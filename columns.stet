@@ -1,5 +1,6 @@
 // Compiles the formulas of a report's computed columns, fills in its rows and explains its cells.
 
+import ./src/cause { Cause }
 import ./src/checker { Function }
 import ./src/exchange { Answer, Value }
 import ./src/plan { Column, Formula, Input, Plan, Refusal }
@@ -31,4 +32,13 @@ export fn Report.fill(self, inputs: [Value], call: fn(Size, [Value]) -> Answer) 
   require inputs.size == @plan.input_count, "a row needs one value for each input"
 
   row.fill(@plan, inputs, call)
+}
+
+// Traces a blank cell to its cause, or returns none if it has a value. The row has to be one that
+// this report filled in.
+export fn Report.why_blank(self, filled: Row, column: Size) -> Cause? {
+  require filled.cells.size == @plan.columns.size, "the row is from another report"
+  require column < filled.cells.size, "there's no such column"
+
+  cause.trace(@plan, filled, column)
 }

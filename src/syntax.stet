@@ -8,6 +8,8 @@ pub data Span { start: Size, end: Size }
 
 pub fn Span.empty() -> Span { Span { start: 0, end: 0 } }
 
+pub fn Span.within(self, formula: Str) -> Str { formula[@start..@end] }
+
 pub data Expr { form: Form, operands: List<Expr>, span: Span }
 
 // - `column` and `call` have a position among the columns, or the caller's functions.

@@ -15,6 +15,14 @@ static_assert(int(ProblemKind::bad_syntax) == columns_ProblemKind_bad_syntax);
 static_assert(int(ProblemKind::unknown_name) == columns_ProblemKind_unknown_name);
 static_assert(int(ProblemKind::circle) == columns_ProblemKind_circle);
 static_assert(int(ProblemKind::wrong_type) == columns_ProblemKind_wrong_type);
+static_assert(int(Reason::missing_input) == columns_Reason_missing_input);
+static_assert(int(Reason::no_condition_held) == columns_Reason_no_condition_held);
+static_assert(int(Reason::no_answer) == columns_Reason_no_answer);
+static_assert(int(Reason::bad_input) == columns_Reason_bad_input);
+static_assert(int(Reason::division_by_zero) == columns_Reason_division_by_zero);
+static_assert(int(Reason::too_many_digits) == columns_Reason_too_many_digits);
+static_assert(int(Reason::bad_argument) == columns_Reason_bad_argument);
+static_assert(int(Reason::function_failed) == columns_Reason_function_failed);
 
 // A call that stops jumps out of `call`, so that mustn't hold anything with a destructor.
 template <class Call> void guarded(Call call) {
@@ -45,6 +53,7 @@ template <class List, class Convert> auto copy_list(const List &list, Convert co
 
 std::string copy_text(const columns_Text &text) { return {text.data, text.data + text.size}; }
 std::string copy_bytes(const columns_U8List &bytes) { return {bytes.data, bytes.data + bytes.size}; }
+size_t copy_index(int64_t index) { return size_t(index); }
 Span copy_span(columns_Span span) { return {size_t(span.start), size_t(span.end)}; }
 
 Value copy_value(const columns_Value &value) {
@@ -60,6 +69,13 @@ Value copy_value(const columns_Value &value) {
 Problem copy_problem(const columns_Problem &problem) {
   return {ProblemKind(problem.kind), copy_text(problem.name), copy_span(problem.span),
           copy_text(problem.message), copy_list(problem.circle, copy_text)};
+}
+
+std::optional<Cause> copy_cause(const columns_CauseOrNone &found) {
+  if (!found.is_some) return std::nullopt;
+  auto &cause = found.value;
+  return Cause{Reason(cause.reason), copy_list(cause.path, copy_index), copy_span(cause.span),
+               copy_text(cause.message)};
 }
 
 // A capacity of 0 tells the library that the memory is ours, and that it may only read it.
@@ -151,6 +167,7 @@ struct Report::State {
 
 struct Row::State {
   OwnedRow row;
+  std::shared_ptr<const OwnedReport> report;
 };
 
 Report::Report(const std::vector<Input> &inputs, const std::vector<Formula> &formulas,
@@ -170,7 +187,7 @@ std::optional<size_t> Report::find(std::string_view name) const {
 }
 
 std::vector<size_t> Report::order() const {
-  return copy_list(columns_Report_order(state_->report.get()), [](int64_t column) { return size_t(column); });
+  return copy_list(columns_Report_order(state_->report.get()), copy_index);
 }
 
 Row Report::fill(const std::vector<Value> &inputs) const {
@@ -183,13 +200,19 @@ Row Report::fill(const std::vector<Value> &inputs) const {
   guarded([&] {
     columns_Report_fill(state_->report.get(), {lent.data(), lent.size()}, Caller::call, &caller, &row);
   });
-  return Row(std::make_shared<Row::State>(Row::State{OwnedRow(row)}));
+  return Row(std::make_shared<Row::State>(Row::State{OwnedRow(row), {state_, &state_->report}}));
 }
 
 Value Row::operator[](size_t column) const {
   columns_Value value;
   guarded([&] { value = columns_Row_value(state_->row.get(), int64_t(column)); });
   return copy_value(*Owned<columns_Value, columns_drop_Value>(value).get());
+}
+
+std::optional<Cause> Row::why_blank(size_t column) const {
+  columns_CauseOrNone cause;
+  guarded([&] { cause = columns_Report_why_blank(state_->report->get(), state_->row.get(), int64_t(column)); });
+  return copy_cause(*Owned<columns_CauseOrNone, columns_drop_CauseOrNone>(cause).get());
 }
 
 } // namespace columns

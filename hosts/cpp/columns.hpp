@@ -88,10 +88,35 @@ struct Stopped : std::runtime_error {
   using std::runtime_error::runtime_error;
 };
 
-// A row that's been filled in. Its columns are numbered as its Report's are. It's cheap to copy.
+// The first three mean that a value is missing, and the others are errors.
+enum class Reason : uint8_t {
+  missing_input,
+  no_condition_held,
+  no_answer,
+  bad_input,
+  division_by_zero,
+  too_many_digits,
+  bad_argument,
+  function_failed,
+};
+
+// Why a cell is blank. `path` leads from its column, through each blank column that was needed, to
+// the one where the blank began. `span` is in that last column's formula, and is empty for an input.
+struct Cause {
+  Reason reason;
+  std::vector<size_t> path;
+  Span span;
+  std::string message;
+};
+
+// A row that's been filled in. Its columns are numbered as its Report's are. It's cheap to copy, and
+// may outlive the Report.
 class Row {
 public:
   Value operator[](size_t column) const;
+
+  // Gives nothing if the cell has a value.
+  std::optional<Cause> why_blank(size_t column) const;
 
 private:
   friend class Report;

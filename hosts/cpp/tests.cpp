@@ -55,11 +55,20 @@ static void a_circle_is_named() {
   CHECK(problem.circle == std::vector<std::string>{"a", "b"});
 }
 
+static void a_blank_is_traced_after_its_report_is_gone() {
+  Row row = Report({{"x", Type::number}}, {{"a", "b + 1"}, {"b", "2 + 1 / x"}}).fill({Decimal{"0"}});
+  Cause cause = row.why_blank(1).value();
+  CHECK(cause.reason == Reason::division_by_zero && cause.path == std::vector<size_t>{1, 2});
+  CHECK(cause.span == Span{4, 9} && cause.message == "a needs b, which divides by zero in 1 / x");
+}
+
 static void an_exception_only_blanks_its_cell() {
   Function boom{"boom", {}, Type::number, [](const Values &) -> Value { throw std::runtime_error("down"); }};
   Function odd{"odd", {}, Type::number, [](const Values &) -> Value { throw 1; }};
   Row row = Report({}, {{"a", "boom()"}, {"b", "odd()"}, {"c", "if(false, boom(), 1)"}}, {boom, odd}).fill({});
   CHECK(row[0] == Value(Blank{}) && row[1] == Value(Blank{}) && row[2] == Value(Decimal{"1"}));
+  CHECK(row.why_blank(0)->message == "a got an error from boom(): down");
+  CHECK(row.why_blank(1)->reason == Reason::function_failed && !row.why_blank(2));
 }
 
 static void a_function_may_use_another_report() {
@@ -75,6 +84,7 @@ static void misuse_throws_and_harms_nothing() {
   Row row = report.fill({std::string("\xff")});
   CHECK(thrown<Stopped>([&] { report.fill({}); }).has_value());
   CHECK(thrown<Stopped>([&] { row[2]; }).has_value());
+  CHECK(thrown<Stopped>([&] { row.why_blank(2); }).has_value());
   CHECK(thrown<Stopped>([&] { row[size_t(-1)]; }).has_value());
   CHECK(thrown<Stopped>([] { Report({}, {{"a", "\"\xff\""}}); }).has_value());
   CHECK(row[1] == Value(Blank{}));
@@ -100,6 +110,7 @@ int main() {
   every_type_crosses_both_ways();
   columns_are_ordered_and_found();
   a_circle_is_named();
+  a_blank_is_traced_after_its_report_is_gone();
   an_exception_only_blanks_its_cell();
   a_function_may_use_another_report();
   misuse_throws_and_harms_nothing();
