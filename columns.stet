@@ -3,6 +3,7 @@
 import ./src/cause { Cause }
 import ./src/checker { Function }
 import ./src/exchange { Answer, Value }
+import ./src/explanation { Explanation }
 import ./src/plan { Column, Formula, Input, Plan, Refusal }
 import ./src/row { Row }
 
@@ -41,4 +42,13 @@ export fn Report.why_blank(self, filled: Row, column: Size) -> Cause? {
   require column < filled.cells.size, "there's no such column"
 
   cause.trace(@plan, filled, column)
+}
+
+// Shows how a cell got its value, without calling the caller's functions again. The row has to be
+// one that this report filled in.
+export fn Report.explain(self, filled: Row, column: Size) -> Explanation {
+  require filled.cells.size == @plan.columns.size, "the row is from another report"
+  require column < filled.cells.size, "there's no such column"
+
+  explanation.explain(@plan, filled, column)
 }

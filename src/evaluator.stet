@@ -18,8 +18,9 @@ pub type Outcome = known(Datum) | blank(Blank)
 // Calls the caller's function at this position.
 pub type Ask = fn(Size, [Datum]) -> Datum fails Fault
 
-// A cell is none until it's been worked out.
-pub data Evaluator { cells: [Outcome?] }
+// A cell is none until it's been worked out. If there are `parts`, they collect the outcome of each
+// part of the formula that's worked out. No two parts have the same span.
+pub data Evaluator { cells: [Outcome?], parts: Map<Span, Outcome>? = none }
 
 // The formula has to have passed the type check.
 pub fn Evaluator.outcome(edit self, expr: Expr, ask: Ask) -> Outcome {
@@ -28,6 +29,16 @@ pub fn Evaluator.outcome(edit self, expr: Expr, ask: Ask) -> Outcome {
 
 // allow(may-not-terminate): Each call is on an operand, and the parser limits a tree's depth.
 fn Evaluator.evaluate(edit self, expr: Expr, ask: Ask) -> Datum fails Blank {
+  datum = @compute(expr, ask) catch blank {
+    if edit @parts is some(parts) { parts[expr.span] = :blank(blank) }
+    fail blank
+  }
+
+  if edit @parts is some(parts) { parts[expr.span] = :known(datum) }
+  datum
+}
+
+fn Evaluator.compute(edit self, expr: Expr, ask: Ask) -> Datum fails Blank {
   match expr.form {
     :literal(datum) => datum
     :column(column) => @read_cell(column, expr.span)

@@ -1,6 +1,7 @@
 // Values as the caller gives and gets them.
 
 import time
+import ./evaluator { Outcome }
 import ./number { Number, max_digits }
 import ./value { Datum, Fault, Reason, Type }
 
@@ -22,6 +23,13 @@ pub fn Value.of(datum: Datum) -> Value {
     :text(text) => :text(copy text.bytes)
     :boolean(truth) => :boolean(truth)
     :date(date) => :date(Day { year: date.year, month: date.month, day: date.day })
+  }
+}
+
+pub fn Value.of_outcome(outcome: Outcome) -> Value {
+  match outcome {
+    :known(datum) => Value.of(datum)
+    :blank(_) => :blank
   }
 }
 

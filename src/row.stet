@@ -6,8 +6,11 @@ import ./plan { Plan }
 import ./syntax { Span }
 import ./value { Type }
 
-// A row that's been filled in.
-pub type Row { pub readonly cells: List<Outcome?> }
+// A row that's been filled in. It keeps what the caller's functions answered, so that explaining a
+// cell doesn't ask them again, and perhaps get another answer.
+pub type Row { pub readonly cells: List<Outcome?>, calls: List<Call> }
+
+type Call { column: Size, answer: Answer }
 
 pub fn fill(plan: Plan, inputs: [Value], call: fn(Size, [Value]) -> Answer) -> Row {
   require inputs.size == plan.input_count
@@ -17,17 +20,31 @@ pub fn fill(plan: Plan, inputs: [Value], call: fn(Size, [Value]) -> Answer) -> R
     cells[column] = input_cell(input, plan.columns[column].value_type)
   }
 
+  var calls = List<Call>()
   for column in plan.order {
     var evaluator = Evaluator { cells }
     outcome = evaluator.outcome(plan.formula(column).tree, (function, arguments) => {
       answer = call(function, arguments.map(argument => Value.of(argument)))
-      answer.as_result(plan.functions[function].result_type)
+      calls.push(Call { column, answer })
+      calls[calls.size - 1].answer.as_result(plan.functions[function].result_type)
     })
 
     cells[column] = outcome
   }
 
-  Row { cells }
+  Row { cells, calls }
+}
+
+// Works out a cell's formula again, and returns the outcome of each part that it reaches.
+pub fn Row.replay(self, plan: Plan, column: Size) -> Map<Span, Outcome> {
+  var evaluator = Evaluator { cells: @cells, parts: Map() }
+  var next = @calls.find_where(call => call.column == column) else @calls.size
+  _ = evaluator.outcome(plan.formula(column).tree, (function, _) => {
+    next += 1
+    @calls[next - 1].answer.as_result(plan.functions[function].result_type)
+  })
+
+  evaluator.parts else panic("the evaluator was given a map of parts")
 }
 
 pub fn Row.cell(self, column: Size) -> read Outcome {
@@ -40,10 +57,7 @@ export fn Row.value(self, column: Size) -> Value {
 
   claim (result is :blank) == (@cells[column] is some(:blank(_)))
 
-  match @cell(column) {
-    :known(datum) => Value.of(datum)
-    :blank(_) => :blank
-  }
+  Value.of_outcome(@cell(column))
 }
 
 fn input_cell(input: Value, wanted: Type) -> Outcome {

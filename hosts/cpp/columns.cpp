@@ -78,6 +78,15 @@ std::optional<Cause> copy_cause(const columns_CauseOrNone &found) {
                copy_text(cause.message)};
 }
 
+std::optional<size_t> copy_found_index(columns_IntOrNone found) {
+  return found.is_some ? std::optional(copy_index(found.value)) : std::nullopt;
+}
+
+Step copy_step(const columns_Step &step) {
+  auto value = step.value.is_some ? std::optional(copy_value(step.value.value)) : std::nullopt;
+  return {size_t(step.depth), copy_span(step.span), copy_text(step.text), value, copy_found_index(step.column)};
+}
+
 // A capacity of 0 tells the library that the memory is ours, and that it may only read it.
 columns_Text lend_text(const std::string &text) { return {text.data(), text.size(), 0}; }
 columns_U8List lend_bytes(const std::string &text) {
@@ -183,7 +192,7 @@ std::vector<Column> Report::columns() const {
 std::optional<size_t> Report::find(std::string_view name) const {
   columns_IntOrNone found;
   guarded([&] { found = columns_Report_find(state_->report.get(), {name.data(), name.size()}); });
-  return found.is_some ? std::optional(size_t(found.value)) : std::nullopt;
+  return copy_found_index(found);
 }
 
 std::vector<size_t> Report::order() const {
@@ -213,6 +222,14 @@ std::optional<Cause> Row::why_blank(size_t column) const {
   columns_CauseOrNone cause;
   guarded([&] { cause = columns_Report_why_blank(state_->report->get(), state_->row.get(), int64_t(column)); });
   return copy_cause(*Owned<columns_CauseOrNone, columns_drop_CauseOrNone>(cause).get());
+}
+
+Explanation Row::explain(size_t column) const {
+  columns_Explanation made;
+  guarded([&] { made = columns_Report_explain(state_->report->get(), state_->row.get(), int64_t(column)); });
+  Owned<columns_Explanation, columns_drop_Explanation> explanation(made);
+  return {copy_value(explanation->value), copy_list(explanation->steps, copy_step),
+          copy_cause(explanation->cause), copy_text(explanation->text)};
 }
 
 } // namespace columns

@@ -109,6 +109,25 @@ struct Cause {
   std::string message;
 };
 
+// One part of a formula, whose own parts follow it at the next `depth`. It has no `value` if it
+// wasn't worked out. If it's a mention, `column` is the cell to explain next.
+struct Step {
+  size_t depth;
+  Span span;
+  std::string text;
+  std::optional<Value> value;
+  std::optional<size_t> column;
+};
+
+// `steps` begins with the whole formula, and leaves out the literals that were used. It's empty for
+// an input. `text` says all of this in lines that a person can read.
+struct Explanation {
+  Value value;
+  std::vector<Step> steps;
+  std::optional<Cause> cause;
+  std::string text;
+};
+
 // A row that's been filled in. Its columns are numbered as its Report's are. It's cheap to copy, and
 // may outlive the Report.
 class Row {
@@ -117,6 +136,9 @@ public:
 
   // Gives nothing if the cell has a value.
   std::optional<Cause> why_blank(size_t column) const;
+
+  // Shows how the cell got its value. It doesn't call your functions again.
+  Explanation explain(size_t column) const;
 
 private:
   friend class Report;

@@ -62,6 +62,21 @@ static void a_blank_is_traced_after_its_report_is_gone() {
   CHECK(cause.span == Span{4, 9} && cause.message == "a needs b, which divides by zero in 1 / x");
 }
 
+static void an_explanation_shows_the_answers_that_were_used() {
+  int calls = 0;
+  Function next{"next", {}, Type::number, [&](const Values &) { return Decimal{std::to_string(++calls)}; }};
+  Report report({{"x", Type::boolean}}, {{"a", "if(x, next() - next(), 0)"}}, {next});
+  Explanation explanation = report.fill({true}).explain(1);
+  CHECK(calls == 2 && explanation.value == Value(Decimal{"-1"}) && !explanation.cause);
+  CHECK(explanation.text.starts_with("a is -1\n"));
+
+  auto &steps = explanation.steps;
+  CHECK(steps.size() == 6 && steps[1].column == 0u && steps[1].value == Value(true));
+  CHECK(steps[4].depth == 2 && steps[4].span == Span{15, 21} && steps[4].value == Value(Decimal{"2"}));
+  CHECK(steps[5].text == "0" && !steps[5].value && !steps[5].column);
+  CHECK(report.fill({Blank{}}).explain(1).cause->reason == Reason::missing_input);
+}
+
 static void an_exception_only_blanks_its_cell() {
   Function boom{"boom", {}, Type::number, [](const Values &) -> Value { throw std::runtime_error("down"); }};
   Function odd{"odd", {}, Type::number, [](const Values &) -> Value { throw 1; }};
@@ -111,6 +126,7 @@ int main() {
   columns_are_ordered_and_found();
   a_circle_is_named();
   a_blank_is_traced_after_its_report_is_gone();
+  an_explanation_shows_the_answers_that_were_used();
   an_exception_only_blanks_its_cell();
   a_function_may_use_another_report();
   misuse_throws_and_harms_nothing();

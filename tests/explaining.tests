@@ -1,0 +1,59 @@
+import ../src/exchange { Value }
+import ./helpers { answer, compile, invoice, number }
+
+fn explained(definitions: [Str], name: Str, inputs: [Value] = invoice()) -> List<Text> {
+  report = compile(definitions)
+  column = report.find(name) else panic("there's no column {name}")
+  report.explain(report.fill(inputs, answer), column).text.lines().map(line => copy line)
+}
+
+test "a value is explained part by part" {
+  expect explained(["overdue: if(paid, 0,\n  max(0, today() - due))"], "overdue") == [
+    "overdue is 36",
+    "  if(paid, 0, max(0, today() - due)) -> 36",
+    "    paid -> false",
+    "    0 -> skipped",
+    "    max(0, today() - due) -> 36",
+    "      today() - due -> 36",
+    "        today() -> date(2027, 1, 6)",
+    "        due -> date(2026, 12, 1)",
+  ]
+}
+
+test "a blank's explanation ends with its cause" {
+  definitions = ["share: (profit + 1) / (price * 2)", "profit: price - cost"]
+  expect explained(definitions, "share", invoice(cost: :blank)) == [
+    "share is blank",
+    "  (profit + 1) / (price * 2) -> blank",
+    "    (profit + 1) -> blank",
+    "      profit -> blank",
+    "      1 -> skipped",
+    "    (price * 2) -> skipped",
+    "share needs profit, which needs cost, which is missing",
+  ]
+}
+
+test "a blank that was replaced still shows" {
+  expect explained(["a: coalesce(cost, 0)"], "a", invoice(cost: :blank))
+    == ["a is 0", "  coalesce(cost, 0) -> 0", "    cost -> blank"]
+}
+
+test "inputs and constants are explained too" {
+  expect explained([], "currency") == [`currency is "EUR"`]
+  expect explained([], "cost", invoice(cost: :blank)) == ["cost is blank", "cost is missing"]
+  expect explained(["a: 1.0"], "a") == ["a is 1.0", "  1.0 -> 1.0"]
+}
+
+test "each cell is explained by the answers that it was given" {
+  report = compile([`a: b + rate("x") + rate("x")`, `b: rate("x")`])
+  var calls = 0
+  row = report.fill(invoice(), (_, _) => {
+    calls += 1
+    :value(number("{calls}"))
+  })
+
+  expect report.explain(row, 5).steps.map(step => step.value)
+    == [some(number("6")), some(number("1")), some(number("2")), some(number("3"))]
+  expect report.explain(row, 5).steps[1].column == 6
+  expect report.explain(row, 6).steps[0].value == number("1")
+}
