@@ -20,3 +20,6 @@ dist/demo > dist/demo.txt
 diff test/expected/demo.txt dist/demo.txt
 if dist/demo a 'b + 1' b 'a * 2' 2> dist/refusal.txt; then exit 1; fi
 echo 'a: the formulas go in a circle: a -> b -> a' | diff - dist/refusal.txt
+
+build large
+dist/large

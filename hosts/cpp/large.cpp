@@ -1,0 +1,114 @@
+// Runs large reports on a thread with a small stack, checks their answers and prints their times.
+#include <pthread.h>
+
+#include <chrono>
+#include <cstdlib>
+#include <iostream>
+
+#include "columns.hpp"
+
+using namespace columns;
+
+// README.md tells hosts to leave this much. The deepest formula uses about half of it.
+constexpr size_t stack_bytes = 1024 * 1024;
+
+static std::string repeat(const std::string &text, int count) {
+  std::string repeated;
+  for (int i = 0; i < count; i++) repeated += text;
+  return repeated;
+}
+
+static Value whole(long number) { return Decimal{std::to_string(number)}; }
+
+static bool many_rows() {
+  Function rate{"rate", {}, Type::number, [](const std::vector<Value> &) { return Decimal{"1.0850"}; }};
+  Report report({{"price", Type::number}, {"cost", Type::number}, {"due", Type::date}},
+                {{"profit", "price - cost"},
+                 {"margin", "if(price = 0, 0, round(100 * profit / price, 1))"},
+                 {"dollars", "round(price * rate(), 2)"},
+                 {"overdue", "max(0, date(2027, 1, 6) - due)"},
+                 {"status", "if(overdue > 30 and profit > 0, \"chase\", \"wait\")"}},
+                {rate});
+  for (long i = 0; i < 1'000'000; i++) {
+    Row row = report.fill({Decimal{std::to_string(i + 7) + ".25"}, Decimal{"7.1"}, Date{2026, 12, 1}});
+    if (row[3] != Value(Decimal{std::to_string(i) + ".15"}) || row[7] != Value("chase")) return false;
+  }
+  return true;
+}
+
+// Each column needs the next, and the last has the given formula.
+static std::vector<Formula> ladder(int count, const std::string &last) {
+  std::vector<Formula> formulas;
+  for (int i = 0; i < count; i++) {
+    formulas.push_back({"c" + std::to_string(i), i + 1 < count ? "1 + c" + std::to_string(i + 1) : last});
+  }
+  return formulas;
+}
+
+static bool many_columns() {
+  Report report({{"x", Type::number}}, ladder(100'000, "x"));
+  return report.fill({whole(1)})[1] == whole(100'000) &&
+         report.fill({Blank{}}).explain(1).cause->path.size() == 100'001;
+}
+
+static bool long_circle() {
+  try {
+    Report({}, ladder(100'000, "c0"));
+  } catch (const Refused &refused) {
+    return refused.problems[0].circle.size() == 100'000;
+  }
+  return false;
+}
+
+static bool long_formula() {
+  Row row = Report({{"x", Type::number}}, {{"sum", "x" + repeat(" + x", 99'999)}}).fill({Decimal{"0.01"}});
+  return row[1] == Value(Decimal{"1000.00"}) && row.explain(1).steps.size() == 100'001;
+}
+
+// Each of the 64 levels goes through every level of precedence.
+static bool deepest_formula() {
+  Function one{"one", {Type::boolean}, Type::number, [](const std::vector<Value> &) { return whole(1); }};
+  for (std::string name : {"one", "if"}) {
+    std::string text = repeat(name + "(false or true and 1 = 0 + 1 * ", 64) + "1" +
+                       repeat(name == "if" ? ", 1)" : ")", 64);
+    if (Report({}, {{"deep", text}}, {one}).fill({}).explain(0).value != whole(1)) return false;
+  }
+  return true;
+}
+
+static bool longest_numbers() {
+  Report report({{"x", Type::number}}, {{"y", "x / 3 * 3"}, {"z", "x * x"}});
+  Value nines = Decimal{repeat("9", 1000)};
+  for (int i = 0; i < 10'000; i++) {
+    Row row = report.fill({nines});
+    if (row[1] != nines || row.why_blank(2)->reason != Reason::too_many_digits) return false;
+  }
+  return true;
+}
+
+static void timed(const char *name, bool (*is_right)()) {
+  auto start = std::chrono::steady_clock::now();
+  if (!is_right()) {
+    std::cerr << name << ": wrong answer\n";
+    std::exit(1);
+  }
+  std::cout << name << ": " << std::chrono::duration<double>(std::chrono::steady_clock::now() - start).count()
+            << " s" << std::endl;
+}
+
+static void *run_all(void *) {
+  timed("a million rows of five formulas", many_rows);
+  timed("100,000 columns", many_columns);
+  timed("a circle of 100,000 columns", long_circle);
+  timed("a sum of 100,000 terms", long_formula);
+  timed("the deepest formula", deepest_formula);
+  timed("10,000 rows of the longest numbers", longest_numbers);
+  return nullptr;
+}
+
+int main() {
+  pthread_attr_t attributes;
+  pthread_t thread;
+  return pthread_attr_init(&attributes) || pthread_attr_setstacksize(&attributes, stack_bytes) ||
+         pthread_create(&thread, &attributes, run_all, nullptr) || pthread_join(thread, nullptr);
+}
