@@ -1,12 +1,13 @@
+import ./checker { Function, Scope }
 import ./parser
-import ./value { Reason }
+import ./value { Reason, Type }
 
 fn blank_cell(reason: Reason) -> Outcome? {
   :blank(Blank { fault: Fault { reason }, span: Span.empty() })
 }
 
 // Returns the value, or else the reason and the part that was blank first. `gone` is a missing
-// number, `unsure` a missing condition and `bad` an unreadable number. `forbidden()` mustn't be
+// number, `unsure` a missing condition and `bad` an unreadable number. `forbidden` mustn't be
 // called.
 fn run(formula: Str) -> Text {
   names = parser.Names {
@@ -14,9 +15,21 @@ fn run(formula: Str) -> Text {
     functions: Map.of_pairs([("forbidden", 0)]),
   }
 
+  column_types: List<Type?> = [:number, :boolean, :number]
+  functions = [Function { name: "forbidden", parameters: [:number, :number], result_type: :number }]
+  tree = parser.parse(formula, names)
+  _ = Scope { column_types, functions }.type_of(tree)
+
   cells = [blank_cell(:missing_input), blank_cell(:missing_input), blank_cell(:bad_input)]
-  var evaluator = Evaluator { cells }
-  match evaluator.outcome(parser.parse(formula, names), (_, _) => panic("it was called")) {
+  var evaluator = Evaluator { cells }, was_called = false
+  outcome = evaluator.outcome(tree, (_, arguments) => {
+    was_called = true
+    arguments[0]
+  })
+
+  if was_called { return "forbidden was called" }
+
+  match outcome {
     :known(datum) => "{datum}"
     :blank(blank) => "{blank.fault.reason.name} at {formula[blank.span.start..blank.span.end]}"
   }
@@ -51,7 +64,7 @@ test "a function isn't called with a blank" {
 }
 
 test "a branch that isn't taken isn't worked out" {
-  spoiler = each("1 / 0", "gone", "bad", "forbidden()")
+  spoiler = each("1 / 0", "gone", "bad", "forbidden(1, 2)")
   expect run("if(true, 1, {spoiler})") == "1"
   expect run("if(false, {spoiler}, 2)") == "2"
   expect run("if(false, {spoiler}, true, 3, {spoiler} > 0, {spoiler})") == "3"
