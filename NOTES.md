@@ -12,3 +12,17 @@
 4. Formulas that depend on each other in a circle are refused, and I'm told the circle. Otherwise each is worked out after the columns that it mentions.
 5. A formula that mixes up types is refused before any row is filled in, and one that's accepted never crashes on a row.
 6. Every blank cell leads me to its real cause, and an explanation shows what really happened in that row.
+
+## Other rules
+- A blank on the left of `and` or `or` makes the result blank, even where SQL would settle it from the right side.
+- If several blanks could be blamed, the cause is the first that the formula needed, from left to right.
+- Empty text and zero are values, and aren't missing.
+- An input's number is plain decimal text. One with an exponent, a space or a separator is a damaged input.
+- An input or a function's answer of the wrong type is an error in the cells that need it, and doesn't stop the row.
+- Every column is worked out once for each row, even if only a skipped branch mentions it. A function is never called with a blank.
+- A mention in a branch that can never be taken still makes a circle, and such a branch still has its types checked.
+- Bad names are reported alone. Otherwise each formula's first mistake is reported, unless it's a type's and the formula depends on a broken one. Only one circle is named at a time, and types aren't checked until there's none.
+- Two columns can't have names that differ only in case or outer spaces, and a function can't take a built-in one's name.
+- Text is compared exactly, and ordered by code point. Conditions can be equal or not, but have no order. `a < b < c` is refused.
+- A quotient has at least as many places as its dividend, and no trailing zeros beyond those.
+- Dates are in the years 0 to 9999. The library has no clock, so today's date is an input or one of the caller's functions.

@@ -1,2 +1,67 @@
 # Computed report columns
-A library for C++ that compiles users' column formulas, fills in rows with exact decimals, and traces each blank result to its cause.
+A library for C++ that compiles users' column formulas once, fills in rows with exact decimals, and traces each blank result to its cause. Your program keeps the database and the display.
+
+```cpp
+#include <iostream>
+#include "columns.hpp"
+using namespace columns;
+
+int main() {
+  Report report({{"price", Type::number}, {"cost", Type::number}},
+                {{"margin", "round(profit / price, 2)"}, {"profit", "price - cost"}});
+  size_t margin = *report.find("margin");
+
+  Row row = report.fill({Decimal{"80.00"}, Decimal{"60.10"}});
+  std::cout << std::get<Decimal>(row[margin]).digits << '\n';  // 0.25
+  std::cout << row.explain(margin).text;                       // Each part, with its value.
+
+  row = report.fill({Decimal{"80.00"}, Blank{}});
+  std::cout << row.why_blank(margin)->message << '\n';
+  // margin needs profit, which needs cost, which is missing
+}
+```
+`Report`'s constructor throws `Refused` if formulas have mistakes, with each one's column, position and message. Its third argument is your own functions. [columns.hpp](hosts/cpp/columns.hpp) is the whole interface, and [demo.cpp](hosts/cpp/demo.cpp) is a small reporting tool that uses it.
+
+## Building
+You need Stet, and gcc or clang with C++20. For your own program, put its files in place of demo.cpp. Ship out/columns.licenses.txt with it.
+```sh
+stet release columns.stet --lib c -o out
+cc -O2 -c out/columns_rt.c -o out/columns_rt.o
+c++ -std=c++20 -O2 -Iout -Ihosts/cpp hosts/cpp/demo.cpp hosts/cpp/columns.cpp \
+  out/columns_rt.o out/libcolumns.a -pthread -o out/demo
+out/demo
+out/demo late '[days overdue] > 30 and not paid'   # Adds a column.
+out/demo a 'b + 1' b 'a * 2'                       # a: the formulas go in a circle: a -> b -> a
+```
+test/hosts.sh builds and runs the C++ tests. A row of five formulas takes about 4 µs. Threads can share a `Report`. Give each 1 MiB of stack, or a deeply nested formula may throw `Stopped`.
+
+## Formulas
+A value is a number, text, a condition or a date, and is never converted to another type. A column's type comes from its formula.
+
+| Write | For |
+|-|-|
+| `price`, `[Unit Price]` | Another column. Names and keywords ignore case, and `]]` in brackets is `]` |
+| `12.50`, `"say ""hi"""`, `true`, `date(2027, 1, 6)` | A value |
+| `*` `/`, then `+` `-` | Arithmetic. A date plus or minus whole days is a date, and a date minus a date is days |
+| `=` `<>` `<` `<=` `>` `>=`, then `not`, `and`, `or` | Conditions. `==` and `!=` work too |
+| `if(condition, value, condition, value, …, otherwise)` | The first value whose condition holds. With no `otherwise`, the result may be missing |
+| `coalesce(a, b, …)`, `is_missing(a)` | The first value that isn't missing, and whether one is |
+| `round(x, places)`, `abs(x)`, `min(a, b, …)`, `max(a, b, …)` | The usual. `round` takes a half away from zero, and `places` may be negative |
+| `name(a, …)` | One of your functions |
+
+**Numbers.** `+`, `-` and `*` are exact, and keep trailing zeros. `/` keeps at least 28 significant digits, and rounds half to even, so `1 / 3 * 3` isn't quite 1. A number has at most 1,000 digits, and a formula nests at most 64 levels deep.
+
+**Blanks.** Whatever needs a blank is blank too. A blank is either *missing* (an input with no value, an `if` with no true condition, or a function with no answer) or an *error* (such as a damaged input, division by zero, or a function that threw). `coalesce` and `is_missing` pass an error on, so `coalesce(discount, 0)` doesn't turn an unreadable discount into 0.
+
+**Branches.** `if`, `and`, `or` and `coalesce` go from left to right, and don't work out what they don't need.
+
+## What's proved, and what's tested
+Proved:
+- `+`, `-` and `*` on two numbers give the exact answer, or none if that's over the limit on digits. Comparing two numbers is exact, and so is rounding one to zero or more places. The limit itself, division, and reading and writing a number's text are only tested.
+- An evaluation order has every column, each after those that it mentions, so there's none for a circle. Finding the mentions, and that a named circle is real, are only tested.
+- A blank input, a function's blank answer and a blank cell are each never read as a value. An input or an answer that's accepted has its declared type, and an operator's result has the type that the check gave it.
+- A cell has a cause exactly when it's blank. The cause's path follows what each cell recorded as its blank's source, to a cell with no source, and gives that cell's reason.
+
+Only tested: that a blank spreads through a formula and the right source is recorded, that a branch that isn't taken causes no error and no call, and that explanations match their cells. Thousands of random reports are compared with a plain model for those. Parsing, the rest of the type check, dates and the C++ layer are only tested too.
+
+Checked at run time: indexes, a row's size, column numbers, and that names and formulas are UTF-8. A failed check throws `Stopped`, and leaves the `Report` usable.
