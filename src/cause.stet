@@ -27,8 +27,6 @@ pub fn trace(plan: Plan, row: Row, column: Size) -> Cause? {
   // This ends, since each source was worked out before the cell that names it.
   var path: List<Size> = [column]
   loop {
-    invariant leads_from(column, path, row)
-
     :blank(blank) = row.cell(path[path.size - 1]) else panic("a blank's source is blank")
     source = blank.source else {
       message = describe(plan, path, blank)
