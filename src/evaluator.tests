@@ -43,6 +43,13 @@ test "arithmetic and the built-in functions" {
   expect run("max(date(2024, 2, 29), date(2024, 1, 1) + 60)") == "date(2024, 3, 1)"
 }
 
+test "a comparison sees a difference in any place" {
+  more = "1.{"0".repeat(each(0, 19, 20, 28, 998))}1"
+  expect run("1 < {more} and {more} > 1 and 1 <> {more} and -{more} < -1") == "true"
+  expect run("1 = {more} or 1 >= {more} or {more} <= 1") == "false"
+  expect run("max(1, {more})") == more and run("min({more}, 1)") == "1"
+}
+
 test "a missing value never counts as zero, or as false" {
   number = each(
     "gone + 1",

@@ -35,6 +35,12 @@ pub spec fn is_product(product: Number, a: Number, b: Number) -> Bool {
     and product.units.value() == a.units.value() * b.units.value()
 }
 
+// This is -1, 0 or 1, as `a` is less than, equal to or greater than `b`, to the last digit.
+pub spec fn exact_order(a: Number, b: Number) -> Int {
+  places = max(a.places, b.places)
+  (a.in_places(places) - b.in_places(places)).sign()
+}
+
 pub fn Number.whole(n: Int) -> Number { Number { units: Integer.from_int(n), places: 0 } }
 
 // Reads a number such as 12, -0.50 or +.5. Returns none for anything else, and for a number that's
@@ -146,8 +152,7 @@ pub fn Number.to_int(self) -> Int? {
 
 // Returns -1, 0 or 1, as this number is less than, equal to or greater than the other.
 pub fn Number.compare(self, other: Number) -> Int {
-  spec places = max(@places, other.places)
-  claim result == (@in_places(places) - other.in_places(places)).sign()
+  claim result == exact_order(self, other)
 
   if @places < other.places {
     shift(@units, other.places - @places).compare(other.units)

@@ -62,6 +62,11 @@ pub fn Operator.apply(self, left: Datum, right: Datum) -> Datum fails Fault {
     }
   }
 
+  // A comparison always has an answer, which goes by every digit.
+  claim if @level == :comparison {
+    succeeds and result == :boolean(holds(self, order_of(left, right)))
+  }
+
   match (self, left, right) {
     (:either, :boolean(a), :boolean(b)) => :boolean(a or b)
     (:both, :boolean(a), :boolean(b)) => :boolean(a and b)
@@ -83,9 +88,31 @@ pub fn Operator.apply(self, left: Datum, right: Datum) -> Datum fails Fault {
   }
 }
 
-// Returns a negative number, zero or a positive one. Text is in the order of its code points.
+// Whether a comparison holds of two values that are in this order.
+spec fn holds(comparison: Operator, order: Int) -> Bool {
+  match order {
+    -1 => comparison is :less | :at_most | :not_equal
+    0 => comparison is :equal | :at_most | :at_least
+    else => comparison is :greater | :at_least | :not_equal
+  }
+}
+
+// This is -1, 0 or 1, as `left` comes before `right`, is the same or comes after it.
+pub spec fn order_of(left: Datum, right: Datum) -> Int {
+  match (left, right) {
+    (:number(a), :number(b)) => number.exact_order(a, b)
+    (:text(a), :text(b)) => if a == b { 0 } else if a < b { -1 } else { 1 }
+    (:boolean(a), :boolean(b)) => if a == b { 0 } else if b { -1 } else { 1 }
+    (:date(a), :date(b)) => (time.epoch_day(a) - time.epoch_day(b)).sign()
+    else => 0
+  }
+}
+
+// Returns -1, 0 or 1. Text is in the order of its code points.
 pub fn compare(left: Datum, right: Datum) -> Int {
   require left.value_type() == right.value_type()
+
+  claim result == order_of(left, right)
 
   match (left, right) {
     (:number(a), :number(b)) => a.compare(b)
