@@ -50,6 +50,21 @@ test "a comparison sees a difference in any place" {
   expect run("max(1, {more})") == more and run("min({more}, 1)") == "1"
 }
 
+test "round sees every digit" {
+  nines = "9".repeat(each(1, 20, 40, 990))
+  expect run("round(0.4{nines}, 0)") == "0" and run("round(-14.{nines}, -1)") == "-10"
+  expect run("round(0.{nines}, 995)") == "0.{nines.pad_end(995, '0')}"
+}
+
+test "abs leaves a positive number alone" {
+  expect run("abs(2.50)") == "2.50" and run("abs(-2.50)") == "2.50" and run("abs(0)") == "0"
+}
+
+test "min and max look at every argument" {
+  others = "5, ".repeat(each(1..8))
+  expect run("min({others}4, 5)") == "4" and run("max({others}6)") == "6"
+}
+
 test "a missing value never counts as zero, or as false" {
   number = each(
     "gone + 1",

@@ -35,11 +35,48 @@ pub spec fn is_product(product: Number, a: Number, b: Number) -> Bool {
     and product.units.value() == a.units.value() * b.units.value()
 }
 
+// Whether a cell can hold `units` / 10^`places`.
+pub spec fn fits(units: Int, places: Int) -> Bool {
+  places <= 1000 and units.abs() < big.power(10, 1000)
+}
+
+pub spec fn sum_fits(a: Number, b: Number, sign: Int) -> Bool {
+  places = max(a.places, b.places)
+  fits(a.in_places(places) + sign * b.in_places(places), places)
+}
+
+pub spec fn product_fits(a: Number, b: Number) -> Bool {
+  fits(a.units.value() * b.units.value(), a.places + b.places)
+}
+
 // This is -1, 0 or 1, as `a` is less than, equal to or greater than `b`, to the last digit.
 pub spec fn exact_order(a: Number, b: Number) -> Int {
   places = max(a.places, b.places)
   (a.in_places(places) - b.in_places(places)).sign()
 }
+
+pub proof fn order_in_more_places(a: Number, b: Number, places: Int) {
+  require places >= a.places, places >= b.places
+
+  claim exact_order(a, b) == (a.in_places(places) - b.in_places(places)).sign()
+
+  least = max(a.places, b.places)
+  big.exponents_add(10, least - a.places, places - least)
+  big.exponents_add(10, least - b.places, places - least)
+  prove a.in_places(places) == a.in_places(least) * big.power(10, places - least)
+  prove b.in_places(places) == b.in_places(least) * big.power(10, places - least)
+}
+
+// The units of the nearest number that has `places` places, with a half going away from zero.
+pub spec fn Number.nearest_units(self, places: Int) -> Int {
+  if places >= @places { return @in_places(places) }
+
+  step = big.power(10, @places - places)
+  steps = (2 * @units.value().abs() + step) / (2 * step)
+  @units.value().sign() * steps * big.power(10, max(-places, 0))
+}
+
+pub spec fn Number.equals_int(self, n: Int) -> Bool { @units.value() == n * big.power(10, @places) }
 
 pub fn Number.whole(n: Int) -> Number { Number { units: Integer.from_int(n), places: 0 } }
 
@@ -73,6 +110,8 @@ pub Number is Shown {
 }
 
 pub fn Number.is_within_limit(self) -> Bool {
+  claim result == fits(@units.value(), @places)
+
   @places <= max_digits and @units.magnitude.compare(too_many_units.magnitude) < 0
 }
 
@@ -121,6 +160,7 @@ pub fn Number.rounded(self, places: Int) -> Number {
   require -max_digits <= places <= max_digits
 
   claim result.places == max(places, 0)
+  claim result.units.value() == @nearest_units(places)
   claim if places >= @places { result.units.value() == @in_places(places) }
   claim if 0 <= places < @places {
     big.is_rounded_quotient(
@@ -146,8 +186,22 @@ pub fn Number.rounded(self, places: Int) -> Number {
 
 // Returns none if the number has a fraction, or doesn't fit.
 pub fn Number.to_int(self) -> Int? {
+  claim if result is some(n) { @equals_int(n) }
+  claim every n: Int {
+    if @equals_int(n) { result == n }
+  }
+
   whole = @without_zeros_after(0)
+  prove every n: Int { @equals_int(n) == whole.equals_int(n) } by { same_int(self, whole, n) }
   if whole.places == 0 { whole.units.to_int() } else { none }
+}
+
+proof fn same_int(long: Number, short: Number, n: Int) {
+  require short.places <= long.places, short.in_places(long.places) == long.units.value()
+
+  claim long.equals_int(n) == short.equals_int(n)
+
+  big.exponents_add(10, short.places, long.places - short.places)
 }
 
 // Returns -1, 0 or 1, as this number is less than, equal to or greater than the other.
@@ -168,15 +222,41 @@ fn Number.whole_digits(self) -> Int { @units.magnitude.decimal().size - @places 
 
 // Drops the trailing zeros that come after the first `kept_places` places.
 fn Number.without_zeros_after(self, kept_places: Size) -> Number {
+  claim min(kept_places, @places) <= result.places <= @places
+  claim result.in_places(@places) == @units.value()
+  claim result.places <= kept_places or result.units.value() % 10 != 0
+
   if @places <= kept_places { return self }
   if @units.is_zero() { return Number { units: @units, places: kept_places } }
 
   digits = @units.magnitude.decimal()
   zeros = min(digits.size - digits.trim_chars("0").size, @places - kept_places)
+  prove every at in digits.size - zeros..digits.size { digits[at] == '0' }
+  prove zeros < digits.size
+  prove zeros == @places - kept_places or digits[digits.size - zeros - 1] != '0'
+  spec rest = without_last_digits(@units.magnitude.value(), zeros)
+  proof zeros_divide(@units.magnitude.value(), zeros)
   if zeros == 0 { return self }
 
   units = @units.div_rounded(power_of_ten(zeros), :down) else panic("a power of ten isn't zero")
+  prove units.value().abs() == rest
   Number { units, places: @places - zeros }
+}
+
+spec fn without_last_digits(n: Int, count: Int) -> Int {
+  if count <= 0 { n } else { without_last_digits(n / 10, count - 1) }
+}
+
+// A number that's written with zeros at its end is a multiple of that power of ten.
+proof fn zeros_divide(n: Int, zeros: Int) {
+  require n > 0, 0 <= zeros < decimal(n).size
+  require every at in decimal(n).size - zeros..decimal(n).size { decimal(n)[at] == '0' }
+  decreases zeros
+
+  claim n == without_last_digits(n, zeros) * big.power(10, zeros)
+  claim without_last_digits(n, zeros) % 10 == decimal(n)[decimal(n).size - zeros - 1] - '0'
+
+  if zeros > 0 { zeros_divide(n / 10, zeros - 1) }
 }
 
 // Appends zeros to a whole number.

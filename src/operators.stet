@@ -55,10 +55,19 @@ pub fn Operator.apply(self, left: Datum, right: Datum) -> Datum fails Fault {
 
   claim if left is :number(a) and right is :number(b) {
     match self {
-      :add => succeeds == a.plus(b).is_within_limit()
-      :subtract => succeeds == a.minus(b).is_within_limit()
-      :multiply => succeeds == a.times(b).is_within_limit()
+      :add => succeeds == number.sum_fits(a, b, 1)
+      :subtract => succeeds == number.sum_fits(a, b, -1)
+      :multiply => succeeds == number.product_fits(a, b)
       else => true
+    }
+  }
+
+  // An operator's blank is an error, which `coalesce` can't hide.
+  claim if fails fault {
+    fault.reason == match (self, left, right) {
+      (_, :date(_), _) | (_, _, :date(_)) => :bad_argument
+      (:divide, _, :number(divisor)) if divisor.units.value() == 0 => :division_by_zero
+      else => :too_many_digits
     }
   }
 
@@ -105,6 +114,19 @@ pub spec fn order_of(left: Datum, right: Datum) -> Int {
     (:boolean(a), :boolean(b)) => if a == b { 0 } else if b { -1 } else { 1 }
     (:date(a), :date(b)) => (time.epoch_day(a) - time.epoch_day(b)).sign()
     else => 0
+  }
+}
+
+pub proof fn order_is_transitive(a: Datum, b: Datum, c: Datum) {
+  claim if order_of(a, b) == order_of(b, c) and order_of(a, b) != 0 {
+    order_of(a, c) == order_of(a, b)
+  }
+
+  if (a, b, c) is (:number(x), :number(y), :number(z)) {
+    places = max(x.places, max(y.places, z.places))
+    number.order_in_more_places(x, y, places)
+    number.order_in_more_places(y, z, places)
+    number.order_in_more_places(x, z, places)
   }
 }
 
