@@ -1,9 +1,10 @@
 // Works out one formula for one row.
 //
 // A blank travels as a failure, so whatever needs its value stops there. Only `unless_missing`
-// turns one into something else.
+// turns one into something else. Each method claims that it does what meaning.stet says.
 
 import ./builtins
+import ./meaning { Event, Run, World }
 import ./operators { Operator }
 import ./syntax { Expr, Span }
 import ./value { Datum, Fault }
@@ -18,26 +19,67 @@ pub type Outcome = known(Datum) | blank(Blank)
 pub type Ask = fn(Size, [Datum]) -> Datum fails Fault
 
 // A cell is none until it's been worked out. If there are `parts`, they collect the outcome of each
-// part of the formula that's worked out. No two parts have the same span.
-pub data Evaluator { cells: [Outcome?], parts: Map<Span, Outcome>? = none }
+// part of the formula that's worked out. No two parts have the same span. `events` is for proofs.
+pub type Evaluator {
+  pub readonly cells: [Outcome?],
+  pub parts: Map<Span, Outcome>?,
+  pub readonly events: ProofOnly<List<Event>>,
+}
+  claim every method { @cells == old @cells and (old @events).is_prefix_of(@events) }
+
+pub fn Evaluator.new(cells: [Outcome?], take parts: Map<Span, Outcome>? = none) -> Evaluator {
+  Evaluator { cells, parts, events: proof_only([]) }
+}
+
+// Whether the world has these cells, and the answers that have been given so far.
+spec fn Evaluator.is_in(self, world: World) -> Bool {
+  world.cells == @cells and @events.is_prefix_of(world.history)
+}
+
+// Whether the run has this outcome, and just the events that there have been.
+spec fn Evaluator.ends(self, run: Run, outcome: Outcome) -> Bool {
+  run.outcome == outcome and run.events == @events
+}
 
 // The formula has to have passed the type check.
 pub fn Evaluator.outcome(edit self, expr: Expr, ask: Ask) -> Outcome {
+  // Whatever the caller's functions answer, the outcome, the parts that are worked out and the
+  // calls that are made are just those that the formula means.
+  claim every world: World {
+    if @is_in(world) { @ends(meaning.meaning(expr, world, old @events), result) }
+  }
+
   :known(@evaluate(expr, ask) catch blank { return :blank(blank) })
 }
 
 // allow(may-not-terminate): Each call is on an operand, and the parser limits a tree's depth.
 fn Evaluator.evaluate(edit self, expr: Expr, ask: Ask) -> Datum fails Blank {
+  claim every world: World {
+    if @is_in(world) {
+      run = meaning.meaning(expr, world, old @events)
+      if succeeds { @ends(run, :known(result)) } else { fails blank and @ends(run, :blank(blank)) }
+    }
+  }
+
   datum = @compute(expr, ask) catch blank {
+    @events = proof_only(@events + [:finished(expr.span, :blank(blank))])
     if edit @parts is some(parts) { parts[expr.span] = :blank(blank) }
     fail blank
   }
 
+  @events = proof_only(@events + [:finished(expr.span, :known(datum))])
   if edit @parts is some(parts) { parts[expr.span] = :known(datum) }
   datum
 }
 
 fn Evaluator.compute(edit self, expr: Expr, ask: Ask) -> Datum fails Blank {
+  claim every world: World {
+    if @is_in(world) {
+      run = meaning.meaning_of_form(expr, world, old @events)
+      if succeeds { @ends(run, :known(result)) } else { fails blank and @ends(run, :blank(blank)) }
+    }
+  }
+
   match expr.form {
     :literal(datum) => datum
     :column(column) => @read_cell(column, expr.span)
@@ -53,14 +95,48 @@ fn Evaluator.compute(edit self, expr: Expr, ask: Ask) -> Datum fails Blank {
     }
     :call(function) => {
       arguments = @evaluate_all(expr.operands, ask)
-      ask(function, arguments) catch fault { fail Blank { fault, span: expr.span } }
+      @call(function, arguments, ask) catch fault { fail Blank { fault, span: expr.span } }
     }
   }
 }
 
+// The only way to the caller's functions, so that each call is among the events.
+fn Evaluator.call(edit self, function: Size, arguments: [Datum], ask: Ask) -> Datum fails Fault {
+  datum = ask(function, arguments) catch fault {
+    @events = proof_only(@events + [:called(function, arguments, :declined(fault))])
+    fail fault
+  }
+
+  @events = proof_only(@events + [:called(function, arguments, :answered(datum))])
+  datum
+}
+
 fn Evaluator.evaluate_all(edit self, operands: [Expr], ask: Ask) -> List<Datum> fails Blank {
+  claim every world: World {
+    if @is_in(world) {
+      given = meaning.arguments(operands, 0, [], world, old @events)
+      given.events == @events
+        and if succeeds {
+          given.blank is none and given.values == result
+        } else {
+          fails blank and given.blank == blank
+        }
+    }
+  }
+
   var values = List<Datum>()
-  for operand in operands { values.push(@evaluate(operand, ask)) }
+  for at, operand in operands {
+    invariant @cells == old @cells and (old @events).is_prefix_of(@events)
+    invariant every world: World {
+      if @is_in(world) {
+        meaning.arguments(operands, 0, [], world, old @events)
+          == meaning.arguments(operands, at, values, world, @events)
+      }
+    }
+
+    values.push(@evaluate(operand, ask))
+  }
+
   values
 }
 
@@ -82,8 +158,39 @@ fn Evaluator.read_cell(self, column: Size, span: Span) -> Datum fails Blank {
 
 fn Evaluator.chain(edit self, operators: [Operator], operands: [Expr], ask: Ask) -> Datum
     fails Blank {
+  claim not operands.is_empty()
+  claim every world: World {
+    if @is_in(world) {
+      run = meaning.chain(
+        operators,
+        operands,
+        0,
+        world,
+        meaning.meaning(operands[0], world, old @events),
+      )
+      if succeeds { @ends(run, :known(result)) } else { fails blank and @ends(run, :blank(blank)) }
+    }
+  }
+
   var left = @evaluate(operands[0], ask)
   for index, operator in operators {
+    invariant @cells == old @cells and (old @events).is_prefix_of(@events)
+    invariant every world: World {
+      if @is_in(world) {
+        meaning.chain(
+          operators,
+          operands,
+          0,
+          world,
+          meaning.meaning(operands[0], world, old @events),
+        )
+          == meaning.chain(operators, operands, index, world, Run {
+            outcome: :known(left),
+            events: @events,
+          })
+      }
+    }
+
     if (operator, left) is (:either, :boolean(true)) | (:both, :boolean(false)) { break }
 
     right = @evaluate(operands[index + 1], ask)
@@ -98,17 +205,51 @@ fn Evaluator.chain(edit self, operators: [Operator], operands: [Expr], ask: Ask)
 
 // The operands are conditions with their values, and then perhaps one for when none holds.
 fn Evaluator.choose(edit self, expr: Expr, ask: Ask) -> Datum fails Blank {
-  for part in expr.operands.chunks(2) {
-    [condition, branch] = part else return @evaluate(part[0], ask)
-    if @evaluate(condition, ask).as_boolean() { return @evaluate(branch, ask) }
+  claim every world: World {
+    if @is_in(world) {
+      run = meaning.choice(expr.operands, 0, expr.span, world, old @events)
+      if succeeds { @ends(run, :known(result)) } else { fails blank and @ends(run, :blank(blank)) }
+    }
+  }
+
+  var at = 0
+  while at < expr.operands.size {
+    invariant at >= 0
+    invariant @cells == old @cells and (old @events).is_prefix_of(@events)
+    invariant every world: World {
+      if @is_in(world) {
+        meaning.choice(expr.operands, 0, expr.span, world, old @events)
+          == meaning.choice(expr.operands, at, expr.span, world, @events)
+      }
+    }
+
+    first = @evaluate(expr.operands[at], ask)
+    if at == expr.operands.size - 1 { return first }
+    if first.as_boolean() { return @evaluate(expr.operands[at + 1], ask) }
+    at += 2
   }
 
   fail Blank { fault: Fault { reason: :no_condition_held }, span: expr.span }
 }
 
 fn Evaluator.coalesce(edit self, operands: [Expr], ask: Ask) -> Datum fails Blank {
+  claim every world: World {
+    if @is_in(world) {
+      run = meaning.coalesce(operands, 0, world, old @events)
+      if succeeds { @ends(run, :known(result)) } else { fails blank and @ends(run, :blank(blank)) }
+    }
+  }
+
   last = operands.size - 1
-  for operand in operands[..last] {
+  for at, operand in operands[..last] {
+    invariant @cells == old @cells and (old @events).is_prefix_of(@events)
+    invariant every world: World {
+      if @is_in(world) {
+        meaning.coalesce(operands, 0, world, old @events)
+          == meaning.coalesce(operands, at, world, @events)
+      }
+    }
+
     if @unless_missing(operand, ask) is some(datum) { return datum }
   }
 
@@ -118,6 +259,21 @@ fn Evaluator.coalesce(edit self, operands: [Expr], ask: Ask) -> Datum fails Blan
 // Returns none for a missing value. An error stays an error, or `coalesce(discount, 0)` would turn
 // an unreadable discount into zero.
 fn Evaluator.unless_missing(edit self, expr: Expr, ask: Ask) -> Datum? fails Blank {
+  claim every world: World {
+    if @is_in(world) {
+      run = meaning.meaning(expr, world, old @events)
+      if succeeds {
+        if result is some(datum) {
+          @ends(run, :known(datum))
+        } else {
+          run.events == @events and meaning.is_missing(run.outcome)
+        }
+      } else {
+        fails blank and @ends(run, :blank(blank)) and not meaning.is_missing(run.outcome)
+      }
+    }
+  }
+
   @evaluate(expr, ask) catch blank {
     if not blank.fault.reason.is_missing { fail blank }
     return none

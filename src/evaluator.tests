@@ -21,7 +21,7 @@ fn run(formula: Str) -> Text {
   _ = Scope { column_types, functions }.type_of(tree)
 
   cells = [blank_cell(:missing_input), blank_cell(:missing_input), blank_cell(:bad_input)]
-  var evaluator = Evaluator { cells }, was_called = false
+  var evaluator = Evaluator(cells), was_called = false
   outcome = evaluator.outcome(tree, (_, arguments) => {
     was_called = true
     arguments[0]
@@ -101,6 +101,11 @@ test "a formula can stand in for a missing value, and not for an error" {
   expect run("coalesce(gone, if(false, 1))") == "no_condition_held at if(false, 1)"
   expect run("coalesce(bad, 0)") == "bad_input at bad"
   expect run("is_missing(1 / 0)") == "division_by_zero at 1 / 0"
+}
+
+test "no kind of error is taken for a missing value" {
+  error = each("bad", "1 / 0", "round(1, 1000)", "round(1, 0.5)", "{"9".repeat(1000)} + 1")
+  expect run("coalesce({error}, 0)") == run(error) and run("is_missing({error})") == run(error)
 }
 
 test "an error points at the part that has no answer" {

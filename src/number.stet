@@ -133,7 +133,11 @@ pub fn Number.minus(self, other: Number) -> Number {
   @plus(other.negated())
 }
 
-pub fn Number.negated(self) -> Number { Number { units: @units.neg(), places: @places } }
+pub fn Number.negated(self) -> Number {
+  claim result.places == @places and result.units.value() == -@units.value()
+
+  Number { units: @units.neg(), places: @places }
+}
 
 pub fn Number.abs(self) -> Number { Number { units: @units.abs(), places: @places } }
 

@@ -71,6 +71,10 @@ pub fn Operator.apply(self, left: Datum, right: Datum) -> Datum fails Fault {
     }
   }
 
+  claim if left is :boolean(a) and right is :boolean(b) and self is :either | :both {
+    succeeds and result == :boolean(if self == :either { a or b } else { a and b })
+  }
+
   // A comparison always has an answer, which goes by every digit.
   claim if @level == :comparison {
     succeeds and result == :boolean(holds(self, order_of(left, right)))

@@ -22,7 +22,7 @@ pub fn fill(plan: Plan, inputs: [Value], call: fn(Size, [Value]) -> Answer) -> R
 
   var calls = List<Call>()
   for column in plan.order {
-    var evaluator = Evaluator { cells }
+    var evaluator = Evaluator(cells)
     outcome = evaluator.outcome(plan.formula(column).tree, (function, arguments) => {
       answer = call(function, arguments.map(argument => Value.of(argument)))
       calls.push(Call { column, answer })
@@ -37,7 +37,7 @@ pub fn fill(plan: Plan, inputs: [Value], call: fn(Size, [Value]) -> Answer) -> R
 
 // Works out a cell's formula again, and returns the outcome of each part that it reaches.
 pub fn Row.replay(self, plan: Plan, column: Size) -> Map<Span, Outcome> {
-  var evaluator = Evaluator { cells: @cells, parts: Map() }
+  var evaluator = Evaluator(@cells, parts: Map())
   var next = @calls.find_where(call => call.column == column) else @calls.size
   _ = evaluator.outcome(plan.formula(column).tree, (function, _) => {
     next += 1
