@@ -134,7 +134,7 @@ pub spec fn chain(
   chain(operators, operands, at + 1, world, both)
 }
 
-spec fn operated(operator: Operator, a: Datum, b: Datum, span: Span) -> Outcome {
+pub spec fn operated(operator: Operator, a: Datum, b: Datum, span: Span) -> Outcome {
   if operator.result_type(a.value_type(), b.value_type()) is none { return nonsense() }
   :known(operator.apply(a, b) catch fault { return began(fault, span) })
 }
