@@ -1,7 +1,7 @@
 // The harm that no formula may do. These are worded without looking at the rules in
 // src/meaning.stet, and proved from them.
 
-part proofs/spreading
+part proofs/skipping, proofs/spreading
 
 import ./src/evaluator { Outcome }
 import ./src/meaning { Event, Run, World }
@@ -28,6 +28,58 @@ pub proof fn no_blank_becomes_a_value(formula: Expr, world: World) {
   claim if run.events.any(event => event is :finished(_, :blank(_))) { run.outcome is :blank(_) }
 
   spreads(:any_blank, formula, world, [])
+}
+
+// A branch that isn't taken can be swapped for any other, however deep in a formula it is, and the
+// outcome and the calls stay the same. So nothing in it can cause an error or a call.
+pub proof fn skipped_branches_do_nothing(formula: Expr, other: Expr, world: World) {
+  require differs_only_where_skipped(formula, other, world)
+
+  claim meaning.meaning(formula, world, []) == meaning.meaning(other, world, [])
+
+  ignores_skipped(formula, other, world, [])
+}
+
+spec fn differs_only_where_skipped(expr: Expr, other: Expr, world: World) -> Bool {
+  identical(expr.form, other.form)
+    and expr.span == other.span
+    and expr.operands.size == other.operands.size
+    and every at in 0..expr.operands.size {
+      is_skipped(expr, at, world)
+        or differs_only_where_skipped(expr.operands[at], other.operands[at], world)
+    }
+}
+
+// Whether this row's values rule out the operand `at`.
+spec fn is_skipped(expr: Expr, at: Int, world: World) -> Bool {
+  require 0 <= at < expr.operands.size
+
+  operands = expr.operands
+  match expr.form {
+    :builtin(:choice) => (at % 2 == 1 and always(false, operands[at - 1], world))
+      or any earlier in 0..at - 1 { earlier % 2 == 0 and always(true, operands[earlier], world) }
+    :builtin(:coalesce) => any earlier in 0..at { always_has_value(operands[earlier], world) }
+    :chain(operators) if operators.all(operator => operator == :either) => any earlier in 0..at {
+      always(true, operands[earlier], world)
+    }
+    :chain(operators) if operators.all(operator => operator == :both) => any earlier in 0..at {
+      always(false, operands[earlier], world)
+    }
+    else => false
+  }
+}
+
+// Whether the condition comes out this way, whatever was called before it.
+spec fn always(truth: Bool, condition: Expr, world: World) -> Bool {
+  every before: Run {
+    meaning.meaning(condition, world, before.events).outcome == :known(:boolean(truth))
+  }
+}
+
+spec fn always_has_value(expr: Expr, world: World) -> Bool {
+  every before: Run {
+    meaning.meaning(expr, world, before.events).outcome is :known(_)
+  }
 }
 
 spec fn is_error(outcome: Outcome) -> Bool {

@@ -136,6 +136,7 @@ pub spec fn chain(
 
 pub spec fn operated(operator: Operator, a: Datum, b: Datum, span: Span) -> Outcome {
   if operator.result_type(a.value_type(), b.value_type()) is none { return nonsense() }
+  if operator is :either | :both { return :known(b) }  // The left side didn't settle it.
   :known(operator.apply(a, b) catch fault { return began(fault, span) })
 }
 

@@ -1,0 +1,151 @@
+// Proves that a skipped branch makes no difference, by following each function in meaning.stet.
+
+part of proved
+
+proof fn ignores_skipped(expr: Expr, other: Expr, world: World, past: [Event]) {
+  require differs_only_where_skipped(expr, other, world)
+
+  claim meaning.meaning(expr, world, past) == meaning.meaning(other, world, past)
+
+  if not expr.operands.is_empty() {
+    ignores_skipped(expr.operands[0], other.operands[0], world, past)
+    if expr.form is :chain(operators) {
+      holds_after(expr.operands[0], world, past)
+      chain_ignores_skipped(
+        expr,
+        other,
+        operators,
+        0,
+        world,
+        meaning.meaning(expr.operands[0], world, past),
+      )
+    }
+  }
+
+  if expr.form is :builtin(:choice) {
+    choice_ignores_skipped(expr, other, 0, world, past)
+  } else if expr.form is :builtin(:coalesce) {
+    coalesce_ignores_skipped(expr, other, 0, world, past)
+  } else if expr.form is :builtin(_) | :call(_) {
+    arguments_are_the_same(expr, other, 0, [], world, past)
+  }
+
+  prove meaning.meaning_of_form(expr, world, past) == meaning.meaning_of_form(other, world, past)
+}
+
+// What always holds also holds after these events.
+proof fn holds_after(expr: Expr, world: World, past: [Event]) {
+  spec outcome = meaning.meaning(expr, world, past).outcome
+  claim if always(true, expr, world) { outcome == :known(:boolean(true)) }
+  claim if always(false, expr, world) { outcome == :known(:boolean(false)) }
+  claim if always_has_value(expr, world) { outcome is :known(_) }
+
+  before = Run { outcome, events: past }
+  prove meaning.meaning(expr, world, before.events).outcome == outcome
+}
+
+proof fn chain_ignores_skipped(
+  expr: Expr,
+  other: Expr,
+  operators: [Operator],
+  at: Int,
+  world: World,
+  left: Run,
+) {
+  require differs_only_where_skipped(expr, other, world),
+    expr.form is :chain(own) and own == operators,
+    0 <= at
+  require if at + 1 < expr.operands.size
+      and at < operators.size
+      and is_skipped(expr, at + 1, world) {
+    left.outcome is :blank(_) or left.outcome == :known(:boolean(operators[at] == :either))
+  }
+
+  claim meaning.chain(operators, expr.operands, at, world, left)
+    == meaning.chain(operators, other.operands, at, world, left)
+
+  operands = expr.operands
+  if at < operators.size
+      and at + 1 < operands.size
+      and left.outcome is :known(a)
+      and not is_skipped(expr, at + 1, world) {
+    ignores_skipped(operands[at + 1], other.operands[at + 1], world, left.events)
+    holds_after(operands[at + 1], world, left.events)
+    prove not is_skipped(expr, 0, world)
+    prove operands[0].span == other.operands[0].span
+      and operands[at + 1].span == other.operands[at + 1].span
+    right = meaning.meaning(operands[at + 1], world, left.events)
+    if right.outcome is :known(b) {
+      span = Span { start: operands[0].span.start, end: operands[at + 1].span.end }
+      both = Run { outcome: meaning.operated(operators[at], a, b, span), events: right.events }
+      chain_ignores_skipped(expr, other, operators, at + 1, world, both)
+    }
+  }
+}
+
+proof fn choice_ignores_skipped(expr: Expr, other: Expr, at: Int, world: World, past: [Event]) {
+  require differs_only_where_skipped(expr, other, world),
+    expr.form is :builtin(:choice),
+    0 <= at,
+    at % 2 == 0
+  require every earlier in 0..min(at, expr.operands.size) {
+    earlier % 2 == 1 or not always(true, expr.operands[earlier], world)
+  }
+
+  claim meaning.choice(expr.operands, at, expr.span, world, past)
+    == meaning.choice(other.operands, at, expr.span, world, past)
+
+  operands = expr.operands
+  if at < operands.size {
+    ignores_skipped(operands[at], other.operands[at], world, past)
+    holds_after(operands[at], world, past)
+    first = meaning.meaning(operands[at], world, past)
+    if at + 1 < operands.size {
+      if first.outcome is :known(:boolean(true)) {
+        ignores_skipped(operands[at + 1], other.operands[at + 1], world, first.events)
+      } else {
+        choice_ignores_skipped(expr, other, at + 2, world, first.events)
+      }
+    }
+  }
+}
+
+proof fn coalesce_ignores_skipped(expr: Expr, other: Expr, at: Int, world: World, past: [Event]) {
+  require differs_only_where_skipped(expr, other, world), expr.form is :builtin(:coalesce), 0 <= at
+  require at >= expr.operands.size or not is_skipped(expr, at, world)
+
+  claim meaning.coalesce(expr.operands, at, world, past)
+    == meaning.coalesce(other.operands, at, world, past)
+
+  if at < expr.operands.size {
+    ignores_skipped(expr.operands[at], other.operands[at], world, past)
+    holds_after(expr.operands[at], world, past)
+    first = meaning.meaning(expr.operands[at], world, past)
+    if first.outcome is :blank(_) {
+      coalesce_ignores_skipped(expr, other, at + 1, world, first.events)
+    }
+  }
+}
+
+proof fn arguments_are_the_same(
+  expr: Expr,
+  other: Expr,
+  at: Int,
+  values: [Datum],
+  world: World,
+  past: [Event],
+) {
+  require differs_only_where_skipped(expr, other, world),
+    expr.form is not (:chain(_) | :builtin(:choice | :coalesce))
+
+  claim meaning.arguments(expr.operands, at, values, world, past)
+    == meaning.arguments(other.operands, at, values, world, past)
+
+  if 0 <= at < expr.operands.size {
+    ignores_skipped(expr.operands[at], other.operands[at], world, past)
+    next = meaning.meaning(expr.operands[at], world, past)
+    if next.outcome is :known(datum) {
+      arguments_are_the_same(expr, other, at + 1, values + [datum], world, next.events)
+    }
+  }
+}
