@@ -6,8 +6,19 @@ import ./operators
 import ./syntax { Builtin }
 import ./value { Datum, Fault }
 
-// The arguments have to have passed the type check.
+// The type check only lets these through.
+pub fn takes(builtin: Builtin, arguments: [Datum]) -> Bool {
+  match (builtin, arguments) {
+    (:abs, [:number(_)]) | (:round, [:number(_), :number(_)]) => true
+    (:date, [:number(_), :number(_), :number(_)]) => true
+    (:min | :max, [first, ..]) => arguments.all(other => other.value_type() == first.value_type())
+    else => false
+  }
+}
+
 pub fn apply(builtin: Builtin, arguments: [Datum]) -> Datum fails Fault {
+  require takes(builtin, arguments)
+
   // Each of their blanks is an error, which `coalesce` can't hide.
   claim if fails fault { fault.reason is :bad_argument | :too_many_digits }
 
@@ -50,6 +61,15 @@ pub fn apply(builtin: Builtin, arguments: [Datum]) -> Datum fails Fault {
     every other in arguments { operators.order_of(other, result) <= 0 }
   }
 
+  // `date` gives the day that it names, and never a nearby one.
+  claim if builtin == :date and succeeds {
+    result is :date(date)
+      and arguments is [:number(year), :number(month), :number(day)]
+      and year.equals_int(date.year)
+      and month.equals_int(date.month)
+      and day.equals_int(date.day)
+  }
+
   match builtin {
     :abs => :number(arguments[0].as_number().abs())
     :round => round(arguments[0].as_number(), arguments[1].as_number())
@@ -74,8 +94,8 @@ fn round(exact: Number, places: Number) -> Datum fails Fault {
 
 // The first of the least values if `direction` is -1, or of the greatest if it's 1.
 fn extreme(values: [Datum], direction: Int) -> Datum {
-  require not values.is_empty()
   proved require direction == 1 or direction == -1
+  proved require not values.is_empty()
 
   claim values.has(result)
   claim every other in values { operators.order_of(other, result) != direction }

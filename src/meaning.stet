@@ -60,7 +60,7 @@ pub spec fn meaning_of_form(expr: Expr, world: World, past: [Event]) -> Run {
 }
 
 spec fn applied(builtin: Builtin, values: [Datum], span: Span) -> Outcome {
-  if values.size > 1 << 48 { return nonsense() }
+  if values.size > Size.max_items() or not builtins.takes(builtin, values) { return nonsense() }
   :known(builtins.apply(builtin, values) catch fault { return began(fault, span) })
 }
 

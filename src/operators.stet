@@ -71,6 +71,18 @@ pub fn Operator.apply(self, left: Datum, right: Datum) -> Datum fails Fault {
     }
   }
 
+  // Dates are counted in whole days.
+  claim if succeeds and self is :add | :subtract {
+    sign = if self == :add { 1 } else { -1 }
+    match (left, right, result) {
+      (:date(from), :number(days), :date(to)) | (:number(days), :date(from), :date(to)) =>
+        days.equals_int(sign * (time.epoch_day(to) - time.epoch_day(from)))
+      (:date(to), :date(from), :number(days)) =>
+        days.equals_int(time.epoch_day(to) - time.epoch_day(from))
+      else => true
+    }
+  }
+
   claim if left is :boolean(a) and right is :boolean(b) and self is :either | :both {
     succeeds and result == :boolean(if self == :either { a or b } else { a and b })
   }
