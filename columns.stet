@@ -15,6 +15,8 @@ pub type Report { plan: Plan }
 // Checks and orders the formulas, or says what's wrong with them.
 export fn Report.compile(inputs: [Input], formulas: [Formula], functions: [Function]) -> Report
     fails Refusal {
+  claim if succeeds { result.plan.is_compiled_from(inputs, formulas) }
+
   Report { plan: plan.compile(inputs, formulas, functions) }
 }
 
@@ -25,7 +27,12 @@ export fn Report.columns(self) -> [Column] { @plan.columns }
 export fn Report.find(self, name: Str) -> Size? { @plan.find(name) }
 
 // The computed columns, in the order in which they're worked out.
-export fn Report.order(self) -> [Size] { @plan.order }
+export fn Report.order(self) -> [Size] {
+  // Each formula is there once, after every formula that it mentions.
+  claim plan.is_evaluation_order(result, @plan.input_count, @plan.formulas)
+
+  @plan.order
+}
 
 // Works out a row's computed columns. `call` is given the position of one of the caller's
 // functions, and arguments of the types that it declared, none of which is blank.

@@ -15,6 +15,10 @@ pub fn evaluation_order(count: Size, mentions: [Mention]) -> List<Size> fails Ci
   }
 
   claim if succeeds {
+    result.all_distinct(column => column) and result.all(column => column < count)
+  }
+
+  claim if succeeds {
     every mention in mentions {
       every at in 0..result.size {
         if result[at] == mention.column { result[..at].has(mention.other) }
@@ -28,5 +32,7 @@ pub fn evaluation_order(count: Size, mentions: [Mention]) -> List<Size> fails Ci
     fail Circle { columns: cycle.nodes.map(node => Size(node)) }
   }
 
-  order.map(node => Size(node))
+  columns = order.map(node => Size(node))
+  proof pigeonhole(range_list(0, count), column => column, columns)
+  columns
 }

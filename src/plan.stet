@@ -34,38 +34,55 @@ pub type Plan {
   pub readonly input_count: Size,
   pub readonly functions: List<Function>,
   pub readonly order: List<Size>,
-  formulas: List<Compiled>,
+  pub readonly formulas: List<Compiled>,
   names: Names,
+}
+  claim @columns.size == @input_count + @formulas.size
+  claim is_evaluation_order(@order, @input_count, @formulas)
+
+// Whether this has each formula's column once, after every formula that it mentions.
+pub spec fn is_evaluation_order(columns: [Size], input_count: Size, formulas: [Compiled]) -> Bool {
+  (every column in input_count..input_count + formulas.size { columns.has(column) })
+    and columns.all_distinct(column => column)
+    and every at, column in columns {
+      formulas.get(column - input_count) is some(formula) and every other: Size {
+        if formula.tree.mentions(other) { other < input_count or columns[..at].has(other) }
+      }
+    }
 }
 
 pub fn Plan.formula(self, column: Size) -> read Compiled { @formulas[column - @input_count] }
 
 pub fn Plan.find(self, name: Str) -> Size? { try @names.columns.get(parser.key(name)) }
 
+// Whether the plan has just these formulas, so that its order is an order of those.
+pub spec fn Plan.is_compiled_from(self, inputs: [Input], formulas: [Formula]) -> Bool {
+  @input_count == inputs.size
+    and @formulas.size == formulas.size
+    and every index, formula in formulas {
+      @formulas[index].text == formula.text and is_parse_of(@formulas[index].tree, formula, @names)
+    }
+}
+
 // Finds the first mistake in each formula. One that depends on a broken formula isn't blamed too.
 pub fn compile(inputs: [Input], formulas: [Formula], functions: [Function]) -> Plan fails Refusal {
+  claim if succeeds { result.is_compiled_from(inputs, formulas) }
+
   column_names = inputs.map(input => input.name) + formulas.map(formula => formula.name)
   names = index_names(column_names, functions)
 
   // These have an item for each column. An input has no tree, and nor does a broken formula.
-  var trees: List<Expr?> = List.filled(column_names.size, none)
+  var problems = List<Problem>()
+  trees = parse_all(inputs.size, formulas, names, edit problems)
   var types: List<Type?> = inputs.map(input => some(input.value_type))
   types.grow_by(formulas.size, none)
 
-  var problems = List<Problem>()
-  for index, formula in formulas {
-    trees[inputs.size + index] = parser.parse(formula.text, names) catch mistake {
-      problems.push(problem_in(formula.name, mistake))
-      continue
-    }
-  }
-
-  sorted = order.evaluation_order(trees.size, mentions_in(trees)) catch circle {
+  computed = order_formulas(inputs.size, trees) catch circle {
     problems.push(circle_problem(circle, column_names, trees))
     fail Refusal { problems }
   }
 
-  for column in sorted {
+  for column in computed {
     tree = trees[column] else continue
     if not can_be_typed(tree, types) { continue }
 
@@ -80,20 +97,88 @@ pub fn compile(inputs: [Input], formulas: [Formula], functions: [Function]) -> P
   if not problems.is_empty() { fail Refusal { problems } }
 
   Plan {
-    columns: List.filled_by(types.size, column => Column {
+    columns: List.filled_by(column_names.size, column => Column {
       name: column_names[column],
       value_type: types[column] else panic("only a problem leaves a column without a type"),
     }),
     input_count: inputs.size,
     functions,
-    order: sorted.filter(column => column >= inputs.size),
-    formulas: List.filled_by(formulas.size, index => Compiled {
-      text: formulas[index].text,
-      tree: trees[inputs.size + index].take()
-        else panic("only a problem leaves a formula unparsed"),
-    }),
+    order: computed,
+    formulas: with_trees(formulas, inputs.size, trees),
     names,
   }
+}
+
+spec fn is_parse_of(tree: Expr, formula: Formula, names: Names) -> Bool {
+  parser.parse(formula.text, names) returns parsed and identical(parsed, tree)
+}
+
+fn parse_all(
+  input_count: Size,
+  formulas: [Formula],
+  names: Names,
+  edit problems: List<Problem>,
+) -> List<Expr?> {
+  claim result.size == input_count + formulas.size
+  claim every column, parsed in result {
+    if parsed is some(tree) {
+      column >= input_count and is_parse_of(tree, formulas[column - input_count], names)
+    }
+  }
+
+  var trees: List<Expr?> = List.filled(input_count + formulas.size, none)
+  for index, formula in formulas {
+    trees[input_count + index] = parser.parse(formula.text, names) catch mistake {
+      problems.push(problem_in(formula.name, mistake))
+      continue
+    }
+  }
+
+  trees
+}
+
+// Leaves the inputs out. A broken formula mentions nothing.
+fn order_formulas(input_count: Size, trees: [Expr?]) -> List<Size> fails Circle {
+  claim if succeeds {
+    (every column in input_count..trees.size { result.has(column) })
+      and result.all_distinct(column => column)
+      and every at, column in result {
+        input_count <= column < trees.size and every other: Size {
+          if trees[column] is some(tree) and tree.mentions(other) {
+            other < input_count or result[..at].has(other)
+          }
+        }
+      }
+  }
+
+  mentions = mentions_in(trees)
+  sorted = order.evaluation_order(trees.size, mentions)
+  prove every at, column in sorted {
+    every other: Size {
+      if trees[column] is some(tree) and tree.mentions(other) {
+        mentions.has(Mention { column, other }) and sorted[..at].has(other)
+      }
+    }
+  }
+
+  sorted.filter(column => column >= input_count)
+}
+
+fn with_trees(formulas: [Formula], input_count: Size, take trees: List<Expr?>) -> List<Compiled> {
+  claim result.size == formulas.size
+  claim every index, compiled in result {
+    compiled.text == formulas[index].text
+      and trees.get(input_count + index) is some(some(tree))
+      and identical(tree, compiled.tree)
+  }
+
+  var compiled = List<Compiled>()
+  for index, formula in formulas {
+    tree = trees[input_count + index].take() else panic("only a problem leaves a formula unparsed")
+    compiled.push(Compiled { text: formula.text, tree })
+  }
+
+  compiled
 }
 
 fn index_names(column_names: [Text], functions: [Function]) -> Names fails Refusal {
@@ -125,22 +210,29 @@ fn index_names(column_names: [Text], functions: [Function]) -> Names fails Refus
 }
 
 fn mentions_in(trees: [Expr?]) -> List<Mention> {
+  claim every mention: Mention {
+    result.has(mention)
+      == (trees.get(mention.column) is some(some(tree)) and tree.mentions(mention.other))
+  }
+
   var mentions = List<Mention>()
   for column, parsed in trees {
+    invariant every mention: Mention {
+      mentions.has(mention)
+        == (mention.column < column
+          and trees.get(mention.column) is some(some(tree))
+          and tree.mentions(mention.other))
+    }
+
     tree = parsed else continue
-    tree.each_mention((other, _) => mentions.push(Mention { column, other }))
+    mentions.append(tree.mention_list().map(((other, _)) => Mention { column, other }))
   }
 
   mentions
 }
 
 fn can_be_typed(tree: Expr, types: [Type?]) -> Bool {
-  var are_all_typed = true
-  tree.each_mention((column, _) => {
-    if types[column] is none { are_all_typed = false }
-  })
-
-  are_all_typed
+  tree.mention_list().all(((column, _)) => types[column] is not none)
 }
 
 fn problem_in(name: Str, mistake: Mistake) -> Problem {
@@ -155,16 +247,13 @@ fn bad_name(name: Str, message: Str) -> Problem {
 fn circle_problem(circle: Circle, column_names: [Text], trees: [Expr?]) -> Problem {
   next = circle.columns[1 % circle.columns.size]
   tree = trees[circle.columns[0]] else panic("a column that mentions another has a formula")
-  var spans = List<Span>()
-  tree.each_mention((column, span) => {
-    if column == next { spans.push(span) }
-  })
-
+  mentions = tree.mention_list()
+  (_, span) = mentions.first_where(((column, _)) => column == next) else panic("the circle is real")
   names = circle.columns.map(column => column_names[column])
   Problem {
     kind: :circle,
     name: names[0],
-    span: spans[0],
+    span,
     message: "the formulas go in a circle: {names.join(" -> ")} -> {names[0]}",
     circle: names,
   }

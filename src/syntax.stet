@@ -44,8 +44,26 @@ pub type ProblemKind = bad_name | bad_syntax | unknown_name | circle | wrong_typ
 // What's wrong with one formula.
 pub data Mistake { kind: ProblemKind, span: Span, message: Text }
 
-// Calls `visit` with each column that's mentioned, from left to right, and where it's mentioned.
-pub fn Expr.each_mention(self, visit: fn(Size, Span)) {
-  if @form is :column(column) { visit(column, @span) }
-  for operand in @operands { operand.each_mention(visit) }
+// Whether the column is mentioned anywhere, even in a branch that can't be taken.
+pub spec fn Expr.mentions(self, column: Int) -> Bool {
+  (@form is :column(own) and own == column) or any operand in @operands { operand.mentions(column) }
+}
+
+// Each column that's mentioned, from left to right, and where it's mentioned.
+pub fn Expr.mention_list(self) -> List<(Size, Span)> {
+  claim every column: Size { @mentions(column) == result.any(found => found.0 == column) }
+
+  var mentions = List<(Size, Span)>()
+  @add_mentions(edit mentions)
+  mentions
+}
+
+fn Expr.add_mentions(self, edit mentions: List<(Size, Span)>) {
+  claim every column: Size {
+    mentions.any(found => found.0 == column)
+      == ((old mentions).any(found => found.0 == column) or @mentions(column))
+  }
+
+  if @form is :column(column) { mentions.push((column, @span)) }
+  for operand in @operands { operand.add_mentions(edit mentions) }
 }
