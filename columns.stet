@@ -17,6 +17,13 @@ export fn Report.compile(inputs: [Input], formulas: [Formula], functions: [Funct
     fails Refusal {
   claim if succeeds { result.plan.is_compiled_from(inputs, formulas) }
 
+  // In a circle that's named, each column's formula mentions the next.
+  claim if fails refusal {
+    every problem in refusal.problems {
+      problem.circle.is_empty() or plan.is_circle(problem.circle, inputs, formulas, functions)
+    }
+  }
+
   Report { plan: plan.compile(inputs, formulas, functions) }
 }
 

@@ -6,6 +6,7 @@ part proofs/skipping, proofs/spreading
 import ./src/evaluator { Outcome }
 import ./src/meaning { Event, Run, World }
 import ./src/operators { Operator }
+import ./src/plan { Plan }
 import ./src/syntax { Expr, Span }
 import ./src/value { Datum }
 
@@ -28,6 +29,25 @@ pub proof fn no_blank_becomes_a_value(formula: Expr, world: World) {
   claim if run.events.any(event => event is :finished(_, :blank(_))) { run.outcome is :blank(_) }
 
   spreads(:any_blank, formula, world, [])
+}
+
+// No report that's been accepted has formulas that go in a circle.
+pub proof fn no_circle_is_accepted(accepted: Plan, circle: [Size]) {
+  require not circle.is_empty()
+
+  claim not every at, column in circle {
+    accepted.formulas.get(column - accepted.input_count) is some(formula)
+      and formula.tree.mentions(circle[(at + 1) % circle.size])
+  }
+
+  if accepted.order.find_where(column => circle.has(column)) is some(first) {
+    if circle.find(accepted.order[first]) is some(at) {
+      next = circle[(at + 1) % circle.size]
+      prove not accepted.order[..first].has(next)
+    }
+  } else {
+    prove not accepted.order.has(circle[0])
+  }
 }
 
 // A branch that isn't taken can be swapped for any other, however deep in a formula it is, and the

@@ -32,3 +32,11 @@ test "whenever four columns are refused, the circle is real" {
     }
   }
 }
+
+test "the check of a circle refuses one that has a gap, runs backward or is empty" {
+  mentions = mentions_of([(0, 1), (1, 2), (2, 0)])
+  expect Circle { columns: [1, 2, 0] }.is_real(mentions)
+
+  columns: List<Size> = each([0, 1], [2, 1, 0], [0], [])
+  expect not Circle { columns }.is_real(mentions)
+}

@@ -68,7 +68,14 @@ pub spec fn Plan.is_compiled_from(self, inputs: [Input], formulas: [Formula]) ->
 pub fn compile(inputs: [Input], formulas: [Formula], functions: [Function]) -> Plan fails Refusal {
   claim if succeeds { result.is_compiled_from(inputs, formulas) }
 
-  column_names = inputs.map(input => input.name) + formulas.map(formula => formula.name)
+  // In a circle that's named, each column's formula mentions the next.
+  claim if fails refusal {
+    every problem in refusal.problems {
+      problem.circle.is_empty() or is_circle(problem.circle, inputs, formulas, functions)
+    }
+  }
+
+  column_names = names_of(inputs, formulas)
   names = index_names(column_names, functions)
 
   // These have an item for each column. An input has no tree, and nor does a broken formula.
@@ -109,6 +116,24 @@ pub fn compile(inputs: [Input], formulas: [Formula], functions: [Function]) -> P
   }
 }
 
+// Whether each of these names is a formula that mentions the next, and the last mentions the first.
+pub spec fn is_circle(
+  circle: [Text],
+  inputs: [Input],
+  formulas: [Formula],
+  functions: [Function],
+) -> Bool {
+  index_names(names_of(inputs, formulas), functions) returns names and every at, name in circle {
+    any formula in formulas {
+      formula.name == name
+        and parser.parse(formula.text, names) returns tree
+        and any other, next in formulas {
+          next.name == circle[(at + 1) % circle.size] and tree.mentions(inputs.size + other)
+        }
+    }
+  }
+}
+
 spec fn is_parse_of(tree: Expr, formula: Formula, names: Names) -> Bool {
   parser.parse(formula.text, names) returns parsed and identical(parsed, tree)
 }
@@ -120,6 +145,7 @@ fn parse_all(
   edit problems: List<Problem>,
 ) -> List<Expr?> {
   claim result.size == input_count + formulas.size
+  claim every problem in problems { problem.circle.is_empty() or (old problems).has(problem) }
   claim every column, parsed in result {
     if parsed is some(tree) {
       column >= input_count and is_parse_of(tree, formulas[column - input_count], names)
@@ -151,6 +177,8 @@ fn order_formulas(input_count: Size, trees: [Expr?]) -> List<Size> fails Circle 
       }
   }
 
+  claim if fails circle { goes_round(circle.columns, trees) }
+
   mentions = mentions_in(trees)
   sorted = order.evaluation_order(trees.size, mentions)
   prove every at, column in sorted {
@@ -162,6 +190,12 @@ fn order_formulas(input_count: Size, trees: [Expr?]) -> List<Size> fails Circle 
   }
 
   sorted.filter(column => column >= input_count)
+}
+
+spec fn goes_round(columns: [Size], trees: [Expr?]) -> Bool {
+  columns.size > 0 and every at, column in columns {
+    trees.get(column) is some(some(tree)) and tree.mentions(columns[(at + 1) % columns.size])
+  }
 }
 
 fn with_trees(formulas: [Formula], input_count: Size, take trees: List<Expr?>) -> List<Compiled> {
@@ -181,7 +215,13 @@ fn with_trees(formulas: [Formula], input_count: Size, take trees: List<Expr?>) -
   compiled
 }
 
+fn names_of(inputs: [Input], formulas: [Formula]) -> List<Text> {
+  inputs.map(input => input.name) + formulas.map(formula => formula.name)
+}
+
 fn index_names(column_names: [Text], functions: [Function]) -> Names fails Refusal {
+  claim if fails refusal { refusal.problems.all(problem => problem.circle.is_empty()) }
+
   var names = Names { columns: Map(), functions: Map() }, problems = List<Problem>()
   for column, name in column_names {
     key = parser.key(name)
@@ -245,6 +285,9 @@ fn bad_name(name: Str, message: Str) -> Problem {
 
 // Blames the circle's first column, and points at where that mentions the next.
 fn circle_problem(circle: Circle, column_names: [Text], trees: [Expr?]) -> Problem {
+  claim result.circle.size == circle.columns.size
+  claim every at, column in circle.columns { column_names.get(column) == result.circle[at] }
+
   next = circle.columns[1 % circle.columns.size]
   tree = trees[circle.columns[0]] else panic("a column that mentions another has a formula")
   mentions = tree.mention_list()
