@@ -46,6 +46,8 @@ export fn Report.order(self) -> [Size] {
 export fn Report.fill(self, inputs: [Value], call: fn(Size, [Value]) -> Answer) -> Row {
   require inputs.size == @plan.input_count, "a row needs one value for each input"
 
+  claim result.is_filled_from(@plan, inputs)
+
   row.fill(@plan, inputs, call)
 }
 

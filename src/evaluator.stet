@@ -31,13 +31,13 @@ pub fn Evaluator.new(cells: [Outcome?], take parts: Map<Span, Outcome>? = none) 
   Evaluator { cells, parts, events: proof_only([]) }
 }
 
-// Whether the world has these cells, and the answers that have been given so far.
-spec fn Evaluator.is_in(self, world: World) -> Bool {
-  world.cells == @cells and @events.is_prefix_of(world.history)
+// Whether the world has the cells that have been worked out, and the answers that have been given.
+pub spec fn Evaluator.is_in(self, world: World) -> Bool {
+  world.has_cells(@cells) and @events.is_prefix_of(world.history)
 }
 
 // Whether the run has this outcome, and just the events that there have been.
-spec fn Evaluator.ends(self, run: Run, outcome: Outcome) -> Bool {
+pub spec fn Evaluator.ends(self, run: Run, outcome: Outcome) -> Bool {
   run.outcome == outcome and run.events == @events
 }
 

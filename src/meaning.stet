@@ -18,8 +18,20 @@ pub spec type Reply = answered(Datum) | declined(Fault)
 // time, so its answers are looked up in the `history` of the whole formula.
 pub spec data World { cells: List<Outcome?>, history: List<Event> }
 
+// Whether it has each of these cells that's been worked out. It may have later ones too.
+pub spec fn World.has_cells(self, cells: [Outcome?]) -> Bool {
+  every column, cell in cells { cell is none or @cells.get(column) == some(cell) }
+}
+
 // How a part ended, and all that had happened by then.
 pub spec data Run { outcome: Outcome, events: List<Event> }
+
+// Whether the formula has this outcome in this row, for some answers from the caller's functions.
+pub spec fn can_mean(formula: Expr, cells: [Outcome?], outcome: Outcome) -> Bool {
+  any run: Run {
+    run.outcome == outcome and meaning(formula, World { cells, history: run.events }, []) == run
+  }
+}
 
 // `past` is all that happened before this part was reached.
 pub spec fn meaning(expr: Expr, world: World, past: [Event]) -> Run {

@@ -2,6 +2,7 @@
 
 import ./evaluator { Blank, Evaluator, Outcome }
 import ./exchange { Answer, Value }
+import ./meaning { Run, World }
 import ./plan { Plan }
 import ./syntax { Span }
 import ./value { Type }
@@ -12,16 +13,63 @@ pub type Row { pub readonly cells: List<Outcome?>, calls: List<Call> }
 
 type Call { column: Size, answer: Answer }
 
+// Whether each input's cell holds what was given, and each formula's what that formula means in the
+// finished row.
+pub spec fn Row.is_filled_from(self, plan: Plan, inputs: [Value]) -> Bool {
+  @cells.size == plan.columns.size
+    and has_inputs(@cells, plan, inputs)
+    and every index, formula in plan.formulas {
+      @cells[plan.input_count + index] is some(cell)
+        and meaning.can_mean(formula.tree, @cells, cell)
+    }
+}
+
+spec fn has_inputs(cells: [Outcome?], plan: Plan, inputs: [Value]) -> Bool {
+  every column, input in inputs {
+    cells.get(column) is some(some(cell))
+      and plan.columns.get(column) is some(declared)
+      and is_input_cell(cell, input, declared.value_type)
+  }
+}
+
+// Only an input with no value is missing. Any other that can't be used is an error.
+spec fn is_input_cell(cell: Outcome, input: Value, wanted: Type) -> Bool {
+  match cell {
+    :known(datum) => input is not :blank and datum.value_type() == wanted
+    :blank(blank) => blank.source is none
+      and blank.fault.reason == if input is :blank { :missing_input } else { :bad_input }
+  }
+}
+
 pub fn fill(plan: Plan, inputs: [Value], call: fn(Size, [Value]) -> Answer) -> Row {
   require inputs.size == plan.input_count
 
+  claim result.is_filled_from(plan, inputs)
+
   var cells: List<Outcome?> = List.filled(plan.columns.size, none)
   for column, input in inputs {
+    invariant cells.size == plan.columns.size and has_inputs(cells, plan, inputs[..column])
+    invariant every later in column..cells.size { cells[later] is none }
+
     cells[column] = input_cell(input, plan.columns[column].value_type)
   }
 
   var calls = List<Call>()
-  for column in plan.order {
+  spec var runs = List<Run>()
+  for done, column in plan.order {
+    invariant cells.size == plan.columns.size and has_inputs(cells, plan, inputs)
+    invariant every later in done..plan.order.size { cells[plan.order[later]] is none }
+    invariant runs.size == done
+    invariant every at in 0..done { cells[plan.order[at]] == runs[at].outcome }
+    invariant every at in 0..done {
+      every world: World {
+        if world.has_cells(cells) and world.history == runs[at].events {
+          meaning.meaning(plan.formulas[plan.order[at] - plan.input_count].tree, world, [])
+            == runs[at]
+        }
+      }
+    }
+
     var evaluator = Evaluator(cells)
     outcome = evaluator.outcome(plan.formula(column).tree, (function, arguments) => {
       answer = call(function, arguments.map(argument => Value.of(argument)))
@@ -29,7 +77,20 @@ pub fn fill(plan: Plan, inputs: [Value], call: fn(Size, [Value]) -> Answer) -> R
       calls[calls.size - 1].answer.as_result(plan.functions[function].result_type)
     })
 
+    spec runs = runs + [Run { outcome, events: evaluator.events }]
     cells[column] = outcome
+  }
+
+  prove every at, column in plan.order {
+    meaning.can_mean(plan.formulas[column - plan.input_count].tree, cells, runs[at].outcome)
+  } by {
+    prove World { cells, history: runs[at].events }.has_cells(cells)
+  }
+
+  prove every index, formula in plan.formulas {
+    cells[plan.input_count + index] is some(cell) and meaning.can_mean(formula.tree, cells, cell)
+  } by {
+    prove plan.order.has(Size(plan.input_count + index))
   }
 
   Row { cells, calls }
