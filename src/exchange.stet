@@ -15,8 +15,20 @@ pub type Value = blank | number(List<u8>) | text(List<u8>) | boolean(Bool) | dat
 // failure has a message.
 pub type Answer = value(Value) | failed(List<u8>)
 
+// Whether this is the same value as the datum, to its last digit.
+pub spec fn Value.stands_for(self, datum: Datum) -> Bool {
+  match (self, datum) {
+    (:number(digits), :number(number)) => number.is_written_as(digits)
+    (:text(bytes), :text(text)) => bytes == text.bytes
+    (:boolean(a), :boolean(b)) => a == b
+    (:date(day), :date(date)) =>
+      day.year == date.year and day.month == date.month and day.day == date.day
+    else => false
+  }
+}
+
 pub fn Value.of(datum: Datum) -> Value {
-  claim result is not :blank
+  claim result is not :blank and result.stands_for(datum)
 
   match datum {
     :number(number) => :number("{number}".into_bytes())
@@ -34,14 +46,19 @@ pub fn Value.of_outcome(outcome: Outcome) -> Value {
 }
 
 pub fn Value.as_input(self, wanted: Type) -> Datum fails Fault {
-  claim if succeeds { self is not :blank and result.value_type() == wanted }
+  claim if succeeds { @stands_for(result) and result.value_type() == wanted }
 
   @checked(wanted, if_blank: :missing_input, if_bad: :bad_input)
 }
 
 pub fn Answer.as_result(self, wanted: Type) -> Datum fails Fault {
   claim if succeeds {
-    self is :value(given) and given is not :blank and result.value_type() == wanted
+    self is :value(given) and given.stands_for(result) and result.value_type() == wanted
+  }
+
+  // Only an answer that's blank is missing. Any other that can't be used is an error.
+  claim if fails fault {
+    fault.reason == if self is :value(:blank) { :no_answer } else { :function_failed }
   }
 
   match self {

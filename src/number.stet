@@ -78,11 +78,38 @@ pub spec fn Number.nearest_units(self, places: Int) -> Int {
 
 pub spec fn Number.equals_int(self, n: Int) -> Bool { @units.value() == n * big.power(10, @places) }
 
+// Whether the text has just this number's sign, digits and places.
+pub spec fn Number.is_written_as(self, text: [u8]) -> Bool {
+  is_negative = text.starts_with("-")
+  unsigned = if is_negative or text.starts_with("+") { text[1..] } else { text }
+  point = unsigned.find_where(c => c == '.') else unsigned.size
+  fraction = unsigned[min(point + 1, unsigned.size)..]
+  digits = unsigned[..point] + fraction
+  digits.size > 0
+    and digits.all(c => '0' <= c <= '9')
+    and @places == fraction.size
+    and @units.value()
+      == if is_negative { -value_of_digits(digits, 10) } else { value_of_digits(digits, 10) }
+}
+
+proof fn leading_zeros_add_nothing(digits: [u8], zeros: Int) {
+  require 0 <= zeros <= digits.size, every at in 0..zeros { digits[at] == '0' }
+  decreases digits.size
+
+  claim value_of_digits(digits, 10) == value_of_digits(digits[zeros..], 10)
+
+  if digits.size > 0 {
+    leading_zeros_add_nothing(digits[..digits.size - 1], min(zeros, digits.size - 1))
+  }
+}
+
 pub fn Number.whole(n: Int) -> Number { Number { units: Integer.from_int(n), places: 0 } }
 
 // Reads a number such as 12, -0.50 or +.5. Returns none for anything else, and for a number that's
 // over the limit on digits.
 pub fn Number.read(text: [u8]) -> Number? {
+  claim if result is some(number) { number.is_written_as(text) }
+
   is_negative = text.starts_with("-")
   unsigned = if is_negative or text.starts_with("+") { text[1..] } else { text }
   (whole, after_point) = unsigned.cut('.')
@@ -91,6 +118,7 @@ pub fn Number.read(text: [u8]) -> Number? {
 
   digits = concat([whole, fraction])
   significant = digits[digits.skip(0, "0")..]
+  proof leading_zeros_add_nothing(digits, digits.skip(0, "0"))
   magnitude = if significant.is_empty() {
     big.Nat.zero()
   } else {
@@ -102,9 +130,23 @@ pub fn Number.read(text: [u8]) -> Number? {
 
 pub Number is Shown {
   fn text(self) -> Text {
+    claim @is_written_as(result)
+
     var text = @units.magnitude.decimal().pad_start(@places + 1, '0')
+    spec digits = text
+    spec plain = decimal(@units.magnitude.value())
+    prove digits.size > @places and digits[digits.size - plain.size..] == plain
+    prove every c in digits { '0' <= c <= '9' }
+    proof leading_zeros_add_nothing(digits, digits.size - plain.size)
+    proof decimal_back(@units.magnitude.value())
+    prove value_of_digits(digits, 10) == @units.magnitude.value()
     if @places > 0 { text.insert(text.size - @places, ".") }
+    spec point = digits.size - @places
+    prove (text.find_where(c => c == '.') else text.size) == point
+    prove text[..point] + text[min(point + 1, text.size)..] == digits
+    spec unsigned = text
     if @units.negative { text.insert(0, "-") }
+    prove unsigned == if @units.negative { text[1..] } else { text }
     text
   }
 }

@@ -35,7 +35,7 @@ spec fn has_inputs(cells: [Outcome?], plan: Plan, inputs: [Value]) -> Bool {
 // Only an input with no value is missing. Any other that can't be used is an error.
 spec fn is_input_cell(cell: Outcome, input: Value, wanted: Type) -> Bool {
   match cell {
-    :known(datum) => input is not :blank and datum.value_type() == wanted
+    :known(datum) => input.stands_for(datum) and datum.value_type() == wanted
     :blank(blank) => blank.source is none
       and blank.fault.reason == if input is :blank { :missing_input } else { :bad_input }
   }
@@ -117,6 +117,7 @@ export fn Row.value(self, column: Size) -> Value {
   require column < @cells.size, "there's no such column"
 
   claim (result is :blank) == (@cells[column] is some(:blank(_)))
+  claim if @cells[column] is some(:known(datum)) { result.stands_for(datum) }
 
   Value.of_outcome(@cell(column))
 }
