@@ -2,11 +2,16 @@
 
 import big { Integer }
 import random
+import ../src/checker { Function }
+import ../src/exchange { Day, Value }
+import ../src/value { Type }
+import ./calendar
 import ./exact { Exact }
 import ./model { Kind, Result, Term }
 
-// A formula may mention any of `columns`.
-pub data Drawer { rng: random.Rng, columns: List<Int> = [] }
+// A formula may mention any of `columns`, and call any of `functions`. Those have to include one of
+// each type.
+pub data Drawer { rng: random.Rng, columns: Map<Int, Type> = Map(), functions: List<Function> = [] }
 
 pub fn Drawer.below(edit self, count: Int) -> Int { @rng.below(count) }
 
@@ -14,7 +19,7 @@ fn Drawer.one_of(edit self, words: [Str]) -> Text { words[@below(words.size)] }
 
 // Most are small, so that they're often zero, equal or a valid count. The rest are long, differ
 // from a small one only far after the point, or are near the limit on digits.
-pub fn Drawer.exact(edit self) -> Exact {
+fn Drawer.exact(edit self) -> Exact {
   small = Exact.of(@below(7) - 2)
   match @below(16) {
     0..=2 => Exact { units: Integer.from_int(5 * (@below(100) - 30)), places: @below(4) }
@@ -36,75 +41,164 @@ fn Drawer.long_exact(edit self, size: Int) -> Exact {
   }
 }
 
-fn Drawer.leaf(edit self) -> Term {
-  if @below(2) == 0 {
-    return Term { kind: :mention(@columns[@below(@columns.size)]) }
-  }
+// The last two are in the other order in UTF-16.
+const texts: List<Text> = [
+  "",
+  "a",
+  "A",
+  "a ",
+  "ab",
+  "b",
+  "0",
+  "say \"hi\"",
+  "é",
+  "e\u{301}",
+  "～",
+  "😀",
+]
 
-  x = @exact()
-  if x.units.sign() >= 0 { return Term { kind: :constant(:number(x)) } }
-  Term { kind: :prefixed("-"), operands: [Term { kind: :constant(:number(x.negated())) }] }
+// Each date is within three days of one of these.
+const landmarks = [
+  (0, 1, 4),
+  (1900, 3, 1),
+  (2000, 3, 1),
+  (2024, 3, 1),
+  (2027, 1, 1),
+  (9999, 12, 28),
+]
+
+pub fn Drawer.value(edit self, wanted: Type) -> Result {
+  match wanted {
+    :number => :number(@exact())
+    :text => :text(texts[@below(texts.size)])
+    :boolean => :truth(@below(2) == 0)
+    :date => {
+      (year, month, day) = landmarks[@below(landmarks.size)]
+      landmark = calendar.count_of(year, month, day) else panic("that's a date")
+      :date(landmark + @below(7) - 3)
+    }
+  }
 }
 
-// What a term gives.
-type Sort = number | boolean
+// A value that's damaged, or of another type.
+pub fn Drawer.unusable(edit self, wanted: Type) -> Value {
+  match @below(4) {
+    0 => :number(copy "n/a".bytes)
+    1 => :text([0xff])
+    2 => :date(Day { year: 2027, month: 2, day: 29 })
+    _ => @value(@other_type(wanted)).as_value()
+  }
+}
 
-fn Drawer.term(edit self, sort: Sort, depth: Int) -> Term {
-  if depth <= 0 and sort == :number { return @leaf() }
-  if depth <= 0 and @below(8) == 0 { return Term { kind: :constant(:truth(@below(2) == 0)) } }
+// Half are numbers.
+pub fn Drawer.any_type(edit self) -> Type {
+  if @below(3) == 0 { :number } else { Type.all[@below(4)] }
+}
 
-  (kind, sorts) = if sort == :number { @number_form() } else { @condition_form(depth) }
-  deepest = @below(sorts.size)
+fn Drawer.other_type(edit self, unwanted: Type) -> Type {
+  Type.all[(Int(unwanted) + 1 + @below(3)) % 4]
+}
+
+fn constant(value: Result) -> Term {
+  match value {
+    :number(x) if x.units.sign() < 0 => Term {
+      kind: :prefixed("-"),
+      operands: [constant(:number(x.negated()))],
+    }
+    :date(count) => {
+      day = calendar.day_at(count)
+      parts = [day.year, day.month, day.day]
+      Term {
+        kind: :builtin("date"),
+        operands: parts.map(part => constant(:number(Exact.of(part)))),
+      }
+    }
+    _ => Term { kind: :constant(value) }
+  }
+}
+
+fn Drawer.leaf(edit self, wanted: Type) -> Term {
+  if @below(2) == 0 { return constant(@value(wanted)) }
+
+  columns = @columns.keys().filter(column => @columns[column] == wanted)
+  Term { kind: :mention(columns[@below(columns.size)]) }
+}
+
+pub fn Drawer.term(edit self, wanted: Type, depth: Int) -> Term {
+  if depth == 0 { return @leaf(wanted) }
+
+  (kind, operand_types) = @form(wanted)
+  deepest = @below(max(operand_types.size, 1))
   var operands = List<Term>()
-  for at, each_sort in sorts {
-    operands.push(@term(each_sort, if at == deepest { depth - 1 } else { @below(max(depth, 1)) }))
+  for at, operand_type in operand_types {
+    operands.push(@term(operand_type, if at == deepest { depth - 1 } else { @below(depth) }))
   }
 
   Term { kind, operands }
 }
 
-pub fn Drawer.formula(edit self) -> Term { @term(:number, @below(5)) }
+// A kind of term, and the type of each of its operands.
+type Form = (Kind, List<Type>)
 
-// A kind of term, and what each of its operands has to give.
-type Form = (Kind, List<Sort>)
+fn Drawer.form(edit self, wanted: Type) -> Form {
+  match (@below(if wanted == :text { 5 } else { 12 }), wanted) {
+    (0 | 1, _) => @choice_form(wanted)
+    (2, _) => (:builtin("coalesce"), List.filled(2 + @below(4), wanted))
+    (3, _) => {
+      function = @functions.find_where(function => function.result_type == wanted)
+        else panic("there's one of each type")
+      (:call(function), copy @functions[function].parameters)
+    }
+    (_, :boolean) => @condition_form()
+    (4, _) | (_, :text) => (:builtin(@one_of(["min", "max"])), List.filled(2 + @below(5), wanted))
+    (_, :number) => @number_form()
+    (_, :date) => @date_form()
+  }
+}
 
 fn Drawer.number_form(edit self) -> Form {
-  match @below(12) {
+  match @below(8) {
     0 | 1 => @chain_form(["+", "-"], :number)
     2 | 3 => @chain_form(["*", "/"], :number)
     4 => (:prefixed("-"), [:number])
-    5 | 6 => @choice_form(:number)
-    7 => (:builtin("coalesce"), List.filled(2 + @below(4), Sort.number))
-    8 => (:builtin(@one_of(["min", "max"])), List.filled(2 + @below(5), Sort.number))
-    9 => (:builtin("abs"), [:number])
-    10 => (:builtin("round"), [:number, :number])
-    _ => (:call(0), [:number])
+    5 => (:builtin("abs"), [:number])
+    6 => (:builtin("round"), [:number, :number])
+    _ => (:chain(["-"]), [:date, :date])
   }
 }
 
-fn Drawer.condition_form(edit self, depth: Int) -> Form {
-  match @below(if depth <= 0 { 4 } else { 8 }) {
-    0..=2 => (:chain([@one_of(["=", "<>", "<", "<=", ">", ">="])]), [:number, :number])
-    3 => (:builtin("is_missing"), [:number])
-    4 => (:prefixed("not"), [:boolean])
-    5 => @chain_form(["or"], :boolean)
-    6 => @chain_form(["and"], :boolean)
-    _ => (:chain([@one_of(["=", "<>"])]), [:boolean, :boolean])
+fn Drawer.date_form(edit self) -> Form {
+  match @below(6) {
+    0..=2 => (:chain([@one_of(["+", "-"])]), [:date, :number])
+    3 => (:chain(["+"]), [:number, :date])
+    4 => (:chain(["-", "+"]), [:date, :date, :date])
+    _ => (:builtin("date"), [:number, :number, :number])
   }
 }
 
-fn Drawer.chain_form(edit self, choices: [Str], sort: Sort) -> Form {
+fn Drawer.condition_form(edit self) -> Form {
+  compared = @any_type()
+  match @below(8) {
+    0..=3 if compared == :boolean => (:chain([@one_of(["=", "<>"])]), [compared, compared])
+    0..=3 => (:chain([@one_of(["=", "<>", "<", "<=", ">", ">="])]), [compared, compared])
+    4 => (:builtin("is_missing"), [compared])
+    5 => (:prefixed("not"), [:boolean])
+    6 => @chain_form(["or"], :boolean)
+    _ => @chain_form(["and"], :boolean)
+  }
+}
+
+fn Drawer.chain_form(edit self, choices: [Str], wanted: Type) -> Form {
   var symbols = List<Text>()
   for _ in 0..[1, 1, 2, 4][@below(4)] { symbols.push(@one_of(choices)) }
-  (:chain(symbols), List.filled(symbols.size + 1, sort))
+  (:chain(symbols), List.filled(symbols.size + 1, wanted))
 }
 
-fn Drawer.choice_form(edit self, sort: Sort) -> Form {
+fn Drawer.choice_form(edit self, wanted: Type) -> Form {
   count = [2, 3, 3, 3, 4, 5, 7][@below(7)]
-  (
-    :builtin("if"),
-    List.filled_by(count, at => if at % 2 == 0 and at + 1 < count { Sort.boolean } else { sort }),
-  )
+  types =
+    List.filled_by(count, at => if at % 2 == 0 and at + 1 < count { Type.boolean } else { wanted })
+  (:builtin("if"), types)
 }
 
 fn tightness(kind: Kind) -> Int {
@@ -127,7 +221,7 @@ pub fn write(term: Term, edit text: Text, least_tightness: Int = 0) {
   if own < least_tightness { text.add("(") }
 
   match term.kind {
-    :constant(constant) => text.add(spelled(constant))
+    :constant(literal) => text.add(spelled(literal))
     :mention(column) => text.add("c{column}")
     :prefixed(symbol) => {
       text.add("{symbol} ")
@@ -157,7 +251,12 @@ fn write_call(name: Str, operands: [Term], edit text: Text) {
 fn spelled(result: Result) -> Text {
   match result {
     :number(x) => x.written()
+    :text(text) => `"` + text.replace(`"`, `""`) + `"`
     :truth(holds) => "{holds}"
+    :date(count) => {
+      day = calendar.day_at(count)
+      "date({day.year}, {day.month}, {day.day})"
+    }
     :blank(_, _) => "blank"
   }
 }

@@ -1,4 +1,7 @@
+import ../columns { Report }
+import ../src/checker { Function }
 import ../src/exchange { Answer, Value }
+import ../src/plan { Formula }
 import ./helpers { answer, compile, date, invoice, number, text }
 
 fn computed(definitions: [Str], inputs: [Value]) -> List<Value> {
@@ -57,6 +60,18 @@ test "a function with no answer gives a missing value, and one that fails gives 
   definitions = ["a: coalesce(rate(currency), 1)"]
   expect computed(definitions, invoice(currency: text("GBP"))) == [number("1")]
   expect computed(definitions, invoice(currency: text(each("XXX", "BAD")))) == [:blank]
+}
+
+test "a function gets its arguments in the order that they're written" {
+  functions = [Function { name: "f", parameters: [:number, :number, :text], result_type: :number }]
+  report = Report.compile([], [Formula { name: "a", text: `f(1, 2.0, "c")` }], functions)
+  var given = List<Value>()
+  _ = report.fill([], (_, arguments) => {
+    given.extend(arguments)
+    :value(:blank)
+  })
+
+  expect given == [number("1"), number("2.0"), text("c")]
 }
 
 test "a column is worked out once, however often it's mentioned" {

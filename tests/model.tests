@@ -2,6 +2,7 @@
 
 import ../src/exchange { Value }
 import ../src/value { Reason }
+import ./calendar
 import ./exact { Exact }
 
 // A formula. A `chain` has an operator between each two operands.
@@ -15,13 +16,15 @@ pub type Kind =
   | builtin(Text)
   | call(Int)
 
-// A blank has the columns that it came through.
-pub type Result = number(Exact) | truth(Bool) | blank(Reason, List<Int>)
+// A date is a count of days, and a blank has the columns that it came through.
+pub type Result = number(Exact) | text(Text) | truth(Bool) | date(Int) | blank(Reason, List<Int>)
 
 pub fn Result.as_value(self) -> Value {
   match self {
     :number(x) => :number(x.written().into_bytes())
+    :text(text) => :text(copy text.bytes)
     :truth(holds) => :boolean(holds)
+    :date(count) => :date(calendar.day_at(count))
     :blank(_, _) => :blank
   }
 }
@@ -32,9 +35,9 @@ fn Result.is_missing(self) -> Bool {
 
 pub data Call { function: Int, arguments: List<Value> }
 
-// `cells` has the columns that have been worked out, and `calls` the calls of the caller's
-// functions so far.
-pub data Model { cells: Map<Int, Result>, calls: List<Call> = [] }
+// `cells` has the columns that have been worked out. `answers` has what the caller's functions
+// gave, one call after another, and `calls` has the calls so far.
+pub data Model { cells: Map<Int, Result>, answers: List<Result> = [], calls: List<Call> = [] }
 
 pub fn Model.work_out(edit self, term: Term) -> Result {
   match term.kind {
@@ -101,14 +104,12 @@ fn Model.call(edit self, term: Term) -> Result {
   }
 
   match (term.kind, arguments) {
-    (:call(function), [:number(x)]) => {
+    (:call(function), _) => {
       @calls.push(Call { function, arguments: arguments.map(argument => argument.as_value()) })
-      match x.units.sign() {
-        0 => :blank(:no_answer, [])
-        -1 => :blank(:function_failed, [])
-        _ => :number(x)
-      }
+      @answers.get(@calls.size - 1) else panic("the library left out a call")
     }
+    (:builtin("date"), [:number(year), :number(month), :number(day)]) =>
+      dated(named_day(year, month, day))
     (:builtin("abs"), [:number(x)]) => :number(if x.units.sign() < 0 { x.negated() } else { x })
     (:builtin("round"), [:number(x), :number(count)]) => if count.whole() is some(places)
         and places.abs() <= 1000 {
@@ -142,6 +143,10 @@ fn combine(symbol: Str, left: Result, right: Result) -> Result {
     (:number(a), "*", :number(b)) => limited(a.times(b))
     (_, "/", :number(b)) if b.units.is_zero() => :blank(:division_by_zero, [])
     (:number(a), "/", :number(b)) => limited(a.over(b))
+    (:date(count), "+", :number(days)) | (:number(days), "+", :date(count)) =>
+      dated(days.whole().map(whole => count + whole))
+    (:date(count), "-", :number(days)) => dated(days.whole().map(whole => count - whole))
+    (:date(a), "-", :date(b)) => :number(Exact.of(a - b))
     _ => panic("the operands are well typed")
   }
 }
@@ -149,11 +154,28 @@ fn combine(symbol: Str, left: Result, right: Result) -> Result {
 fn compared(left: Result, right: Result) -> Int {
   match (left, right) {
     (:number(a), :number(b)) => a.compared_with(b)
+    (:text(a), :text(b)) =>
+      Int(code_points(a) > code_points(b)) - Int(code_points(a) < code_points(b))
     (:truth(a), :truth(b)) => Int(a) - Int(b)
+    (:date(a), :date(b)) => (a - b).sign()
     _ => panic("the types are the same")
   }
 }
 
 fn limited(x: Exact) -> Result {
   if x.is_too_long() { :blank(:too_many_digits, []) } else { :number(x) }
+}
+
+fn code_points(text: Str) -> List<Int> { text.char_list().map(c => Int(c)) }
+
+fn named_day(year: Exact, month: Exact, day: Exact) -> Int? {
+  calendar.count_of(try year.whole(), try month.whole(), try day.whole())
+}
+
+fn dated(count: Int?) -> Result {
+  if count is some(day) and 0 <= day <= calendar.last_day {
+    :date(day)
+  } else {
+    :blank(:bad_argument, [])
+  }
 }

@@ -5,60 +5,98 @@ import ../columns { Report }
 import ../src/checker { Function }
 import ../src/exchange { Answer, Value }
 import ../src/plan { Formula, Input }
-import ../src/value { Reason }
+import ../src/value { Reason, Type }
 import ./drawing { Drawer }
 import ./model { Call, Model, Result, Term }
 
-const input_count = 3
-const column_count = 8
+// There's an input of each type, and two more numbers.
+const input_types: List<Type> = [:number, :text, :boolean, :date, :number, :number]
+const input_count = input_types.size
+const column_count = input_count + 6
+
+// `terms` has each computed column's formula, which mentions only those before it in that Map.
+type Sample { drawer: Drawer, terms: Map<Int, Term> }
+
+fn Sample.new(seed: u64) -> Sample {
+  var drawer = Drawer { rng: random.new(seed) }
+  for column, input_type in input_types { drawer.columns[column] = input_type }
+  for index, result_type in Type.all {
+    parameters = List.filled_by(drawer.below(5), _ => drawer.any_type())
+    drawer.functions.push(Function { name: "f{index}", parameters, result_type })
+  }
+
+  var order = List.filled_by(column_count - input_count, index => input_count + index)
+  drawer.rng.shuffle(edit order)
+  var terms = Map<Int, Term>()
+  for column in order {
+    wanted = drawer.any_type()
+    terms[column] = drawer.term(wanted, drawer.below(5))
+    drawer.columns[column] = wanted
+  }
+
+  Sample { drawer, terms }
+}
+
+fn Sample.compile(self) -> Report {
+  formulas = @terms.keys().sorted().map(column => {
+    var text = ""
+    drawing.write(@terms[column], edit text)
+    Formula { name: "c{column}", text }
+  })
+
+  inputs = List.filled_by(input_count, column => Input {
+    name: "c{column}",
+    value_type: input_types[column],
+  })
+
+  Report.compile(inputs, formulas, @drawer.functions)
+}
+
+// Returns an input, and what the model makes of it.
+fn Drawer.input(edit self, wanted: Type) -> (Value, Result) {
+  meant = @value(wanted)
+  match @below(10) {
+    0 => (:blank, :blank(:missing_input, []))
+    1 => (@unusable(wanted), :blank(:bad_input, []))
+    _ => (meant.as_value(), meant)
+  }
+}
+
+// The same for a function's answer. It's drawn anew for each call, whatever the arguments are.
+fn Drawer.answer(edit self, wanted: Type) -> (Answer, Result) {
+  meant = @value(wanted)
+  match @below(10) {
+    0 | 1 => (:value(:blank), :blank(:no_answer, []))
+    2 => (:value(@unusable(wanted)), :blank(:function_failed, []))
+    3 => (:failed([]), :blank(:function_failed, []))
+    _ => (:value(meant.as_value()), meant)
+  }
+}
 
 // Returns how each computed cell came out.
 fn check_random_report(seed: u64) -> List<Result> {
-  var drawer = Drawer { rng: random.new(seed) }
-  var model = Model { cells: Map() }, inputs = List<Value>()
-  for column in 0..input_count {
-    x = Result.number(drawer.exact())
-    (given, meant): (Value, Result) = match drawer.below(8) {
-      0 => (:blank, :blank(:missing_input, []))
-      1 => (:number(copy "n/a".bytes), :blank(:bad_input, []))
-      _ => (x.as_value(), x)
-    }
+  var sample = Sample(seed)
+  report = sample.compile()
+  expect every column, wanted in sample.drawer.columns {
+    report.columns()[column].value_type == wanted
+  }
 
+  var model = Model { cells: Map() }, inputs = List<Value>()
+  for column, input_type in input_types {
+    (given, meant) = sample.drawer.input(input_type)
     inputs.push(given)
     model.cells[column] = meant
-    drawer.columns.push(column)
   }
-
-  // Each formula mentions only those before it in a shuffled order.
-  var order = List.filled_by(column_count - input_count, index => input_count + index)
-  drawer.rng.shuffle(edit order)
-  var terms = Map<Int, Term>(), texts = List.filled(column_count, Text())
-  for column in order {
-    terms[column] = drawer.formula()
-    drawing.write(terms[column], edit texts[column])
-    drawer.columns.push(column)
-  }
-
-  report = Report.compile(
-    List.filled_by(input_count, column => Input { name: "c{column}", value_type: :number }),
-    order.sorted().map(column => Formula { name: "c{column}", text: texts[column] }),
-    [Function { name: "f0", parameters: [:number], result_type: :number }],
-  )
 
   var calls = List<Call>()
   row = report.fill(inputs, (function, arguments) => {
     calls.push(Call { function, arguments })
-    :number(digits) = arguments[0] else panic("f0 takes a number")
-    if digits.all(c => c is '0' | '.') {
-      Answer.value(:blank)
-    } else if digits[0] == '-' {
-      :failed([])
-    } else {
-      :value(arguments[0])
-    }
+    (given, meant) = sample.drawer.answer(Type.all[function])
+    model.answers.push(meant)
+    given
   })
 
-  for column in report.order() { model.cells[column] = model.work_out(terms[column]) }
+  for column in report.order() { model.cells[column] = model.work_out(sample.terms[column]) }
   expect calls == model.calls
 
   for column in 0..column_count {
@@ -76,7 +114,7 @@ fn check_random_report(seed: u64) -> List<Result> {
     }
   }
 
-  order.map(column => model.cells[column])
+  report.order().map(column => model.cells[column])
 }
 
 test "the library agrees with the model on 3,000 reports" {

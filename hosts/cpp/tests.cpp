@@ -38,6 +38,17 @@ static void every_type_crosses_both_ways() {
   }
 }
 
+static void arguments_keep_their_order() {
+  Values given;
+  Function note{"note", {Type::number, Type::number, Type::text}, Type::boolean, [&](const Values &arguments) {
+                  given = arguments;
+                  return true;
+                }};
+  Report({{"x", Type::number}, {"y", Type::number}}, {{"a", "note(x, y, \"z\")"}}, {note})
+      .fill({Decimal{"1"}, Decimal{"2"}});
+  CHECK(given == Values{Decimal{"1"}, Decimal{"2"}, std::string("z")});
+}
+
 static void columns_are_ordered_and_found() {
   Report report({}, {{"Total", "part + 0.2"}, {"part", "0.1"}});
   CHECK(report.order() == std::vector<size_t>{1, 0});
@@ -123,6 +134,7 @@ static void threads_share_a_report() {
 
 int main() {
   every_type_crosses_both_ways();
+  arguments_keep_their_order();
   columns_are_ordered_and_found();
   a_circle_is_named();
   a_blank_is_traced_after_its_report_is_gone();
