@@ -4,6 +4,7 @@ import big { Integer }
 import random
 import ../src/checker { Function }
 import ../src/exchange { Day, Value }
+import ../src/syntax { Span }
 import ../src/value { Type }
 import ./calendar
 import ./exact { Exact }
@@ -216,7 +217,8 @@ fn tightness(kind: Kind) -> Int {
 }
 
 // Uses only the parentheses that are needed, so that the parser's precedence is tested too.
-pub fn write(term: Term, edit text: Text, least_tightness: Int = 0) {
+pub fn write(edit term: Term, edit text: Text, least_tightness: Int = 0) {
+  start = text.size
   own = tightness(term.kind)
   if own < least_tightness { text.add("(") }
 
@@ -225,30 +227,31 @@ pub fn write(term: Term, edit text: Text, least_tightness: Int = 0) {
     :mention(column) => text.add("c{column}")
     :prefixed(symbol) => {
       text.add("{symbol} ")
-      write(term.operands[0], edit text, own)
+      write(edit term.operands[0], edit text, own)
     }
-    :chain(symbols) => for at, operand in term.operands {
+    :chain(symbols) => for at, edit operand in term.operands {
       if at > 0 { text.add(" {symbols[at - 1]} ") }
-      write(operand, edit text, own + 1)
+      write(edit operand, edit text, own + 1)
     }
-    :builtin(name) => write_call(name, term.operands, edit text)
-    :call(function) => write_call("f{function}", term.operands, edit text)
+    :builtin(name) => write_call(name, edit term.operands, edit text)
+    :call(function) => write_call("f{function}", edit term.operands, edit text)
   }
 
   if own < least_tightness { text.add(")") }
+  term.span = Span { start, end: text.size }
 }
 
-fn write_call(name: Str, operands: [Term], edit text: Text) {
+fn write_call(name: Str, edit operands: [Term], edit text: Text) {
   text.add("{name}(")
-  for at, operand in operands {
+  for at, edit operand in operands {
     if at > 0 { text.add(", ") }
-    write(operand, edit text)
+    write(edit operand, edit text)
   }
 
   text.add(")")
 }
 
-fn spelled(result: Result) -> Text {
+pub fn spelled(result: Result) -> Text {
   match result {
     :number(x) => x.written()
     :text(text) => `"` + text.replace(`"`, `""`) + `"`

@@ -20,6 +20,16 @@ test "a value is explained part by part" {
   ]
 }
 
+test "the deepest formula is explained all the way down" {
+  report = compile(["a: {"-".repeat(64)}price"])
+  steps = report.explain(report.fill(invoice(), answer), 5).steps
+  expect steps.size == 65
+  for depth, step in steps {
+    expect step.depth == depth
+      and step.value == number(if depth % 2 == 0 { "80.00" } else { "-80.00" })
+  }
+}
+
 test "a blank's explanation ends with its cause" {
   definitions = ["share: (profit + 1) / (price * 2)", "profit: price - cost"]
   expect explained(definitions, "share", invoice(cost: :blank)) == [

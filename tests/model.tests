@@ -1,12 +1,14 @@
 // A plain model of how a row is filled in, written from README.md and NOTES.md.
 
 import ../src/exchange { Value }
+import ../src/syntax { Span }
 import ../src/value { Reason }
 import ./calendar
 import ./exact { Exact }
 
-// A formula. A `chain` has an operator between each two operands.
-pub data Term { kind: Kind, operands: List<Term> = [] }
+// A formula. A `chain` has an operator between each two operands. `span` is set when the formula
+// is written out.
+pub data Term { kind: Kind, operands: List<Term> = [], span: Span = Span.empty() }
 
 pub type Kind =
   | constant(Result)
@@ -37,9 +39,34 @@ pub data Call { function: Int, arguments: List<Value> }
 
 // `cells` has the columns that have been worked out. `answers` has what the caller's functions
 // gave, one call after another, and `calls` has the calls so far.
-pub data Model { cells: Map<Int, Result>, answers: List<Result> = [], calls: List<Call> = [] }
+pub data Model {
+  cells: Map<Int, Result>,
+  answers: List<Result> = [],
+  calls: List<Call> = [],
+  // These are about the latest cell: each part that was worked out, and where the latest blank
+  // began.
+  parts: Map<Span, Result> = Map(),
+  blank_span: Span = Span.empty(),
+}
 
-pub fn Model.work_out(edit self, term: Term) -> Result {
+pub fn Model.fill_in(edit self, column: Int, formula: Term) {
+  @parts.clear()
+  @cells[column] = @work_out(formula)
+}
+
+fn Model.work_out(edit self, term: Term) -> Result {
+  result = @result_of(term)
+  @parts[term.span] = result
+  result
+}
+
+// Notes that if this is a blank, it began there.
+fn Model.made_at(edit self, span: Span, take result: Result) -> Result {
+  if result is :blank(_, _) { @blank_span = span }
+  result
+}
+
+fn Model.result_of(edit self, term: Term) -> Result {
   match term.kind {
     :constant(constant) => constant
     :mention(column) => match @cells[column] {
@@ -52,7 +79,7 @@ pub fn Model.work_out(edit self, term: Term) -> Result {
       blank => blank
     }
     :chain(symbols) => @chain(symbols, term.operands)
-    :builtin("if") => @choose(term.operands)
+    :builtin("if") => @choose(term.operands, term.span)
     :builtin("coalesce") => @coalesce(term.operands)
     :builtin("is_missing") => {
       inner = @work_out(term.operands[0])
@@ -79,15 +106,16 @@ fn Model.chain(edit self, symbols: [Text], operands: [Term]) -> Result {
   }
 
   right = @work_out(operands[last])
-  if right is :blank(_, _) { right } else { combine(symbol, left, right) }
+  if right is :blank(_, _) { return right }
+  @made_at(Span { ..operands[0].span, end: operands[last].span.end }, combine(symbol, left, right))
 }
 
-fn Model.choose(edit self, operands: [Term]) -> Result {
-  if operands.is_empty() { return :blank(:no_condition_held, []) }
+fn Model.choose(edit self, operands: [Term], span: Span) -> Result {
+  if operands.is_empty() { return @made_at(span, :blank(:no_condition_held, [])) }
 
   first = @work_out(operands[0])
   if operands.size == 1 or first is :blank(_, _) { return first }
-  if first is :truth(true) { @work_out(operands[1]) } else { @choose(operands[2..]) }
+  if first is :truth(true) { @work_out(operands[1]) } else { @choose(operands[2..], span) }
 }
 
 fn Model.coalesce(edit self, operands: [Term]) -> Result {
@@ -103,7 +131,7 @@ fn Model.call(edit self, term: Term) -> Result {
     arguments.push(argument)
   }
 
-  match (term.kind, arguments) {
+  result: Result = match (term.kind, arguments) {
     (:call(function), _) => {
       @calls.push(Call { function, arguments: arguments.map(argument => argument.as_value()) })
       @answers.get(@calls.size - 1) else panic("the library left out a call")
@@ -121,6 +149,8 @@ fn Model.call(edit self, term: Term) -> Result {
     (:builtin("max"), _) => first_at_the_end(arguments, 1)
     _ => panic("the call is well typed")
   }
+
+  @made_at(term.span, result)
 }
 
 // The first that has no other on that side of it.

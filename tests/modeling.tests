@@ -4,7 +4,9 @@ import random
 import ../columns { Report }
 import ../src/checker { Function }
 import ../src/exchange { Answer, Value }
+import ../src/explanation { Step }
 import ../src/plan { Formula, Input }
+import ../src/syntax { Span }
 import ../src/value { Reason, Type }
 import ./drawing { Drawer }
 import ./model { Call, Model, Result, Term }
@@ -15,7 +17,7 @@ const input_count = input_types.size
 const column_count = input_count + 6
 
 // `terms` has each computed column's formula, which mentions only those before it in that Map.
-type Sample { drawer: Drawer, terms: Map<Int, Term> }
+type Sample { drawer: Drawer, terms: Map<Int, Term>, texts: Map<Int, Text> }
 
 fn Sample.new(seed: u64) -> Sample {
   var drawer = Drawer { rng: random.new(seed) }
@@ -27,23 +29,22 @@ fn Sample.new(seed: u64) -> Sample {
 
   var order = List.filled_by(column_count - input_count, index => input_count + index)
   drawer.rng.shuffle(edit order)
-  var terms = Map<Int, Term>()
+  var terms = Map<Int, Term>(), texts = Map<Int, Text>()
   for column in order {
     wanted = drawer.any_type()
-    terms[column] = drawer.term(wanted, drawer.below(5))
+    var term = drawer.term(wanted, drawer.below(5)), text = ""
+    drawing.write(edit term, edit text)
+    terms[column] = term
+    texts[column] = text
     drawer.columns[column] = wanted
   }
 
-  Sample { drawer, terms }
+  Sample { drawer, terms, texts }
 }
 
 fn Sample.compile(self) -> Report {
-  formulas = @terms.keys().sorted().map(column => {
-    var text = ""
-    drawing.write(@terms[column], edit text)
-    Formula { name: "c{column}", text }
-  })
-
+  formulas =
+    @terms.keys().sorted().map(column => Formula { name: "c{column}", text: @texts[column] })
   inputs = List.filled_by(input_count, column => Input {
     name: "c{column}",
     value_type: input_types[column],
@@ -73,6 +74,37 @@ fn Drawer.answer(edit self, wanted: Type) -> (Answer, Result) {
   }
 }
 
+// Adds the steps that an explanation should have for a term, and their lines of text.
+fn add_steps(
+  edit steps: List<Step>,
+  edit lines: Text,
+  term: Term,
+  depth: Size,
+  formula: Str,
+  parts: Map<Span, Result>,
+) {
+  result = parts.get(term.span)
+  if term.kind is :constant(_) and result is not none and depth > 0 { return }
+
+  text = formula[term.span.start..term.span.end]
+  column: Size? = if term.kind is :mention(mentioned) { Size(mentioned) } else { none }
+  steps.push(Step {
+    depth,
+    span: term.span,
+    text,
+    value: result.map(found => found.as_value()),
+    column,
+  })
+
+  ending = result.map(found => drawing.spelled(found)) else "skipped"
+  lines.add("{"  ".repeat(depth + 1)}{text} -> {ending}\n")
+
+  if result is none { return }
+  for operand in term.operands {
+    add_steps(edit steps, edit lines, operand, depth + 1, formula, parts)
+  }
+}
+
 // Returns how each computed cell came out.
 fn check_random_report(seed: u64) -> List<Result> {
   var sample = Sample(seed)
@@ -96,24 +128,38 @@ fn check_random_report(seed: u64) -> List<Result> {
     given
   })
 
-  for column in report.order() { model.cells[column] = model.work_out(sample.terms[column]) }
-  expect calls == model.calls
+  // For a cell whose blank began in its own formula, this has the part at fault.
+  var blank_spans = List.filled(column_count, Span.empty())
+  for column in List.filled_by(input_count, index => index) + report.order() {
+    var steps = List<Step>(), lines = ""
+    if sample.terms.get(column) is some(term) {
+      model.fill_in(column, term)
+      blank_spans[column] = model.blank_span
+      add_steps(edit steps, edit lines, term, 0, sample.texts[column], model.parts)
+    }
 
-  for column in 0..column_count {
     meant = model.cells[column]
     explanation = report.explain(row, column)
     expect row.value(column) == meant.as_value() and explanation.value == meant.as_value()
-    expect column < input_count or explanation.steps[0].value == meant.as_value()
+    expect explanation.steps == steps
     expect explanation.cause == report.why_blank(row, column)
 
-    if meant is :blank(reason, path) {
+    if meant is :blank(reason, sources) {
       cause = explanation.cause else panic("c{column} should be blank")
-      expect (cause.reason, cause.path) == (reason, [column] + path)
+      path = [column] + sources
+      expect (cause.reason, cause.path, cause.span)
+        == (reason, path, blank_spans[path[path.size - 1]])
+      needs = sources.map(source => "needs c{source}, which ").join("")
+      expect cause.message.starts_with("c{column} {needs}")
+      lines.add("{cause.message}\n")
     } else {
       expect explanation.cause is none
     }
+
+    expect explanation.text == "c{column} is {drawing.spelled(meant)}\n{lines}"
   }
 
+  expect calls == model.calls
   report.order().map(column => model.cells[column])
 }
 
