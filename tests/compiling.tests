@@ -46,6 +46,11 @@ test "each broken formula is reported, and those that depend on one aren't" {
   expect summary(["a: 1 +", "b: b"]) == ["a: bad_syntax", "b: circle"]
 }
 
+test "bad names are reported alone, and types wait until there's no circle" {
+  expect summary(["PRICE: 1", "a: 1 +", "b: b"]) == ["PRICE: bad_name"]
+  expect summary(["a: a", "b: b", "c: price + paid"]) == ["a: circle"]
+}
+
 test "a name has to pick out one column or function" {
   expect summary(["Price : 1", " : 2", "rate: 3"]) == ["Price : bad_name", " : bad_name"]
 

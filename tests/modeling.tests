@@ -5,7 +5,7 @@ import ../columns { Report }
 import ../src/checker { Function }
 import ../src/exchange { Answer, Value }
 import ../src/explanation { Step }
-import ../src/plan { Formula, Input }
+import ../src/plan { Formula, Input, Problem }
 import ../src/syntax { Span }
 import ../src/value { Reason, Type }
 import ./drawing { Drawer }
@@ -17,9 +17,9 @@ const input_count = input_types.size
 const column_count = input_count + 6
 
 // `terms` has each computed column's formula, which mentions only those before it in that Map.
-type Sample { drawer: Drawer, terms: Map<Int, Term>, texts: Map<Int, Text> }
+pub data Sample { drawer: Drawer, terms: Map<Int, Term>, texts: Map<Int, Text> }
 
-fn Sample.new(seed: u64) -> Sample {
+pub fn Sample.new(seed: u64) -> Sample {
   var drawer = Drawer { rng: random.new(seed) }
   for column, input_type in input_types { drawer.columns[column] = input_type }
   for index, result_type in Type.all {
@@ -29,17 +29,26 @@ fn Sample.new(seed: u64) -> Sample {
 
   var order = List.filled_by(column_count - input_count, index => input_count + index)
   drawer.rng.shuffle(edit order)
-  var terms = Map<Int, Term>(), texts = Map<Int, Text>()
+  var sample = Sample { drawer, terms: Map(), texts: Map() }
   for column in order {
-    wanted = drawer.any_type()
-    var term = drawer.term(wanted, drawer.below(5)), text = ""
-    drawing.write(edit term, edit text)
-    terms[column] = term
-    texts[column] = text
-    drawer.columns[column] = wanted
+    wanted = sample.drawer.any_type()
+    sample.define(column, sample.drawer.term(wanted, sample.drawer.below(5)))
+    sample.drawer.columns[column] = wanted
   }
 
-  Sample { drawer, terms, texts }
+  sample
+}
+
+pub fn Sample.define(edit self, column: Int, take term: Term) {
+  var text = ""
+  drawing.write(edit term, edit text)
+  @terms[column] = term
+  @texts[column] = text
+}
+
+pub fn Sample.problems(self) -> List<Problem> {
+  _ = @compile() catch refusal { return refusal.problems }
+  []
 }
 
 fn Sample.compile(self) -> Report {
@@ -106,8 +115,7 @@ fn add_steps(
 }
 
 // Returns how each computed cell came out.
-fn check_random_report(seed: u64) -> List<Result> {
-  var sample = Sample(seed)
+pub fn check_against_model(take sample: Sample) -> List<Result> {
   report = sample.compile()
   expect every column, wanted in sample.drawer.columns {
     report.columns()[column].value_type == wanted
@@ -167,7 +175,7 @@ test "the library agrees with the model on 3,000 reports" {
   set_time_limit(120s)
 
   var results = List<Result>()
-  for seed in 0..3000 { results.append(check_random_report(u64(seed))) }
+  for seed in 0..3000 { results.append(check_against_model(Sample(u64(seed)))) }
 
   // The reports are varied enough to mean something.
   expect results.count(result => result is not :blank(_, _)) > results.size / 3
@@ -176,4 +184,6 @@ test "the library agrees with the model on 3,000 reports" {
   }
 }
 
-test "the library agrees with the model on any report" (seed: u64) { _ = check_random_report(seed) }
+test "the library agrees with the model on any report" (seed: u64) {
+  _ = check_against_model(Sample(seed))
+}
