@@ -57,6 +57,9 @@ export fn Report.why_blank(self, filled: Row, column: Size) -> Cause? {
   require filled.cells.size == @plan.columns.size, "the row is from another report"
   require column < filled.cells.size, "there's no such column"
 
+  claim (result is not none) == (filled.cells[column] is some(:blank(_)))
+  claim if result is some(found) { found.is_origin_of(column, filled) }
+
   cause.trace(@plan, filled, column)
 }
 

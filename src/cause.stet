@@ -15,12 +15,7 @@ pub data Cause { reason: Reason, path: List<Size>, span: Span, message: Text }
 // Returns none if the cell has a value.
 pub fn trace(plan: Plan, row: Row, column: Size) -> Cause? {
   claim (result is not none) == (row.cells[column] is some(:blank(_)))
-  claim if result is some(cause) {
-    leads_from(column, cause.path, row)
-      and row.cells[cause.path[cause.path.size - 1]] is some(:blank(first))
-      and first.source is none
-      and (cause.reason, cause.span) == (first.fault.reason, first.span)
-  }
+  claim if result is some(cause) { cause.is_origin_of(column, row) }
 
   if row.cell(column) is :known(_) { return none }
 
@@ -35,6 +30,14 @@ pub fn trace(plan: Plan, row: Row, column: Size) -> Cause? {
 
     path.push(source)
   }
+}
+
+// Whether the path leads from `column` to a cell whose blank began there, for this reason.
+pub spec fn Cause.is_origin_of(self, column: Int, row: Row) -> Bool {
+  leads_from(column, @path, row)
+    and row.cells.get(@path[@path.size - 1]) is some(some(:blank(first)))
+    and first.source is none
+    and (@reason, @span) == (first.fault.reason, first.span)
 }
 
 // Whether the path begins at `column`, and each cell on it got its blank from the next.

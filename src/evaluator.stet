@@ -158,16 +158,9 @@ fn Evaluator.read_cell(self, column: Size, span: Span) -> Datum fails Blank {
 
 fn Evaluator.chain(edit self, operators: [Operator], operands: [Expr], ask: Ask) -> Datum
     fails Blank {
-  claim not operands.is_empty()
   claim every world: World {
     if @is_in(world) {
-      run = meaning.chain(
-        operators,
-        operands,
-        0,
-        world,
-        meaning.meaning(operands[0], world, old @events),
-      )
+      run = meaning.whole_chain(operators, operands, world, old @events)
       if succeeds { @ends(run, :known(result)) } else { fails blank and @ends(run, :blank(blank)) }
     }
   }
@@ -177,17 +170,9 @@ fn Evaluator.chain(edit self, operators: [Operator], operands: [Expr], ask: Ask)
     invariant @cells == old @cells and (old @events).is_prefix_of(@events)
     invariant every world: World {
       if @is_in(world) {
-        meaning.chain(
-          operators,
-          operands,
-          0,
-          world,
-          meaning.meaning(operands[0], world, old @events),
-        )
-          == meaning.chain(operators, operands, index, world, Run {
-            outcome: :known(left),
-            events: @events,
-          })
+        so_far = Run { outcome: :known(left), events: @events }
+        meaning.whole_chain(operators, operands, world, old @events)
+          == meaning.chain(operators, operands, index, world, so_far)
       }
     }
 

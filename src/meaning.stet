@@ -49,11 +49,7 @@ pub spec fn meaning_of_form(expr: Expr, world: World, past: [Event]) -> Run {
       operand = meaning(expr.operands[0], world, past)
       Run { outcome: prefixed(expr, operand.outcome), events: operand.events }
     }
-    :chain(operators) => {
-      if expr.operands.is_empty() { return Run { outcome: nonsense(), events: past } }
-
-      chain(operators, expr.operands, 0, world, meaning(expr.operands[0], world, past))
-    }
+    :chain(operators) => whole_chain(operators, expr.operands, world, past)
     :builtin(:choice) => choice(expr.operands, 0, expr.span, world, past)
     :builtin(:coalesce) => coalesce(expr.operands, 0, world, past)
     :builtin(builtin) => {
@@ -125,6 +121,16 @@ spec fn prefixed(expr: Expr, operand: Outcome) -> Outcome {
     (:negation, :known(:boolean(truth))) => :known(:boolean(not truth))
     else => nonsense()
   }
+}
+
+pub spec fn whole_chain(
+  operators: [Operator],
+  operands: [Expr],
+  world: World,
+  past: [Event],
+) -> Run {
+  if operands.is_empty() { return Run { outcome: nonsense(), events: past } }
+  chain(operators, operands, 0, world, meaning(operands[0], world, past))
 }
 
 // `left` is the run of all that's before the operator `at`.
