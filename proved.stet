@@ -40,13 +40,12 @@ pub proof fn no_circle_is_accepted(accepted: Plan, circle: [Size]) {
       and formula.tree.mentions(circle[(at + 1) % circle.size])
   }
 
+  // The circle's earliest column in the order would have to come after the one that it mentions.
   if accepted.order.find_where(column => circle.has(column)) is some(first) {
     if circle.find(accepted.order[first]) is some(at) {
       next = circle[(at + 1) % circle.size]
       prove not accepted.order[..first].has(next)
     }
-  } else {
-    prove not accepted.order.has(circle[0])
   }
 }
 

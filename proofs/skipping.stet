@@ -29,8 +29,6 @@ proof fn ignores_skipped(expr: Expr, other: Expr, world: World, past: [Event]) {
   } else if expr.form is :builtin(_) | :call(_) {
     arguments_are_the_same(expr, other, 0, [], world, past)
   }
-
-  prove meaning.meaning_of_form(expr, world, past) == meaning.meaning_of_form(other, world, past)
 }
 
 // What always holds also holds after these events.
@@ -70,10 +68,6 @@ proof fn chain_ignores_skipped(
       and left.outcome is :known(a)
       and not is_skipped(expr, at + 1, world) {
     ignores_skipped(operands[at + 1], other.operands[at + 1], world, left.events)
-    holds_after(operands[at + 1], world, left.events)
-    prove not is_skipped(expr, 0, world)
-    prove operands[0].span == other.operands[0].span
-      and operands[at + 1].span == other.operands[at + 1].span
     right = meaning.meaning(operands[at + 1], world, left.events)
     if right.outcome is :known(b) {
       span = Span { start: operands[0].span.start, end: operands[at + 1].span.end }
@@ -102,6 +96,7 @@ proof fn choice_ignores_skipped(expr: Expr, other: Expr, at: Int, world: World, 
     first = meaning.meaning(operands[at], world, past)
     if at + 1 < operands.size {
       if first.outcome is :known(:boolean(true)) {
+        // The condition held, so its branch isn't a skipped one.
         ignores_skipped(operands[at + 1], other.operands[at + 1], world, first.events)
       } else {
         choice_ignores_skipped(expr, other, at + 2, world, first.events)

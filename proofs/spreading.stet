@@ -45,7 +45,6 @@ proof fn spreads(trouble: Trouble, expr: Expr, world: World, past: [Event]) {
   spreads_in_choice(trouble, operands, 0, expr.span, world, past)
   spreads_in_arguments(trouble, operands, 0, [], world, past)
   if trouble == :error { spreads_in_coalesce(operands, 0, world, past) }
-  prove trouble.shows_in(meaning.meaning_of_form(expr, world, past))
 }
 
 proof fn spreads_in_chain(

@@ -126,7 +126,6 @@ fn Evaluator.evaluate_all(edit self, operands: [Expr], ask: Ask) -> List<Datum> 
 
   var values = List<Datum>()
   for at, operand in operands {
-    invariant @cells == old @cells and (old @events).is_prefix_of(@events)
     invariant every world: World {
       if @is_in(world) {
         meaning.arguments(operands, 0, [], world, old @events)
@@ -167,7 +166,6 @@ fn Evaluator.chain(edit self, operators: [Operator], operands: [Expr], ask: Ask)
 
   var left = @evaluate(operands[0], ask)
   for index, operator in operators {
-    invariant @cells == old @cells and (old @events).is_prefix_of(@events)
     invariant every world: World {
       if @is_in(world) {
         so_far = Run { outcome: :known(left), events: @events }
@@ -199,8 +197,6 @@ fn Evaluator.choose(edit self, expr: Expr, ask: Ask) -> Datum fails Blank {
 
   var at = 0
   while at < expr.operands.size {
-    invariant at >= 0
-    invariant @cells == old @cells and (old @events).is_prefix_of(@events)
     invariant every world: World {
       if @is_in(world) {
         meaning.choice(expr.operands, 0, expr.span, world, old @events)
@@ -227,7 +223,6 @@ fn Evaluator.coalesce(edit self, operands: [Expr], ask: Ask) -> Datum fails Blan
 
   last = operands.size - 1
   for at, operand in operands[..last] {
-    invariant @cells == old @cells and (old @events).is_prefix_of(@events)
     invariant every world: World {
       if @is_in(world) {
         meaning.coalesce(operands, 0, world, old @events)

@@ -136,17 +136,11 @@ pub Number is Shown {
     spec digits = text
     spec plain = decimal(@units.magnitude.value())
     prove digits.size > @places and digits[digits.size - plain.size..] == plain
-    prove every c in digits { '0' <= c <= '9' }
     proof leading_zeros_add_nothing(digits, digits.size - plain.size)
-    proof decimal_back(@units.magnitude.value())
-    prove value_of_digits(digits, 10) == @units.magnitude.value()
     if @places > 0 { text.insert(text.size - @places, ".") }
     spec point = digits.size - @places
     prove (text.find_where(c => c == '.') else text.size) == point
-    prove text[..point] + text[min(point + 1, text.size)..] == digits
-    spec unsigned = text
     if @units.negative { text.insert(0, "-") }
-    prove unsigned == if @units.negative { text[1..] } else { text }
     text
   }
 }
@@ -278,8 +272,6 @@ fn Number.without_zeros_after(self, kept_places: Size) -> Number {
   digits = @units.magnitude.decimal()
   zeros = min(digits.size - digits.trim_chars("0").size, @places - kept_places)
   prove every at in digits.size - zeros..digits.size { digits[at] == '0' }
-  prove zeros < digits.size
-  prove zeros == @places - kept_places or digits[digits.size - zeros - 1] != '0'
   spec rest = without_last_digits(@units.magnitude.value(), zeros)
   proof zeros_divide(@units.magnitude.value(), zeros)
   if zeros == 0 { return self }

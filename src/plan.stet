@@ -257,13 +257,6 @@ fn mentions_in(trees: [Expr?]) -> List<Mention> {
 
   var mentions = List<Mention>()
   for column, parsed in trees {
-    invariant every mention: Mention {
-      mentions.has(mention)
-        == (mention.column < column
-          and trees.get(mention.column) is some(some(tree))
-          and tree.mentions(mention.other))
-    }
-
     tree = parsed else continue
     mentions.append(tree.mention_list().map(((other, _)) => Mention { column, other }))
   }

@@ -49,7 +49,6 @@ pub fn fill(plan: Plan, inputs: [Value], call: fn(Size, [Value]) -> Answer) -> R
   var cells: List<Outcome?> = List.filled(plan.columns.size, none)
   for column, input in inputs {
     invariant cells.size == plan.columns.size and has_inputs(cells, plan, inputs[..column])
-    invariant every later in column..cells.size { cells[later] is none }
 
     cells[column] = input_cell(input, plan.columns[column].value_type)
   }
@@ -83,8 +82,6 @@ pub fn fill(plan: Plan, inputs: [Value], call: fn(Size, [Value]) -> Answer) -> R
 
   prove every at, column in plan.order {
     meaning.can_mean(plan.formulas[column - plan.input_count].tree, cells, runs[at].outcome)
-  } by {
-    prove World { cells, history: runs[at].events }.has_cells(cells)
   }
 
   prove every index, formula in plan.formulas {
