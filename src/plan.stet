@@ -265,7 +265,8 @@ fn mentions_in(trees: [Expr?]) -> List<Mention> {
 }
 
 fn can_be_typed(tree: Expr, types: [Type?]) -> Bool {
-  tree.mention_list().all(((column, _)) => types[column] is not none)
+  if tree.form is :column(column) { return types[column] is not none }
+  tree.operands.all(operand => can_be_typed(operand, types))
 }
 
 fn problem_in(name: Str, mistake: Mistake) -> Problem {
