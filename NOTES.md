@@ -4,6 +4,7 @@
 - **Does "decimal sums" include totals down a column?** SPEC.md only speaks of values for each row, so a formula sees one row, and there are no totals across rows.
 - **How should a quotient be rounded?** 1 / 3 has no exact decimal. It's rounded half to even, and keeps at least 28 significant digits.
 - **May a number grow without limit?** Forty columns that each square the last would fill the machine's memory. So a number has at most 1,000 digits, and a result that needs more is blank, and never rounded.
+- **Should an error outrank a missing value?** In `coalesce(a + b, 0)`, a missing `a` stops the sum before a damaged `b` is read, so the cell is 0. `b`'s own cell is still an error. Reading on would show more errors, but would call functions whose answers aren't needed.
 
 ## Rules that must always hold
 1. My sums, differences and products are exact, to the last digit.
@@ -16,6 +17,7 @@
 ## Other rules
 - A blank on the left of `and` or `or` makes the result blank, even where SQL would settle it from the right side.
 - If several blanks could be blamed, the cause is the first that the formula needed, from left to right.
+- `min` and `max` give the first of several equal values, which shows in its trailing zeros.
 - Empty text and zero are values, and aren't missing.
 - An input's number is plain decimal text. One with an exponent, a space or a separator is a damaged input.
 - An input or a function's answer of the wrong type is an error in the cells that need it, and doesn't stop the row.

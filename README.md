@@ -56,12 +56,24 @@ A value is a number, text, a condition or a date, and is never converted to anot
 **Branches.** `if`, `and`, `or` and `coalesce` go from left to right, and don't work out what they don't need.
 
 ## What's proved, and what's tested
-Proved:
-- `+`, `-` and `*` on two numbers give the exact answer, or none if that's over the limit on digits. Comparing two numbers is exact, and so is rounding one to zero or more places. The limit itself, division, and reading and writing a number's text are only tested.
-- An evaluation order has every column, each after those that it mentions, so there's none for a circle. Finding the mentions, and that a named circle is real, are only tested.
-- A blank input, a function's blank answer and a blank cell are each never read as a value. An input or an answer that's accepted has its declared type, and an operator's result has the type that the check gave it.
-- A cell has a cause exactly when it's blank. The cause's path follows what each cell recorded as its blank's source, to a cell with no source, and gives that cell's reason.
+The proofs start from a formula that's been parsed, end where the C++ layer begins, and are about calls that return. [src/meaning.stet](src/meaning.stet) says what a formula means, and [proved.stet](proved.stet) what none may do.
 
-Only tested: that a blank spreads through a formula and the right source is recorded, that a branch that isn't taken causes no error and no call, and that explanations match their cells. Thousands of random reports are compared with a plain model for those. Parsing, the rest of the type check, dates and the C++ layer are only tested too.
+Proved of a whole formula:
+- Each cell of a filled row holds what its formula means, given the row's other cells and some answers from your functions. That covers which parts are worked out, and a blank's reason, position and source. That your functions are handed those arguments, and that those answers are theirs, is only tested.
+- A branch that isn't taken isn't worked out, so it causes no error and no call.
+- If a part that's worked out is an error, so is the cell, and `coalesce` and `is_missing` can't hide it. Without those two, a blank in any part that's worked out makes the cell blank, so it never counts as zero.
 
-Checked at run time: indexes, a row's size, column numbers, and that names and formulas are UTF-8. A failed check throws `Stopped`, and leaves the `Report` usable.
+Proved of the operators and built-in functions, as a formula calls them:
+- `+`, `-` and `*` on numbers are exact, and are blank just when the answer needs more than 1,000 digits. Of division, it's only proved that its blanks are errors, and that just a zero divisor gives `division_by_zero`. A quotient's digits are only tested.
+- Comparisons, `abs` and `round` go by every digit, and `round` is blank just for bad places or too many digits. `min` and `max` give an argument that no other is beyond. That it's the first of several equal ones is only tested.
+- A date or a count of days that's worked out is right to the day. That one is given whenever it exists is only tested.
+- An operator's result has the type that the check gave it.
+
+Proved of compiling, and of what goes in and out:
+- A report's order has each formula once, after every formula that it mentions, so no circle is accepted.
+- An input or an answer that's accepted has its declared type, and keeps every digit, as does a cell's value on its way out. Only a blank one is missing, and any other that isn't accepted is an error. That every good one is accepted is only tested.
+- A cell has a cause exactly when it's blank. The cause's path follows each blank's source to a cell with no source, and gives that cell's reason and position.
+
+Checked at run time: that in a circle that's named, each formula mentions the next. The search for it isn't proved, so its answer is checked on every refusal. So are indexes, operands' types, a row's size, column numbers, and that names and formulas are UTF-8. A failed check throws `Stopped`, and leaves the `Report` usable.
+
+Only tested: parsing and looking up names, the type check, that a correct report is accepted and never crashes on a row, explanations, the words of messages, and the C++ layer. Thousands of random reports, with every type, operator and built-in function and numbers of up to 1,000 digits, are compared with a plain model in each value, cause, call and step of an explanation. Thousands more are spoiled with wrong types or circles, and have to be refused just when a plain check says so.

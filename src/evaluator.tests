@@ -99,6 +99,7 @@ test "a formula can stand in for a missing value, and not for an error" {
   expect run("coalesce(gone * 2, if(false, 1), 0)") == "0"
   expect run("is_missing(gone + 1) and not is_missing(0)") == "true"
   expect run("coalesce(gone, if(false, 1))") == "no_condition_held at if(false, 1)"
+  expect run("coalesce(gone + bad, 0)") == "0"
   expect run("coalesce(bad, 0)") == "bad_input at bad"
   expect run("is_missing(1 / 0)") == "division_by_zero at 1 / 0"
 }
