@@ -1,5 +1,5 @@
 import ../src/exchange { Value }
-import ./helpers { answer, compile, invoice, number }
+import ./helpers { answer, compile, invoice, number, text }
 
 fn explained(definitions: [Str], name: Str, inputs: [Value] = invoice()) -> List<Text> {
   report = compile(definitions)
@@ -18,6 +18,11 @@ test "a value is explained part by part" {
     "        today() -> date(2027, 1, 6)",
     "        due -> date(2026, 12, 1)",
   ]
+}
+
+test "a line break in quotes isn't shown as a space" {
+  expect explained(["a: currency = \"E\n  R\""], "a", invoice(currency: text("E R")))
+    == ["a is false", `  currency = "E`, `  R" -> false`, `    currency -> "E R"`]
 }
 
 test "the deepest formula is explained all the way down" {
