@@ -1,4 +1,6 @@
+import ../columns { Report }
 import ../src/exchange { Value }
+import ../src/plan { Formula, Input }
 import ./helpers { answer, compile, invoice, number, text }
 
 fn explained(definitions: [Str], name: Str, inputs: [Value] = invoice()) -> List<Text> {
@@ -23,6 +25,33 @@ test "a value is explained part by part" {
 test "a line break in quotes isn't shown as a space" {
   expect explained(["a: currency = \"E\n  R\""], "a", invoice(currency: text("E R")))
     == ["a is false", `  currency = "E`, `  R" -> false`, `    currency -> "E R"`]
+}
+
+const marks: List<Text> = ["a", " ", "\t", "\n", "\r", "\"", "[", "]"]
+
+// Each way to part two words of a formula, and how an explanation shows it.
+const gaps: List<(Text, Text)> = [("", ""), (" \t", " \t"), ("\n", " "), (" \r\n\t ", " ")]
+
+test "an explanation changes only the line breaks between a formula's words" (
+  picks: List<u8>,
+  spacing: [u8; 7],
+) {
+  inside = picks.map(pick => marks[Int(pick) % marks.size]).join("")
+  name = "<{inside}>"
+  mention = "[{name.replace("]", "]]")}]"
+  literal = `"` + inside.replace(`"`, `""`) + `"`
+
+  var written = "max", shown = "max"
+  for at, word in ["(", "{literal}", ",", "{mention}", ",", "{literal}", ")"] {
+    gap = gaps[Int(spacing[at]) % gaps.size]
+    written.add("{gap.0}{word}")
+    shown.add("{gap.1}{word}")
+  }
+
+  report =
+    Report.compile([Input { name, value_type: :text }], [Formula { name: "a", text: written }], [])
+  expect report.explain(report.fill([text(inside)], answer), 1).text
+    == "a is {literal}\n  {shown} -> {literal}\n    {mention} -> {literal}\n"
 }
 
 test "the deepest formula is explained all the way down" {
