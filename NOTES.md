@@ -26,5 +26,6 @@
 - Bad names are reported alone. Otherwise each formula's first mistake is reported, unless it's a type's and the formula depends on a broken one. Only one circle is named at a time, and types aren't checked until there's none.
 - Two columns can't have names that differ only in case or outer spaces, and a function can't take a built-in one's name.
 - Text is compared exactly, and ordered by code point. Conditions can be equal or not, but have no order. `a < b < c` is refused.
+- An explanation's text puts each part of a formula on one line, but keeps any line break in a text, a name or a function's message. So a program that needs one item for each part reads `steps`.
 - A quotient has at least as many places as its dividend, and no trailing zeros beyond those.
 - Dates are in the years 0 to 9999. The library has no clock, so today's date is an input or one of the caller's functions.

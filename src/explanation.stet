@@ -3,6 +3,7 @@
 import ./cause { Cause }
 import ./evaluator { Outcome }
 import ./exchange { Value }
+import ./parser
 import ./plan { Plan }
 import ./row { Row }
 import ./syntax { Expr, Span }
@@ -51,9 +52,8 @@ fn Explanation.add_steps(
     column: if expr.form is :column(column) { column } else { none },
   })
 
-  one_line = text.lines().map(line => line.trim()).join(" ")
   ending = if outcome is some(found) { shown(found) } else { "skipped" }
-  @text.add("{"  ".repeat(depth + 1)}{one_line} -> {ending}\n")
+  @text.add("{"  ".repeat(depth + 1)}{parser.without_layout(text)} -> {ending}\n")
 
   if outcome is none { return }
   for operand in expr.operands { @add_steps(operand, depth + 1, formula, parts) }

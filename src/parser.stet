@@ -31,6 +31,29 @@ pub fn parse(formula: Str, names: Names) -> Expr fails Mistake {
   root
 }
 
+const breaks_and_quotes = ascii_set("\r\n\"[]")
+
+// Puts a space in place of each line break and the spaces around it, in a part of a formula that's
+// been parsed. What's in quotes or brackets is left alone, since its line breaks count.
+pub fn without_layout(part: Str) -> Text {
+  var input = scan.new(part), shown = ""
+  loop {
+    plain = input.eat_until_one_of(breaks_and_quotes)
+    mark = input.peek_byte() else return shown + plain
+    if mark is '\r' | '\n' {
+      shown.add("{plain.trim_end()} ")
+      _ = input.skip_to_token()
+    } else {
+      // A doubled mark closes the quotation, and then opens it again.
+      start = input.offset()
+      _ = input.next()
+      _ = input.eat_until(if mark == '"' { '"' } else { ']' })
+      _ = input.next()
+      shown.add("{plain}{input.text_since(start)}")
+    }
+  }
+}
+
 fn is_word_char(c: Char) -> Bool {
   c == '_'
     or unicode.is_letter(c)
