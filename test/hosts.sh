@@ -2,11 +2,11 @@
 # Builds the library for C++, and runs the C++ programs against it. It runs in the package's folder.
 set -eu
 
-cxx="c++ -std=c++20 -O2 -Wall -Wextra -Werror"
+cxx="c++ -std=c++20 -O2 -Wall -Wextra -Werror -Idist/c"
 
 stet build --lib c columns.stet -o dist/c
 cc -O2 -c dist/c/columns_rt.c -o dist/columns_rt.o
-$cxx -Idist/c -c hosts/cpp/columns.cpp -o dist/columns.o
+$cxx -c hosts/cpp/columns.cpp -o dist/columns.o
 
 build() {
   $cxx "hosts/cpp/$1.cpp" dist/columns.o dist/columns_rt.o dist/c/libcolumns.a -pthread -o "dist/$1"
@@ -14,6 +14,9 @@ build() {
 
 build tests
 dist/tests
+
+build stopping
+dist/stopping
 
 build demo
 dist/demo > dist/demo.txt

@@ -1,29 +1,12 @@
 // Tests the library as a C++ program sees it.
-#include <cstdlib>
 #include <iostream>
 #include <thread>
 
+#include "check.hpp"
 #include "columns.hpp"
 
 using namespace columns;
 using Values = std::vector<Value>;
-
-#define CHECK(...) check((__VA_ARGS__), #__VA_ARGS__, __LINE__)
-
-static void check(bool holds, const char *condition, int line) {
-  if (holds) return;
-  std::cerr << "tests.cpp:" << line << ": failed: " << condition << "\n";
-  std::exit(1);
-}
-
-template <class Error, class Action> static std::optional<Error> thrown(Action action) {
-  try {
-    action();
-  } catch (const Error &error) {
-    return error;
-  }
-  return std::nullopt;
-}
 
 static void every_type_crosses_both_ways() {
   std::vector<Value> values{Decimal{"-123456789012345678901234567890.10"}, std::string("a\0é", 4), std::string(),
