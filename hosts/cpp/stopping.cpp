@@ -2,6 +2,7 @@
 #include <pthread.h>
 
 #include <atomic>
+#include <climits>
 #include <cstdlib>
 
 #include "check.hpp"
@@ -10,8 +11,10 @@
 
 using namespace columns;
 
-// The library's memory comes through these, so that it can be counted.
-static std::atomic<long> blocks_held = 0;
+// The library's memory comes through these, so that it can be counted and made to run out.
+static std::atomic<long> blocks_held = 0, allocations_left = LONG_MAX;
+
+static bool has_room() { return allocations_left-- > 0; }
 
 static void *counted(void *block) {
   if (block) blocks_held++;
@@ -19,9 +22,13 @@ static void *counted(void *block) {
 }
 
 static const columns_Allocator allocator{
-    .allocate = [](size_t size) { return counted(std::malloc(size)); },
-    .allocate_zeros = [](size_t size) { return counted(std::calloc(size, 1)); },
-    .resize = [](void *block, size_t size) { return block ? std::realloc(block, size) : counted(std::malloc(size)); },
+    .allocate = [](size_t size) { return has_room() ? counted(std::malloc(size)) : nullptr; },
+    .allocate_zeros = [](size_t size) { return has_room() ? counted(std::calloc(size, 1)) : nullptr; },
+    .resize =
+        [](void *block, size_t size) -> void * {
+          if (!has_room()) return nullptr;
+          return block ? std::realloc(block, size) : counted(std::malloc(size));
+        },
     .release =
         [](void *block) {
           if (block) blocks_held--;
@@ -51,8 +58,43 @@ static void a_row_that_runs_out_of_stack_keeps_no_memory() {
   CHECK(report.fill({Decimal{"1"}})[1] == Value(Decimal{"1"}));
 }
 
+// Runs out of memory at each of the action's allocations in turn, until it has enough.
+static void starve(std::function<bool()> gives_right_answer) {
+  long before = blocks_held;
+  for (long allowed = 0;; allowed++) {
+    allocations_left = allowed;
+    bool was_stopped = thrown<Stopped>([&] { CHECK(gives_right_answer()); }).has_value();
+    allocations_left = LONG_MAX;
+    CHECK(blocks_held == before);
+    if (!was_stopped) return CHECK(allowed > 0);
+  }
+}
+
+static void every_call_survives_running_out_of_memory() {
+  // These are long, so that each copy needs an allocation of its own.
+  std::string name(100'000, 'n');
+  Value text = std::string(100'000, 't');
+  Function same{"same", {Type::text}, Type::text, [](const std::vector<Value> &given) { return given[0]; }};
+  auto compile = [&] {
+    return Report({{name, Type::text}}, {{"a", "max(same(" + name + "), \"a\")"}, {"b", "if(a < " + name + ", 1)"}},
+                  {same});
+  };
+  Report report = compile();
+  Row row = report.fill({text});
+
+  starve([&] { return compile().order() == std::vector<size_t>{1, 2}; });
+  starve([&] { return thrown<Refused>([&] { Report({}, {{name, name}}); }).has_value(); });
+  starve([&] { return report.find(name) == 0u; });
+  starve([&] { return report.fill({text})[1] == text; });
+  starve([&] { return row[1] == text; });
+  starve([&] { return row.why_blank(2)->reason == Reason::no_condition_held; });
+  starve([&] { return row.explain(1).steps.at(2).value == text; });
+}
+
 int main() {
   columns_use_allocator(&allocator);
+  every_call_survives_running_out_of_memory();
   a_row_that_runs_out_of_stack_keeps_no_memory();
+  CHECK(blocks_held == 0);
   std::cout << "C++ tests of stopped calls passed\n";
 }
