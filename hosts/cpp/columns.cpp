@@ -24,24 +24,24 @@ static_assert(int(Reason::too_many_digits) == columns_Reason_too_many_digits);
 static_assert(int(Reason::bad_argument) == columns_Reason_bad_argument);
 static_assert(int(Reason::function_failed) == columns_Reason_function_failed);
 
-// A call that stops jumps out of `call`, so that mustn't hold anything with a destructor.
-template <class Call> void guarded(Call call) {
-  if (columns_TRY(nullptr, call()) != columns_RETURNED) throw Stopped(columns_stopped());
-}
-
-// Frees a value that the library made.
-template <class T, void (*drop)(T *)> class Owned {
+// The result of a call, with a heap for all that the call allocates. Nothing else can find the
+// memory of a call that's stopped partway.
+template <class T> class Owned {
 public:
-  explicit Owned(T made) : value_(made) {}
-  Owned(Owned &&other) noexcept : value_(std::exchange(other.value_, std::nullopt)) {}
-  ~Owned() {
-    if (value_) drop(&*value_);
+  // A call that stops jumps out of `call`, so that mustn't hold anything with a destructor.
+  template <class Call> explicit Owned(Call call) {
+    if (columns_TRY(&heap_, call(value_)) != columns_RETURNED) throw Stopped(columns_stopped());
   }
-  const T *get() const { return &*value_; }
-  const T *operator->() const { return get(); }
+  Owned(const Owned &) = delete;
+
+  const T &operator*() const { return value_; }
+  const T *operator->() const { return &value_; }
 
 private:
-  std::optional<T> value_;
+  struct Heap : columns_Heap {
+    ~Heap() { columns_free_heap(this); }
+  } heap_{};
+  T value_;
 };
 
 template <class List, class Convert> auto copy_list(const List &list, Convert convert) {
@@ -137,11 +137,10 @@ struct Caller {
   }
 };
 
-using OwnedReport = Owned<columns_Report, columns_drop_Report>;
-using OwnedRow = Owned<columns_Row, columns_drop_Row>;
+using Compiled = Owned<columns_ReportOrRefusal>;
 
-OwnedReport compile(const std::vector<Input> &inputs, const std::vector<Formula> &formulas,
-                           const std::vector<Function> &functions) {
+Compiled compile(const std::vector<Input> &inputs, const std::vector<Formula> &formulas,
+                 const std::vector<Function> &functions) {
   std::vector<columns_Input> lent_inputs;
   for (auto &input : inputs) lent_inputs.push_back({lend_text(input.name), columns_Type(input.type)});
 
@@ -155,49 +154,53 @@ OwnedReport compile(const std::vector<Input> &inputs, const std::vector<Formula>
         {lend_text(function.name), {types, function.parameters.size(), 0}, columns_Type(function.result)});
   }
 
-  columns_ReportOrRefusal result;
-  guarded([&] {
+  return Compiled([&](auto &result) {
     result = columns_Report_compile({lent_inputs.data(), lent_inputs.size()},
                                     {lent_formulas.data(), lent_formulas.size()},
                                     {lent_functions.data(), lent_functions.size()});
   });
-  if (result.kind == columns_ReportOrRefusal_ok) return OwnedReport(result.ok);
-
-  Owned<columns_Refusal, columns_drop_Refusal> refusal(result.failed);
-  throw Refused(copy_list(refusal->problems, copy_problem));
 }
 
 } // namespace
 
 struct Report::State {
-  OwnedReport report;
+  State(const std::vector<Input> &inputs, const std::vector<Formula> &formulas, const std::vector<Function> &functions)
+      : compiled(compile(inputs, formulas, functions)), functions(functions) {
+    if (compiled->kind != columns_ReportOrRefusal_ok) throw Refused(copy_list(compiled->failed.problems, copy_problem));
+  }
+
+  const columns_Report *report() const { return &compiled->ok; }
+
+  Compiled compiled;
   std::vector<Function> functions;
 };
 
 struct Row::State {
-  OwnedRow row;
-  std::shared_ptr<const OwnedReport> report;
+  template <class Fill>
+  State(std::shared_ptr<const Compiled> compiled, Fill fill) : compiled(std::move(compiled)), row(fill) {}
+
+  const columns_Report *report() const { return &(*compiled)->ok; }
+
+  std::shared_ptr<const Compiled> compiled;
+  Owned<columns_Row> row;
 };
 
 Report::Report(const std::vector<Input> &inputs, const std::vector<Formula> &formulas,
                const std::vector<Function> &functions)
-    : state_(std::make_shared<State>(State{compile(inputs, formulas, functions), functions})) {}
+    : state_(std::make_shared<State>(inputs, formulas, functions)) {}
 
 std::vector<Column> Report::columns() const {
-  return copy_list(columns_Report_columns(state_->report.get()), [](const columns_Column &column) {
+  return copy_list(columns_Report_columns(state_->report()), [](const columns_Column &column) {
     return Column{copy_text(column.name), Type(column.value_type)};
   });
 }
 
 std::optional<size_t> Report::find(std::string_view name) const {
-  columns_IntOrNone found;
-  guarded([&] { found = columns_Report_find(state_->report.get(), {name.data(), name.size()}); });
-  return copy_found_index(found);
+  return copy_found_index(*Owned<columns_IntOrNone>(
+      [&](auto &found) { found = columns_Report_find(state_->report(), {name.data(), name.size()}); }));
 }
 
-std::vector<size_t> Report::order() const {
-  return copy_list(columns_Report_order(state_->report.get()), copy_index);
-}
+std::vector<size_t> Report::order() const { return copy_list(columns_Report_order(state_->report()), copy_index); }
 
 Row Report::fill(const std::vector<Value> &inputs) const {
   std::vector<columns_Value> lent;
@@ -205,29 +208,25 @@ Row Report::fill(const std::vector<Value> &inputs) const {
   for (auto &input : inputs) lent.push_back(lend_value(input));
 
   Caller caller{state_->functions};
-  columns_Row row;
-  guarded([&] {
-    columns_Report_fill(state_->report.get(), {lent.data(), lent.size()}, Caller::call, &caller, &row);
-  });
-  return Row(std::make_shared<Row::State>(Row::State{OwnedRow(row), {state_, &state_->report}}));
+  std::shared_ptr<const Compiled> compiled(state_, &state_->compiled);
+  return Row(std::make_shared<Row::State>(std::move(compiled), [&](auto &row) {
+    columns_Report_fill(state_->report(), {lent.data(), lent.size()}, Caller::call, &caller, &row);
+  }));
 }
 
 Value Row::operator[](size_t column) const {
-  columns_Value value;
-  guarded([&] { value = columns_Row_value(state_->row.get(), int64_t(column)); });
-  return copy_value(*Owned<columns_Value, columns_drop_Value>(value).get());
+  return copy_value(
+      *Owned<columns_Value>([&](auto &value) { value = columns_Row_value(&*state_->row, int64_t(column)); }));
 }
 
 std::optional<Cause> Row::why_blank(size_t column) const {
-  columns_CauseOrNone cause;
-  guarded([&] { cause = columns_Report_why_blank(state_->report->get(), state_->row.get(), int64_t(column)); });
-  return copy_cause(*Owned<columns_CauseOrNone, columns_drop_CauseOrNone>(cause).get());
+  return copy_cause(*Owned<columns_CauseOrNone>(
+      [&](auto &cause) { cause = columns_Report_why_blank(state_->report(), &*state_->row, int64_t(column)); }));
 }
 
 Explanation Row::explain(size_t column) const {
-  columns_Explanation made;
-  guarded([&] { made = columns_Report_explain(state_->report->get(), state_->row.get(), int64_t(column)); });
-  Owned<columns_Explanation, columns_drop_Explanation> explanation(made);
+  Owned<columns_Explanation> explanation(
+      [&](auto &made) { made = columns_Report_explain(state_->report(), &*state_->row, int64_t(column)); });
   return {copy_value(explanation->value), copy_list(explanation->steps, copy_step),
           copy_cause(explanation->cause), copy_text(explanation->text)};
 }
