@@ -58,6 +58,22 @@ static void a_row_that_runs_out_of_stack_keeps_no_memory() {
   CHECK(report.fill({Decimal{"1"}})[1] == Value(Decimal{"1"}));
 }
 
+static void a_thread_can_be_canceled_in_a_function() {
+  Function wait{"wait", {}, Type::number, [](const std::vector<Value> &) {
+                  pthread_cancel(pthread_self());
+                  pthread_testcancel();
+                  return Blank{};
+                }};
+  Report report({}, {{"a", "wait()"}}, {wait});
+
+  bool went_on = false;
+  run_on_thread(1024 * 1024, [&] {
+    report.fill({});
+    went_on = true;
+  });
+  CHECK(!went_on);
+}
+
 // Runs out of memory at each of the action's allocations in turn, until it has enough.
 static void starve(std::function<bool()> gives_right_answer) {
   long before = blocks_held;
@@ -95,6 +111,7 @@ int main() {
   columns_use_allocator(&allocator);
   every_call_survives_running_out_of_memory();
   a_row_that_runs_out_of_stack_keeps_no_memory();
+  a_thread_can_be_canceled_in_a_function();
   CHECK(blocks_held == 0);
   std::cout << "C++ tests of stopped calls passed\n";
 }
