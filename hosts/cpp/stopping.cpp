@@ -74,6 +74,45 @@ static void a_thread_can_be_canceled_in_a_function() {
   CHECK(!went_on);
 }
 
+// Asks the library something as its thread unwinds.
+struct AsksAtTheEnd {
+  const Row &row;
+  ~AsksAtTheEnd() { CHECK(row[0] == Value(Decimal{"3"}) && thrown<Stopped>([&] { row[1]; })); }
+};
+
+static void a_thread_can_end_in_any_call_of_a_function() {
+  void (*endings[])() = {
+      [] { pthread_exit(nullptr); },
+      [] {
+        pthread_cancel(pthread_self());
+        pthread_testcancel();
+      },
+  };
+  for (auto end : endings) {
+    int calls_left = -1;
+    Function one{"one", {}, Type::number, [&](const std::vector<Value> &) {
+                   if (calls_left-- == 0) end();
+                   return Decimal{"1"};
+                 }};
+    Report inner({}, {{"a", "one()"}}, {one});
+    Function nested{"nested", {}, Type::number, [&](const std::vector<Value> &) { return inner.fill({})[0]; }};
+    Report report({}, {{"a", "one() + coalesce(nested(), 0) + if(true, one())"}}, {one, nested});
+    Row row = report.fill({});
+
+    long before = blocks_held;
+    for (int call = 0; call < 3; call++) {
+      calls_left = call;
+      run_on_thread(1024 * 1024, [&] {
+        AsksAtTheEnd asks{row};
+        report.fill({});
+        CHECK(false);
+      });
+      CHECK(report.fill({})[0] == Value(Decimal{"3"}));
+      CHECK(blocks_held == before);
+    }
+  }
+}
+
 // Runs out of memory at each of the action's allocations in turn, until it has enough.
 static void starve(std::function<bool()> gives_right_answer) {
   long before = blocks_held;
@@ -112,6 +151,7 @@ int main() {
   every_call_survives_running_out_of_memory();
   a_row_that_runs_out_of_stack_keeps_no_memory();
   a_thread_can_be_canceled_in_a_function();
+  a_thread_can_end_in_any_call_of_a_function();
   CHECK(blocks_held == 0);
   std::cout << "C++ tests of stopped calls passed\n";
 }
