@@ -1,6 +1,8 @@
 // Puts the C++ interface over the library's generated C one.
 #include "columns.hpp"
 
+#include <exception>
+
 #include "columns.h"
 
 namespace columns {
@@ -118,7 +120,7 @@ struct Caller {
   Value result{};
   std::string failure{};
 
-  static columns_Answer call(void *context, int64_t function, columns_ValueSlice arguments) noexcept {
+  static columns_Answer call(void *context, int64_t function, columns_ValueSlice arguments) {
     auto &self = *static_cast<Caller *>(context);
     columns_Answer answer{};
     try {
@@ -129,6 +131,8 @@ struct Caller {
     } catch (const std::exception &error) {
       self.failure = error.what();
     } catch (...) {
+      // A thread that's canceled unwinds with no C++ exception, and the process aborts unless it goes on.
+      if (!std::current_exception()) throw;
       self.failure = "it threw an exception";
     }
     answer.kind = columns_Answer_failed;

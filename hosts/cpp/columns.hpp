@@ -44,7 +44,8 @@ struct Formula {
 };
 
 // `call` gets arguments of the declared types, and never a blank. It returns Blank if it has no
-// answer. If it throws, the cell is blank with the exception's message as its cause.
+// answer. If it throws, the cell is blank with the exception's message as its cause. If its thread is
+// canceled, `fill` unwinds too.
 struct Function {
   std::string name;
   std::vector<Type> parameters;
