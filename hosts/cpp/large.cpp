@@ -1,8 +1,10 @@
 // Runs large reports on a thread with a small stack, checks their answers and prints their times.
 #include <pthread.h>
 
+#include <algorithm>
 #include <chrono>
 #include <cstdlib>
+#include <ctime>
 #include <iostream>
 
 #include "columns.hpp"
@@ -86,10 +88,36 @@ static bool longest_numbers() {
   return true;
 }
 
+// The processor's time for the quickest of several tries, so that a busy machine doesn't matter.
+static double cost_of(const std::function<void()> &action) {
+  std::vector<std::clock_t> times;
+  for (int attempt = 0; attempt < 5; attempt++) {
+    std::clock_t start = std::clock();
+    for (int i = 0; i < 2000; i++) action();
+    times.push_back(std::clock() - start);
+  }
+  return double(std::ranges::min(times));
+}
+
+// Each column makes a call, which has no answer.
+static Report calling_columns(int count) {
+  Function nothing{"nothing", {}, Type::number, [](const std::vector<Value> &) { return Blank{}; }};
+  std::vector<Formula> formulas;
+  for (int i = 0; i < count; i++) formulas.push_back({"c" + std::to_string(i), "nothing()"});
+  return Report({}, formulas, {nothing});
+}
+
+static bool last_cell_is_explained_as_quickly_as_first() {
+  Report report = calling_columns(100'000);
+  Row row = report.fill({});
+  size_t first = report.order().front(), last = report.order().back();
+  return cost_of([&] { row.explain(last); }) < 10 * cost_of([&] { row.explain(first); });
+}
+
 static void timed(const char *name, bool (*is_right)()) {
   auto start = std::chrono::steady_clock::now();
   if (!is_right()) {
-    std::cerr << name << ": wrong answer\n";
+    std::cerr << name << ": failed\n";
     std::exit(1);
   }
   std::cout << name << ": " << std::chrono::duration<double>(std::chrono::steady_clock::now() - start).count()
@@ -103,6 +131,7 @@ static void *run_all(void *) {
   timed("a sum of 100,000 terms", long_formula);
   timed("the deepest formula", deepest_formula);
   timed("10,000 rows of the longest numbers", longest_numbers);
+  timed("the last of 100,000 calls", last_cell_is_explained_as_quickly_as_first);
   return nullptr;
 }
 
