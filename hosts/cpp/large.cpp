@@ -114,6 +114,25 @@ static bool last_cell_is_explained_as_quickly_as_first() {
   return cost_of([&] { row.explain(last); }) < 10 * cost_of([&] { row.explain(first); });
 }
 
+// Asking about a cell costs about the same, whatever else is in its report.
+static bool other_columns_cost_nothing() {
+  Report small = calling_columns(1), large = calling_columns(100'000);
+  Row small_row = small.fill({}), large_row = large.fill({});
+  std::function<void(const Report &, const Row &, size_t)> questions[] = {
+      [](auto &report, auto &, size_t column) { report.find("c" + std::to_string(column)); },
+      [](auto &, auto &row, size_t column) { row[column]; },
+      [](auto &, auto &row, size_t column) { row.why_blank(column); },
+      [](auto &, auto &row, size_t column) { row.explain(column); },
+  };
+  for (auto &ask : questions) {
+    double alone = cost_of([&] { ask(small, small_row, 0); });
+    for (size_t column : {0, 50'000, 99'999}) {
+      if (cost_of([&] { ask(large, large_row, column); }) >= 10 * alone) return false;
+    }
+  }
+  return true;
+}
+
 static void timed(const char *name, bool (*is_right)()) {
   auto start = std::chrono::steady_clock::now();
   if (!is_right()) {
@@ -131,6 +150,7 @@ static void *run_all(void *) {
   timed("a sum of 100,000 terms", long_formula);
   timed("the deepest formula", deepest_formula);
   timed("10,000 rows of the longest numbers", longest_numbers);
+  timed("questions about one of 100,000 columns", other_columns_cost_nothing);
   timed("the last of 100,000 calls", last_cell_is_explained_as_quickly_as_first);
   return nullptr;
 }
