@@ -8,10 +8,9 @@ import ./syntax { Span }
 import ./value { Type }
 
 // A row that's been filled in. It keeps what the caller's functions answered, so that explaining a
-// cell doesn't ask them again, and perhaps get another answer.
-pub type Row { pub readonly cells: List<Outcome?>, calls: List<Call> }
-
-type Call { column: Size, answer: Answer }
+// cell doesn't ask them again, and perhaps get another answer. `starts` says where each
+// column's answers begin.
+pub type Row { pub readonly cells: List<Outcome?>, answers: List<Answer>, starts: List<Size> }
 
 // Whether each input's cell holds what was given, and each formula's what that formula means in the
 // finished row.
@@ -53,7 +52,7 @@ pub fn fill(plan: Plan, inputs: [Value], call: fn(Size, [Value]) -> Answer) -> R
     cells[column] = input_cell(input, plan.columns[column].value_type)
   }
 
-  var calls = List<Call>()
+  var answers = List<Answer>(), starts: List<Size> = List.filled(plan.columns.size, 0)
   spec var runs = List<Run>()
   for done, column in plan.order {
     invariant cells.size == plan.columns.size and has_inputs(cells, plan, inputs)
@@ -69,11 +68,11 @@ pub fn fill(plan: Plan, inputs: [Value], call: fn(Size, [Value]) -> Answer) -> R
       }
     }
 
+    starts[column] = answers.size
     var evaluator = Evaluator(cells)
     outcome = evaluator.outcome(plan.formula(column).tree, (function, arguments) => {
-      answer = call(function, arguments.map(argument => Value.of(argument)))
-      calls.push(Call { column, answer })
-      calls[calls.size - 1].answer.as_result(plan.functions[function].result_type)
+      answers.push(call(function, arguments.map(argument => Value.of(argument))))
+      answers[answers.size - 1].as_result(plan.functions[function].result_type)
     })
 
     spec runs = runs + [Run { outcome, events: evaluator.events }]
@@ -90,16 +89,16 @@ pub fn fill(plan: Plan, inputs: [Value], call: fn(Size, [Value]) -> Answer) -> R
     prove plan.order.has(Size(plan.input_count + index))
   }
 
-  Row { cells, calls }
+  Row { cells, answers, starts }
 }
 
 // Works out a cell's formula again, and returns the outcome of each part that it reaches.
 pub fn Row.replay(self, plan: Plan, column: Size) -> Map<Span, Outcome> {
   var evaluator = Evaluator(@cells, parts: Map())
-  var next = @calls.find_where(call => call.column == column) else @calls.size
+  var next = @starts[column]
   _ = evaluator.outcome(plan.formula(column).tree, (function, _) => {
     next += 1
-    @calls[next - 1].answer.as_result(plan.functions[function].result_type)
+    @answers[next - 1].as_result(plan.functions[function].result_type)
   })
 
   evaluator.parts else panic("the evaluator was given a map of parts")
