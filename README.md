@@ -70,6 +70,7 @@ Proved of the operators and built-in functions, as a formula calls them:
 - An operator's result has the type that the check gave it.
 
 Proved of compiling, and of what goes in and out:
+- A report keeps the names and the types that you declared, and a refusal has at least one problem.
 - A report's order has each formula once, after every formula that it mentions, so no circle is accepted.
 - An input or an answer that's accepted has its declared type, and keeps every digit, as does a cell's value on its way out. Only a blank one is missing, and any other that isn't accepted is an error. That every good one is accepted is only tested.
 - A cell has a cause exactly when it's blank. The cause's path follows each blank's source to a cell with no source, and gives that cell's reason and position.

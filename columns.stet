@@ -16,6 +16,10 @@ pub type Report { plan: Plan }
 export fn Report.compile(inputs: [Input], formulas: [Formula], functions: [Function]) -> Report
     fails Refusal {
   claim if succeeds { result.plan.is_compiled_from(inputs, formulas) }
+  claim if succeeds { result.plan.declares(inputs, formulas, functions) }
+
+  // The C++ layer reads the first problem without checking that there is one.
+  claim if fails refusal { not refusal.problems.is_empty() }
 
   // In a circle that's named, each column's formula mentions the next.
   claim if fails refusal {

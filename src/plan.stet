@@ -64,9 +64,27 @@ pub spec fn Plan.is_compiled_from(self, inputs: [Input], formulas: [Formula]) ->
     }
 }
 
+// Whether the plan has the names and types that the caller gave.
+pub spec fn Plan.declares(
+  self,
+  inputs: [Input],
+  formulas: [Formula],
+  functions: [Function],
+) -> Bool {
+  @functions == functions
+    and (every column, input in inputs {
+      @columns.get(column) == Column { name: input.name, value_type: input.value_type }
+    })
+    and every index, formula in formulas {
+      @columns.get(inputs.size + index) is some(column) and column.name == formula.name
+    }
+}
+
 // Finds the first mistake in each formula. One that depends on a broken formula isn't blamed too.
 pub fn compile(inputs: [Input], formulas: [Formula], functions: [Function]) -> Plan fails Refusal {
   claim if succeeds { result.is_compiled_from(inputs, formulas) }
+  claim if succeeds { result.declares(inputs, formulas, functions) }
+  claim if fails refusal { not refusal.problems.is_empty() }
 
   // In a circle that's named, each column's formula mentions the next.
   claim if fails refusal {
@@ -90,6 +108,8 @@ pub fn compile(inputs: [Input], formulas: [Formula], functions: [Function]) -> P
   }
 
   for column in computed {
+    invariant every at, input in inputs { types.get(at) == some(some(input.value_type)) }
+
     tree = trees[column] else continue
     if not can_be_typed(tree, types) { continue }
 
@@ -220,6 +240,7 @@ fn names_of(inputs: [Input], formulas: [Formula]) -> List<Text> {
 }
 
 fn index_names(column_names: [Text], functions: [Function]) -> Names fails Refusal {
+  claim if fails refusal { not refusal.problems.is_empty() }
   claim if fails refusal { refusal.problems.all(problem => problem.circle.is_empty()) }
 
   var names = Names { columns: Map(), functions: Map() }, problems = List<Problem>()
