@@ -66,7 +66,7 @@ Proved of a whole formula:
 Proved of the operators and built-in functions, as a formula calls them:
 - `+`, `-` and `*` on numbers are exact, and are blank just when the answer needs more than 1,000 digits. Of division, it's only proved that its blanks are errors, and that just a zero divisor gives `division_by_zero`. A quotient's digits are only tested.
 - Comparisons, `abs` and `round` go by every digit, and `round` is blank just for bad places or too many digits. `min` and `max` give an argument that no other is beyond. That it's the first of several equal ones is only tested.
-- A date or a count of days that's worked out is right to the day. That one is given whenever it exists is only tested.
+- A date or a count of days is right to the day, and is given whenever the calendar has one.
 - An operator's result has the type that the check gave it.
 
 Proved of compiling, and of what goes in and out:

@@ -70,6 +70,15 @@ pub fn apply(builtin: Builtin, arguments: [Datum]) -> Datum fails Fault {
       and day.equals_int(date.day)
   }
 
+  // It gives one for every day that there is.
+  claim if builtin == :date and arguments is [:number(y), :number(m), :number(d)] {
+    every year: Int, month: Int, day: Int {
+      if y.equals_int(year) and m.equals_int(month) and d.equals_int(day) {
+        succeeds == value.is_day(year, month, day)
+      }
+    }
+  }
+
   match builtin {
     :abs => :number(arguments[0].as_number().abs())
     :round => round(arguments[0].as_number(), arguments[1].as_number())

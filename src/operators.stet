@@ -83,6 +83,17 @@ pub fn Operator.apply(self, left: Datum, right: Datum) -> Datum fails Fault {
     }
   }
 
+  // They have an answer whenever the calendar does.
+  claim match (left, right) {
+    (:date(_), :date(_)) => succeeds
+    (:date(from), :number(days)) | (:number(days), :date(from)) => every count: Int {
+      if days.equals_int(if self == :add { count } else { -count }) {
+        succeeds == is_in_calendar(time.epoch_day(from) + count)
+      }
+    }
+    else => true
+  }
+
   claim if left is :boolean(a) and right is :boolean(b) and self is :either | :both {
     succeeds and result == :boolean(if self == :either { a or b } else { a and b })
   }
@@ -112,6 +123,9 @@ pub fn Operator.apply(self, left: Datum, right: Datum) -> Datum fails Fault {
     else => panic("result_type allows no other operands")
   }
 }
+
+// Whether a count of days from 1970 falls in the years 0 to 9999.
+spec fn is_in_calendar(epoch_day: Int) -> Bool { -719_528 <= epoch_day <= 2_932_896 }
 
 // Whether a comparison holds of two values that are in this order.
 spec fn holds(comparison: Operator, order: Int) -> Bool {

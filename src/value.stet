@@ -28,6 +28,11 @@ pub data Fault { reason: Reason, detail: Text = "" }
 // A value that's there. A blank is never a Datum, so no operator can mistake one for zero.
 pub type Datum = number(Number) | text(Text) | boolean(Bool) | date(time.Date)
 
+// Whether the calendar has this day.
+pub spec fn is_day(year: Int, month: Int, day: Int) -> Bool {
+  0 <= year <= 9999 and 1 <= month <= 12 and 1 <= day <= time.month_length(year, month)
+}
+
 pub fn Datum.value_type(self) -> Type {
   match self {
     :number(_) => :number
