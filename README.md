@@ -72,7 +72,7 @@ Proved of the operators and built-in functions, as a formula calls them:
 Proved of compiling, and of what goes in and out:
 - A report keeps the names and the types that you declared, and a refusal has at least one problem.
 - A report's order has each formula once, after every formula that it mentions, so no circle is accepted.
-- An input or an answer that's accepted has its declared type, and keeps every digit, as does a cell's value on its way out. Only a blank one is missing, and any other that isn't accepted is an error. That every good one is accepted is only tested.
+- An input or an answer that's accepted has its declared type, and keeps every digit, as does a cell's value on its way out. Every good one is accepted, only a blank one is missing, and any other is an error.
 - A cell has a cause exactly when it's blank. The cause's path follows each blank's source to a cell with no source, and gives that cell's reason and position.
 
 Checked at run time: that in a circle that's named, each formula mentions the next. The search for it isn't proved, so its answer is checked on every refusal. So are indexes, operands' types, a row's size, column numbers, and that names and formulas are UTF-8. A failed check throws `Stopped`, and leaves the `Report` usable.

@@ -27,6 +27,17 @@ pub spec fn Value.stands_for(self, datum: Datum) -> Bool {
   }
 }
 
+// Whether this has the wanted type, and isn't damaged.
+pub spec fn Value.is_good(self, wanted: Type) -> Bool {
+  match (self, wanted) {
+    (:number(digits), :number) => number.is_readable(digits)
+    (:text(bytes), :text) => bytes.utf8() is not none
+    (:boolean(_), :boolean) => true
+    (:date(day), :date) => value.is_day(day.year, day.month, day.day)
+    else => false
+  }
+}
+
 pub fn Value.of(datum: Datum) -> Value {
   claim result is not :blank and result.stands_for(datum)
 
@@ -47,6 +58,7 @@ pub fn Value.of_outcome(outcome: Outcome) -> Value {
 
 pub fn Value.as_input(self, wanted: Type) -> Datum fails Fault {
   claim if succeeds { @stands_for(result) and result.value_type() == wanted }
+  claim if @is_good(wanted) { succeeds }
 
   @checked(wanted, if_blank: :missing_input, if_bad: :bad_input)
 }
@@ -55,6 +67,8 @@ pub fn Answer.as_result(self, wanted: Type) -> Datum fails Fault {
   claim if succeeds {
     self is :value(given) and given.stands_for(result) and result.value_type() == wanted
   }
+
+  claim if self is :value(given) and given.is_good(wanted) { succeeds }
 
   // Only an answer that's blank is missing. Any other that can't be used is an error.
   claim if fails fault {

@@ -103,12 +103,41 @@ proof fn leading_zeros_add_nothing(digits: [u8], zeros: Int) {
   }
 }
 
+// Digits that don't begin with a zero are worth at least the power of ten that's as long.
+proof fn least_value(digits: [u8]) {
+  require digits.size > 0, digits[0] != '0', digits.all(c => '0' <= c <= '9')
+  decreases digits.size
+
+  claim value_of_digits(digits, 10) >= big.power(10, digits.size - 1)
+
+  if digits.size > 1 { least_value(digits[..digits.size - 1]) }
+}
+
+proof fn few_digits_if_fits(digits: [u8]) {
+  claim if digits.size > 1000 and digits[0] != '0' and digits.all(c => '0' <= c <= '9') {
+    value_of_digits(digits, 10) >= big.power(10, 1000)
+  }
+
+  if digits.size > 1000 and digits[0] != '0' and digits.all(c => '0' <= c <= '9') {
+    least_value(digits)
+    big.exponents_add(10, 1000, digits.size - 1001)
+  }
+}
+
+// Whether the text is a number that a cell can hold.
+pub spec fn is_readable(text: [u8]) -> Bool {
+  any number: Number {
+    number.is_written_as(text) and fits(number.units.value(), number.places)
+  }
+}
+
 pub fn Number.whole(n: Int) -> Number { Number { units: Integer.from_int(n), places: 0 } }
 
 // Reads a number such as 12, -0.50 or +.5. Returns none for anything else, and for a number that's
 // over the limit on digits.
 pub fn Number.read(text: [u8]) -> Number? {
   claim if result is some(number) { number.is_written_as(text) }
+  claim if is_readable(text) { result is not none }
 
   is_negative = text.starts_with("-")
   unsigned = if is_negative or text.starts_with("+") { text[1..] } else { text }
@@ -119,6 +148,7 @@ pub fn Number.read(text: [u8]) -> Number? {
   digits = concat([whole, fraction])
   significant = digits[digits.skip(0, "0")..]
   proof leading_zeros_add_nothing(digits, digits.skip(0, "0"))
+  proof few_digits_if_fits(significant)
   magnitude = if significant.is_empty() {
     big.Nat.zero()
   } else {

@@ -31,11 +31,12 @@ spec fn has_inputs(cells: [Outcome?], plan: Plan, inputs: [Value]) -> Bool {
   }
 }
 
-// Only an input with no value is missing. Any other that can't be used is an error.
+// A good input is accepted, and only one with no value is missing. Any other is an error.
 spec fn is_input_cell(cell: Outcome, input: Value, wanted: Type) -> Bool {
   match cell {
     :known(datum) => input.stands_for(datum) and datum.value_type() == wanted
-    :blank(blank) => blank.source is none
+    :blank(blank) => not input.is_good(wanted)
+      and blank.source is none
       and blank.fault.reason == if input is :blank { :missing_input } else { :bad_input }
   }
 }
