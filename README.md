@@ -64,7 +64,8 @@ Proved of a whole formula:
 - If a part that's worked out is an error, so is the cell, and `coalesce` and `is_missing` can't hide it. Without those two, a blank in any part that's worked out makes the cell blank, so it never counts as zero.
 
 Proved of the operators and built-in functions, as a formula calls them:
-- `+`, `-` and `*` on numbers are exact, and are blank just when the answer needs more than 1,000 digits. Of division, it's only proved that its blanks are errors, and that just a zero divisor gives `division_by_zero`. A quotient's digits are only tested.
+- `+`, `-` and `*` on numbers are exact, and are blank just when the answer needs more than 1,000 digits.
+- `/` gives the true quotient, rounded half to even at 28 significant digits or more. It's blank only for a zero divisor or too many digits, and those are errors.
 - Comparisons, `abs` and `round` go by every digit, and `round` is blank just for bad places or too many digits. `min` and `max` give an argument that no other is beyond. That it's the first of several equal ones is only tested.
 - A date or a count of days is right to the day, and is given whenever the calendar has one.
 - An operator's result has the type that the check gave it.

@@ -35,6 +35,53 @@ pub spec fn is_product(product: Number, a: Number, b: Number) -> Bool {
     and product.units.value() == a.units.value() * b.units.value()
 }
 
+// Whether `quotient` is `a` / `b` rounded half to even, at 28 or 29 significant digits. It has more
+// if that takes it to as many places as `a` has.
+pub spec fn is_quotient(quotient: Number, a: Number, b: Number) -> Bool {
+  any places: Int { is_quotient_to(places, quotient, a, b) }
+}
+
+spec fn is_quotient_to(places: Int, quotient: Number, a: Number, b: Number) -> Bool {
+  dividend = b.units.value().sign() * a.in_places(places + b.places)
+  divisor = b.units.value().abs()
+  a.places <= quotient.places <= places
+    and big.is_rounded_quotient(quotient.in_places(places), dividend, divisor, :half_even)
+    and (dividend == 0 or dividend.abs() >= big.power(10, 27) * divisor)
+    and (places == a.places or dividend.abs() < big.power(10, 29) * divisor)
+    and (quotient.places == a.places or quotient.units.value() % 10 != 0)
+}
+
+proof fn digits_bound(n: Int) {
+  require n >= 0
+  decreases n
+
+  claim n < big.power(10, decimal(n).size) and (n == 0 or big.power(10, decimal(n).size - 1) <= n)
+
+  if n >= 10 { digits_bound(n / 10) }
+}
+
+// How many digits a quotient has, once this many zeros are put after its dividend.
+proof fn quotient_size(a: Int, b: Int, zeros: Int) {
+  spec least = 28 - decimal(a).size + decimal(b).size
+
+  require a >= 0, b > 0, zeros >= 0, zeros >= least
+
+  claim a == 0 or a * big.power(10, zeros) >= big.power(10, 27) * b
+  claim zeros > least or a * big.power(10, zeros) < big.power(10, 29) * b
+
+  (n, m) = (decimal(a).size, decimal(b).size)
+  digits_bound(a)
+  digits_bound(b)
+  big.exponents_add(10, n - 1, zeros)
+  big.exponents_add(10, 27 + m, zeros - least)
+  big.exponents_add(10, 27, m)
+  big.exponents_add(10, n, zeros)
+  big.exponents_add(10, 29, m - 1)
+  prove a == 0 or a * big.power(10, zeros) >= big.power(10, n - 1 + zeros)
+  prove big.power(10, n - 1 + zeros) >= big.power(10, 27 + m)
+  prove a * big.power(10, zeros) < big.power(10, n + zeros)
+}
+
 // Whether a cell can hold `units` / 10^`places`.
 pub spec fn fits(units: Int, places: Int) -> Bool {
   places <= 1000 and units.abs() < big.power(10, 1000)
@@ -217,11 +264,19 @@ pub fn Number.times(self, other: Number) -> Number {
 // many places as this number, and no trailing zeros beyond those.
 pub fn Number.divided_by(self, divisor: Number) -> Number? {
   claim (result is none) == (divisor.units.value() == 0)
+  claim if result is some(quotient) { is_quotient(quotient, self, divisor) }
 
   places = max(@places, quotient_digits - @whole_digits() + divisor.whole_digits())
   dividend = shift(@units, places - @places + divisor.places)
   units = try dividend.div_rounded(divisor.units, :half_even)
-  Number { units, places }.without_zeros_after(@places)
+  proof quotient_size(
+    @units.value().abs(),
+    divisor.units.value().abs(),
+    places - @places + divisor.places,
+  )
+  quotient = Number { units, places }.without_zeros_after(@places)
+  prove is_quotient_to(places, quotient, self, divisor)
+  quotient
 }
 
 // Rounds to exactly `places` places, with a half going away from zero, as on an invoice. With -2

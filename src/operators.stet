@@ -62,6 +62,17 @@ pub fn Operator.apply(self, left: Datum, right: Datum) -> Datum fails Fault {
     }
   }
 
+  // A quotient is rounded as it should be, or else it's blank for having too many digits.
+  claim if self == :divide and left is :number(a) and right is :number(b) {
+    if succeeds {
+      result is :number(c) and number.is_quotient(c, a, b)
+    } else {
+      b.units.value() == 0 or any c: Number {
+        number.is_quotient(c, a, b) and not number.fits(c.units.value(), c.places)
+      }
+    }
+  }
+
   // An operator's blank is an error, which `coalesce` can't hide.
   claim if fails fault {
     fault.reason == match (self, left, right) {
