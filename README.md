@@ -66,7 +66,7 @@ Proved of a whole formula:
 Proved of the operators and built-in functions, as a formula calls them:
 - `+`, `-` and `*` on numbers are exact, and are blank just when the answer needs more than 1,000 digits.
 - `/` gives the true quotient, rounded half to even at 28 significant digits or more. It's blank only for a zero divisor or too many digits, and those are errors.
-- Comparisons, `abs` and `round` go by every digit, and `round` is blank just for bad places or too many digits. `min` and `max` give an argument that no other is beyond. That it's the first of several equal ones is only tested.
+- Comparisons, `abs` and `round` go by every digit, and `round` is blank just for bad places or too many digits. `min` and `max` give the first argument that no other is beyond.
 - A date or a count of days is right to the day, and is given whenever the calendar has one.
 - An operator's result has the type that the check gave it.
 

@@ -51,8 +51,8 @@ pub fn apply(builtin: Builtin, arguments: [Datum]) -> Datum fails Fault {
       or fails Fault { reason: :bad_argument, .. }
   }
 
-  // `min` and `max` give one of their arguments, and no other is beyond it.
-  claim if builtin is :min | :max { succeeds and arguments.has(result) }
+  // `min` and `max` give the first argument that no other is beyond.
+  claim if builtin is :min | :max { succeeds and is_first_of_equals(result, arguments) }
   claim if builtin == :min and succeeds {
     every other in arguments { operators.order_of(other, result) >= 0 }
   }
@@ -90,6 +90,12 @@ pub fn apply(builtin: Builtin, arguments: [Datum]) -> Datum fails Fault {
   }
 }
 
+spec fn is_first_of_equals(found: Datum, values: [Datum]) -> Bool {
+  any at, candidate in values {
+    candidate == found and every earlier in values[..at] { operators.order_of(earlier, found) != 0 }
+  }
+}
+
 fn round(exact: Number, places: Number) -> Datum fails Fault {
   if places.to_int() is some(count) and -max_digits <= count <= max_digits {
     return operators.limited(exact.rounded(count))
@@ -106,7 +112,7 @@ fn extreme(values: [Datum], direction: Int) -> Datum {
   proved require direction == 1 or direction == -1
   proved require not values.is_empty()
 
-  claim values.has(result)
+  claim is_first_of_equals(result, values)
   claim every other in values { operators.order_of(other, result) != direction }
 
   var best = 0
@@ -114,13 +120,14 @@ fn extreme(values: [Datum], direction: Int) -> Datum {
     invariant 0 <= best < index
     invariant every at in 0..index { values[at].value_type() == values[0].value_type() }
     invariant every at in 0..index { operators.order_of(values[at], values[best]) != direction }
+    invariant every at in 0..best { operators.order_of(values[at], values[best]) != 0 }
 
     prove every at in 0..index {
-      operators.order_of(values[at], values[index]) != direction
+      operators.order_of(values[at], values[index]) == -direction
         or operators.order_of(values[index], values[best]) != direction
         or values[index].value_type() != values[0].value_type()
     } by {
-      operators.order_is_transitive(values[at], values[index], values[best])
+      operators.order_is_transitive(values[at], values[best], values[index])
     }
 
     if operators.compare(values[index], values[best]).sign() == direction { best = index }

@@ -159,8 +159,10 @@ pub spec fn order_of(left: Datum, right: Datum) -> Int {
 }
 
 pub proof fn order_is_transitive(a: Datum, b: Datum, c: Datum) {
-  claim if order_of(a, b) == order_of(b, c) and order_of(a, b) != 0 {
-    order_of(a, c) == order_of(a, b)
+  claim if a.value_type() == b.value_type()
+      and order_of(b, c) != 0
+      and order_of(a, b) != -order_of(b, c) {
+    order_of(a, c) == order_of(b, c)
   }
 
   if (a, b, c) is (:number(x), :number(y), :number(z)) {
