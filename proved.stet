@@ -52,6 +52,7 @@ pub proof fn no_circle_is_accepted(accepted: Plan, circle: [Size]) {
 // A branch that isn't taken can be swapped for any other, however deep in a formula it is, and the
 // outcome and the calls stay the same. So nothing in it can cause an error or a call.
 pub proof fn skipped_branches_do_nothing(formula: Expr, other: Expr, world: World) {
+  require meaning.meaning(formula, world, []).events == world.history
   require differs_only_where_skipped(formula, other, world)
 
   claim meaning.meaning(formula, world, []) == meaning.meaning(other, world, [])
@@ -88,16 +89,18 @@ spec fn is_skipped(expr: Expr, at: Int, world: World) -> Bool {
   }
 }
 
-// Whether the condition comes out this way, whatever was called before it.
+// Whether the condition came out this way, if it was worked out in this row.
 spec fn always(truth: Bool, condition: Expr, world: World) -> Bool {
-  every before: Run {
-    meaning.meaning(condition, world, before.events).outcome == :known(:boolean(truth))
+  every event in world.history {
+    if event is :finished(span, outcome) and span == condition.span {
+      outcome == :known(:boolean(truth))
+    }
   }
 }
 
 spec fn always_has_value(expr: Expr, world: World) -> Bool {
-  every before: Run {
-    meaning.meaning(expr, world, before.events).outcome is :known(_)
+  every event in world.history {
+    if event is :finished(span, outcome) and span == expr.span { outcome is :known(_) }
   }
 }
 

@@ -4,13 +4,14 @@ part of proved
 
 proof fn ignores_skipped(expr: Expr, other: Expr, world: World, past: [Event]) {
   require differs_only_where_skipped(expr, other, world)
+  require meaning.meaning(expr, world, past).events.is_prefix_of(world.history)
 
   claim meaning.meaning(expr, world, past) == meaning.meaning(other, world, past)
 
-  if not expr.operands.is_empty() {
+  if not expr.operands.is_empty() and expr.form is not (:literal(_) | :column(_)) {
     ignores_skipped(expr.operands[0], other.operands[0], world, past)
     if expr.form is :chain(operators) {
-      holds_after(expr.operands[0], world, past)
+      ends_as_recorded(expr.operands[0], world, past)
       chain_ignores_skipped(
         expr,
         other,
@@ -26,20 +27,22 @@ proof fn ignores_skipped(expr: Expr, other: Expr, world: World, past: [Event]) {
     choice_ignores_skipped(expr, other, 0, world, past)
   } else if expr.form is :builtin(:coalesce) {
     coalesce_ignores_skipped(expr, other, 0, world, past)
-  } else if expr.form is :builtin(_) | :call(_) {
+  } else if expr.form is :builtin(_) | :call(_) and expr.form is not :builtin(:is_missing) {
     arguments_are_the_same(expr, other, 0, [], world, past)
   }
 }
 
-// What always holds also holds after these events.
-proof fn holds_after(expr: Expr, world: World, past: [Event]) {
-  spec outcome = meaning.meaning(expr, world, past).outcome
-  claim if always(true, expr, world) { outcome == :known(:boolean(true)) }
-  claim if always(false, expr, world) { outcome == :known(:boolean(false)) }
-  claim if always_has_value(expr, world) { outcome is :known(_) }
+// A part that was worked out ended as the row's history says.
+proof fn ends_as_recorded(expr: Expr, world: World, past: [Event]) {
+  spec run = meaning.meaning(expr, world, past)
 
-  before = Run { outcome, events: past }
-  prove meaning.meaning(expr, world, before.events).outcome == outcome
+  require run.events.is_prefix_of(world.history)
+
+  claim if always(true, expr, world) { run.outcome == :known(:boolean(true)) }
+  claim if always(false, expr, world) { run.outcome == :known(:boolean(false)) }
+  claim if always_has_value(expr, world) { run.outcome is :known(_) }
+
+  prove world.history[run.events.size - 1] == :finished(expr.span, run.outcome)
 }
 
 proof fn chain_ignores_skipped(
@@ -59,6 +62,9 @@ proof fn chain_ignores_skipped(
     left.outcome is :blank(_) or left.outcome == :known(:boolean(operators[at] == :either))
   }
 
+  require meaning.chain(operators, expr.operands, at, world, left).events
+    .is_prefix_of(world.history)
+
   claim meaning.chain(operators, expr.operands, at, world, left)
     == meaning.chain(operators, other.operands, at, world, left)
 
@@ -66,8 +72,9 @@ proof fn chain_ignores_skipped(
   if at < operators.size
       and at + 1 < operands.size
       and left.outcome is :known(a)
-      and not is_skipped(expr, at + 1, world) {
+      and (operators[at], a) is not ((:either, :boolean(true)) | (:both, :boolean(false))) {
     ignores_skipped(operands[at + 1], other.operands[at + 1], world, left.events)
+    ends_as_recorded(operands[at + 1], world, left.events)
     right = meaning.meaning(operands[at + 1], world, left.events)
     if right.outcome is :known(b) {
       span = Span { start: operands[0].span.start, end: operands[at + 1].span.end }
@@ -86,19 +93,22 @@ proof fn choice_ignores_skipped(expr: Expr, other: Expr, at: Int, world: World, 
     earlier % 2 == 1 or not always(true, expr.operands[earlier], world)
   }
 
+  require meaning.choice(expr.operands, at, expr.span, world, past).events
+    .is_prefix_of(world.history)
+
   claim meaning.choice(expr.operands, at, expr.span, world, past)
     == meaning.choice(other.operands, at, expr.span, world, past)
 
   operands = expr.operands
   if at < operands.size {
     ignores_skipped(operands[at], other.operands[at], world, past)
-    holds_after(operands[at], world, past)
+    ends_as_recorded(operands[at], world, past)
     first = meaning.meaning(operands[at], world, past)
     if at + 1 < operands.size {
       if first.outcome is :known(:boolean(true)) {
         // The condition held, so its branch isn't a skipped one.
         ignores_skipped(operands[at + 1], other.operands[at + 1], world, first.events)
-      } else {
+      } else if first.outcome is :known(_) {
         choice_ignores_skipped(expr, other, at + 2, world, first.events)
       }
     }
@@ -108,15 +118,16 @@ proof fn choice_ignores_skipped(expr: Expr, other: Expr, at: Int, world: World, 
 proof fn coalesce_ignores_skipped(expr: Expr, other: Expr, at: Int, world: World, past: [Event]) {
   require differs_only_where_skipped(expr, other, world), expr.form is :builtin(:coalesce), 0 <= at
   require at >= expr.operands.size or not is_skipped(expr, at, world)
+  require meaning.coalesce(expr.operands, at, world, past).events.is_prefix_of(world.history)
 
   claim meaning.coalesce(expr.operands, at, world, past)
     == meaning.coalesce(other.operands, at, world, past)
 
   if at < expr.operands.size {
     ignores_skipped(expr.operands[at], other.operands[at], world, past)
-    holds_after(expr.operands[at], world, past)
+    ends_as_recorded(expr.operands[at], world, past)
     first = meaning.meaning(expr.operands[at], world, past)
-    if first.outcome is :blank(_) {
+    if at + 1 < expr.operands.size and meaning.is_missing(first.outcome) {
       coalesce_ignores_skipped(expr, other, at + 1, world, first.events)
     }
   }
@@ -132,6 +143,8 @@ proof fn arguments_are_the_same(
 ) {
   require differs_only_where_skipped(expr, other, world),
     expr.form is not (:chain(_) | :builtin(:choice | :coalesce))
+  require meaning.arguments(expr.operands, at, values, world, past).events
+    .is_prefix_of(world.history)
 
   claim meaning.arguments(expr.operands, at, values, world, past)
     == meaning.arguments(other.operands, at, values, world, past)

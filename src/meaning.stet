@@ -35,11 +35,15 @@ pub spec fn can_mean(formula: Expr, cells: [Outcome?], outcome: Outcome) -> Bool
 
 // `past` is all that happened before this part was reached.
 pub spec fn meaning(expr: Expr, world: World, past: [Event]) -> Run {
+  claim past.is_prefix_of(result.events)
+
   run = meaning_of_form(expr, world, past)
   Run { outcome: run.outcome, events: run.events + [:finished(expr.span, run.outcome)] }
 }
 
 pub spec fn meaning_of_form(expr: Expr, world: World, past: [Event]) -> Run {
+  claim past.is_prefix_of(result.events)
+
   match expr.form {
     :literal(datum) => Run { outcome: :known(datum), events: past }
     :column(column) => Run { outcome: mention(column, expr.span, world.cells), events: past }
@@ -129,6 +133,8 @@ pub spec fn whole_chain(
   world: World,
   past: [Event],
 ) -> Run {
+  claim past.is_prefix_of(result.events)
+
   if operands.is_empty() { return Run { outcome: nonsense(), events: past } }
   chain(operators, operands, 0, world, meaning(operands[0], world, past))
 }
@@ -141,6 +147,8 @@ pub spec fn chain(
   world: World,
   left: Run,
 ) -> Run {
+  claim left.events.is_prefix_of(result.events)
+
   if not 0 <= at < operators.size or at + 1 >= operands.size { return left }
   :known(a) = left.outcome else return left
   if (operators[at], a) is (:either, :boolean(true)) | (:both, :boolean(false)) { return left }
@@ -160,6 +168,8 @@ pub spec fn operated(operator: Operator, a: Datum, b: Datum, span: Span) -> Outc
 
 // An `if`, whose conditions before the operand `at` were all false.
 pub spec fn choice(operands: [Expr], at: Int, span: Span, world: World, past: [Event]) -> Run {
+  claim past.is_prefix_of(result.events)
+
   if not 0 <= at < operands.size {
     return Run { outcome: began(Fault { reason: :no_condition_held }, span), events: past }
   }
@@ -175,6 +185,8 @@ pub spec fn choice(operands: [Expr], at: Int, span: Span, world: World, past: [E
 
 // A `coalesce`, whose operands before `at` were all missing.
 pub spec fn coalesce(operands: [Expr], at: Int, world: World, past: [Event]) -> Run {
+  claim past.is_prefix_of(result.events)
+
   if not 0 <= at < operands.size { return Run { outcome: nonsense(), events: past } }
 
   first = meaning(operands[at], world, past)
@@ -192,6 +204,8 @@ pub spec fn arguments(
   world: World,
   past: [Event],
 ) -> Arguments {
+  claim past.is_prefix_of(result.events)
+
   if not 0 <= at < operands.size { return Arguments { values, blank: none, events: past } }
 
   next = meaning(operands[at], world, past)
