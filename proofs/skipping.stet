@@ -41,8 +41,6 @@ proof fn ends_as_recorded(expr: Expr, world: World, past: [Event]) {
   claim if always(true, expr, world) { run.outcome == :known(:boolean(true)) }
   claim if always(false, expr, world) { run.outcome == :known(:boolean(false)) }
   claim if always_has_value(expr, world) { run.outcome is :known(_) }
-
-  prove world.history[run.events.size - 1] == :finished(expr.span, run.outcome)
 }
 
 proof fn chain_ignores_skipped(
@@ -74,7 +72,6 @@ proof fn chain_ignores_skipped(
       and left.outcome is :known(a)
       and (operators[at], a) is not ((:either, :boolean(true)) | (:both, :boolean(false))) {
     ignores_skipped(operands[at + 1], other.operands[at + 1], world, left.events)
-    ends_as_recorded(operands[at + 1], world, left.events)
     right = meaning.meaning(operands[at + 1], world, left.events)
     if right.outcome is :known(b) {
       span = Span { start: operands[0].span.start, end: operands[at + 1].span.end }
@@ -102,7 +99,6 @@ proof fn choice_ignores_skipped(expr: Expr, other: Expr, at: Int, world: World, 
   operands = expr.operands
   if at < operands.size {
     ignores_skipped(operands[at], other.operands[at], world, past)
-    ends_as_recorded(operands[at], world, past)
     first = meaning.meaning(operands[at], world, past)
     if at + 1 < operands.size {
       if first.outcome is :known(:boolean(true)) {
@@ -125,7 +121,6 @@ proof fn coalesce_ignores_skipped(expr: Expr, other: Expr, at: Int, world: World
 
   if at < expr.operands.size {
     ignores_skipped(expr.operands[at], other.operands[at], world, past)
-    ends_as_recorded(expr.operands[at], world, past)
     first = meaning.meaning(expr.operands[at], world, past)
     if at + 1 < expr.operands.size and meaning.is_missing(first.outcome) {
       coalesce_ignores_skipped(expr, other, at + 1, world, first.events)

@@ -120,6 +120,8 @@ fn extreme(values: [Datum], direction: Int) -> Datum {
     invariant 0 <= best < index
     invariant every at in 0..index { values[at].value_type() == values[0].value_type() }
     invariant every at in 0..index { operators.order_of(values[at], values[best]) != direction }
+
+    // Only a value that's strictly beyond takes over, so none before the best is equal to it.
     invariant every at in 0..best { operators.order_of(values[at], values[best]) != 0 }
 
     prove every at in 0..index {

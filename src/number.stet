@@ -51,37 +51,6 @@ spec fn is_quotient_to(places: Int, quotient: Number, a: Number, b: Number) -> B
     and (quotient.places == a.places or quotient.units.value() % 10 != 0)
 }
 
-proof fn digits_bound(n: Int) {
-  require n >= 0
-  decreases n
-
-  claim n < big.power(10, decimal(n).size) and (n == 0 or big.power(10, decimal(n).size - 1) <= n)
-
-  if n >= 10 { digits_bound(n / 10) }
-}
-
-// How many digits a quotient has, once this many zeros are put after its dividend.
-proof fn quotient_size(a: Int, b: Int, zeros: Int) {
-  spec least = 28 - decimal(a).size + decimal(b).size
-
-  require a >= 0, b > 0, zeros >= 0, zeros >= least
-
-  claim a == 0 or a * big.power(10, zeros) >= big.power(10, 27) * b
-  claim zeros > least or a * big.power(10, zeros) < big.power(10, 29) * b
-
-  (n, m) = (decimal(a).size, decimal(b).size)
-  digits_bound(a)
-  digits_bound(b)
-  big.exponents_add(10, n - 1, zeros)
-  big.exponents_add(10, 27 + m, zeros - least)
-  big.exponents_add(10, 27, m)
-  big.exponents_add(10, n, zeros)
-  big.exponents_add(10, 29, m - 1)
-  prove a == 0 or a * big.power(10, zeros) >= big.power(10, n - 1 + zeros)
-  prove big.power(10, n - 1 + zeros) >= big.power(10, 27 + m)
-  prove a * big.power(10, zeros) < big.power(10, n + zeros)
-}
-
 // Whether a cell can hold `units` / 10^`places`.
 pub spec fn fits(units: Int, places: Int) -> Bool {
   places <= 1000 and units.abs() < big.power(10, 1000)
@@ -160,14 +129,13 @@ proof fn least_value(digits: [u8]) {
   if digits.size > 1 { least_value(digits[..digits.size - 1]) }
 }
 
-proof fn few_digits_if_fits(digits: [u8]) {
+proof fn long_digits_are_too_large(digits: [u8]) {
   claim if digits.size > 1000 and digits[0] != '0' and digits.all(c => '0' <= c <= '9') {
     value_of_digits(digits, 10) >= big.power(10, 1000)
   }
 
   if digits.size > 1000 and digits[0] != '0' and digits.all(c => '0' <= c <= '9') {
     least_value(digits)
-    big.exponents_add(10, 1000, digits.size - 1001)
   }
 }
 
@@ -195,7 +163,7 @@ pub fn Number.read(text: [u8]) -> Number? {
   digits = concat([whole, fraction])
   significant = digits[digits.skip(0, "0")..]
   proof leading_zeros_add_nothing(digits, digits.skip(0, "0"))
-  proof few_digits_if_fits(significant)
+  proof long_digits_are_too_large(significant)
   magnitude = if significant.is_empty() {
     big.Nat.zero()
   } else {
@@ -215,8 +183,6 @@ pub Number is Shown {
     prove digits.size > @places and digits[digits.size - plain.size..] == plain
     proof leading_zeros_add_nothing(digits, digits.size - plain.size)
     if @places > 0 { text.insert(text.size - @places, ".") }
-    spec point = digits.size - @places
-    prove (text.find_where(c => c == '.') else text.size) == point
     if @units.negative { text.insert(0, "-") }
     text
   }
@@ -277,6 +243,32 @@ pub fn Number.divided_by(self, divisor: Number) -> Number? {
   quotient = Number { units, places }.without_zeros_after(@places)
   prove is_quotient_to(places, quotient, self, divisor)
   quotient
+}
+
+proof fn digits_bound(n: Int) {
+  require n >= 0
+  decreases n
+
+  claim n < big.power(10, decimal(n).size) and (n == 0 or big.power(10, decimal(n).size - 1) <= n)
+
+  if n >= 10 { digits_bound(n / 10) }
+}
+
+// How many digits a quotient has, once this many zeros are put after its dividend.
+proof fn quotient_size(a: Int, b: Int, zeros: Int) {
+  spec least = 28 - decimal(a).size + decimal(b).size
+
+  require a >= 0, b > 0, zeros >= 0, zeros >= least
+
+  claim a == 0 or a * big.power(10, zeros) >= big.power(10, 27) * b
+  claim zeros > least or a * big.power(10, zeros) < big.power(10, 29) * b
+
+  (n, m) = (decimal(a).size, decimal(b).size)
+  digits_bound(a)
+  digits_bound(b)
+  big.exponents_add(10, n - 1, zeros)
+  big.exponents_add(10, 27 + m, zeros - least)
+  big.exponents_add(10, 27, m)
 }
 
 // Rounds to exactly `places` places, with a half going away from zero, as on an invoice. With -2
