@@ -33,7 +33,7 @@ out/demo
 out/demo late '[days overdue] > 30 and not paid'   # Adds a column.
 out/demo a 'b + 1' b 'a * 2'                       # a: the formulas go in a circle: a -> b -> a
 ```
-test/hosts.sh builds and runs the C++ tests. A row of five formulas takes about 4 µs. Threads can share a `Report`. Give each 1 MiB of stack, or a deeply nested formula may throw `Stopped`.
+test/hosts.sh builds and runs the C++ tests. A row of five formulas takes about 4 µs. Threads can share a `Report`. Give each 1 MiB of stack, or a deeply nested formula may throw `Stopped`. If customers write the formulas, limit their total length, since a row's memory can grow with its square. A `Row` that you keep takes about 1 KB, and 100 bytes for each column.
 
 ## Formulas
 A value is a number, text, a condition or a date, and is never converted to another type. A column's type comes from its formula.
@@ -59,8 +59,8 @@ A value is a number, text, a condition or a date, and is never converted to anot
 The proofs start from a formula that's been parsed, end where the C++ layer begins, and are about calls that return. [src/meaning.stet](src/meaning.stet) says what a formula means, and [proved.stet](proved.stet) what none may do.
 
 Proved of a whole formula:
-- Each cell of a filled row holds what its formula means, given the row's other cells and some answers from your functions. That covers which parts are worked out, and a blank's reason, position and source. That your functions are handed those arguments, and that those answers are theirs, is only tested.
-- A branch that isn't taken isn't worked out, so it causes no error and no call.
+- Each cell of a filled row holds what its formula means, given the row's other cells and some answers from your functions. That covers which parts are worked out, and a blank's reason, position and source. That your functions get just those calls, with those arguments, and that those answers are theirs, is only tested.
+- A branch that isn't taken isn't worked out, so it causes no error, and none of those calls is from it.
 - If a part that's worked out is an error, so is the cell, and `coalesce` and `is_missing` can't hide it. Without those two, a blank in any part that's worked out makes the cell blank, so it never counts as zero.
 
 Proved of the operators and built-in functions, as a formula calls them:
@@ -76,6 +76,6 @@ Proved of compiling, and of what goes in and out:
 - An input or an answer that's accepted has its declared type, and keeps every digit, as does a cell's value on its way out. Every good one is accepted, only a blank one is missing, and any other is an error.
 - A cell has a cause exactly when it's blank. The cause's path follows each blank's source to a cell with no source, and gives that cell's reason and position.
 
-Checked at run time: that in a circle that's named, each formula mentions the next. The search for it isn't proved, so its answer is checked on every refusal. So are indexes, operands' types, a row's size, column numbers, and that names and formulas are UTF-8. A failed check throws `Stopped`, and leaves the `Report` usable.
+Checked at run time: that in a circle that's named, each formula mentions the next. The search for it isn't proved, so its answer is checked on every refusal. So are indexes, operands' types, a row's size, column numbers, and that names and formulas are UTF-8. A failed check throws `Stopped`, as does a call that runs out of memory or stack. That frees what the call held, and leaves the `Report` usable.
 
-Only tested: parsing and looking up names, the type check, that a correct report is accepted and never crashes on a row, explanations, the words of messages, and the C++ layer. Thousands of random reports, with every type, operator and built-in function and numbers of up to 1,000 digits, are compared with a plain model in each value, cause, call and step of an explanation. Thousands more are spoiled with wrong types or circles, and have to be refused just when a plain check says so.
+Only tested: parsing and looking up names, the type check, that a refusal names a circle whenever there is one, that a correct report is accepted and never crashes on a row, explanations, the words of messages, and the C++ layer. Thousands of random reports, with every type, operator and built-in function and numbers of up to 1,000 digits, are compared with a plain model in each value, cause, call and step of an explanation. Thousands more are spoiled with wrong types or circles, and have to be refused just when a plain check says so. Each call from C++ is also run out of memory, at each of its allocations in turn.

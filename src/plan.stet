@@ -80,7 +80,8 @@ pub spec fn Plan.declares(
     }
 }
 
-// Finds the first mistake in each formula. One that depends on a broken formula isn't blamed too.
+// Finds a mistake in each formula that has any. One that depends on a broken formula isn't blamed
+// too.
 pub fn compile(inputs: [Input], formulas: [Formula], functions: [Function]) -> Plan fails Refusal {
   claim if succeeds { result.is_compiled_from(inputs, formulas) }
   claim if succeeds { result.declares(inputs, formulas, functions) }
