@@ -49,7 +49,7 @@ A value is a number, text, a condition or a date, and is never converted to anot
 | `round(x, places)`, `abs(x)`, `min(a, b, …)`, `max(a, b, …)` | The usual. `round` takes a half away from zero, and `places` may be negative |
 | `name(a, …)` | One of your functions |
 
-**Numbers.** `+`, `-` and `*` are exact, and keep trailing zeros. `/` keeps at least 28 significant digits, and rounds half to even, so `1 / 3 * 3` isn't quite 1. A number has at most 1,000 digits, and a formula nests at most 64 levels deep.
+**Numbers.** `+`, `-` and `*` are exact, and keep trailing zeros. `/` keeps at least 28 significant digits, and rounds half to even, which is why `1 / 3 * 3` isn't quite 1. So multiply before you divide: `round(100.03 * 6 / 12, 2)` is 50.02, but `round(100.03 / 12 * 6, 2)` loses a cent, and is 50.01. A number has at most 1,000 digits, and a formula nests at most 64 levels deep.
 
 **Blanks.** Whatever needs a blank is blank too. A blank is either *missing* (an input with no value, an `if` with no true condition, or a function with no answer) or an *error* (such as a damaged input, division by zero, or a function that threw). `coalesce` and `is_missing` pass an error on, so `coalesce(discount, 0)` doesn't turn an unreadable discount into 0.
 

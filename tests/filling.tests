@@ -28,6 +28,11 @@ test "a row is filled in, whatever the order of its formulas" {
   ]
 }
 
+test "dividing before multiplying can lose a cent, as README.md shows" {
+  expect computed(["a: round(100.03 * 6 / 12, 2)", "b: round(100.03 / 12 * 6, 2)"], invoice())
+    == [number("50.02"), number("50.01")]
+}
+
 test "a blank reaches only the columns that need it" {
   definitions = [
     "profit: price - cost",
@@ -47,6 +52,11 @@ test "a damaged input is blank, and isn't taken for a missing one" {
     ["a: is_missing(currency)", "b: is_missing(due)"],
     invoice(currency: :text([0xff]), due: date(0, 0, 0)),
   ) == [:blank, :blank]
+}
+
+test "the first blank that's needed decides, even if a later one is an error" {
+  definitions = ["a: coalesce(price + cost, 0)", "b: coalesce(cost + price, 0)"]
+  expect computed(definitions, invoice(price: :blank, cost: number("n/a"))) == [number("0"), :blank]
 }
 
 test "empty text and zero aren't missing" {
