@@ -49,3 +49,61 @@ test "a comma in quotes or brackets is left alone" {
   expect reading_of(`"1,000"`) == :computed(text("1,000"))
   expect reading_of("[1,000]") == :computed(number("7"))
 }
+
+// Writes 1234567 as 1,234,567, or with groups of 2 as 12,34,567.
+fn grouped(amount: Int, group_size: Int) -> Text {
+  var digits = "{amount}", at = digits.size - 3
+  while at > 0 {
+    digits.insert(at, ",")
+    at -= group_size
+  }
+
+  digits
+}
+
+// A number may go in place of each #. In most of them, one more argument would be accepted.
+const places: List<Text> = [
+  "#",
+  "(#)",
+  "min(price, #)",
+  "max(#,price)",
+  "max(0,#)",
+  "max(1.5,#,q1)",
+  "coalesce(price*#+1, 0)",
+  "if(price > 100, #)",
+  "if(price > #, 1)",
+  "round(#)",
+  "date(#, 1)",
+  "abs(min(q1,\n#))",
+]
+
+test "no number with thousands separators is read as two" (extra: u32, zeros: u8) {
+  amount = (1000 + Int(extra)) * Int(10).pow(Int(zeros) % 7)
+  for place in places {
+    for (sign, cents) in [("", ""), ("-", ""), ("", ".50"), ("-", ".")] {
+      for group_size in [2, 3] {
+        formula = place.replace("#", "{sign}{grouped(amount, group_size)}{cents}")
+        expect reading_of(formula) is :refused([problem])
+          and problem.kind == :bad_syntax
+          and problem.span.within(formula) == ","
+      }
+    }
+  }
+}
+
+// What could come before a separator and after one, and then what couldn't.
+const heads: List<Text> = ["1", "10", "999", "1234", "00", "01", "-7", "q1 + 2"]
+const groups: List<Text> = ["000", "500", "500.", "123.4567", "100*2"]
+const not_heads: List<Text> = ["0", "-0", "1.5", "1.", ".5", "1.000", "q1", "(1)", "[1,000]", "1 "]
+const not_groups: List<Text> = ["5", "00", "1000", "1.5", ".500", "-10", "-100", " 000", "\n000"]
+
+test "a comma is refused just where it could be a separator, and otherwise needs no space" {
+  for left in heads + not_heads {
+    for right in groups + not_groups {
+      spaced = reading_of("max({left}, {right})")
+      expect spaced is :computed(_)
+      expect reading_of("max({left},{right})")
+        == if heads.has(left) and groups.has(right) { refused_at(4 + left.size) } else { spaced }
+    }
+  }
+}
