@@ -61,6 +61,7 @@ fn is_word_char(c: Char) -> Bool {
     or unicode.category(c).label.starts_with("M")
 }
 
+const digit_chars = ascii_set("0123456789")
 const number_chars = ascii_set("0123456789.")
 
 type Parser { input: scan.Scanner, names: read Names, nesting: Size = 0 }
@@ -129,6 +130,7 @@ fn Parser.atom(edit self) -> Expr fails Mistake {
   if not digits.is_empty() {
     literal = Number.read(digits)
       else fail @mistake_since(start, "expected a number of at most {max_digits} digits")
+    @refuse_separator_after(digits)
     return @leaf(:literal(:number(literal)), start)
   }
 
@@ -140,6 +142,20 @@ fn Parser.atom(edit self) -> Expr fails Mistake {
     "and" | "or" | "not" => fail @mistake_since(start, "expected a value, but found \"{word}\"")
     _ if @input.rest.trim_start().starts_with("(") => @call(word, start)
     _ => @column(word, start)
+  }
+}
+
+// Otherwise `min(price, 1,000)` would be the least of three numbers, and so 0.
+fn Parser.refuse_separator_after(self, digits: Str) fails Mistake {
+  if digits == "0" or digits.has('.') { return }
+
+  var ahead = @input
+  if ahead.eat(",") and ahead.eat_while(digit_chars).size == 3 {
+    fail Mistake {
+      kind: :bad_syntax,
+      span: Span { start: @input.offset(), end: @input.offset() + 1 },
+      message: "this looks like a thousands separator: leave the comma out, or put a space after it",
+    }
   }
 }
 
