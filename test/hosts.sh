@@ -18,6 +18,9 @@ dist/tests
 build stopping
 dist/stopping
 
+build memory
+dist/memory
+
 build demo
 dist/demo > dist/demo.txt
 diff test/expected/demo.txt dist/demo.txt

@@ -4,6 +4,7 @@
 #include <cstdlib>
 #include <iostream>
 #include <optional>
+#include <string>
 
 #define CHECK(...) check((__VA_ARGS__), #__VA_ARGS__, __FILE__, __LINE__)
 
@@ -20,4 +21,10 @@ template <class Error, class Action> std::optional<Error> thrown(Action action) 
     return error;
   }
   return std::nullopt;
+}
+
+inline std::string repeat(const std::string &text, int count) {
+  std::string repeated;
+  for (int i = 0; i < count; i++) repeated += text;
+  return repeated;
 }

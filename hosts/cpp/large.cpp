@@ -7,18 +7,13 @@
 #include <ctime>
 #include <iostream>
 
+#include "check.hpp"
 #include "columns.hpp"
 
 using namespace columns;
 
 // README.md tells hosts to leave this much. The deepest formula uses about half of it.
 constexpr size_t stack_bytes = 1024 * 1024;
-
-static std::string repeat(const std::string &text, int count) {
-  std::string repeated;
-  for (int i = 0; i < count; i++) repeated += text;
-  return repeated;
-}
 
 static Value whole(long number) { return Decimal{std::to_string(number)}; }
 
