@@ -20,7 +20,7 @@ int main() {
   // margin needs profit, which needs cost, which is missing
 }
 ```
-`Report`'s constructor throws `Refused` if formulas have mistakes, with each one's column, position and message. Its third argument is your own functions. [columns.hpp](hosts/cpp/columns.hpp) is the whole interface, and [demo.cpp](hosts/cpp/demo.cpp) is a small reporting tool that uses it.
+`Report`'s constructor throws `Refused` if formulas have mistakes, with each one's column, position and message. Its third argument is your own functions, and its fourth is a memory limit. [columns.hpp](hosts/cpp/columns.hpp) is the whole interface, and [demo.cpp](hosts/cpp/demo.cpp) is a small reporting tool that uses it.
 
 ## Building
 You need Stet, and gcc or clang with C++20. For your own program, put its files in place of demo.cpp. Ship out/columns.licenses.txt with it.
@@ -33,7 +33,17 @@ out/demo
 out/demo late '[days overdue] > 30 and not paid'   # Adds a column.
 out/demo a 'b + 1' b 'a * 2'                       # a: the formulas go in a circle: a -> b -> a
 ```
-test/hosts.sh builds and runs the C++ tests. A row of five formulas takes about 4 µs. Threads can share a `Report`. Give each 1 MiB of stack, or a deeply nested formula may throw `Stopped`. If customers write the formulas, limit their total length, since a row's memory can grow with its square. A `Row` that you keep takes about 1 KB, and 100 bytes for each column.
+test/hosts.sh builds and runs the C++ tests. A row of five formulas takes about 4 µs. Threads can share a `Report`. Give each 1 MiB of stack, or a deeply nested formula may throw `Stopped`. A `Row` that you keep takes about 1 KB, and 100 bytes for each column.
+
+## Memory
+Formulas and texts may be of any length, but each mention of a text copies it, so a call's memory is limited. The default is 256 MiB.
+```cpp
+Report small(inputs, formulas, functions, 16 * 1024 * 1024);  // In bytes.
+Report trusted(inputs, formulas, functions, Report::no_memory_limit);
+```
+The limit applies separately to compiling, and to each later call on the report or its rows, so it doesn't bound the rows that you keep, or several threads together. Copying a result for you may take about as much again. What your functions allocate doesn't count.
+
+A call that needs more throws `Stopped`, with a message such as "memory ran out: the limit is 268435456 bytes", and never gives part of an answer. It frees what it held, and the report and its rows stay usable.
 
 ## Formulas
 A value is a number, text, a condition or a date, and is never converted to another type. A column's type comes from its formula.

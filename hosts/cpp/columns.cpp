@@ -26,13 +26,32 @@ static_assert(int(Reason::too_many_digits) == columns_Reason_too_many_digits);
 static_assert(int(Reason::bad_argument) == columns_Reason_bad_argument);
 static_assert(int(Reason::function_failed) == columns_Reason_function_failed);
 
+// The memory that one call may take. `left` is what isn't spent on the lists that it's lent.
+struct Budget {
+  size_t limit, left = limit;
+
+  // This never leaves 0, which a heap would take for no limit.
+  void spend(size_t bytes) {
+    if (bytes >= left) run_out();
+    left -= bytes;
+  }
+
+  [[noreturn]] void run_out() const {
+    if (limit == Report::no_memory_limit) throw Stopped("memory ran out");
+    throw Stopped("memory ran out: the limit is " + std::to_string(limit) + " bytes");
+  }
+};
+
 // The result of a call, with a heap for all that the call allocates. Nothing else can find the
 // memory of a call that's stopped partway.
 template <class T> class Owned {
 public:
   // A call that stops jumps out of `call`, so that mustn't hold anything with a destructor.
-  template <class Call> explicit Owned(Call call) {
-    if (columns_TRY(&heap_, call(value_)) != columns_RETURNED) throw Stopped(columns_stopped());
+  template <class Call> Owned(Budget budget, Call call) {
+    heap_.limit = budget.left;
+    columns_TryStatus status = columns_TRY(&heap_, call(value_));
+    if (status == columns_OUT_OF_MEMORY) budget.run_out();
+    if (status != columns_RETURNED) throw Stopped(columns_stopped());
   }
   Owned(const Owned &) = delete;
 
@@ -89,6 +108,15 @@ Step copy_step(const columns_Step &step) {
   return {size_t(step.depth), copy_span(step.span), copy_text(step.text), value, copy_found_index(step.column)};
 }
 
+template <class Item, class Convert> auto lend_list(const std::vector<Item> &items, Budget &budget, Convert convert) {
+  using Lent = decltype(convert(items[0]));
+  budget.spend(items.size() * sizeof(Lent));
+  std::vector<Lent> lent;
+  lent.reserve(items.size());
+  for (auto &item : items) lent.push_back(convert(item));
+  return lent;
+}
+
 // A capacity of 0 tells the library that the memory is ours, and that it may only read it.
 columns_Text lend_text(const std::string &text) { return {text.data(), text.size(), 0}; }
 columns_U8List lend_bytes(const std::string &text) {
@@ -112,6 +140,14 @@ columns_Value lend_value(const Value &value) {
     lent.date = {date->year, date->month, date->day};
   }
   return lent;
+}
+
+columns_Input lend_input(const Input &input) { return {lend_text(input.name), columns_Type(input.type)}; }
+columns_Formula lend_formula(const Formula &formula) { return {lend_text(formula.name), lend_text(formula.text)}; }
+
+columns_Function lend_function(const Function &function) {
+  auto *types = reinterpret_cast<columns_Type *>(const_cast<Type *>(function.parameters.data()));
+  return {lend_text(function.name), {types, function.parameters.size(), 0}, columns_Type(function.result)};
 }
 
 // Answers the library's calls for one row. It keeps the latest answer, which the library borrows.
@@ -144,21 +180,11 @@ struct Caller {
 using Compiled = Owned<columns_ReportOrRefusal>;
 
 Compiled compile(const std::vector<Input> &inputs, const std::vector<Formula> &formulas,
-                 const std::vector<Function> &functions) {
-  std::vector<columns_Input> lent_inputs;
-  for (auto &input : inputs) lent_inputs.push_back({lend_text(input.name), columns_Type(input.type)});
-
-  std::vector<columns_Formula> lent_formulas;
-  for (auto &formula : formulas) lent_formulas.push_back({lend_text(formula.name), lend_text(formula.text)});
-
-  std::vector<columns_Function> lent_functions;
-  for (auto &function : functions) {
-    auto *types = reinterpret_cast<columns_Type *>(const_cast<Type *>(function.parameters.data()));
-    lent_functions.push_back(
-        {lend_text(function.name), {types, function.parameters.size(), 0}, columns_Type(function.result)});
-  }
-
-  return Compiled([&](auto &result) {
+                 const std::vector<Function> &functions, Budget budget) {
+  auto lent_inputs = lend_list(inputs, budget, lend_input);
+  auto lent_formulas = lend_list(formulas, budget, lend_formula);
+  auto lent_functions = lend_list(functions, budget, lend_function);
+  return Compiled(budget, [&](auto &result) {
     result = columns_Report_compile({lent_inputs.data(), lent_inputs.size()},
                                     {lent_formulas.data(), lent_formulas.size()},
                                     {lent_functions.data(), lent_functions.size()});
@@ -168,8 +194,9 @@ Compiled compile(const std::vector<Input> &inputs, const std::vector<Formula> &f
 } // namespace
 
 struct Report::State {
-  State(const std::vector<Input> &inputs, const std::vector<Formula> &formulas, const std::vector<Function> &functions)
-      : compiled(compile(inputs, formulas, functions)), functions(functions) {
+  State(const std::vector<Input> &inputs, const std::vector<Formula> &formulas, const std::vector<Function> &functions,
+        Budget budget)
+      : compiled(compile(inputs, formulas, functions, budget)), functions(functions), budget(budget) {
     if (compiled->kind != columns_ReportOrRefusal_ok) throw Refused(copy_list(compiled->failed.problems, copy_problem));
   }
 
@@ -177,21 +204,24 @@ struct Report::State {
 
   Compiled compiled;
   std::vector<Function> functions;
+  Budget budget;  // Each call starts with a copy.
 };
 
 struct Row::State {
   template <class Fill>
-  State(std::shared_ptr<const Compiled> compiled, Fill fill) : compiled(std::move(compiled)), row(fill) {}
+  State(std::shared_ptr<const Compiled> compiled, Budget filling, Fill fill)
+      : compiled(std::move(compiled)), row(filling, fill), budget{filling.limit} {}
 
   const columns_Report *report() const { return &(*compiled)->ok; }
 
   std::shared_ptr<const Compiled> compiled;
   Owned<columns_Row> row;
+  Budget budget;
 };
 
 Report::Report(const std::vector<Input> &inputs, const std::vector<Formula> &formulas,
-               const std::vector<Function> &functions)
-    : state_(std::make_shared<State>(inputs, formulas, functions)) {}
+               const std::vector<Function> &functions, size_t memory_limit)
+    : state_(std::make_shared<State>(inputs, formulas, functions, Budget{memory_limit})) {}
 
 std::vector<Column> Report::columns() const {
   return copy_list(columns_Report_columns(state_->report()), [](const columns_Column &column) {
@@ -200,37 +230,40 @@ std::vector<Column> Report::columns() const {
 }
 
 std::optional<size_t> Report::find(std::string_view name) const {
-  return copy_found_index(*Owned<columns_IntOrNone>(
-      [&](auto &found) { found = columns_Report_find(state_->report(), {name.data(), name.size()}); }));
+  return copy_found_index(*Owned<columns_IntOrNone>(state_->budget, [&](auto &found) {
+    found = columns_Report_find(state_->report(), {name.data(), name.size()});
+  }));
 }
 
 std::vector<size_t> Report::order() const { return copy_list(columns_Report_order(state_->report()), copy_index); }
 
 Row Report::fill(const std::vector<Value> &inputs) const {
-  std::vector<columns_Value> lent;
-  lent.reserve(inputs.size());
-  for (auto &input : inputs) lent.push_back(lend_value(input));
+  Budget budget = state_->budget;
+  auto lent = lend_list(inputs, budget, lend_value);
 
   Caller caller{state_->functions};
   std::shared_ptr<const Compiled> compiled(state_, &state_->compiled);
-  return Row(std::make_shared<Row::State>(std::move(compiled), [&](auto &row) {
+  return Row(std::make_shared<Row::State>(std::move(compiled), budget, [&](auto &row) {
     columns_Report_fill(state_->report(), {lent.data(), lent.size()}, Caller::call, &caller, &row);
   }));
 }
 
 Value Row::operator[](size_t column) const {
-  return copy_value(
-      *Owned<columns_Value>([&](auto &value) { value = columns_Row_value(&*state_->row, int64_t(column)); }));
+  return copy_value(*Owned<columns_Value>(state_->budget, [&](auto &value) {
+    value = columns_Row_value(&*state_->row, int64_t(column));
+  }));
 }
 
 std::optional<Cause> Row::why_blank(size_t column) const {
-  return copy_cause(*Owned<columns_CauseOrNone>(
-      [&](auto &cause) { cause = columns_Report_why_blank(state_->report(), &*state_->row, int64_t(column)); }));
+  return copy_cause(*Owned<columns_CauseOrNone>(state_->budget, [&](auto &cause) {
+    cause = columns_Report_why_blank(state_->report(), &*state_->row, int64_t(column));
+  }));
 }
 
 Explanation Row::explain(size_t column) const {
-  Owned<columns_Explanation> explanation(
-      [&](auto &made) { made = columns_Report_explain(state_->report(), &*state_->row, int64_t(column)); });
+  Owned<columns_Explanation> explanation(state_->budget, [&](auto &made) {
+    made = columns_Report_explain(state_->report(), &*state_->row, int64_t(column));
+  });
   return {copy_value(explanation->value), copy_list(explanation->steps, copy_step),
           copy_cause(explanation->cause), copy_text(explanation->text)};
 }

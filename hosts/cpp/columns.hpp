@@ -85,6 +85,7 @@ struct Refused : std::runtime_error {
 
 // The library stopped a call, because it was misused or ran out of memory or stack. The misuses are
 // a row of the wrong size, a column that doesn't exist, and a name or formula that isn't UTF-8.
+// The call has freed what it held, and the report and its rows can still be used.
 struct Stopped : std::runtime_error {
   using std::runtime_error::runtime_error;
 };
@@ -154,9 +155,16 @@ private:
 // functions allow that.
 class Report {
 public:
+  static constexpr size_t default_memory_limit = 256 * 1024 * 1024;
+  static constexpr size_t no_memory_limit = SIZE_MAX;
+
   // Throws Refused if the definitions have mistakes.
+  //
+  // `memory_limit` is in bytes. It applies separately to compiling, and to each later call on this
+  // report or its rows, and a call that needs more throws Stopped. Copying a result for you may take
+  // about as much again. What your functions allocate doesn't count.
   Report(const std::vector<Input> &inputs, const std::vector<Formula> &formulas,
-         const std::vector<Function> &functions = {});
+         const std::vector<Function> &functions = {}, size_t memory_limit = default_memory_limit);
 
   std::vector<Column> columns() const;
 

@@ -74,6 +74,7 @@ template <class Call> static auto within(size_t limit, Call call) {
   return result;
 }
 
+constexpr size_t mebibyte = 1024 * 1024;
 static const std::vector<Input> note_input{{"note", Type::text}};
 static const Value long_note = std::string(100'000, 'n');
 
@@ -96,6 +97,19 @@ static void a_huge_explanation_is_stopped_and_its_cell_is_kept() {
   auto stopped = thrown<Stopped>([&] { row.explain(1); });
   CHECK(stopped && stopped->what() == std::string("memory ran out: the limit is 268435456 bytes"));
   CHECK(row[1] == Value(true));
+}
+
+static void the_caller_chooses_the_limit() {
+  Values row{std::string(2'000'000, 'n')};
+  auto limited_to = [](size_t limit) { return Report(note_input, {{"a", "note"}}, {}, limit); };
+  CHECK(!within(mebibyte, [&] { return limited_to(mebibyte).fill(row); }));
+  CHECK(limited_to(64 * mebibyte).fill(row)[1] == row[0]);
+  CHECK(limited_to(Report::no_memory_limit).fill(row)[1] == row[0]);
+
+  // A limit of 0 isn't taken for none, and having none doesn't mean having the default.
+  CHECK(!within(0, [] { return Report({}, {}, {}, 0); }));
+  Report unlimited(note_input, {{"a", "min(note" + repeat(", note", 149) + ")"}}, {}, Report::no_memory_limit);
+  CHECK(unlimited.fill(row)[1] == row[0]);
 }
 
 // A report and a row that take a lot of memory.
@@ -133,7 +147,7 @@ static std::vector<Hog> hogs(int count) {
 }
 
 static void no_call_passes_the_default_limit() {
-  constexpr size_t limit = 256 * 1024 * 1024;
+  constexpr size_t limit = 256 * mebibyte;
   for (auto &hog : hogs(4'000)) {
     auto report = within(limit, [&] { return Report(hog.inputs, hog.formulas, hog.functions); });
     auto row = report ? within(limit, [&] { return report->fill(hog.row); }) : std::nullopt;
@@ -147,6 +161,7 @@ int main() {
   // This comes first, since it goes by the most that the process has ever held.
   many_mentions_of_a_long_text_leave_memory_for_others();
   a_huge_explanation_is_stopped_and_its_cell_is_kept();
+  the_caller_chooses_the_limit();
   no_call_passes_the_default_limit();
   std::cout << "C++ tests of the memory limit passed\n";
 }
