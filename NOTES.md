@@ -30,4 +30,6 @@ None.
 - A quotient has at least as many places as its dividend, and no trailing zeros beyond those.
 - A result that needs more than 1,000 digits is blank, and is never rounded to fit. That includes 33 months of interest, written as a product of `(1 + 0.05 / 12)`, unless the formula rounds as it goes.
 - A formula sees one row, so there are no totals down a column yet.
+- A row keeps what the caller's functions answered, so those copies count toward the memory limit. A limit of 0 stops every call.
+- If a caller's function uses another report, and lets that one's `Stopped` escape, it has failed like any function that throws. Its cell is an error, with that message.
 - Dates are in the years 0 to 9999. The library has no clock, so today's date is an input or one of the caller's functions.

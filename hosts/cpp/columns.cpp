@@ -119,7 +119,7 @@ template <class Item, class Convert> auto lend_list(const std::vector<Item> &ite
 
 // A capacity of 0 tells the library that the memory is ours, and that it may only read it.
 columns_Text lend_text(const std::string &text) { return {text.data(), text.size(), 0}; }
-columns_U8List lend_bytes(const std::string &text) {
+columns_U8List lend_bytes(std::string_view text) {
   return {reinterpret_cast<uint8_t *>(const_cast<char *>(text.data())), text.size(), 0};
 }
 
@@ -150,11 +150,12 @@ columns_Function lend_function(const Function &function) {
   return {lend_text(function.name), {types, function.parameters.size(), 0}, columns_Type(function.result)};
 }
 
-// Answers the library's calls for one row. It keeps the latest answer, which the library borrows.
+// Answers the library's calls for one row. It keeps the latest answer and the latest exception, which
+// the library borrows, since a copy here would be outside the memory limit.
 struct Caller {
   const std::vector<Function> &functions;
   Value result{};
-  std::string failure{};
+  std::exception_ptr failure{};
 
   static columns_Answer call(void *context, int64_t function, columns_ValueSlice arguments) {
     auto &self = *static_cast<Caller *>(context);
@@ -165,14 +166,14 @@ struct Caller {
       answer.value = lend_value(self.result);
       return answer;
     } catch (const std::exception &error) {
-      self.failure = error.what();
+      self.failure = std::current_exception();
+      answer.failed = lend_bytes(error.what());
     } catch (...) {
       // A thread that's canceled unwinds with no C++ exception, and the process aborts unless it goes on.
       if (!std::current_exception()) throw;
-      self.failure = "it threw an exception";
+      answer.failed = lend_bytes("it threw an exception");
     }
     answer.kind = columns_Answer_failed;
-    answer.failed = lend_bytes(self.failure);
     return answer;
   }
 };

@@ -24,13 +24,21 @@ struct Meter {
 // One counts the library's own blocks, and the other those of C++ as well.
 static Meter library_meter, whole_meter;
 
-// Each block has its size before it. A size of 0 frees the block.
+// Nothing that's allocated while one of these lives is counted.
+struct Unmetered {
+  static inline int count = 0;
+  Unmetered() { count++; }
+  ~Unmetered() { count--; }
+};
+
+// Each block has its counted size before it. A size of 0 frees the block.
 [[gnu::noinline]] static void *resize(void *block, size_t size, bool is_librarys) {
   constexpr size_t header = alignof(std::max_align_t);
   char *start = block ? static_cast<char *>(block) - header : nullptr;
   size_t old_size = block ? *reinterpret_cast<size_t *>(start) : 0;
-  whole_meter.change(old_size, size);
-  if (is_librarys) library_meter.change(old_size, size);
+  size_t counted = Unmetered::count ? 0 : size;
+  whole_meter.change(old_size, counted);
+  if (is_librarys) library_meter.change(old_size, counted);
   if (size == 0) {
     std::free(start);
     return nullptr;
@@ -38,7 +46,7 @@ static Meter library_meter, whole_meter;
 
   start = static_cast<char *>(std::realloc(start, header + size));
   CHECK(start);
-  *reinterpret_cast<size_t *>(start) = size;
+  *reinterpret_cast<size_t *>(start) = counted;
   return start + header;
 }
 
@@ -129,8 +137,12 @@ static std::vector<Formula> copies(int count, const std::string &text) {
 // Each takes about `count` times as much as the long note, in a way of its own.
 static std::vector<Hog> hogs(int count) {
   std::string notes = "note" + repeat(", note", count - 1);
-  Function fetch{"fetch", {}, Type::text, [](const Values &) { return long_note; }};
+  Function fetch{"fetch", {}, Type::text, [](const Values &) {
+                   Unmetered own;
+                   return long_note;
+                 }};
   Function fail{"fail", {}, Type::text, [](const Values &) -> Value {
+                  Unmetered own;
                   throw std::runtime_error(std::get<std::string>(long_note));
                 }};
   Function wide{"wide", std::vector(count, Type::text), Type::boolean, [](const Values &) { return true; }};
@@ -140,8 +152,8 @@ static std::vector<Hog> hogs(int count) {
       {{{"a", "max(" + notes + ")"}}},
       {{{"a", "min(x" + repeat(",x", 200 * count) + ")"}}, {Decimal{repeat("9", 1000)}}, {{"x", Type::number}}},
       {{{"a", "true" + repeat(" and note = note", count / 2)}}},
-      {.formulas = {{"a", "true" + repeat(" and fetch() <> \"\"", count)}}, .functions = {fetch}},
-      {.formulas = copies(count, "fail()"), .functions = {fail}},
+      {.formulas = {{"a", "true" + repeat(" and fetch() <> \"\"", count)}}, .row = {""}, .functions = {fetch}},
+      {.formulas = copies(count, "fail()"), .row = {""}, .functions = {fail}},
       {.formulas = {{"a", "wide(" + notes + ")"}}, .functions = {wide}},
   };
 }
@@ -155,6 +167,85 @@ static void no_call_passes_the_default_limit() {
   }
 }
 
+static bool is_same(const std::optional<Cause> &a, const std::optional<Cause> &b) {
+  return a ? b && a->reason == b->reason && a->path == b->path && a->message == b->message : !b;
+}
+
+static bool is_same(const Explanation &a, const Explanation &b) {
+  return a.value == b.value && a.text == b.text && is_same(a.cause, b.cause) &&
+         std::ranges::equal(a.steps, b.steps, {}, &Step::value, &Step::value);
+}
+
+// Checks each answer that's given within the limit, and returns whether they all were.
+static bool gives_every_answer(const Hog &hog, size_t limit, const Row &unlimited) {
+  auto report = within(limit, [&] { return Report(hog.inputs, hog.formulas, hog.functions, limit); });
+  auto row = report ? within(limit, [&] { return report->fill(hog.row); }) : std::nullopt;
+  report.reset();  // A row keeps its limit.
+  if (!row) return false;
+
+  bool gave_all = true;
+  for (size_t column = 0; column < hog.inputs.size() + hog.formulas.size(); column++) {
+    auto explanation = within(limit, [&] { return row->explain(column); });
+    auto cause = within(limit, [&] { return row->why_blank(column); });
+    auto value = within(limit, [&] { return (*row)[column]; });
+    CHECK(!explanation || is_same(*explanation, unlimited.explain(column)));
+    CHECK(!cause || is_same(*cause, unlimited.why_blank(column)));
+    CHECK(!value || *value == unlimited[column]);
+    gave_all = gave_all && explanation && cause && value;
+  }
+  return gave_all;
+}
+
+static void any_limit_gives_the_whole_answer_or_none() {
+  for (auto &hog : hogs(4)) {
+    size_t before = library_meter.peak = library_meter.held;
+    Row unlimited = Report(hog.inputs, hog.formulas, hog.functions, Report::no_memory_limit).fill(hog.row);
+    unlimited.explain(1);
+    size_t needed = library_meter.peak - before;
+
+    // The limit rises until it's enough, which is no later than it should be.
+    for (size_t limit = 1'000; !gives_every_answer(hog, limit, unlimited); limit += limit / 20) {
+      CHECK(limit < needed + needed / 4);
+    }
+  }
+}
+
+static void any_limit_gives_every_problem_or_none() {
+  auto formulas = copies(100, repeat("x", 1'000));
+  for (size_t limit = 1'000;; limit += limit / 20) {
+    auto refused = within(limit, [&] { return thrown<Refused>([&] { Report({}, formulas, {}, limit); }); });
+    if (refused) return CHECK(refused->value().problems.size() == formulas.size());
+    CHECK(limit < mebibyte);
+  }
+}
+
+static void what_the_caller_passes_in_is_limited_too() {
+  constexpr size_t limit = 20'000;
+  std::vector<Input> inputs(10'000);
+  std::vector<Formula> formulas(10'000);
+  std::vector<Function> functions(10'000);
+  CHECK(!within(limit, [&] { return Report(inputs, {}, {}, limit); }));
+  CHECK(!within(limit, [&] { return Report({}, formulas, {}, limit); }));
+  CHECK(!within(limit, [&] { return Report({}, {}, functions, limit); }));
+
+  Report report(note_input, {}, {}, limit);
+  Values row(10'000);
+  CHECK(!within(limit, [&] { return report.fill(row); }));
+  CHECK(!within(limit, [&] { return report.find(std::get<std::string>(long_note)); }));
+}
+
+static void each_call_has_the_whole_limit_to_itself() {
+  Report unlimited(note_input, copies(100, "note"), {}, Report::no_memory_limit);
+  Function greedy{"greedy", {Type::text}, Type::text, [&](const Values &given) {
+                    std::string own(10 * mebibyte, 'x');
+                    return own.back() == 'x' ? unlimited.fill(given)[100] : Blank{};
+                  }};
+  Report report(note_input, {{"a", "greedy(note)"}}, {greedy}, mebibyte);
+  std::vector<Row> rows;
+  for (int i = 0; i < 20; i++) rows.push_back(report.fill({long_note}));
+  for (auto &row : rows) CHECK(row[1] == long_note && row.explain(1).value == long_note);
+}
+
 int main() {
   columns_use_allocator(&allocator);
 
@@ -163,5 +254,9 @@ int main() {
   a_huge_explanation_is_stopped_and_its_cell_is_kept();
   the_caller_chooses_the_limit();
   no_call_passes_the_default_limit();
+  any_limit_gives_the_whole_answer_or_none();
+  any_limit_gives_every_problem_or_none();
+  what_the_caller_passes_in_is_limited_too();
+  each_call_has_the_whole_limit_to_itself();
   std::cout << "C++ tests of the memory limit passed\n";
 }

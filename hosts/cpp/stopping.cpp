@@ -146,9 +146,17 @@ static void every_call_survives_running_out_of_memory() {
   starve([&] { return row.explain(1).steps.at(2).value == text; });
 }
 
+static void memory_can_run_out_with_no_limit() {
+  allocations_left = 0;
+  auto stopped = thrown<Stopped>([] { Report({}, {{"a", "1"}}, {}, Report::no_memory_limit); });
+  allocations_left = LONG_MAX;
+  CHECK(stopped && stopped->what() == std::string("memory ran out"));
+}
+
 int main() {
   columns_use_allocator(&allocator);
   every_call_survives_running_out_of_memory();
+  memory_can_run_out_with_no_limit();
   a_row_that_runs_out_of_stack_keeps_no_memory();
   a_thread_can_be_canceled_in_a_function();
   a_thread_can_end_in_any_call_of_a_function();

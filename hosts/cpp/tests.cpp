@@ -115,6 +115,27 @@ static void threads_share_a_report() {
   }
 }
 
+static void one_threads_stop_leaves_the_others_alone() {
+  Report report({{"x", Type::text}}, {{"y", "max(x, x, x)"}}, {}, 100'000);
+  std::vector<std::jthread> threads;
+  for (size_t size : {10'000, 10'001, 50'000, 50'001}) {
+    threads.emplace_back([&report, size] {
+      Value text = std::string(size, 'x');
+      for (int i = 0; i < 5'000; i++) {
+        auto stopped = thrown<Stopped>([&] { CHECK(report.fill({text})[1] == text); });
+        CHECK(stopped.has_value() == (size >= 50'000));
+      }
+    });
+  }
+}
+
+static void a_function_that_is_stopped_has_failed_like_any_other() {
+  Report inner({{"x", Type::text}}, {}, {}, 10'000);
+  Function big{"big", {}, Type::text, [&](const Values &) { return inner.fill({std::string(20'000, 'x')})[0]; }};
+  Row row = Report({}, {{"a", "coalesce(big(), \"\")"}}, {big}).fill({});
+  CHECK(row.why_blank(0).value().message == "a got an error from big(): memory ran out: the limit is 10000 bytes");
+}
+
 int main() {
   every_type_crosses_both_ways();
   arguments_keep_their_order();
@@ -126,5 +147,7 @@ int main() {
   a_function_may_use_another_report();
   misuse_throws_and_harms_nothing();
   threads_share_a_report();
+  one_threads_stop_leaves_the_others_alone();
+  a_function_that_is_stopped_has_failed_like_any_other();
   std::cout << "C++ tests passed\n";
 }
