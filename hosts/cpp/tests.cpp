@@ -21,6 +21,16 @@ static void every_type_crosses_both_ways() {
   }
 }
 
+static void a_false_condition_is_read_as_false() {
+  Values given;
+  Function note{"note", {Type::boolean}, Type::boolean, [&](const Values &arguments) {
+                  given = arguments;
+                  return true;
+                }};
+  Row row = Report({{"paid", Type::boolean}}, {{"a", "not paid"}, {"b", "note(not paid)"}}, {note}).fill({true});
+  CHECK(row[1] == Value(false) && given == Values{false});
+}
+
 static void arguments_keep_their_order() {
   Values given;
   Function note{"note", {Type::number, Type::number, Type::text}, Type::boolean, [&](const Values &arguments) {
@@ -49,6 +59,16 @@ static void a_circle_is_named() {
   CHECK(problem.circle == std::vector<std::string>{"a", "b"});
 }
 
+static void a_refusal_has_each_mistake_with_its_kind() {
+  auto refused = thrown<Refused>([] { Report({}, {{"a", "1 +"}, {"b", "nothing"}, {"c", "1 + \"x\""}}); });
+  CHECK(refused && refused->problems.size() == 3);
+
+  auto &problems = refused->problems;
+  CHECK(problems[0].name == "a" && problems[0].kind == ProblemKind::bad_syntax);
+  CHECK(problems[1].name == "b" && problems[1].kind == ProblemKind::unknown_name);
+  CHECK(problems[2].name == "c" && problems[2].kind == ProblemKind::wrong_type);
+}
+
 static void a_blank_is_traced_after_its_report_is_gone() {
   Row row = Report({{"x", Type::number}}, {{"a", "b + 1"}, {"b", "2 + 1 / x"}}).fill({Decimal{"0"}});
   Cause cause = row.why_blank(1).value();
@@ -69,6 +89,15 @@ static void an_explanation_shows_the_answers_that_were_used() {
   CHECK(steps[4].depth == 2 && steps[4].span == Span{15, 21} && steps[4].value == Value(Decimal{"2"}));
   CHECK(steps[5].text == "0" && !steps[5].value && !steps[5].column);
   CHECK(report.fill({Blank{}}).explain(1).cause->reason == Reason::missing_input);
+}
+
+static void a_blank_step_differs_from_a_skipped_one() {
+  Report report({{"discount", Type::number}, {"fee", Type::number}}, {{"a", "coalesce(discount, 0, fee)"}});
+  Explanation explanation = report.fill({Blank{}, Decimal{"1"}}).explain(2);
+  auto &steps = explanation.steps;
+  CHECK(explanation.value == Value(Decimal{"0"}) && steps.size() == 3);
+  CHECK(steps[1].text == "discount" && steps[1].value == Value(Blank{}));
+  CHECK(steps[2].text == "fee" && !steps[2].value);
 }
 
 static void an_exception_only_blanks_its_cell() {
@@ -138,11 +167,14 @@ static void a_function_that_is_stopped_has_failed_like_any_other() {
 
 int main() {
   every_type_crosses_both_ways();
+  a_false_condition_is_read_as_false();
   arguments_keep_their_order();
   columns_are_ordered_and_found();
   a_circle_is_named();
+  a_refusal_has_each_mistake_with_its_kind();
   a_blank_is_traced_after_its_report_is_gone();
   an_explanation_shows_the_answers_that_were_used();
+  a_blank_step_differs_from_a_skipped_one();
   an_exception_only_blanks_its_cell();
   a_function_may_use_another_report();
   misuse_throws_and_harms_nothing();
