@@ -15,6 +15,9 @@ build() {
 build tests
 dist/tests
 
+build crossing
+dist/crossing
+
 build stopping
 dist/stopping
 
