@@ -61,9 +61,11 @@ static const columns_Allocator allocator{
     .release = [](void *block) { resize(block, 0, true); },
 };
 
+// What the C++ layer takes for any call, such as for its exception.
+constexpr size_t bookkeeping = 1024;
+
 // Makes one call, and checks its memory. Gives its result, or nothing if it was stopped.
 template <class Call> static auto within(size_t limit, Call call) {
-  constexpr size_t bookkeeping = 1024;
   std::string message = "memory ran out: the limit is " + std::to_string(limit) + " bytes";
   size_t library_before = library_meter.peak = library_meter.held;
   size_t whole_before = whole_meter.peak = whole_meter.held;
@@ -227,6 +229,11 @@ static void what_the_caller_passes_in_is_limited_too() {
   CHECK(!within(limit, [&] { return Report(inputs, {}, {}, limit); }));
   CHECK(!within(limit, [&] { return Report({}, formulas, {}, limit); }));
   CHECK(!within(limit, [&] { return Report({}, {}, functions, limit); }));
+
+  // Here the list of formulas fits, and the library gets only what it leaves.
+  size_t before = whole_meter.held;
+  CHECK(!within(600'000, [&] { return Report({}, formulas, {}, 600'000); }));
+  CHECK(whole_meter.peak - before <= 600'000 + bookkeeping);
 
   Report report(note_input, {}, {}, limit);
   Values row(10'000);
