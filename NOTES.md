@@ -1,7 +1,7 @@
 # Notes
 
 ## Open questions
-None.
+- **Should rule 7 cover a point that's used as the thousands separator?** `min(price, 1.000,50)` is 1.000, since the rule for commas in README.md leaves alone one that follows a number with a point. Refusing it would also refuse `round(1.125,2)`.
 
 ## Rules that must always hold
 1. My sums, differences and products are exact, to the last digit.
