@@ -90,4 +90,4 @@ Proved of compiling, and of what goes in and out:
 
 Checked at run time: that in a circle that's named, each formula mentions the next. The search for it isn't proved, so its answer is checked on every refusal. So are indexes, operands' types, a row's size, column numbers, and that names and formulas are UTF-8. A failed check throws `Stopped`, as does a call that runs out of memory or stack. That frees what the call held, and leaves the `Report` usable.
 
-Only tested: parsing (so the rule for commas) and looking up names, the type check, that a refusal names a circle whenever there is one, that a correct report is accepted and never crashes on a row, explanations, the words of messages, the memory limit, and the C++ layer. Thousands of random reports, with every type, operator and built-in function and numbers of up to 1,000 digits, are compared with a plain model in each value, cause, call and step of an explanation. Thousands more are spoiled with wrong types or circles, and have to be refused just when a plain check says so. Thousands more go through both the C++ layer and the C interface beneath it, which have to agree in every field of each value, call, step, cause and problem. Each call from C++ is also run out of memory, at each of its allocations in turn, and has its memory counted at rising limits, where it has to give the whole answer or `Stopped`.
+Only tested: parsing (so the rule for commas) and looking up names, the type check, that a refusal names a circle whenever there is one, that a correct report is accepted and never crashes on a row, explanations, the words of messages, the memory limit, and the C++ layer. Thousands of random reports, with every type, operator and built-in function and numbers of up to 1,000 digits, are compared with a plain model in each value, cause, call and step of an explanation. Thousands more are spoiled with wrong types or circles, and have to be refused just when a plain check says so. Thousands more go through both the C++ layer and the C interface beneath it, which have to agree in every field of each value, call, step, cause and problem. Each call from C++ is also run out of memory, at each of its allocations in turn. Compiling, filling, reading, tracing and explaining have their memory counted at rising limits, and have to give the whole answer or `Stopped`.
