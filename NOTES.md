@@ -1,7 +1,7 @@
 # Notes
 
 ## Open questions
-- **Should rule 7 cover a point that's used as the thousands separator?** `min(price, 1.000,50)` is 1.000, since the rule for commas in README.md leaves alone one that follows a number with a point. Refusing it would also refuse `round(1.125,2)`.
+None.
 
 ## Rules that must always hold
 1. My sums, differences and products are exact, to the last digit.
@@ -10,9 +10,12 @@
 4. Formulas that depend on each other in a circle are refused, and I'm told the circle. Otherwise each is worked out after the columns that it mentions.
 5. A formula that mixes up types is refused before any row is filled in, and one that's accepted never crashes on a row.
 6. Every blank cell leads me to its real cause, and an explanation shows what really happened in that row.
-7. A number that I write with thousands separators is never silently read as two.
+7. A number that I write with commas as thousands separators is never silently read as two.
 8. No formula or row takes a call past my memory limit, and the limit never changes an answer: I get the whole answer or `Stopped`.
 9. My C++ program sees just the values, steps and problems that the library worked out.
+10. Each row counts once: if no cell is blank, my subtotals, one for each group, add up exactly to my grand total.
+11. Reordering my rows never changes a total's value, or whether it's missing or an error, unless it depends on a running sum or my functions' answers change.
+12. A blank total leads me to the row and cell that really caused it.
 
 ## Other rules
 - A blank on the left of `and` or `or` makes the result blank, even where SQL would settle it from the right side.
@@ -24,12 +27,17 @@
 - Every column is worked out once for each row, even if only a skipped branch mentions it. A function is never called with a blank.
 - A mention in a branch that can never be taken still makes a circle, and such a branch still has its types checked.
 - Bad names are reported alone. Otherwise one mistake is reported for each formula, unless it's a type's and the formula depends on a broken one. Syntax and names come before types, and an inner part's types before those of what's around it. Only one circle is named at a time, and types aren't checked until there's none.
-- Two columns can't have names that differ only in case or outer spaces, and a function can't take a built-in one's name.
+- Two columns can't have names that differ only in case or outer spaces, and a function can't take a built-in one's name, other than a total's.
 - Text is compared exactly, and ordered by code point. Conditions can be equal or not, but have no order. `a < b < c` is refused.
 - An explanation's text puts each part of a formula on one line, but keeps any line break in a text, a name or a function's message. So a program that needs one item for each part reads `steps`.
 - A quotient has at least as many places as its dividend, and no trailing zeros beyond those.
 - A result that needs more than 1,000 digits is blank, and is never rounded to fit. That includes 33 months of interest, written as a product of `(1 + 0.05 / 12)`, unless the formula rounds as it goes.
-- A formula sees one row, so there are no totals down a column yet.
+- An `average` is an error whenever its `sum` has too many digits, even if the quotient would fit.
+- A total covers its whole group, even the rows that `count` leaves out. One that's blank because of a key has no group, and its explanation says that it covered 0 rows.
+- A name in parentheses isn't a column's name, so `sum((amount))` is a syntax mistake, as is `sum()`.
+- A report has totals even if they're all in branches that can never be taken.
+- A table with no totals calls the caller's functions just as its rows would, one after another. With totals, a column may be finished in every row before the next is begun.
+- The interface numbers rows from 0, as it does columns, and a lone row is row 0. Only messages count from 1.
 - A row keeps what the caller's functions answered, so those copies count toward the memory limit. A limit of 0 stops every call.
 - If a caller's function uses another report, and lets that one's `Stopped` escape, it has failed like any function that throws. Its cell is an error, with that message.
 - Dates are in the years 0 to 9999. The library has no clock, so today's date is an input or one of the caller's functions.

@@ -61,7 +61,7 @@ A value is a number, text, a condition or a date, and is never converted to anot
 
 **Numbers.** `+`, `-` and `*` are exact, and keep trailing zeros. `/` keeps at least 28 significant digits, and rounds half to even, which is why `1 / 3 * 3` isn't quite 1. So multiply before you divide: `round(100.03 * 6 / 12, 2)` is 50.02, but `round(100.03 / 12 * 6, 2)` loses a cent, and is 50.01. A number has at most 1,000 digits, and a formula nests at most 64 levels deep.
 
-**Commas.** Write `1000`, and not `1,000`. A comma is refused as a syntax mistake if directly before it is a number with no point, other than a lone `0`, and directly after it is a number with exactly three digits before any point. Leave the comma out, or put a space after it if you meant two arguments. Any other comma, as in `1,5` or `0,100`, parts two arguments. Quoted text, names and inputs are unaffected.
+**Commas.** Write `1000`, and not `1,000`. A comma is refused as a syntax mistake if directly before it is a number with no point, other than a lone `0`, and directly after it is a number with exactly three digits before any point. Leave the comma out, or put a space after it if you meant two arguments. Any other comma, as in `1,5` or `0,100`, parts two arguments. Quoted text, names and inputs are unaffected. A point is always a decimal point, so `min(price, 1.000,50)` is the least of `price`, 1.000 and 50.
 
 **Blanks.** Whatever needs a blank is blank too. A blank is either *missing* (an input with no value, an `if` with no true condition, or a function with no answer) or an *error* (such as a damaged input, division by zero, or a function that threw). `coalesce` and `is_missing` pass an error on, so `coalesce(discount, 0)` doesn't turn an unreadable discount into 0.
 

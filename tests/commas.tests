@@ -45,6 +45,10 @@ test "any other comma parts two arguments" {
   expect reading_of("round(price * 100,2)") == :computed(number("25000.00"))
 }
 
+test "a point is always a decimal point" {
+  expect reading_of("min(price, 1.000,50)") == :computed(number("1.000"))
+}
+
 test "a comma in quotes or brackets is left alone" {
   expect reading_of(`"1,000"`) == :computed(text("1,000"))
   expect reading_of("[1,000]") == :computed(number("7"))
