@@ -6,6 +6,7 @@ import ./src/exchange { Answer, Value }
 import ./src/explanation { Explanation }
 import ./src/plan { Column, Formula, Input, Plan, Refusal }
 import ./src/row { Row }
+import ./src/table { Table }
 
 // A report's columns, compiled. They're numbered from 0, with the inputs first and then the
 // formulas, each in the order that they were given. Nothing changes a Report, so threads can share
@@ -62,9 +63,9 @@ export fn Report.why_blank(self, filled: Row, column: Size) -> Cause? {
   require column < filled.cells.size, "there's no such column"
 
   claim (result is not none) == (filled.cells[column] is some(:blank(_)))
-  claim if result is some(found) { found.is_origin_of(column, filled) }
+  claim if result is some(found) { found.is_origin_of(0, column, :lone(filled)) }
 
-  cause.trace(@plan, filled, column)
+  cause.trace(@plan, :lone(filled), 0, column)
 }
 
 // Shows how a cell got its value, without calling the caller's functions again. The row has to be
@@ -73,5 +74,36 @@ export fn Report.explain(self, filled: Row, column: Size) -> Explanation {
   require filled.cells.size == @plan.columns.size, "the row is from another report"
   require column < filled.cells.size, "there's no such column"
 
-  explanation.explain(@plan, filled, column)
+  explanation.explain(@plan, :lone(filled), 0, column)
+}
+
+// Works out the computed columns of a list of rows, which may be empty. `call` is as for `fill`.
+export fn Report.fill_table(self, rows: [List<Value>], call: fn(Size, [Value]) -> Answer) -> Table {
+  require rows.all(inputs => inputs.size == @plan.input_count),
+    "a row needs one value for each input"
+
+  claim result.is_filled_from(@plan, rows)
+
+  table.fill(@plan, rows, call)
+}
+
+// `why_blank`, for a table that this report filled in.
+export fn Report.why_blank_in(self, filled: Table, row: Size, column: Size) -> Cause? {
+  require row < filled.rows.size, "there's no such row"
+  require filled.rows[row].cells.size == @plan.columns.size, "the table is from another report"
+  require column < @plan.columns.size, "there's no such column"
+
+  claim (result is not none) == (filled.rows[row].cells[column] is some(:blank(_)))
+  claim if result is some(found) { found.is_origin_of(row, column, :table(filled)) }
+
+  cause.trace(@plan, :table(filled), row, column)
+}
+
+// `explain`, for a table that this report filled in.
+export fn Report.explain_in(self, filled: Table, row: Size, column: Size) -> Explanation {
+  require row < filled.rows.size, "there's no such row"
+  require filled.rows[row].cells.size == @plan.columns.size, "the table is from another report"
+  require column < @plan.columns.size, "there's no such column"
+
+  explanation.explain(@plan, :table(filled), row, column)
 }

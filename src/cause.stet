@@ -3,48 +3,56 @@
 import ./evaluator { Blank }
 import ./number { max_digits }
 import ./plan { Plan }
-import ./row { Row }
 import ./syntax { Span }
+import ./table { Sheet }
 import ./value { Reason }
 
 // Why a cell is blank. `path` leads from its column, through each blank column that was needed, to
-// the one where the blank began. `span` is in that last column's formula, and is empty for an
-// input.
-pub data Cause { reason: Reason, path: List<Size>, span: Span, message: Text }
+// the one where the blank began, and `rows` has the row of each of those cells. `span` is in that
+// last column's formula, and is empty for an input.
+pub data Cause { reason: Reason, path: List<Size>, span: Span, message: Text, rows: List<Size> }
 
 // Returns none if the cell has a value.
-pub fn trace(plan: Plan, row: Row, column: Size) -> Cause? {
-  claim (result is not none) == (row.cells[column] is some(:blank(_)))
-  claim if result is some(cause) { cause.is_origin_of(column, row) }
+pub fn trace(plan: Plan, sheet: Sheet, row: Size, column: Size) -> Cause? {
+  claim (result is not none) == (sheet.cell_at(row, column) is some(:blank(_)))
+  claim if result is some(cause) { cause.is_origin_of(row, column, sheet) }
 
-  if row.cell(column) is :known(_) { return none }
+  if sheet.row(row).cell(column) is :known(_) { return none }
 
   // This ends, since each source was worked out before the cell that names it.
-  var path: List<Size> = [column]
+  var path: List<Size> = [column], rows: List<Size> = [row]
   loop {
-    :blank(blank) = row.cell(path[path.size - 1]) else panic("a blank's source is blank")
+    last = path.size - 1
+    :blank(blank) = sheet.row(rows[last]).cell(path[last]) else panic("a blank's source is blank")
     source = blank.source else {
       message = describe(plan, path, blank)
-      return Cause { reason: blank.fault.reason, path, span: blank.span, message }
+      return Cause { reason: blank.fault.reason, path, span: blank.span, message, rows }
     }
 
     path.push(source)
+    rows.push(rows[last])
   }
 }
 
-// Whether the path leads from `column` to a cell whose blank began there, for this reason.
-pub spec fn Cause.is_origin_of(self, column: Int, row: Row) -> Bool {
-  leads_from(column, @path, row)
-    and row.cells.get(@path[@path.size - 1]) is some(some(:blank(first)))
+// Whether the path leads from this cell to one whose blank began there, for this reason.
+pub spec fn Cause.is_origin_of(self, row: Int, column: Int, sheet: Sheet) -> Bool {
+  leads_from(row, column, @rows, @path, sheet)
+    and sheet.cell_at(@rows[@path.size - 1], @path[@path.size - 1]) is some(:blank(first))
     and first.source is none
     and (@reason, @span) == (first.fault.reason, first.span)
 }
 
-// Whether the path begins at `column`, and each cell on it got its blank from the next.
-spec fn leads_from(column: Int, path: [Size], row: Row) -> Bool {
-  path.size > 0 and path[0] == column and every at in 1..path.size {
-    row.cells.get(path[at - 1]) is some(some(:blank(blank))) and blank.source == path[at]
-  }
+// Whether the path begins at this cell, and each cell on it got its blank from the next.
+spec fn leads_from(row: Int, column: Int, rows: [Size], path: [Size], sheet: Sheet) -> Bool {
+  rows.size == path.size
+    and path.size > 0
+    and rows[0] == row
+    and path[0] == column
+    and every at in 1..path.size {
+      sheet.cell_at(rows[at - 1], path[at - 1]) is some(:blank(blank))
+        and blank.source == path[at]
+        and rows[at - 1] == rows[at]
+    }
 }
 
 // As in "margin needs profit, which needs cost, which is missing".

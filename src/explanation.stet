@@ -5,8 +5,8 @@ import ./evaluator { Outcome }
 import ./exchange { Value }
 import ./parser
 import ./plan { Plan }
-import ./row { Row }
 import ./syntax { Expr, Span }
+import ./table { Sheet }
 
 // One part of a formula, whose own parts follow it at the next `depth`. `value` is none if the part
 // wasn't worked out. If it's a mention, `column` is the cell to explain next.
@@ -16,11 +16,12 @@ pub data Step { depth: Size, span: Span, text: Text, value: Value?, column: Size
 // an input. `text` says all of this in lines that a person can read.
 pub data Explanation { value: Value, steps: List<Step>, cause: Cause?, text: Text }
 
-pub fn explain(plan: Plan, row: Row, column: Size) -> Explanation {
+pub fn explain(plan: Plan, sheet: Sheet, at: Size, column: Size) -> Explanation {
+  row = sheet.row(at)
   var explanation = Explanation {
     value: row.value(column),
     steps: [],
-    cause: cause.trace(plan, row, column),
+    cause: cause.trace(plan, sheet, at, column),
     text: "{plan.columns[column].name} is {shown(row.cell(column))}\n",
   }
 

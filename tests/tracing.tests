@@ -20,6 +20,7 @@ test "a blank is traced through other columns to its input" {
       path: [5, 6, 1],
       span: Span.empty(),
       message: "margin needs profit, which needs cost, which is missing",
+      rows: [0, 0, 0],
     }
 }
 
