@@ -96,7 +96,7 @@ std::optional<Cause> copy_cause(const columns_CauseOrNone &found) {
   if (!found.is_some) return std::nullopt;
   auto &cause = found.value;
   return Cause{Reason(cause.reason), copy_list(cause.path, copy_index), copy_span(cause.span),
-               copy_text(cause.message)};
+               copy_text(cause.message), copy_list(cause.rows, copy_index)};
 }
 
 std::optional<size_t> copy_found_index(columns_IntOrNone found) {
@@ -106,6 +106,11 @@ std::optional<size_t> copy_found_index(columns_IntOrNone found) {
 Step copy_step(const columns_Step &step) {
   auto value = step.value.is_some ? std::optional(copy_value(step.value.value)) : std::nullopt;
   return {size_t(step.depth), copy_span(step.span), copy_text(step.text), value, copy_found_index(step.column)};
+}
+
+Explanation copy_explanation(const columns_Explanation &explanation) {
+  return {copy_value(explanation.value), copy_list(explanation.steps, copy_step), copy_cause(explanation.cause),
+          copy_text(explanation.text)};
 }
 
 template <class Item, class Convert> auto lend_list(const std::vector<Item> &items, Budget &budget, Convert convert) {
@@ -142,6 +147,10 @@ columns_Value lend_value(const Value &value) {
   return lent;
 }
 
+columns_ValueList lend_row(const std::vector<columns_Value> &values) {
+  return {const_cast<columns_Value *>(values.data()), values.size(), 0};
+}
+
 columns_Input lend_input(const Input &input) { return {lend_text(input.name), columns_Type(input.type)}; }
 columns_Formula lend_formula(const Formula &formula) { return {lend_text(formula.name), lend_text(formula.text)}; }
 
@@ -150,8 +159,8 @@ columns_Function lend_function(const Function &function) {
   return {lend_text(function.name), {types, function.parameters.size(), 0}, columns_Type(function.result)};
 }
 
-// Answers the library's calls for one row. It keeps the latest answer and the latest exception, which
-// the library borrows, since a copy here would be outside the memory limit.
+// Answers the library's calls for one row or table. It keeps the latest answer and the latest exception,
+// which the library borrows, since a copy here would be outside the memory limit.
 struct Caller {
   const std::vector<Function> &functions;
   Value result{};
@@ -192,6 +201,19 @@ Compiled compile(const std::vector<Input> &inputs, const std::vector<Formula> &f
   });
 }
 
+// A row or a table, with the report that filled it in.
+template <class T> struct Filled {
+  template <class Fill>
+  Filled(std::shared_ptr<const Compiled> compiled, Budget filling, Fill fill)
+      : compiled(std::move(compiled)), cells(filling, fill), budget{filling.limit} {}
+
+  const columns_Report *report() const { return &(*compiled)->ok; }
+
+  std::shared_ptr<const Compiled> compiled;
+  Owned<T> cells;
+  Budget budget;
+};
+
 } // namespace
 
 struct Report::State {
@@ -208,16 +230,12 @@ struct Report::State {
   Budget budget;  // Each call starts with a copy.
 };
 
-struct Row::State {
-  template <class Fill>
-  State(std::shared_ptr<const Compiled> compiled, Budget filling, Fill fill)
-      : compiled(std::move(compiled)), row(filling, fill), budget{filling.limit} {}
+struct Row::State : Filled<columns_Row> {
+  using Filled::Filled;
+};
 
-  const columns_Report *report() const { return &(*compiled)->ok; }
-
-  std::shared_ptr<const Compiled> compiled;
-  Owned<columns_Row> row;
-  Budget budget;
+struct Table::State : Filled<columns_Table> {
+  using Filled::Filled;
 };
 
 Report::Report(const std::vector<Input> &inputs, const std::vector<Formula> &formulas,
@@ -249,24 +267,54 @@ Row Report::fill(const std::vector<Value> &inputs) const {
   }));
 }
 
+Table Report::fill_table(const std::vector<std::vector<Value>> &rows) const {
+  Budget budget = state_->budget;
+  auto values = lend_list(rows, budget, [&](auto &inputs) { return lend_list(inputs, budget, lend_value); });
+  auto lent = lend_list(values, budget, lend_row);
+
+  Caller caller{state_->functions};
+  std::shared_ptr<const Compiled> compiled(state_, &state_->compiled);
+  return Table(std::make_shared<Table::State>(std::move(compiled), budget, [&](auto &table) {
+    columns_Report_fill_table(state_->report(), {lent.data(), lent.size()}, Caller::call, &caller, &table);
+  }));
+}
+
 Value Row::operator[](size_t column) const {
   return copy_value(*Owned<columns_Value>(state_->budget, [&](auto &value) {
-    value = columns_Row_value(&*state_->row, int64_t(column));
+    value = columns_Row_value(&*state_->cells, int64_t(column));
   }));
 }
 
 std::optional<Cause> Row::why_blank(size_t column) const {
   return copy_cause(*Owned<columns_CauseOrNone>(state_->budget, [&](auto &cause) {
-    cause = columns_Report_why_blank(state_->report(), &*state_->row, int64_t(column));
+    cause = columns_Report_why_blank(state_->report(), &*state_->cells, int64_t(column));
   }));
 }
 
 Explanation Row::explain(size_t column) const {
-  Owned<columns_Explanation> explanation(state_->budget, [&](auto &made) {
-    made = columns_Report_explain(state_->report(), &*state_->row, int64_t(column));
-  });
-  return {copy_value(explanation->value), copy_list(explanation->steps, copy_step),
-          copy_cause(explanation->cause), copy_text(explanation->text)};
+  return copy_explanation(*Owned<columns_Explanation>(state_->budget, [&](auto &explanation) {
+    explanation = columns_Report_explain(state_->report(), &*state_->cells, int64_t(column));
+  }));
+}
+
+size_t Table::size() const { return copy_index(columns_Table_size(&*state_->cells)); }
+
+Value Table::value(size_t row, size_t column) const {
+  return copy_value(*Owned<columns_Value>(state_->budget, [&](auto &value) {
+    value = columns_Table_value(&*state_->cells, int64_t(row), int64_t(column));
+  }));
+}
+
+std::optional<Cause> Table::why_blank(size_t row, size_t column) const {
+  return copy_cause(*Owned<columns_CauseOrNone>(state_->budget, [&](auto &cause) {
+    cause = columns_Report_why_blank_in(state_->report(), &*state_->cells, int64_t(row), int64_t(column));
+  }));
+}
+
+Explanation Table::explain(size_t row, size_t column) const {
+  return copy_explanation(*Owned<columns_Explanation>(state_->budget, [&](auto &explanation) {
+    explanation = columns_Report_explain_in(state_->report(), &*state_->cells, int64_t(row), int64_t(column));
+  }));
 }
 
 } // namespace columns

@@ -84,8 +84,8 @@ struct Refused : std::runtime_error {
 };
 
 // The library stopped a call, because it was misused or ran out of memory or stack. The misuses are
-// a row of the wrong size, a column that doesn't exist, and a name or formula that isn't UTF-8.
-// The call has freed what it held, and the report and its rows can still be used.
+// a row of the wrong size, a row or column that doesn't exist, and a name or formula that isn't
+// UTF-8. The call has freed what it held, and the report, its rows and its tables can still be used.
 struct Stopped : std::runtime_error {
   using std::runtime_error::runtime_error;
 };
@@ -103,12 +103,14 @@ enum class Reason : uint8_t {
 };
 
 // Why a cell is blank. `path` leads from its column, through each blank column that was needed, to
-// the one where the blank began. `span` is in that last column's formula, and is empty for an input.
+// the one where the blank began, and `rows` has the row of each of those cells. A lone row is row 0.
+// `span` is in that last column's formula, and is empty for an input.
 struct Cause {
   Reason reason;
   std::vector<size_t> path;
   Span span;
   std::string message;
+  std::vector<size_t> rows;
 };
 
 // One part of a formula, whose own parts follow it at the next `depth`. It has no `value` if it
@@ -150,6 +152,26 @@ private:
   std::shared_ptr<const State> state_;
 };
 
+// Rows that were filled in together. They're numbered from 0, in the order given. A Table is cheap to
+// copy, threads can share one, and it may outlive the Report.
+class Table {
+public:
+  // The number of rows.
+  size_t size() const;
+
+  // These are as for a Row.
+  Value value(size_t row, size_t column) const;
+  std::optional<Cause> why_blank(size_t row, size_t column) const;
+  Explanation explain(size_t row, size_t column) const;
+
+private:
+  friend class Report;
+  struct State;
+  explicit Table(std::shared_ptr<const State> state) : state_(std::move(state)) {}
+
+  std::shared_ptr<const State> state_;
+};
+
 // A report's columns, compiled. They're numbered from 0, with the inputs first and then the
 // formulas, each in the order given. A Report is cheap to copy, and threads can share one if its
 // functions allow that.
@@ -161,8 +183,8 @@ public:
   // Throws Refused if the definitions have mistakes.
   //
   // `memory_limit` is in bytes. It applies separately to compiling, and to each later call on this
-  // report or its rows, and a call that needs more throws Stopped. Copying a result for you may take
-  // about as much again. What your functions allocate doesn't count.
+  // report, its rows or its tables, and a call that needs more throws Stopped. Copying a result for you
+  // may take about as much again. What your functions allocate doesn't count.
   Report(const std::vector<Input> &inputs, const std::vector<Formula> &formulas,
          const std::vector<Function> &functions = {}, size_t memory_limit = default_memory_limit);
 
@@ -176,6 +198,9 @@ public:
 
   // Takes one value for each input. One that's damaged or of the wrong type makes a blank cell.
   Row fill(const std::vector<Value> &inputs) const;
+
+  // Takes any number of rows, each as `fill` does. This is one call, so they share the memory limit.
+  Table fill_table(const std::vector<std::vector<Value>> &rows) const;
 
 private:
   struct State;

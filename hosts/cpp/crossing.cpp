@@ -59,10 +59,10 @@ bool agree(const Problem &ours, const columns_Problem &theirs) {
 }
 
 bool agree(const Cause &ours, const columns_Cause &theirs) {
-  auto &[reason, path, span, message] = ours;
+  auto &[reason, path, span, message, rows] = ours;
   reasons_seen.insert(reason);
   return int(reason) == theirs.reason && agree(path, theirs.path) && agree(span, theirs.span) &&
-         agree(message, theirs.message);
+         agree(message, theirs.message) && agree(rows, theirs.rows);
 }
 
 bool agree(const Step &ours, const columns_Step &theirs) {
@@ -223,14 +223,18 @@ template <class Action> auto in_c(Action action) {
   return result;
 }
 
-void compare_row(const Sample &sample, const Report &ours, const columns_Report &theirs) {
-  std::vector<Value> inputs;
-  std::vector<columns_Value> c_inputs;
+void draw_row(const Sample &sample, std::vector<Value> &inputs, std::vector<columns_Value> &c_inputs) {
   for (auto &input : sample.inputs) {
     auto &value = draw_value(size_t(input.type));
     inputs.push_back(value.ours);
     c_inputs.push_back(value.theirs);
   }
+}
+
+void compare_row(const Sample &sample, const Report &ours, const columns_Report &theirs) {
+  std::vector<Value> inputs;
+  std::vector<columns_Value> c_inputs;
+  draw_row(sample, inputs, c_inputs);
 
   calls.clear();
   calls_repeated = 0;
@@ -248,6 +252,37 @@ void compare_row(const Sample &sample, const Report &ours, const columns_Report 
     CHECK(agree(row.explain(column), in_c([&] { return columns_Report_explain(&theirs, &c_row, column); })));
   }
   CHECK(calls_repeated == calls.size());
+}
+
+void compare_table(const Sample &sample, const Report &ours, const columns_Report &theirs) {
+  size_t size = below(5);
+  std::vector<std::vector<Value>> rows(size);
+  std::vector<std::vector<columns_Value>> c_values(size);
+  std::vector<columns_ValueList> c_rows;
+  for (size_t row = 0; row < size; row++) {
+    draw_row(sample, rows[row], c_values[row]);
+    c_rows.push_back({c_values[row].data(), c_values[row].size(), 0});
+  }
+
+  calls.clear();
+  calls_repeated = 0;
+  Table table = ours.fill_table(rows);
+  columns_Table c_table = in_c([&] {
+    columns_Table filled;
+    columns_Report_fill_table(&theirs, {c_rows.data(), c_rows.size()}, repeat_call, nullptr, &filled);
+    return filled;
+  });
+
+  CHECK(table.size() == size && calls_repeated == calls.size());
+  for (size_t row = 0; row < size; row++) {
+    for (size_t column = sample.inputs.size() - 4; column < sample.inputs.size() + sample.formulas.size(); column++) {
+      auto cause = in_c([&] { return columns_Report_why_blank_in(&theirs, &c_table, row, column); });
+      auto explanation = in_c([&] { return columns_Report_explain_in(&theirs, &c_table, row, column); });
+      CHECK(agree(table.value(row, column), in_c([&] { return columns_Table_value(&c_table, row, column); })));
+      CHECK(agree(table.why_blank(row, column), cause));
+      CHECK(agree(table.explain(row, column), explanation));
+    }
+  }
 }
 
 void compare(const Sample &sample) {
@@ -285,11 +320,13 @@ void compare(const Sample &sample) {
     CHECK(agree(report.find(name), found));
   }
   for (int row = 0; row < 3; row++) compare_row(sample, report, compiled.ok);
+  compare_table(sample, report, compiled.ok);
 }
 
 void misuse_is_stopped_in_the_librarys_words() {
   Report report({{"x", Type::text}}, {});
   Row row = report.fill({Blank{}});
+  Table table = report.fill_table({{Blank{}}});
   std::function<void()> misuses[] = {
       [&] { report.fill({}); },
       [&] { report.fill({Blank{}, Blank{}}); },
@@ -297,6 +334,13 @@ void misuse_is_stopped_in_the_librarys_words() {
       [&] { row[size_t(1) << 32]; },
       [&] { row.why_blank(size_t(1) << 32); },
       [&] { row.explain(size_t(1) << 32); },
+      [&] { report.fill_table({{Blank{}}, {}}); },
+      [&] { table.value(size_t(1) << 32, 0); },
+      [&] { table.value(0, size_t(1) << 32); },
+      [&] { table.why_blank(size_t(1) << 32, 0); },
+      [&] { table.why_blank(0, size_t(1) << 32); },
+      [&] { table.explain(size_t(1) << 32, 0); },
+      [&] { table.explain(0, size_t(1) << 32); },
   };
   for (auto &misuse : misuses) {
     auto stopped = thrown<Stopped>(misuse);

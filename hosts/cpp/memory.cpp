@@ -238,6 +238,9 @@ static void what_the_caller_passes_in_is_limited_too() {
   Report report(note_input, {}, {}, limit);
   Values row(10'000);
   CHECK(!within(limit, [&] { return report.fill(row); }));
+  for (auto &rows : {std::vector<Values>(10'000), std::vector(100, Values(100))}) {
+    CHECK(!within(limit, [&] { return report.fill_table(rows); }));
+  }
   CHECK(!within(limit, [&] { return report.find(std::get<std::string>(long_note)); }));
 }
 

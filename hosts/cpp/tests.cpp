@@ -131,6 +131,21 @@ static void misuse_throws_and_harms_nothing() {
   CHECK(row[1] == Value(std::string("ok")));
 }
 
+static void a_table_is_read_after_its_report_is_gone() {
+  Table table = Report({{"x", Type::number}}, {{"y", "6 / x"}}).fill_table({{Decimal{"2"}}, {Blank{}}});
+  CHECK(table.size() == 2 && table.value(0, 1) == Value(Decimal{"3"}) && !table.why_blank(0, 1));
+  CHECK(table.why_blank(1, 1)->rows == std::vector<size_t>{1, 1});
+  CHECK(table.explain(1, 1).text.ends_with("y needs x, which is missing\n"));
+  CHECK(thrown<Stopped>([&] { table.value(2, 0); }).has_value());
+}
+
+static void a_short_row_stops_a_table_before_any_call() {
+  int calls = 0;
+  Function next{"next", {}, Type::number, [&](const Values &) { return Decimal{std::to_string(++calls)}; }};
+  Report report({{"x", Type::number}}, {{"y", "next()"}}, {next});
+  CHECK(thrown<Stopped>([&] { report.fill_table({{Blank{}}, {}}); }) && calls == 0);
+}
+
 static void threads_share_a_report() {
   Function same{"same", {Type::number}, Type::number, [](const Values &arguments) { return arguments[0]; }};
   Report report({{"x", Type::number}}, {{"y", "same(x) * 3 + 1"}}, {same});
@@ -178,6 +193,8 @@ int main() {
   an_exception_only_blanks_its_cell();
   a_function_may_use_another_report();
   misuse_throws_and_harms_nothing();
+  a_table_is_read_after_its_report_is_gone();
+  a_short_row_stops_a_table_before_any_call();
   threads_share_a_report();
   one_threads_stop_leaves_the_others_alone();
   a_function_that_is_stopped_has_failed_like_any_other();
