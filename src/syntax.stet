@@ -39,6 +39,9 @@ pub fn Builtin.named(word: Str) -> Builtin? {
   try Builtin.all.first_where(each => each.word == word)
 }
 
+// The ways to total a column.
+pub type Aggregate = sum | count | average | lowest | highest | running_sum
+
 pub type ProblemKind = bad_name | bad_syntax | unknown_name | circle | wrong_type
 
 // What's wrong with one formula.

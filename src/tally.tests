@@ -1,0 +1,46 @@
+import ./evaluator { Blank }
+import ./syntax { Span }
+
+// A cell is a number, or else "gone" if it's missing and "bad" if it's damaged.
+fn cell_of(word: Str) -> Outcome {
+  if Number.read(word) is some(number) { return :known(:number(number)) }
+
+  reason: Reason = if word == "gone" { :missing_input } else { :bad_input }
+  :blank(Blank { fault: Fault { reason }, span: Span.empty() })
+}
+
+fn total(aggregate: Aggregate, words: Str) -> Text {
+  var tally = Tally(aggregate)
+  for row, word in words.words().list() { tally.add(row, 0, cell_of(word)) }
+
+  match tally.verdict() {
+    :known(datum) => "{datum}"
+    :declined(fault) => fault.reason.name
+    :spoiled(culprit) => "{culprit.reason.name} in {culprit.row}"
+  }
+}
+
+test "a sum is exact, and has the most places of any cell" {
+  expect total(:sum, "0.1 0.200 -5") == "-4.700" and total(:sum, "1.50 -1.5") == "0.00"
+  expect total(:average, "100.10 0.2") == "50.15"
+  expect total(:average, "1 0 0") == "0.{"3".repeat(28)}"
+}
+
+test "only the final sum is held to the limit on digits" {
+  n = "9".repeat(1000)
+  expect total(:sum, "{n} {n} -{n}") == n and total(:sum, "{n} 0.5 -{n}") == "0.5"
+  expect total(each(:sum, :average), "{n} {n}") == "too_many_digits"
+}
+
+test "of equal numbers, the lowest or highest is the one with most places" {
+  cells = each("1.5 2 1.500 2.0 1.50", "2.0 1.500 1.50 2 1.5")
+  expect total(:lowest, cells) == "1.500" and total(:highest, cells) == "2.0"
+}
+
+test "the first error spoils a total, or else the first missing cell" {
+  aggregate = each(Aggregate.all)
+  expect total(aggregate, "1 gone bad bad") == "bad_input in 2"
+  expect total(aggregate, "1 gone 0 gone")
+    == if aggregate == :count { "2" } else { "missing_input in 1" }
+  expect total(:count, "gone") == "0"
+}
