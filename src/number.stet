@@ -334,6 +334,9 @@ pub fn Number.compare(self, other: Number) -> Int {
   }
 }
 
+// The same number, without the zeros at the end of its fraction.
+pub fn Number.shortest(self) -> Number { @without_zeros_after(0) }
+
 // How many digits come before the point. That's 0 for 0.5, and -1 for 0.05.
 fn Number.whole_digits(self) -> Int { @units.magnitude.decimal().size - @places }
 

@@ -42,6 +42,9 @@ pub fn Builtin.named(word: Str) -> Builtin? {
 // The ways to total a column.
 pub type Aggregate = sum | count | average | lowest | highest | running_sum
 
+// A total of `column`, over the rows that have the same values in the columns `keys`.
+pub data Total { aggregate: Aggregate, column: Size, keys: List<Size> }
+
 pub type ProblemKind = bad_name | bad_syntax | unknown_name | circle | wrong_type
 
 // What's wrong with one formula.
