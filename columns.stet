@@ -7,6 +7,7 @@ import ./src/explanation { Explanation }
 import ./src/plan { Column, Formula, Input, Plan, Refusal }
 import ./src/row { Row }
 import ./src/table { Table }
+import ./src/totals { no_totals }
 
 // A report's columns, compiled. They're numbered from 0, with the inputs first and then the
 // formulas, each in the order that they were given. Nothing changes a Report, so threads can share
@@ -46,12 +47,16 @@ export fn Report.order(self) -> [Size] {
   @plan.order
 }
 
+// Whether any formula has a total. Such a report can only fill a table.
+export fn Report.has_totals(self) -> Bool { @plan.has_totals }
+
 // Works out a row's computed columns. `call` is given the position of one of the caller's
 // functions, and arguments of the types that it declared, none of which is blank.
 export fn Report.fill(self, inputs: [Value], call: fn(Size, [Value]) -> Answer) -> Row {
   require inputs.size == @plan.input_count, "a row needs one value for each input"
+  require not @plan.has_totals, "a report that has totals fills a table, and not a lone row"
 
-  claim result.is_filled_from(@plan, inputs)
+  claim result.is_filled_from(@plan, inputs, no_totals, 0)
 
   row.fill(@plan, inputs, call)
 }

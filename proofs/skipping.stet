@@ -8,7 +8,7 @@ proof fn ignores_skipped(expr: Expr, other: Expr, world: World, past: [Event]) {
 
   claim meaning.meaning(expr, world, past) == meaning.meaning(other, world, past)
 
-  if not expr.operands.is_empty() and expr.form is not (:literal(_) | :column(_)) {
+  if not expr.operands.is_empty() and expr.form is not (:literal(_) | :column(_) | :total(_)) {
     ignores_skipped(expr.operands[0], other.operands[0], world, past)
     if expr.form is :chain(operators) {
       ends_as_recorded(expr.operands[0], world, past)

@@ -25,12 +25,12 @@ pub fn trace(plan: Plan, sheet: Sheet, row: Size, column: Size) -> Cause? {
     last = path.size - 1
     :blank(blank) = sheet.row(rows[last]).cell(path[last]) else panic("a blank's source is blank")
     source = blank.source else {
-      message = describe(plan, path, blank)
+      message = describe(plan, path, rows, blank)
       return Cause { reason: blank.fault.reason, path, span: blank.span, message, rows }
     }
 
     path.push(source)
-    rows.push(rows[last])
+    rows.push(blank.source_row else rows[last])
   }
 }
 
@@ -51,14 +51,19 @@ spec fn leads_from(row: Int, column: Int, rows: [Size], path: [Size], sheet: She
     and every at in 1..path.size {
       sheet.cell_at(rows[at - 1], path[at - 1]) is some(:blank(blank))
         and blank.source == path[at]
-        and rows[at - 1] == rows[at]
+        and (blank.source_row else rows[at - 1]) == rows[at]
     }
 }
 
-// As in "margin needs profit, which needs cost, which is missing".
-fn describe(plan: Plan, path: [Size], blank: Blank) -> Text {
+// As in "margin needs profit, which needs cost, which is missing". A row is named
+// wherever the path moves to another.
+fn describe(plan: Plan, path: [Size], rows: [Size], blank: Blank) -> Text {
   var message = "{plan.columns[path[0]].name} "
-  for column in path[1..] { message.add("needs {plan.columns[column].name}, which ") }
+  for at in 1..path.size {
+    message.add("needs {plan.columns[path[at]].name}")
+    if rows[at] != rows[at - 1] { message.add(" in row {rows[at] + 1}") }
+    message.add(", which ")
+  }
 
   origin = path[path.size - 1]
   part = if origin < plan.input_count { "" } else { blank.span.within(plan.formula(origin).text) }

@@ -1,6 +1,6 @@
 // Works out a formula's type.
 
-import ./syntax { Builtin, Expr, Mistake, Span }
+import ./syntax { Aggregate, Builtin, Expr, Mistake, Span }
 import ./value { Type }
 
 // A function that the caller supplies.
@@ -35,6 +35,7 @@ pub fn Scope.type_of(self, expr: Expr) -> Type fails Mistake {
     }
     :builtin(builtin) => builtin_type(builtin, operands, expr.span)
     :call(function) => call_type(@functions[function], operands, expr.span)
+    :total(total) => total_type(total.aggregate, operands[0])
   }
 }
 
@@ -58,9 +59,7 @@ fn builtin_type(builtin: Builtin, arguments: [Typed], span: Span) -> Type fails 
     :coalesce => all_of(first.value_type, arguments)
     :is_missing => :boolean
     :round | :abs => all_of(:number, arguments)
-    :min | :max if first.value_type == :boolean =>
-      fail wrong_type(first.span, "expected a number, text or a date, but this is a condition")
-    :min | :max => all_of(first.value_type, arguments)
+    :min | :max => all_of(first.ordered_type(), arguments)
     :date => {
       _ = all_of(:number, arguments)
       :date
@@ -73,6 +72,15 @@ table takes_count(builtin: Builtin, count: Size) -> Bool {
   :is_missing or :abs                  | _ => count == 1
   :round                               | _ => count == 2
   :date                                | _ => count == 3
+}
+
+// The keys may have any type.
+fn total_type(aggregate: Aggregate, column: Typed) -> Type fails Mistake {
+  match aggregate {
+    :sum | :average | :running_sum => all_of(:number, [column])
+    :count => :number
+    :lowest | :highest => column.ordered_type()
+  }
 }
 
 fn call_type(function: Function, arguments: [Typed], span: Span) -> Type fails Mistake {
@@ -94,6 +102,14 @@ fn Typed.must_be(self, wanted: Type) fails Mistake {
   if @value_type != wanted {
     fail wrong_type(@span, "expected {wanted.noun}, but this is {@value_type.noun}")
   }
+}
+
+fn Typed.ordered_type(self) -> Type fails Mistake {
+  if @value_type == :boolean {
+    fail wrong_type(@span, "expected a number, text or a date, but this is a condition")
+  }
+
+  @value_type
 }
 
 fn wrong_type(span: Span, message: Str) -> Mistake { Mistake { kind: :wrong_type, span, message } }

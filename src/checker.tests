@@ -36,6 +36,17 @@ test "operands of the wrong type are pointed at" {
   expect checked("min(boolean, true)").starts_with("boolean|expected a number, text or a date")
 }
 
+test "a total takes the types that it can add up or order, and keys of any type" {
+  adding = each("sum", "average", "running_sum")
+  expect checked("{adding}(number, text, boolean, date, number)") == "number"
+  expect checked("{adding}(date)") == "date|expected a number, but this is a date"
+
+  name = each("number", "text", "date")
+  expect checked("min(lowest({name}), highest({name}, boolean))") == name
+  expect checked("count({name}) + count(boolean)") == "number"
+  expect checked("lowest(boolean)").starts_with("boolean|expected a number, text or a date")
+}
+
 test "every branch is checked, even one that can't be taken" {
   expect checked("if(true, 1, text)") == "text|expected a number, but this is text"
   expect checked("if(true, 1, 2, 3)") == "2|expected a condition, but this is a number"

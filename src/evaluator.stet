@@ -6,34 +6,47 @@
 import ./builtins
 import ./meaning { Event, Run, World }
 import ./operators { Operator }
-import ./syntax { Expr, Span }
+import ./syntax { Expr, Span, Total }
+import ./totals { Totals }
 import ./value { Datum, Fault }
 
 // Why a formula has no value. `span` is the part of it that was blank first. If that part is a
-// mention, `source` is its column, which has the fault's details.
-pub data Blank { fault: Fault, span: Span, source: Size? = none }
+// mention, `source` is its column, which has the fault's details. If it's a total that a cell
+// spoiled, `source` and `source_row` are that cell's.
+pub data Blank { fault: Fault, span: Span, source: Size? = none, source_row: Size? = none }
 
 pub type Outcome = known(Datum) | blank(Blank)
 
 // Calls the caller's function at this position.
 pub type Ask = fn(Size, [Datum]) -> Datum fails Fault
 
-// A cell is none until it's been worked out. If there are `parts`, they collect the outcome of each
-// part of the formula that's worked out. No two parts have the same span. `events` is for proofs.
+// `cells` are those of `row`, and each is none until it's been worked out. If there are `parts`,
+// they collect the outcome of each part of the formula that's worked out. No two parts have the
+// same span. `events` is for proofs.
 pub type Evaluator {
   pub readonly cells: [Outcome?],
+  pub readonly totals: read Totals,
+  pub readonly row: Size,
   pub parts: Map<Span, Outcome>?,
   pub readonly events: ProofOnly<List<Event>>,
 }
   claim every method { @cells == old @cells and (old @events).is_prefix_of(@events) }
+  claim every method { identical(@totals, old @totals) and @row == old @row }
 
-pub fn Evaluator.new(cells: [Outcome?], take parts: Map<Span, Outcome>? = none) -> Evaluator {
-  Evaluator { cells, parts, events: proof_only([]) }
+pub fn Evaluator.new(
+  cells: [Outcome?],
+  totals: Totals,
+  row: Size,
+  take parts: Map<Span, Outcome>? = none,
+) -> Evaluator {
+  Evaluator { cells, totals, row, parts, events: proof_only([]) }
 }
 
-// Whether the world has the cells that have been worked out, and the answers that have been given.
+// Whether the world has the cells, the totals and the answers that there have been so far.
 pub spec fn Evaluator.is_in(self, world: World) -> Bool {
-  world.has_cells(@cells) and @events.is_prefix_of(world.history)
+  world.has_cells(@cells)
+    and world.has_totals(@totals, @row)
+    and @events.is_prefix_of(world.history)
 }
 
 // Whether the run has this outcome, and just the events that there have been.
@@ -83,6 +96,7 @@ fn Evaluator.compute(edit self, expr: Expr, ask: Ask) -> Datum fails Blank {
   match expr.form {
     :literal(datum) => datum
     :column(column) => @read_cell(column, expr.span)
+    :total(total) => @read_total(total, expr.span)
     :minus => :number(@evaluate(expr.operands[0], ask).as_number().negated())
     :negation => :boolean(not @evaluate(expr.operands[0], ask).as_boolean())
     :chain(operators) => @chain(operators, expr.operands, ask)
@@ -151,6 +165,20 @@ fn Evaluator.read_cell(self, column: Size, span: Span) -> Datum fails Blank {
       fault: Fault { reason: blank.fault.reason },
       span,
       source: column,
+    }
+  }
+}
+
+fn Evaluator.read_total(self, total: Total, span: Span) -> Datum fails Blank {
+  totaled = @totals.get(total) else panic("a total is worked out before its formula")
+  match take totaled.verdict(@row) {
+    :known(datum) => datum
+    :declined(fault) => fail Blank { fault, span }
+    :spoiled(culprit) => fail Blank {
+      fault: Fault { reason: culprit.reason },
+      span,
+      source: culprit.column,
+      source_row: culprit.row,
     }
   }
 }

@@ -27,7 +27,12 @@ pub fn explain(plan: Plan, sheet: Sheet, at: Size, column: Size) -> Explanation 
 
   if column >= plan.input_count {
     formula = plan.formula(column)
-    explanation.add_steps(formula.tree, 0, formula.text, row.replay(plan, column))
+    explanation.add_steps(
+      formula.tree,
+      0,
+      formula.text,
+      row.replay(plan, column, sheet.totals(), at),
+    )
   }
 
   if explanation.cause is some(found) { explanation.text.add("{found.message}\n") }
@@ -56,7 +61,7 @@ fn Explanation.add_steps(
   ending = if outcome is some(found) { shown(found) } else { "skipped" }
   @text.add("{"  ".repeat(depth + 1)}{parser.without_layout(text)} -> {ending}\n")
 
-  if outcome is none { return }
+  if outcome is none or expr.form is :total(_) { return }
   for operand in expr.operands { @add_steps(operand, depth + 1, formula, parts) }
 }
 

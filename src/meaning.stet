@@ -1,12 +1,13 @@
 // What a formula means. The evaluator is proved to do exactly this, and none of it is ever run.
 //
-// It's a second statement of the rules on purpose. It shares only the work of single operators and
-// built-in functions with the evaluator, and those have their own claims.
+// It's a second statement of the rules on purpose. It shares only the work of single operators,
+// built-in functions and totals with the evaluator, and those have their own claims.
 
 import ./builtins
 import ./evaluator { Blank, Outcome }
 import ./operators { Operator }
-import ./syntax { Builtin, Expr, Span }
+import ./syntax { Builtin, Expr, Span, Total }
+import ./totals { Totals }
 import ./value { Datum, Fault, Reason }
 
 // A part of a formula was worked out, or one of the caller's functions was called and answered.
@@ -16,20 +17,32 @@ pub spec type Reply = answered(Datum) | declined(Fault)
 
 // All that a formula depends on. A caller's function may answer anything, and something else each
 // time, so its answers are looked up in the `history` of the whole formula.
-pub spec data World { cells: List<Outcome?>, history: List<Event> }
+pub spec data World { cells: List<Outcome?>, totals: Totals, row: Size, history: List<Event> }
 
 // Whether it has each of these cells that's been worked out. It may have later ones too.
 pub spec fn World.has_cells(self, cells: [Outcome?]) -> Bool {
   every column, cell in cells { cell is none or @cells.get(column) == some(cell) }
 }
 
+// The same for totals, as this row sees them.
+pub spec fn World.has_totals(self, totals: Totals, row: Size) -> Bool {
+  @row == row and every total, totaled in totals { @totals.get(total) == totaled }
+}
+
 // How a part ended, and all that had happened by then.
 pub spec data Run { outcome: Outcome, events: List<Event> }
 
 // Whether the formula has this outcome in this row, for some answers from the caller's functions.
-pub spec fn can_mean(formula: Expr, cells: [Outcome?], outcome: Outcome) -> Bool {
+pub spec fn can_mean(
+  formula: Expr,
+  cells: [Outcome?],
+  totals: Totals,
+  row: Size,
+  outcome: Outcome,
+) -> Bool {
   any run: Run {
-    run.outcome == outcome and meaning(formula, World { cells, history: run.events }, []) == run
+    run.outcome == outcome
+      and meaning(formula, World { cells, totals, row, history: run.events }, []) == run
   }
 }
 
@@ -47,6 +60,7 @@ pub spec fn meaning_of_form(expr: Expr, world: World, past: [Event]) -> Run {
   match expr.form {
     :literal(datum) => Run { outcome: :known(datum), events: past }
     :column(column) => Run { outcome: mention(column, expr.span, world.cells), events: past }
+    :total(total) => Run { outcome: totaled(total, expr.span, world), events: past }
     :minus | :negation | :builtin(:is_missing) => {
       if expr.operands.is_empty() { return Run { outcome: nonsense(), events: past } }
 
@@ -113,6 +127,21 @@ spec fn mention(column: Size, span: Span, cells: [Outcome?]) -> Outcome {
     some(some(:blank(blank))) =>
       :blank(Blank { fault: Fault { reason: blank.fault.reason }, span, source: column })
     else => nonsense()
+  }
+}
+
+spec fn totaled(total: Total, span: Span, world: World) -> Outcome {
+  found = world.totals.get(total) else return nonsense()
+  match found.verdict_at(world.row) {
+    some(:known(datum)) => :known(datum)
+    some(:declined(fault)) => began(fault, span)
+    some(:spoiled(cell)) => :blank(Blank {
+      fault: Fault { reason: cell.reason },
+      span,
+      source: cell.column,
+      source_row: cell.row,
+    })
+    none => nonsense()
   }
 }
 

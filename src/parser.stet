@@ -4,7 +4,7 @@ import scan
 import unicode
 import ./number { Number, max_digits }
 import ./operators { Level, Operator }
-import ./syntax { Builtin, Expr, Form, Mistake, Span }
+import ./syntax { Aggregate, Builtin, Expr, Form, Mistake, Span, Total }
 
 // How deeply parentheses, calls, `not` and `-` may nest. Everything that walks a formula recurses,
 // and does so on the host's stack.
@@ -44,13 +44,23 @@ pub fn without_layout(part: Str) -> Text {
       shown.add("{plain.trim_end()} ")
       _ = input.skip_to_token()
     } else {
-      // A doubled mark closes the quotation, and then opens it again.
       start = input.offset()
-      _ = input.next()
-      _ = input.eat_until(if mark == '"' { '"' } else { ']' })
-      _ = input.next()
+      skip_quotation(edit input)
       shown.add("{plain}{input.text_since(start)}")
     }
+  }
+}
+
+// Skips what's in the quotes or brackets that come next.
+fn skip_quotation(edit input: scan.Scanner) {
+  closing: Ascii = if input.next() == '"' { '"' } else { ']' }
+  loop {
+    _ = input.eat_until(closing)
+    _ = input.next()
+
+    // Two closing marks together stand for one that's part of the text.
+    if input.peek_byte() != closing { return }
+    _ = input.next()
   }
 }
 
@@ -167,8 +177,13 @@ fn Parser.column(self, name: Str, start: Size) -> Expr fails Mistake {
 fn Parser.call(edit self, name: Str, start: Size) -> Expr fails Mistake {
   form: Form = if Builtin.named(key(name)) is some(builtin) {
     :builtin(builtin)
+  } else if @names.functions.get(key(name)) is some(function) {
+    :call(function)
   } else {
-    :call(@names.functions.get(key(name)) else fail @unknown("function", name, start))
+    // These come last, since callers could give their functions these names before there were
+    // totals.
+    aggregate = Aggregate.from_name(key(name)) else fail @unknown("function", name, start)
+    return @total(aggregate, start)
   }
 
   _ = @input.eat_token("(")
@@ -181,6 +196,54 @@ fn Parser.call(edit self, name: Str, start: Size) -> Expr fails Mistake {
 
   @close("an operator, \",\" or \")\"")
   Expr { form, operands, span: @span_since(start) }
+}
+
+fn Parser.total(edit self, aggregate: Aggregate, start: Size) -> Expr fails Mistake {
+  _ = @input.eat_token("(")
+  @enter(start)
+  var operands: List<Expr> = [@named_column()]
+  while @input.eat_token(",") { operands.push(@named_column()) }
+  @close("\",\" or \")\"")
+
+  columns = operands.map(operand => {
+    :column(column) = operand.form else panic("those are mentions")
+    column
+  })
+
+  total = Total { aggregate, column: columns[0], keys: copy columns[1..] }
+  Expr { form: :total(total), operands, span: @span_since(start) }
+}
+
+// Reads an argument of a total, which can only be a column's name.
+fn Parser.named_column(edit self) -> Expr fails Mistake {
+  start = @token_start()
+  end = @argument_end()
+  if end == start { fail @expected("a column's name") }
+
+  is_bracketed = @input.eat("[")
+  name = if is_bracketed { @quoted(start, ']') } else { copy @input.eat_chars_while(is_word_char) }
+  if @input.offset() != end or not (is_bracketed or is_plain_name(name)) {
+    fail Mistake {
+      kind: :bad_syntax,
+      span: Span { start, end },
+      message: "a total takes only the names of columns: give this a column of its own",
+    }
+  }
+
+  @column(name, start)
+}
+
+// Where the next argument ends, even if it makes no sense.
+fn Parser.argument_end(self) -> Size {
+  var ahead = @input, end = @input.offset(), depth = 0
+  while ahead.skip_to_token() is some(mark) and not (depth == 0 and mark is ',' | ')') {
+    if mark == '(' { depth += 1 }
+    if mark == ')' { depth -= 1 }
+    if mark is '"' | '[' { skip_quotation(edit ahead) } else { _ = ahead.next() }
+    end = ahead.offset()
+  }
+
+  end
 }
 
 // Reads up to the closing mark. Two of those together stand for one that's part of the text.

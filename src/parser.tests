@@ -15,6 +15,7 @@ fn shape(expr: Expr) -> Text {
     :chain(operators) => operators.map(operator => operator.symbol).join("")
     :builtin(builtin) => copy builtin.word
     :call(function) => "call{function}"
+    :total(total) => "{total.aggregate.name}:{total.column}{total.keys}"
   }
 
   "{head}({expr.operands.map(operand => shape(operand)).join(" ")})"
@@ -65,6 +66,33 @@ test "a mistake is pointed at" {
   expect refusal("sqrt(a)") == `sqrt|there's no function named "sqrt"`
 }
 
+test "a total's arguments are columns' names" {
+  expect parsed("1 + Running_Sum ( a ,[x]]y],\n b )") == "+(1 running_sum:0[5, 1](#0 #5 #1))"
+  expect refusal("sum()") == `)|expected a column's name, but found ")"`
+  expect refusal("sum(a,") == "|expected a column's name, but the formula ends"
+  expect refusal("sum(a") == `|expected "," or ")", but the formula ends`
+  expect refusal("sum(a, cost)") == `cost|there's no column named "cost"`
+}
+
+test "anything else in a total is pointed at, with advice" {
+  argument = each(
+    "a * 2",
+    "[a] + 1",
+    "cost * 2",
+    "(a)",
+    "-a",
+    "1",
+    "true",
+    `"a, b)"`,
+    "max(a, [)]], b])",
+    "sum(a)",
+    "sqrt(a)",
+    "not a",
+  )
+  expect refusal(each("sum({argument})", "count(a, {argument} , b)"))
+    == "{argument}|a total takes only the names of columns: give this a column of its own"
+}
+
 test "nesting is limited, and length isn't" {
   (open, close) = each(("(", ")"), ("abs(", ")"), ("-", ""), ("not ", ""))
   expect refusal("{open.repeat(64)}a{close.repeat(64)}") == "accepted"
@@ -74,7 +102,7 @@ test "nesting is limited, and length isn't" {
 
 const tokens: List<Text> = [
   "a", "[", "]", "\"", "(", ")", ",", " ", "-", "*", "<", "=", "not", "or", "if", "rate", "1", ".",
-  "é",
+  "é", "sum(",
 ]
 
 test "any text is parsed or refused, with a span that's inside it" (picks: List<u8>, tail: Text) {

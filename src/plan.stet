@@ -35,6 +35,7 @@ pub type Plan {
   pub readonly functions: List<Function>,
   pub readonly order: List<Size>,
   pub readonly formulas: List<Compiled>,
+  pub readonly has_totals: Bool,
   names: Names,
 }
   claim @columns.size == @input_count + @formulas.size
@@ -124,6 +125,7 @@ pub fn compile(inputs: [Input], formulas: [Formula], functions: [Function]) -> P
 
   if not problems.is_empty() { fail Refusal { problems } }
 
+  has_totals = trees.any(parsed => parsed is some(tree) and not tree.total_list().is_empty())
   Plan {
     columns: List.filled_by(column_names.size, column => Column {
       name: column_names[column],
@@ -133,6 +135,7 @@ pub fn compile(inputs: [Input], formulas: [Formula], functions: [Function]) -> P
     functions,
     order: computed,
     formulas: with_trees(formulas, inputs.size, trees),
+    has_totals,
     names,
   }
 }

@@ -5,21 +5,61 @@ import ./exchange { Answer, Value }
 import ./meaning { Run, World }
 import ./plan { Plan }
 import ./syntax { Span }
+import ./totals { Totals, no_totals }
 import ./value { Type }
 
 // A row that's been filled in. It keeps what the caller's functions answered, so that explaining a
 // cell doesn't ask them again, and perhaps get another answer. `starts` says where each
-// column's answers begin.
-pub type Row { pub readonly cells: List<Outcome?>, answers: List<Answer>, starts: List<Size> }
+// column's answers begin. `runs` is for proofs, and has one for each formula that's worked out.
+pub type Row {
+  pub readonly cells: List<Outcome?>,
+  answers: List<Answer>,
+  starts: List<Size>,
+  runs: ProofOnly<List<Run>>,
+}
 
 // Whether each input's cell holds what was given, and each formula's what that formula means in the
-// finished row.
-pub spec fn Row.is_filled_from(self, plan: Plan, inputs: [Value]) -> Bool {
+// finished row, which is row `at` to the totals.
+pub spec fn Row.is_filled_from(
+  self,
+  plan: Plan,
+  inputs: [Value],
+  totals: Totals,
+  at: Size,
+) -> Bool {
   @cells.size == plan.columns.size
     and has_inputs(@cells, plan, inputs)
     and every index, formula in plan.formulas {
       @cells[plan.input_count + index] is some(cell)
-        and meaning.can_mean(formula.tree, @cells, cell)
+        and meaning.can_mean(formula.tree, @cells, totals, at, cell)
+    }
+}
+
+// Whether just the first `done` formulas in the plan's order have been worked out, and each has
+// what it means, whatever cells and totals are worked out later.
+pub spec fn Row.is_filled_to(
+  self,
+  done: Int,
+  plan: Plan,
+  inputs: [Value],
+  totals: Totals,
+  at: Size,
+) -> Bool {
+  @cells.size == plan.columns.size
+    and has_inputs(@cells, plan, inputs)
+    and @runs.size == done
+    and 0 <= done <= plan.order.size
+    and (every later in done..plan.order.size { @cells[plan.order[later]] is none })
+    and (every step in 0..done { @cells[plan.order[step]] == @runs[step].outcome })
+    and every step in 0..done {
+      every world: World {
+        if world.has_cells(@cells)
+            and world.has_totals(totals, at)
+            and world.history == @runs[step].events {
+          meaning.meaning(plan.formulas[plan.order[step] - plan.input_count].tree, world, [])
+            == @runs[step]
+        }
+      }
     }
 }
 
@@ -41,10 +81,20 @@ spec fn is_input_cell(cell: Outcome, input: Value, wanted: Type) -> Bool {
   }
 }
 
+// Fills in a lone row, of a plan that has no totals.
 pub fn fill(plan: Plan, inputs: [Value], call: fn(Size, [Value]) -> Answer) -> Row {
   require inputs.size == plan.input_count
 
-  claim result.is_filled_from(plan, inputs)
+  claim result.is_filled_from(plan, inputs, no_totals, 0)
+
+  var lone = Row.of_inputs(plan, inputs)
+  for column in plan.order { lone.work_out(plan, column, no_totals, 0, call) }
+  lone
+}
+
+// A row whose formulas are still to be worked out.
+pub fn Row.of_inputs(plan: Plan, inputs: [Value]) -> Row {
+  require inputs.size == plan.input_count
 
   var cells: List<Outcome?> = List.filled(plan.columns.size, none)
   for column, input in inputs {
@@ -53,49 +103,32 @@ pub fn fill(plan: Plan, inputs: [Value], call: fn(Size, [Value]) -> Answer) -> R
     cells[column] = input_cell(input, plan.columns[column].value_type)
   }
 
-  var answers = List<Answer>(), starts: List<Size> = List.filled(plan.columns.size, 0)
-  spec var runs = List<Run>()
-  for done, column in plan.order {
-    invariant cells.size == plan.columns.size and has_inputs(cells, plan, inputs)
-    invariant every later in done..plan.order.size { cells[plan.order[later]] is none }
-    invariant runs.size == done
-    invariant every at in 0..done { cells[plan.order[at]] == runs[at].outcome }
-    invariant every at in 0..done {
-      every world: World {
-        if world.has_cells(cells) and world.history == runs[at].events {
-          meaning.meaning(plan.formulas[plan.order[at] - plan.input_count].tree, world, [])
-            == runs[at]
-        }
-      }
-    }
+  Row { cells, answers: [], starts: List.filled(plan.columns.size, 0), runs: proof_only([]) }
+}
 
-    starts[column] = answers.size
-    var evaluator = Evaluator(cells)
-    outcome = evaluator.outcome(plan.formula(column).tree, (function, arguments) => {
-      answers.push(call(function, arguments.map(argument => Value.of(argument))))
-      answers[answers.size - 1].as_result(plan.functions[function].result_type)
-    })
+// Works out the next column in the plan's order. `totals` has to have those that its formula has.
+pub fn Row.work_out(
+  edit self,
+  plan: Plan,
+  column: Size,
+  totals: Totals,
+  at: Size,
+  call: fn(Size, [Value]) -> Answer,
+) {
+  @starts[column] = @answers.size
+  var evaluator = Evaluator(@cells, totals, at)
+  outcome = evaluator.outcome(plan.formula(column).tree, (function, arguments) => {
+    @answers.push(call(function, arguments.map(argument => Value.of(argument))))
+    @answers[@answers.size - 1].as_result(plan.functions[function].result_type)
+  })
 
-    spec runs = runs + [Run { outcome, events: evaluator.events }]
-    cells[column] = outcome
-  }
-
-  prove every at, column in plan.order {
-    meaning.can_mean(plan.formulas[column - plan.input_count].tree, cells, runs[at].outcome)
-  }
-
-  prove every index, formula in plan.formulas {
-    cells[plan.input_count + index] is some(cell) and meaning.can_mean(formula.tree, cells, cell)
-  } by {
-    prove plan.order.has(Size(plan.input_count + index))
-  }
-
-  Row { cells, answers, starts }
+  @runs = proof_only(@runs + [Run { outcome, events: evaluator.events }])
+  @cells[column] = outcome
 }
 
 // Works out a cell's formula again, and returns the outcome of each part that it reaches.
-pub fn Row.replay(self, plan: Plan, column: Size) -> Map<Span, Outcome> {
-  var evaluator = Evaluator(@cells, parts: Map())
+pub fn Row.replay(self, plan: Plan, column: Size, totals: Totals, at: Size) -> Map<Span, Outcome> {
+  var evaluator = Evaluator(@cells, totals, at, parts: Map())
   var next = @starts[column]
   _ = evaluator.outcome(plan.formula(column).tree, (function, _) => {
     next += 1

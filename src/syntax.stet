@@ -15,6 +15,7 @@ pub data Expr { form: Form, operands: List<Expr>, span: Span }
 // - `column` and `call` have a position among the columns, or the caller's functions.
 // - A `chain` such as `a - b + c` has an operator between each two operands. It's flat, so that a
 //   long sum doesn't make a deep tree.
+// - A `total` has its columns as operands too, since they're mentions. They aren't evaluated.
 pub type Form =
   | literal(Datum)
   | column(Size)
@@ -23,6 +24,7 @@ pub type Form =
   | chain(List<Operator>)
   | builtin(Builtin)
   | call(Size)
+  | total(Total)
 
 pub table Builtin | word: Str    | usage: Str {
   choice          | "if"         | "if(condition, value, ..., otherwise)"
@@ -72,4 +74,10 @@ fn Expr.add_mentions(self, edit mentions: List<(Size, Span)>) {
 
   if @form is :column(column) { mentions.push((column, @span)) }
   for operand in @operands { operand.add_mentions(edit mentions) }
+}
+
+// Each total in the formula, even in a branch that can't be taken, and where it is.
+pub fn Expr.total_list(self) -> List<(Total, Span)> {
+  if @form is :total(total) { return [(total, @span)] }
+  @operands.flat_map(operand => operand.total_list())
 }

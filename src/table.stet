@@ -4,13 +4,15 @@ import ./evaluator { Outcome }
 import ./exchange { Answer, Value }
 import ./plan { Plan }
 import ./row { Row }
+import ./syntax { Span, Total }
+import ./totals { Totaled, Totals, no_totals }
 
 // Rows that were filled in together. They're numbered from 0.
-pub type Table { pub readonly rows: List<Row> }
+pub type Table { pub readonly rows: List<Row>, pub readonly totals: Totals }
 
 pub spec fn Table.is_filled_from(self, plan: Plan, inputs: [List<Value>]) -> Bool {
   @rows.size == inputs.size
-    and every at, filled in @rows { filled.is_filled_from(plan, inputs[at]) }
+    and every at, filled in @rows { filled.is_filled_from(plan, inputs[at], @totals, at) }
 }
 
 pub fn fill(plan: Plan, inputs: [List<Value>], call: fn(Size, [Value]) -> Answer) -> Table {
@@ -18,7 +20,31 @@ pub fn fill(plan: Plan, inputs: [List<Value>], call: fn(Size, [Value]) -> Answer
 
   claim result.is_filled_from(plan, inputs)
 
-  Table { rows: inputs.map(given => row.fill(plan, given, call)) }
+  var rows = inputs.map(given => Row.of_inputs(plan, given)), totals = Totals()
+
+  // A total needs its columns in every row, so each formula that has one starts a new pass down the
+  // table. With no totals there's one pass, which calls the functions just as lone rows would.
+  var done = 0
+  while done < plan.order.size {
+    for (total, _) in totals_in(plan, plan.order[done]) {
+      if not totals.has(total) { totals[total] = Totaled.of(total, rows) }
+    }
+
+    var end = done + 1
+    while end < plan.order.size and totals_in(plan, plan.order[end]).is_empty() { end += 1 }
+
+    for at, edit filling in rows {
+      for column in plan.order[done..end] { filling.work_out(plan, column, totals, at, call) }
+    }
+
+    done = end
+  }
+
+  Table { rows, totals }
+}
+
+fn totals_in(plan: Plan, column: Size) -> List<(Total, Span)> {
+  plan.formula(column).tree.total_list()
 }
 
 export fn Table.size(self) -> Size { @rows.size }
@@ -42,6 +68,13 @@ pub fn Sheet.row(self, at: Size) -> read Row {
     :lone(filled) if at == 0 => filled
     :lone(_) => panic("only a total leads to another row")
     :table(filled) => filled.rows[at]
+  }
+}
+
+pub fn Sheet.totals(self) -> read Totals {
+  match self {
+    :lone(_) => no_totals
+    :table(filled) => filled.totals
   }
 }
 

@@ -16,12 +16,14 @@ pub fn compile(definitions: [Str]) -> Report {
     Function { name: "rate", parameters: [:text], result_type: :number },
     Function { name: "today", parameters: [], result_type: :date },
   ]
-  formulas = definitions.map(definition => {
+  Report.compile(inputs, formulas_of(definitions), functions)
+}
+
+pub fn formulas_of(definitions: [Str]) -> List<Formula> {
+  definitions.map(definition => {
     (name, text) = definition.cut_text(": ")
     Formula { name, text: text else panic("a definition has a colon") }
   })
-
-  Report.compile(inputs, formulas, functions)
 }
 
 pub fn number(digits: Str) -> Value { :number(copy digits.bytes) }
