@@ -6,6 +6,7 @@ import ./src/exchange { Answer, Value }
 import ./src/explanation { Explanation }
 import ./src/plan { Column, Formula, Input, Plan, Refusal }
 import ./src/row { Row }
+import ./src/syntax { Span }
 import ./src/table { Table }
 import ./src/totals { no_totals }
 
@@ -111,4 +112,20 @@ export fn Report.explain_in(self, filled: Table, row: Size, column: Size) -> Exp
   require column < @plan.columns.size, "there's no such column"
 
   explanation.explain(@plan, :table(filled), row, column)
+}
+
+// The rows that a total covered, from the top down. `span` is that of a step in the cell's
+// explanation. Returns none unless that step is a total that has a value.
+export fn Report.covered_rows(
+  self,
+  filled: Table,
+  row: Size,
+  column: Size,
+  span: Span,
+) -> List<Size>? {
+  require row < filled.rows.size, "there's no such row"
+  require filled.rows[row].cells.size == @plan.columns.size, "the table is from another report"
+  require column < @plan.columns.size, "there's no such column"
+
+  explanation.covered_rows(@plan, :table(filled), row, column, span)
 }

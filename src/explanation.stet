@@ -7,9 +7,10 @@ import ./parser
 import ./plan { Plan }
 import ./syntax { Expr, Span }
 import ./table { Sheet }
+import ./totals { Totals }
 
 // One part of a formula, whose own parts follow it at the next `depth`. `value` is none if the part
-// wasn't worked out. If it's a mention, `column` is the cell to explain next.
+// wasn't worked out. If it's a mention, `column` is the cell to explain next. A total has no parts.
 pub data Step { depth: Size, span: Span, text: Text, value: Value?, column: Size? }
 
 // `steps` begins with the whole formula, and leaves out the literals that were used. It's empty for
@@ -27,29 +28,39 @@ pub fn explain(plan: Plan, sheet: Sheet, at: Size, column: Size) -> Explanation 
 
   if column >= plan.input_count {
     formula = plan.formula(column)
-    explanation.add_steps(
-      formula.tree,
-      0,
-      formula.text,
-      row.replay(plan, column, sheet.totals(), at),
-    )
+    parts = row.replay(plan, column, sheet.totals(), at)
+    explanation.add_steps(formula.tree, 0, Replay {
+      formula: formula.text,
+      parts,
+      totals: sheet.totals(),
+      row: at,
+    })
   }
 
   if explanation.cause is some(found) { explanation.text.add("{found.message}\n") }
   explanation
 }
 
-fn Explanation.add_steps(
-  edit self,
-  expr: Expr,
-  depth: Size,
-  formula: Str,
-  parts: Map<Span, Outcome>,
-) {
-  outcome = parts.get(expr.span)
+// Returns none unless the step at `span` is a total that has a value. These rows aren't in the step
+// itself, so that explaining a cell costs the same in any size of table.
+pub fn covered_rows(plan: Plan, sheet: Sheet, at: Size, column: Size, span: Span) -> List<Size>? {
+  if column < plan.input_count { return none }
+
+  totals = plan.formula(column).tree.total_list()
+  (total, _) = try totals.first_where(((_, place)) => place == span)
+  parts = sheet.row(at).replay(plan, column, sheet.totals(), at)
+  if parts.get(span) is not some(:known(_)) { return none }
+  copy sheet.totals()[total].covered(at)
+}
+
+// How a formula was worked out in one row.
+type Replay { formula: Str, parts: read Map<Span, Outcome>, totals: read Totals, row: Size }
+
+fn Explanation.add_steps(edit self, expr: Expr, depth: Size, replay: Replay) {
+  outcome = replay.parts.get(expr.span)
   if expr.form is :literal(_) and outcome is not none and depth > 0 { return }
 
-  text = expr.span.within(formula)
+  text = expr.span.within(replay.formula)
   @steps.push(Step {
     depth,
     span: expr.span,
@@ -58,11 +69,19 @@ fn Explanation.add_steps(
     column: if expr.form is :column(column) { column } else { none },
   })
 
-  ending = if outcome is some(found) { shown(found) } else { "skipped" }
+  ending = match (outcome, expr.form) {
+    (none, _) => "skipped"
+    (some(found), :total(total)) => {
+      count = replay.totals[total].covered(replay.row).size
+      "{shown(found)}, over {count} {if count == 1 { "row" } else { "rows" }}"
+    }
+    (some(found), _) => shown(found)
+  }
+
   @text.add("{"  ".repeat(depth + 1)}{parser.without_layout(text)} -> {ending}\n")
 
   if outcome is none or expr.form is :total(_) { return }
-  for operand in expr.operands { @add_steps(operand, depth + 1, formula, parts) }
+  for operand in expr.operands { @add_steps(operand, depth + 1, replay) }
 }
 
 fn shown(outcome: Outcome) -> Text {

@@ -41,6 +41,15 @@ pub fn Totaled.verdict(self, row: Size) -> Verdict {
   }
 }
 
+// The rows that this row's total covers, from the top down. A row that's in no group has none.
+pub fn Totaled.covered(self, row: Size) -> [Size] {
+  match @grouping.seats[row] {
+    :member(group, position) if @is_running => @grouping.groups[group][..position + 1]
+    :member(group, _) => @grouping.groups[group]
+    :ungrouped(_) => []
+  }
+}
+
 // This is none if the table has no such row.
 pub spec fn Totaled.verdict_at(self, row: Int) -> Verdict? {
   match try @grouping.seats.get(row) {

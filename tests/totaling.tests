@@ -106,6 +106,48 @@ test "a blank total is traced to its row, which is named wherever the path moves
     == "total needs profit, which needs cost, which is missing"
 }
 
+// The lines of a cell's explanation, and the rows that each of its steps covered.
+fn explained(formula: Str, row: Size, rows: [List<Value>] = sales()) -> (List<Text>, List<Text>) {
+  report = compile(["it: {formula}"])
+  filled = report.fill_table(rows, answer)
+  explanation = report.explain_in(filled, row, 3)
+  covered = explanation.steps.map(step => report.covered_rows(filled, row, 3, step.span))
+  (
+    explanation.text.lines().map(line => copy line),
+    covered.map(found => found.map(list => "{list}") else "-"),
+  )
+}
+
+test "a total is one step, which says what it covered" {
+  expect explained("sum(amount, region)", 1)
+    == (["it is 99.70", "  sum(amount, region) -> 99.70, over 2 rows"], ["[1, 3]"])
+  expect explained("(running_sum(amount, region)) / count(cost)", 1)
+    == (
+      [
+        "it is 12.5",
+        "  (running_sum(amount, region)) / count(cost) -> 12.5",
+        "    (running_sum(amount, region)) -> 50, over 1 row",
+        "    count(cost) -> 4, over 4 rows",
+      ],
+      ["-", "[1]", "[0, 1, 2, 3]"],
+    )
+}
+
+test "a total that's skipped or blank gives no rows" {
+  var rows = sales()
+  rows[3][1] = number("4x")
+  rows[2][0] = :blank
+  expect explained(`if(region = "North", 0, sum(amount))`, 0, rows).0.last()
+    == "    sum(amount) -> skipped"
+  expect explained("if(true, 0, sum(cost))", 0)
+    == (["it is 0", "  if(true, 0, sum(cost)) -> 0", "    sum(cost) -> skipped"], ["-", "-"])
+
+  (damaged, its_rows) = explained("sum(amount, region)", 1, rows)
+  expect damaged[1] == "  sum(amount, region) -> blank, over 2 rows" and its_rows == ["-"]
+  expect explained("sum(amount, region)", 2, rows).0[1]
+    == "  sum(amount, region) -> blank, over 0 rows"
+}
+
 fn problems_in(definitions: [Str]) -> List<Text> {
   _ = compile(definitions) catch refusal {
     return refusal.problems.map(problem => "{problem.kind.name} {problem.circle.join(" ")}")
