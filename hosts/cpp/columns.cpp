@@ -256,6 +256,8 @@ std::optional<size_t> Report::find(std::string_view name) const {
 
 std::vector<size_t> Report::order() const { return copy_list(columns_Report_order(state_->report()), copy_index); }
 
+bool Report::has_totals() const { return columns_Report_has_totals(state_->report()); }
+
 Row Report::fill(const std::vector<Value> &inputs) const {
   Budget budget = state_->budget;
   auto lent = lend_list(inputs, budget, lend_value);
@@ -315,6 +317,14 @@ Explanation Table::explain(size_t row, size_t column) const {
   return copy_explanation(*Owned<columns_Explanation>(state_->budget, [&](auto &explanation) {
     explanation = columns_Report_explain_in(state_->report(), &*state_->cells, int64_t(row), int64_t(column));
   }));
+}
+
+std::optional<std::vector<size_t>> Table::covered_rows(size_t row, size_t column, const Step &step) const {
+  columns_Span span{int64_t(step.span.start), int64_t(step.span.end)};
+  Owned<columns_IntListOrNone> rows(state_->budget, [&](auto &found) {
+    found = columns_Report_covered_rows(state_->report(), &*state_->cells, int64_t(row), int64_t(column), &span);
+  });
+  return rows->is_some ? std::optional(copy_list(rows->value, copy_index)) : std::nullopt;
 }
 
 } // namespace columns

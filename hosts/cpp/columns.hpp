@@ -84,8 +84,9 @@ struct Refused : std::runtime_error {
 };
 
 // The library stopped a call, because it was misused or ran out of memory or stack. The misuses are
-// a row of the wrong size, a row or column that doesn't exist, and a name or formula that isn't
-// UTF-8. The call has freed what it held, and the report, its rows and its tables can still be used.
+// a row of the wrong size, a lone row of a report that has totals, a row or column that doesn't
+// exist, and a name or formula that isn't UTF-8. The call has freed what it held, and the report, its
+// rows and its tables can still be used.
 struct Stopped : std::runtime_error {
   using std::runtime_error::runtime_error;
 };
@@ -114,7 +115,7 @@ struct Cause {
 };
 
 // One part of a formula, whose own parts follow it at the next `depth`. It has no `value` if it
-// wasn't worked out. If it's a mention, `column` is the cell to explain next.
+// wasn't worked out. If it's a mention, `column` is the cell to explain next. A total has no parts.
 struct Step {
   size_t depth;
   Span span;
@@ -164,6 +165,10 @@ public:
   std::optional<Cause> why_blank(size_t row, size_t column) const;
   Explanation explain(size_t row, size_t column) const;
 
+  // The rows that a total covered, from the top down. `step` is from this cell's explanation. Gives
+  // nothing unless it's a total that has a value.
+  std::optional<std::vector<size_t>> covered_rows(size_t row, size_t column, const Step &step) const;
+
 private:
   friend class Report;
   struct State;
@@ -195,6 +200,9 @@ public:
 
   // The computed columns, in the order in which they're worked out.
   std::vector<size_t> order() const;
+
+  // Whether any formula has a total. Such a report can only fill a table.
+  bool has_totals() const;
 
   // Takes one value for each input. One that's damaged or of the wrong type makes a blank cell.
   Row fill(const std::vector<Value> &inputs) const;

@@ -45,6 +45,9 @@ template <class Ours, class Theirs> bool agree(const std::optional<Ours> &ours, 
 std::set<ProblemKind> kinds_seen;
 std::set<Reason> reasons_seen;
 
+// These show that they reach causes in other rows, and totals of several rows.
+int moves_seen, groups_seen;
+
 // The structured bindings stop compiling if a field is added, so that it can't go unchecked.
 bool agree(const Column &ours, const columns_Column &theirs) {
   auto &[name, type] = ours;
@@ -61,6 +64,7 @@ bool agree(const Problem &ours, const columns_Problem &theirs) {
 bool agree(const Cause &ours, const columns_Cause &theirs) {
   auto &[reason, path, span, message, rows] = ours;
   reasons_seen.insert(reason);
+  moves_seen += rows.front() != rows.back();
   return int(reason) == theirs.reason && agree(path, theirs.path) && agree(span, theirs.span) &&
          agree(message, theirs.message) && agree(rows, theirs.rows);
 }
@@ -142,9 +146,10 @@ const std::vector<std::vector<std::string>> forms{
     {"(not B)", "(B or B)", "(B and B)", "(T < T)", "is_missing(N)", "f2(D, T, N, B, N)"},
     {"(D + N)", "max(D, D)", "if(B, D, D)", "f3(T, D)"},
 };
+const std::vector<std::string> totals{"sum(n, b)", "running_sum(n)", "count(t, b)", "average(n)", "lowest(n, b, t)"};
 const std::vector<std::vector<columns_Type>> parameters{{}, {2}, {3, 1, 0, 2, 0}, {1, 3}};
 
-// `mentions` has the names of earlier formulas, for each type.
+// `mentions` has the names of earlier formulas, and any totals, for each type.
 std::string draw_formula(size_t type, size_t depth, const std::vector<std::vector<std::string>> &mentions) {
   if (depth == 0) return one_of(!mentions[type].empty() && below(2) ? mentions[type] : leaves[type]);
 
@@ -162,13 +167,14 @@ struct Sample {
 };
 
 // A large one has column numbers and positions that need more than 16 bits.
-Sample draw_sample(bool is_large, bool is_spoiled) {
+Sample draw_sample(bool is_large, bool is_spoiled, bool has_totals) {
   Sample sample;
   for (int i = 0; is_large && i < 70'000; i++) sample.inputs.push_back({"unused" + std::to_string(i), Type::boolean});
   sample.inputs.insert(sample.inputs.end(),
                        {{"N", Type::number}, {" t", Type::text}, {"b", Type::boolean}, {"d\0é"s, Type::date}});
 
   std::vector<std::vector<std::string>> mentions(4);
+  if (has_totals) mentions[0] = totals;
   for (int i = 0; i < 6; i++) {
     size_t type = below(4);
     std::string name = "C" + std::to_string(i), formula = draw_formula(type, below(4), mentions);
@@ -281,6 +287,14 @@ void compare_table(const Sample &sample, const Report &ours, const columns_Repor
       CHECK(agree(table.value(row, column), in_c([&] { return columns_Table_value(&c_table, row, column); })));
       CHECK(agree(table.why_blank(row, column), cause));
       CHECK(agree(table.explain(row, column), explanation));
+
+      auto steps = table.explain(row, column).steps;
+      for (size_t at = 0; at < steps.size(); at++) {
+        auto span = explanation.steps.data[at].span;
+        auto covered = table.covered_rows(row, column, steps[at]);
+        CHECK(agree(covered, in_c([&] { return columns_Report_covered_rows(&theirs, &c_table, row, column, &span); })));
+        groups_seen += covered && covered->size() > 1;
+      }
     }
   }
 }
@@ -319,7 +333,8 @@ void compare(const Sample &sample) {
     auto found = in_c([&] { return columns_Report_find(&compiled.ok, {name.data(), name.size()}); });
     CHECK(agree(report.find(name), found));
   }
-  for (int row = 0; row < 3; row++) compare_row(sample, report, compiled.ok);
+  CHECK(report.has_totals() == columns_Report_has_totals(&compiled.ok));
+  for (int row = 0; row < 3 && !report.has_totals(); row++) compare_row(sample, report, compiled.ok);
   compare_table(sample, report, compiled.ok);
 }
 
@@ -341,6 +356,8 @@ void misuse_is_stopped_in_the_librarys_words() {
       [&] { table.why_blank(0, size_t(1) << 32); },
       [&] { table.explain(size_t(1) << 32, 0); },
       [&] { table.explain(0, size_t(1) << 32); },
+      [&] { table.covered_rows(size_t(1) << 32, 0, {}); },
+      [&] { table.covered_rows(0, size_t(1) << 32, {}); },
   };
   for (auto &misuse : misuses) {
     auto stopped = thrown<Stopped>(misuse);
@@ -352,11 +369,11 @@ void misuse_is_stopped_in_the_librarys_words() {
 
 int main() {
   misuse_is_stopped_in_the_librarys_words();
-  for (int i = 0; i < 2'000; i++) {
-    compare(draw_sample(i < 10, i % 2));
+  for (int i = 0; i < 3'000; i++) {
+    compare(draw_sample(i % 2'000 < 10, i % 2, i >= 2'000));
     columns_free_heap(&heap);
     heap = {};
   }
-  CHECK(kinds_seen.size() == 5 && reasons_seen.size() == 8);
+  CHECK(kinds_seen.size() == 5 && reasons_seen.size() == 8 && moves_seen > 100 && groups_seen > 100);
   std::cout << "C++ sees what the library worked out\n";
 }

@@ -146,6 +146,21 @@ static void every_call_survives_running_out_of_memory() {
   starve([&] { return row.explain(1).steps.at(2).value == text; });
 }
 
+static void every_call_on_a_table_survives_running_out_of_memory() {
+  Value text = std::string(100'000, 't');
+  std::string name(100'000, 'n');
+  Report report({{"x", Type::text}, {name, Type::number}}, {{"a", "highest(x, x)"}, {"b", "sum(" + name + ")"}});
+  std::vector<std::vector<Value>> rows{{text, Decimal{"1"}}, {text, Blank{}}};
+  Table table = report.fill_table(rows);
+  Step step = table.explain(0, 2).steps.at(0);
+
+  starve([&] { return report.fill_table(rows).value(1, 2) == text; });
+  starve([&] { return table.value(1, 2) == text; });
+  starve([&] { return table.why_blank(0, 3)->rows.back() == 1; });
+  starve([&] { return table.explain(1, 2).steps.at(0).value == text; });
+  starve([&] { return table.covered_rows(0, 2, step) == std::vector<size_t>{0, 1}; });
+}
+
 static void memory_can_run_out_with_no_limit() {
   allocations_left = 0;
   auto stopped = thrown<Stopped>([] { Report({}, {{"a", "1"}}, {}, Report::no_memory_limit); });
@@ -156,6 +171,7 @@ static void memory_can_run_out_with_no_limit() {
 int main() {
   columns_use_allocator(&allocator);
   every_call_survives_running_out_of_memory();
+  every_call_on_a_table_survives_running_out_of_memory();
   memory_can_run_out_with_no_limit();
   a_row_that_runs_out_of_stack_keeps_no_memory();
   a_thread_can_be_canceled_in_a_function();

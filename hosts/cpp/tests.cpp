@@ -146,6 +146,55 @@ static void a_short_row_stops_a_table_before_any_call() {
   CHECK(thrown<Stopped>([&] { report.fill_table({{Blank{}}, {}}); }) && calls == 0);
 }
 
+static const std::vector<Input> sale_inputs{{"region", Type::text}, {"amount", Type::number}};
+static const std::vector<Values> sales{{"North", Decimal{"100.10"}},
+                                       {"South", Decimal{"50"}},
+                                       {"North", Decimal{"0.20"}},
+                                       {"South", Decimal{"49.70"}}};
+
+static void a_total_is_explained_and_traced() {
+  Report report(sale_inputs, {{"subtotal", "sum(amount, region)"}});
+  Table table = report.fill_table(sales);
+  auto steps = table.explain(1, 2).steps;
+  CHECK(steps.size() == 1 && steps[0].value == Value(Decimal{"99.70"}));
+  CHECK(table.covered_rows(1, 2, steps[0]) == std::vector<size_t>{1, 3});
+  CHECK(!table.covered_rows(1, 1, steps[0]));
+
+  auto rows = sales;
+  rows[3][1] = Blank{};
+  Cause cause = report.fill_table(rows).why_blank(1, 2).value();
+  CHECK(cause.path == std::vector<size_t>{2, 1} && cause.rows == std::vector<size_t>{1, 3});
+  CHECK(cause.message == "subtotal needs amount in row 4, which is missing");
+}
+
+static void a_lone_row_is_stopped_if_there_are_totals() {
+  Report report(sale_inputs, {{"a", "sum(amount)"}});
+  auto stopped = thrown<Stopped>([&] { report.fill(sales[0]); });
+  CHECK(stopped && std::string(stopped->what()).find("has_totals") != std::string::npos);
+  CHECK(report.has_totals() && report.fill_table({}).size() == 0);
+
+  Report twice({{"x", Type::number}}, {{"y", "x * 2"}});
+  Function sum{"sum", {Type::number}, Type::number, [&](const Values &given) { return twice.fill(given)[1]; }};
+  Report own(sale_inputs, {{"a", "sum(amount)"}}, {sum});
+  CHECK(!own.has_totals() && own.fill(sales[0])[2] == Value(Decimal{"200.20"}));
+}
+
+static void threads_share_a_table_and_its_report() {
+  Report report(sale_inputs, {{"subtotal", "sum(amount, region)"}});
+  Table shared = report.fill_table(sales);
+  std::vector<std::jthread> threads;
+  for (size_t row = 0; row < sales.size(); row++) {
+    threads.emplace_back([&, row] {
+      for (int i = 0; i < 2'000; i++) {
+        Step step = shared.explain(row, 2).steps.at(0);
+        CHECK(step.value == Value(Decimal{row % 2 ? "99.70" : "100.30"}));
+        CHECK(shared.covered_rows(row, 2, step) == std::vector<size_t>{row % 2, row % 2 + 2});
+        CHECK(report.fill_table({sales[row]}).value(0, 2) == sales[row][1]);
+      }
+    });
+  }
+}
+
 static void threads_share_a_report() {
   Function same{"same", {Type::number}, Type::number, [](const Values &arguments) { return arguments[0]; }};
   Report report({{"x", Type::number}}, {{"y", "same(x) * 3 + 1"}}, {same});
@@ -195,6 +244,9 @@ int main() {
   misuse_throws_and_harms_nothing();
   a_table_is_read_after_its_report_is_gone();
   a_short_row_stops_a_table_before_any_call();
+  a_total_is_explained_and_traced();
+  a_lone_row_is_stopped_if_there_are_totals();
+  threads_share_a_table_and_its_report();
   threads_share_a_report();
   one_threads_stop_leaves_the_others_alone();
   a_function_that_is_stopped_has_failed_like_any_other();
