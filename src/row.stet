@@ -46,6 +46,7 @@ pub spec fn Row.is_filled_to(
   at: Size,
 ) -> Bool {
   @cells.size == plan.columns.size
+    and inputs.size == plan.input_count
     and has_inputs(@cells, plan, inputs)
     and @runs.size == done
     and 0 <= done <= plan.order.size
@@ -61,6 +62,48 @@ pub spec fn Row.is_filled_to(
         }
       }
     }
+}
+
+pub proof fn finished(row: Row, plan: Plan, inputs: [Value], totals: Totals, at: Size) {
+  require row.is_filled_to(plan.order.size, plan, inputs, totals, at)
+
+  claim row.is_filled_from(plan, inputs, totals, at)
+
+  prove every step, column in plan.order {
+    meaning.can_mean(
+      plan.formulas[column - plan.input_count].tree,
+      row.cells,
+      totals,
+      at,
+      row.runs[step].outcome,
+    )
+  }
+
+  prove every index, formula in plan.formulas {
+    row.cells[plan.input_count + index] is some(cell)
+      and meaning.can_mean(formula.tree, row.cells, totals, at, cell)
+  } by {
+    prove plan.order.has(Size(plan.input_count + index))
+  }
+}
+
+pub proof fn more_totals_change_nothing(
+  row: Row,
+  done: Int,
+  plan: Plan,
+  inputs: [Value],
+  totals: Totals,
+  more: Totals,
+  at: Size,
+) {
+  require row.is_filled_to(done, plan, inputs, totals, at)
+  require every total, totaled in totals { more.get(total) == totaled }
+
+  claim row.is_filled_to(done, plan, inputs, more, at)
+
+  prove every world: World {
+    if world.has_totals(more, at) { world.has_totals(totals, at) }
+  }
 }
 
 spec fn has_inputs(cells: [Outcome?], plan: Plan, inputs: [Value]) -> Bool {
@@ -88,7 +131,8 @@ pub fn fill(plan: Plan, inputs: [Value], call: fn(Size, [Value]) -> Answer) -> R
   claim result.is_filled_from(plan, inputs, no_totals, 0)
 
   var lone = Row.of_inputs(plan, inputs)
-  for column in plan.order { lone.work_out(plan, column, no_totals, 0, call) }
+  lone.work_out(plan, 0, plan.order.size, no_totals, 0, call)
+  proof finished(lone, plan, inputs, no_totals, 0)
   lone
 }
 
@@ -96,9 +140,12 @@ pub fn fill(plan: Plan, inputs: [Value], call: fn(Size, [Value]) -> Answer) -> R
 pub fn Row.of_inputs(plan: Plan, inputs: [Value]) -> Row {
   require inputs.size == plan.input_count
 
+  claim every totals: Totals, at: Size { result.is_filled_to(0, plan, inputs, totals, at) }
+
   var cells: List<Outcome?> = List.filled(plan.columns.size, none)
   for column, input in inputs {
     invariant cells.size == plan.columns.size and has_inputs(cells, plan, inputs[..column])
+    invariant every later in inputs.size..cells.size { cells[later] is none }
 
     cells[column] = input_cell(input, plan.columns[column].value_type)
   }
@@ -106,15 +153,50 @@ pub fn Row.of_inputs(plan: Plan, inputs: [Value]) -> Row {
   Row { cells, answers: [], starts: List.filled(plan.columns.size, 0), runs: proof_only([]) }
 }
 
-// Works out the next column in the plan's order. `totals` has to have those that its formula has.
+// Works out the formulas from `start` up to `end` in the plan's order. `totals` has to have theirs.
 pub fn Row.work_out(
   edit self,
   plan: Plan,
-  column: Size,
+  start: Size,
+  end: Size,
   totals: Totals,
   at: Size,
   call: fn(Size, [Value]) -> Answer,
 ) {
+  require start <= end
+
+  claim every inputs: List<Value> {
+    if (old self).is_filled_to(start, plan, inputs, totals, at) {
+      @is_filled_to(end, plan, inputs, totals, at)
+    }
+  }
+
+  for done in start..end {
+    invariant every inputs: List<Value> {
+      if (old self).is_filled_to(start, plan, inputs, totals, at) {
+        @is_filled_to(done, plan, inputs, totals, at)
+      }
+    }
+
+    @work_out_next(plan, done, totals, at, call)
+  }
+}
+
+fn Row.work_out_next(
+  edit self,
+  plan: Plan,
+  done: Size,
+  totals: Totals,
+  at: Size,
+  call: fn(Size, [Value]) -> Answer,
+) {
+  claim every inputs: List<Value> {
+    if (old self).is_filled_to(done, plan, inputs, totals, at) {
+      @is_filled_to(done + 1, plan, inputs, totals, at)
+    }
+  }
+
+  column = plan.order[done]
   @starts[column] = @answers.size
   var evaluator = Evaluator(@cells, totals, at)
   outcome = evaluator.outcome(plan.formula(column).tree, (function, arguments) => {

@@ -4,7 +4,7 @@ import ./evaluator { Outcome }
 import ./exchange { Answer, Value }
 import ./plan { Plan }
 import ./row { Row }
-import ./syntax { Span, Total }
+import ./syntax { Expr }
 import ./totals { Totaled, Totals, no_totals }
 
 // Rows that were filled in together. They're numbered from 0.
@@ -24,27 +24,62 @@ pub fn fill(plan: Plan, inputs: [List<Value>], call: fn(Size, [Value]) -> Answer
 
   // A total needs its columns in every row, so each formula that has one starts a new pass down the
   // table. With no totals there's one pass, which calls the functions just as lone rows would.
-  var done = 0
+  var done: Size = 0
   while done < plan.order.size {
-    for (total, _) in totals_in(plan, plan.order[done]) {
-      if not totals.has(total) { totals[total] = Totaled.of(total, rows) }
+    invariant done <= plan.order.size and rows.size == inputs.size
+    invariant every at, filling in rows { filling.is_filled_to(done, plan, inputs[at], totals, at) }
+
+    spec before = totals
+    add_totals(edit totals, plan.formula(plan.order[done]).tree, rows)
+    prove every at, filling in rows {
+      filling.is_filled_to(done, plan, inputs[at], totals, at)
+    } by {
+      row.more_totals_change_nothing(filling, done, plan, inputs[at], before, totals, at)
     }
 
-    var end = done + 1
-    while end < plan.order.size and totals_in(plan, plan.order[end]).is_empty() { end += 1 }
+    end = end_of_pass(plan, done)
+    for at in 0..rows.size {
+      invariant rows.size == inputs.size
+      invariant every above in 0..at {
+        rows[above].is_filled_to(end, plan, inputs[above], totals, above)
+      }
 
-    for at, edit filling in rows {
-      for column in plan.order[done..end] { filling.work_out(plan, column, totals, at, call) }
+      invariant every below in at..rows.size {
+        rows[below].is_filled_to(done, plan, inputs[below], totals, below)
+      }
+
+      rows[at].work_out(plan, done, end, totals, at, call)
     }
 
     done = end
   }
 
+  prove every at, filled in rows { filled.is_filled_from(plan, inputs[at], totals, at) } by {
+    row.finished(filled, plan, inputs[at], totals, at)
+  }
+
   Table { rows, totals }
 }
 
-fn totals_in(plan: Plan, column: Size) -> List<(Total, Span)> {
-  plan.formula(column).tree.total_list()
+fn add_totals(edit totals: Totals, formula: Expr, rows: [Row]) {
+  claim every total, totaled in old totals { totals.get(total) == totaled }
+
+  for (total, _) in formula.total_list() {
+    if not totals.has(total) { totals[total] = Totaled.of(total, rows) }
+  }
+}
+
+// The next position in the plan's order whose formula has a total, or else the order's size.
+fn end_of_pass(plan: Plan, start: Size) -> Size {
+  require start < plan.order.size
+
+  claim start < result <= plan.order.size
+
+  for at in start + 1..plan.order.size {
+    if not plan.formula(plan.order[at]).tree.total_list().is_empty() { return at }
+  }
+
+  plan.order.size
 }
 
 export fn Table.size(self) -> Size { @rows.size }
