@@ -128,6 +128,55 @@ static bool other_columns_cost_nothing() {
   return true;
 }
 
+// Each amount is 0.01, and each customer has two rows.
+static std::vector<std::vector<Value>> purchases(long count) {
+  std::vector<std::vector<Value>> rows;
+  for (long i = 0; i < count; i++) rows.push_back({Decimal{"0.01"}, whole(1 + i % (count / 2))});
+  return rows;
+}
+
+static Report totaling(size_t limit = Report::default_memory_limit) {
+  return Report({{"amount", Type::number}, {"customer", Type::number}},
+                {{"a", "sum(amount, customer)"}, {"b", "amount / sum(amount)"}, {"c", "running_sum(amount)"}}, {},
+                limit);
+}
+
+static bool large_table() {
+  std::clock_t start = std::clock();
+  Table table = totaling().fill_table(purchases(100'000));
+  for (size_t row = 0; row < table.size(); row++) {
+    auto running = std::to_string((row + 1) / 100) + "." + std::to_string(100 + (row + 1) % 100).substr(1);
+    Value cells[] = {Decimal{"0.01"}, whole(1 + row % 50'000), Decimal{"0.02"}, Decimal{"0.00001"}, Decimal{running}};
+    for (size_t column = 0; column < 5; column++) {
+      if (table.value(row, column) != cells[column]) return false;
+    }
+  }
+  return table.value(99'999, 4) == Value(Decimal{"1000.00"}) && std::clock() - start < 10 * CLOCKS_PER_SEC;
+}
+
+static bool large_table_in_little_memory() {
+  Report report = totaling(1024 * 1024);
+  return thrown<Stopped>([&] { report.fill_table(purchases(100'000)); }) &&
+         report.fill_table(purchases(2)).value(1, 3) == Value(Decimal{"0.50"});
+}
+
+// Asking about a cell costs about the same, however many rows its total covered.
+static bool other_rows_cost_nothing() {
+  auto cost_in = [](long count) {
+    auto rows = purchases(count);
+    size_t last = rows.size() - 1;
+    rows[last][0] = Blank{};
+    Table table = totaling().fill_table(rows);
+    Step step = table.explain(last - 1, 2).steps.at(0);
+    return cost_of([&] {
+      table.explain(last - 1, 4);
+      table.why_blank(0, 3);
+      table.covered_rows(last - 1, 2, step);
+    });
+  };
+  return cost_in(100'000) < 10 * cost_in(4);
+}
+
 static void timed(const char *name, bool (*is_right)()) {
   auto start = std::chrono::steady_clock::now();
   if (!is_right()) {
@@ -147,6 +196,9 @@ static void *run_all(void *) {
   timed("10,000 rows of the longest numbers", longest_numbers);
   timed("questions about one of 100,000 columns", other_columns_cost_nothing);
   timed("the last of 100,000 calls", last_cell_is_explained_as_quickly_as_first);
+  timed("a table of 100,000 rows and 50,000 groups", large_table);
+  timed("that table in 1 MiB", large_table_in_little_memory);
+  timed("questions about one of 100,000 rows", other_rows_cost_nothing);
   return nullptr;
 }
 

@@ -170,7 +170,7 @@ static void no_call_passes_the_default_limit() {
 }
 
 static bool is_same(const std::optional<Cause> &a, const std::optional<Cause> &b) {
-  return a ? b && a->reason == b->reason && a->path == b->path && a->message == b->message : !b;
+  return a ? b && a->reason == b->reason && a->path == b->path && a->rows == b->rows && a->message == b->message : !b;
 }
 
 static bool is_same(const Explanation &a, const Explanation &b) {
@@ -210,6 +210,40 @@ static void any_limit_gives_the_whole_answer_or_none() {
       CHECK(limit < needed + needed / 4);
     }
   }
+}
+
+static void any_limit_gives_the_whole_table_or_none() {
+  std::vector<Formula> formulas{{"a", "highest(note, note)"}, {"b", "count(note)"}, {"c", "lowest(note)"}};
+  std::vector<Values> rows;
+  for (int i = 0; i < 500; i++) rows.push_back({std::string(200, 'n') + std::to_string(i % 100)});
+  rows.push_back({Blank{}});
+  Table unlimited = Report(note_input, formulas, {}, Report::no_memory_limit).fill_table(rows);
+  Step count = unlimited.explain(0, 2).steps.at(0);
+
+  for (size_t limit = 20'000;; limit += limit / 20) {
+    CHECK(limit < 4 * mebibyte);
+    Report report(note_input, formulas, {}, limit);
+    auto table = within(limit, [&] { return report.fill_table(rows); });
+    if (!table) continue;
+
+    for (size_t row = 0; row < rows.size(); row++) {
+      for (size_t column = 0; column < 4; column++) {
+        auto explanation = within(limit, [&] { return table->explain(row, column); });
+        CHECK(is_same(explanation.value(), unlimited.explain(row, column)));
+      }
+    }
+    return CHECK(within(limit, [&] { return table->covered_rows(0, 2, count); }).value()->size() == rows.size());
+  }
+}
+
+static void a_table_of_copies_is_stopped_at_the_default_limit() {
+  std::vector<Values> rows(4'000, {""});
+  rows[0] = {long_note};
+  Report copying(note_input, {{"a", "highest(note)"}}), comparing(note_input, {{"a", "note = highest(note)"}});
+  CHECK(!within(256 * mebibyte, [&] { return copying.fill_table(rows); }));
+
+  // A total is kept once for its group, and not for each row.
+  CHECK(within(4 * mebibyte, [&] { return comparing.fill_table(rows); })->value(0, 1) == Value(true));
 }
 
 static void any_limit_gives_every_problem_or_none() {
@@ -265,6 +299,8 @@ int main() {
   the_caller_chooses_the_limit();
   no_call_passes_the_default_limit();
   any_limit_gives_the_whole_answer_or_none();
+  any_limit_gives_the_whole_table_or_none();
+  a_table_of_copies_is_stopped_at_the_default_limit();
   any_limit_gives_every_problem_or_none();
   what_the_caller_passes_in_is_limited_too();
   each_call_has_the_whole_limit_to_itself();
