@@ -12,7 +12,12 @@ import ./model { Kind, Result, Term }
 
 // A formula may mention any of `columns`, and call any of `functions`. Those have to include one of
 // each type.
-pub data Drawer { rng: random.Rng, columns: Map<Int, Type> = Map(), functions: List<Function> = [] }
+pub data Drawer {
+  rng: random.Rng,
+  columns: Map<Int, Type> = Map(),
+  functions: List<Function> = [],
+  has_totals: Bool = false,
+}
 
 pub fn Drawer.below(edit self, count: Int) -> Int { @rng.below(count) }
 
@@ -119,8 +124,19 @@ fn constant(value: Result) -> Term {
 }
 
 fn Drawer.leaf(edit self, wanted: Type) -> Term {
-  if @below(2) == 0 { return constant(@value(wanted)) }
+  if @has_totals and wanted != :boolean and @below(3) == 0 { return @total(wanted) }
+  if @below(2) == 0 { constant(@value(wanted)) } else { @mention(wanted) }
+}
 
+fn Drawer.total(edit self, wanted: Type) -> Term {
+  names: List<Str> = ["lowest", "highest", "sum", "average", "running_sum", "count"]
+  name = @one_of(if wanted == :number { names[..] } else { names[..2] })
+  var operands: List<Term> = [@mention(if name == "count" { @any_type() } else { wanted })]
+  for _ in 0..[0, 0, 1, 1, 1, 2, 3][@below(7)] { operands.push(@mention(Type.all[@below(4)])) }
+  Term { kind: :total(name), operands }
+}
+
+fn Drawer.mention(edit self, wanted: Type) -> Term {
   columns = @columns.keys().filter(column => @columns[column] == wanted)
   Term { kind: :mention(columns[@below(columns.size)]) }
 }
@@ -233,7 +249,7 @@ pub fn write(edit term: Term, edit text: Text, least_tightness: Int = 0) {
       if at > 0 { text.add(" {symbols[at - 1]} ") }
       write(edit operand, edit text, own + 1)
     }
-    :builtin(name) => write_call(name, edit term.operands, edit text)
+    :builtin(name) | :total(name) => write_call(name, edit term.operands, edit text)
     :call(function) => write_call("f{function}", edit term.operands, edit text)
   }
 

@@ -1,4 +1,4 @@
-// A plain model of how a row is filled in, written from README.md and NOTES.md.
+// A plain model of how rows are filled in, written from README.md and NOTES.md.
 
 import ../src/exchange { Value }
 import ../src/syntax { Span }
@@ -17,9 +17,15 @@ pub type Kind =
   | prefixed(Text)
   | builtin(Text)
   | call(Int)
+  | total(Text)
 
-// A date is a count of days, and a blank has the columns that it came through.
-pub type Result = number(Exact) | text(Text) | truth(Bool) | date(Int) | blank(Reason, List<Int>)
+// A date is a count of days, and a blank has the row and column of each cell that it came through.
+pub type Result =
+  | number(Exact)
+  | text(Text)
+  | truth(Bool)
+  | date(Int)
+  | blank(Reason, List<(Int, Int)>)
 
 pub fn Result.as_value(self) -> Value {
   match self {
@@ -35,23 +41,30 @@ fn Result.is_missing(self) -> Bool {
   self is :blank(:missing_input | :no_condition_held | :no_answer, _)
 }
 
+fn Result.is_error(self) -> Bool { self is :blank(_, _) and not @is_missing() }
+
 pub data Call { function: Int, arguments: List<Value> }
 
-// `cells` has the columns that have been worked out. `answers` has what the caller's functions
-// gave, one call after another, and `calls` has the calls so far.
+// Each of `rows` has the columns that have been worked out. `answers` has what the caller's
+// functions gave, one call after another, and `calls` has the calls so far.
 pub data Model {
-  cells: Map<Int, Result>,
+  rows: List<Map<Int, Result>>,
   answers: List<Result> = [],
   calls: List<Call> = [],
-  // These are about the latest cell: each part that was worked out, and where the latest blank
-  // began.
+  // These are about the latest cell: its row, each part that was worked out, the rows that each
+  // total covered, and where the latest blank began.
+  row: Int = 0,
   parts: Map<Span, Result> = Map(),
+  covered: Map<Span, List<Int>> = Map(),
   blank_span: Span = Span.empty(),
 }
 
-pub fn Model.fill_in(edit self, column: Int, formula: Term) {
+pub fn Model.fill_in(edit self, row: Int, column: Int, formula: Term) {
+  @row = row
   @parts.clear()
-  @cells[column] = @work_out(formula)
+  @covered.clear()
+  result = @work_out(formula)
+  @rows[row][column] = result
 }
 
 fn Model.work_out(edit self, term: Term) -> Result {
@@ -69,10 +82,8 @@ fn Model.made_at(edit self, span: Span, take result: Result) -> Result {
 fn Model.result_of(edit self, term: Term) -> Result {
   match term.kind {
     :constant(constant) => constant
-    :mention(column) => match @cells[column] {
-      :blank(reason, path) => :blank(reason, [column] + path)
-      known => known
-    }
+    :mention(column) => @read(@row, column)
+    :total(name) => @total(name, term)
     :prefixed(_) => match @work_out(term.operands[0]) {
       :number(x) => :number(x.negated())
       :truth(holds) => :truth(not holds)
@@ -91,6 +102,60 @@ fn Model.result_of(edit self, term: Term) -> Result {
     }
     :builtin(_) | :call(_) => @call(term)
   }
+}
+
+fn Model.read(self, row: Int, column: Int) -> Result {
+  match @rows[row][column] {
+    :blank(reason, path) => :blank(reason, [(row, column)] + path)
+    known => known
+  }
+}
+
+// This looks through the whole table again for each row.
+fn Model.total(edit self, name: Str, term: Term) -> Result {
+  columns = term.operands.filter_map(operand => if operand.kind is :mention(column) {
+    column
+  } else {
+    none
+  })
+
+  keys = columns[1..]
+  table = List.filled_by(if name == "running_sum" { @row + 1 } else { @rows.size }, row => Int(row))
+  @covered[term.span] = []
+
+  every_key = table.flat_map(row => keys.map(key => @read(row, key)))
+  if every_key.first_where(key => key.is_error()) is some(error) { return error }
+  own_keys = keys.map(key => @read(@row, key))
+  if own_keys.first_where(key => key.is_missing()) is some(missing) { return missing }
+
+  group = table.filter(row => keys.all(key => {
+    not @read(row, key).is_missing()
+      and combine("=", @read(row, key), @read(@row, key)) is :truth(true)
+  }))
+
+  @covered[term.span] = group
+
+  cells = group.map(row => @read(row, columns[0]))
+  if cells.first_where(cell => cell.is_error()) is some(error) { return error }
+  count: Result = :number(Exact.of(cells.count(cell => not cell.is_missing())))
+  if name == "count" { return count }
+  if cells.first_where(cell => cell.is_missing()) is some(missing) { return missing }
+
+  longest_first = cells.sorted_by(cell => if cell is :number(x) { -x.places } else { 0 })
+  if name == "lowest" { return first_at_the_end(longest_first, -1) }
+  if name == "highest" { return first_at_the_end(longest_first, 1) }
+
+  var exact = Exact.of(0)
+  for cell in cells {
+    :number(x) = cell else panic("the total is well typed")
+    exact = exact.plus(x)
+  }
+
+  sum = limited(exact)
+  @made_at(
+    term.span,
+    if name == "average" and sum is :number(_) { combine("/", sum, count) } else { sum },
+  )
 }
 
 // Works out all but the last operand, and then the last.
