@@ -22,6 +22,22 @@ int main() {
 ```
 `Report`'s constructor throws `Refused` if formulas have mistakes, with each one's column, position and message. Its third argument is your own functions, and its fourth is a memory limit. [columns.hpp](hosts/cpp/columns.hpp) is the whole interface, and [demo.cpp](hosts/cpp/demo.cpp) is a small reporting tool that uses it.
 
+## Tables
+A report that has totals fills all of its rows in one call. `report.has_totals()` says whether it has any, and if so, `fill` throws `Stopped`. Any report can fill a table, which may be empty.
+```cpp
+Report report({{"region", Type::text}, {"amount", Type::number}},
+              {{"subtotal", "sum(amount, region)"}});
+Table table = report.fill_table({{"North", Decimal{"100.10"}},
+                                 {"South", Blank{}},
+                                 {"North", Decimal{"0.20"}},
+                                 {"South", Decimal{"49.70"}}});
+table.value(0, 2);                               // 100.30, in row 0 and column 2.
+table.why_blank(3, 2)->message;                  // subtotal needs amount in row 2, which is missing
+Explanation explanation = table.explain(0, 2);   // sum(amount, region) -> 100.30, over 2 rows
+table.covered_rows(0, 2, explanation.steps[0]);  // 0 and 2.
+```
+Rows are numbered from 0, as in a cause's `rows`, which has one for each cell on its `path`. Only messages count from 1. A table's time is in proportion to its rows, however many groups there are: 100,000 rows with three totals are filled and read in about 0.3 s.
+
 ## Building
 You need Stet, and gcc or clang with C++20. For your own program, put its files in place of demo.cpp. Ship out/columns.licenses.txt with it.
 ```sh
@@ -41,9 +57,9 @@ Formulas and texts may be of any length, but each mention of a text copies it, s
 Report small(inputs, formulas, functions, 16 * 1024 * 1024);  // In bytes.
 Report trusted(inputs, formulas, functions, Report::no_memory_limit);
 ```
-The limit applies separately to compiling, and to each later call on the report or its rows, so it doesn't bound the rows that you keep, or several threads together. Copying a result for you may take about as much again. What your functions allocate doesn't count.
+The limit applies separately to compiling, and to each later call on the report, its rows or its tables, so it doesn't bound the rows that you keep, or several threads together. A whole table is filled in one call, so the default is enough for about 200,000 rows of five columns. Copying a result for you may take about as much again. What your functions allocate doesn't count.
 
-A call that needs more throws `Stopped`, with a message such as "memory ran out: the limit is 268435456 bytes", and never gives part of an answer. It frees what it held, and the report and its rows stay usable.
+A call that needs more throws `Stopped`, with a message such as "memory ran out: the limit is 268435456 bytes", and never gives part of an answer. It frees what it held, and the report, its rows and its tables stay usable.
 
 ## Formulas
 A value is a number, text, a condition or a date, and is never converted to another type. A column's type comes from its formula.
@@ -57,6 +73,7 @@ A value is a number, text, a condition or a date, and is never converted to anot
 | `if(condition, value, condition, value, …, otherwise)` | The first value whose condition holds. With no `otherwise`, the result may be missing |
 | `coalesce(a, b, …)`, `is_missing(a)` | The first value that isn't missing, and whether one is |
 | `round(x, places)`, `abs(x)`, `min(a, b, …)`, `max(a, b, …)` | The usual. `round` takes a half away from zero, and `places` may be negative |
+| `sum(x)`, `count(x)`, `average(x)`, `lowest(x)`, `highest(x)`, `running_sum(x)` | A total of the column `x`, as below |
 | `name(a, …)` | One of your functions |
 
 **Numbers.** `+`, `-` and `*` are exact, and keep trailing zeros. `/` keeps at least 28 significant digits, and rounds half to even, which is why `1 / 3 * 3` isn't quite 1. So multiply before you divide: `round(100.03 * 6 / 12, 2)` is 50.02, but `round(100.03 / 12 * 6, 2)` loses a cent, and is 50.01. A number has at most 1,000 digits, and a formula nests at most 64 levels deep.
@@ -67,13 +84,34 @@ A value is a number, text, a condition or a date, and is never converted to anot
 
 **Branches.** `if`, `and`, `or` and `coalesce` go from left to right, and don't work out what they don't need.
 
+## Totals
+| Write | For |
+|-|-|
+| `sum(x)` | The exact sum, with as many places as the number that has most. Only the final answer is held to 1,000 digits |
+| `count(x)` | The number of rows where `x`, of any type, isn't missing |
+| `average(x)` | `sum(x) / count(x)` |
+| `lowest(x)`, `highest(x)` | The least or greatest number, text or date. Of equal numbers, it's the one with most places |
+| `running_sum(x)` | What `sum(x)` would be if the table ended at this row |
+
+Further arguments are keys, of any type. `sum(amount, region, year)` covers this row's group: the rows whose keys all equal this row's, as by `=`. With no keys, the group is the table.
+
+Every argument is a column's name, so in place of `sum(price * quantity)`, give `price * quantity` a column of its own. That column may use totals too, but each argument is a mention, and can make a circle. If one of your functions has a total's name, the name means your function in that report.
+
+A total is blank because of the first of these that exists, taking rows from the top and keys from the left. It's then missing or an error, as that cell is.
+1. A key that's an error in any row, since that row might belong to any group.
+2. A key that's missing in this row, which is then in no group.
+3. An `x` in the group that's an error.
+4. An `x` in the group that's missing, except for `count`.
+
+To count a missing amount as zero, define `known` as `coalesce(amount, 0)`, and write `sum(known)`. To group the rows whose key is missing, define `area` as `coalesce(region, "(none)")`, and write `sum(amount, area)`. A damaged amount or key is still an error.
+
 ## What's proved, and what's tested
 The proofs start from a formula that's been parsed, end where the C++ layer begins, and are about calls that return. [src/meaning.stet](src/meaning.stet) says what a formula means, and [proved.stet](proved.stet) what none may do.
 
 Proved of a whole formula:
-- Each cell of a filled row holds what its formula means, given the row's other cells and some answers from your functions. That covers which parts are worked out, and a blank's reason, position and source. That your functions get just those calls, with those arguments, and that those answers are theirs, is only tested.
+- Each cell of a filled row or table holds what its formula means, given the row's other cells, the table's totals and some answers from your functions. That covers which parts are worked out, and a blank's reason, position and source. That your functions get just those calls, with those arguments, and that those answers are theirs, is only tested.
 - A branch that isn't taken isn't worked out, so it causes no error, and none of those calls is from it.
-- If a part that's worked out is an error, so is the cell, and `coalesce` and `is_missing` can't hide it. Without those two, a blank in any part that's worked out makes the cell blank, so it never counts as zero.
+- If a part that's worked out is an error, so is the cell, and `coalesce` and `is_missing` can't hide it. Without those two, a blank in any part that's worked out makes the cell blank, so it never counts as zero. Here a total is one part, and the cells that it covers aren't parts.
 
 Proved of the operators and built-in functions, as a formula calls them:
 - `+`, `-` and `*` on numbers are exact, and are blank just when the answer needs more than 1,000 digits.
@@ -86,8 +124,8 @@ Proved of compiling, and of what goes in and out:
 - A report keeps the names and the types that you declared, and a refusal has at least one problem.
 - A report's order has each formula once, after every formula that it mentions, so no circle is accepted.
 - An input or an answer that's accepted has its declared type, and keeps every digit, as does a cell's value on its way out. Every good one is accepted, only a blank one is missing, and any other is an error.
-- A cell has a cause exactly when it's blank. The cause's path follows each blank's source to a cell with no source, and gives that cell's reason and position.
+- A cell has a cause exactly when it's blank. The cause's path follows each blank's source, from row to row, to a cell with no source, and gives that cell's reason and position.
 
-Checked at run time: that in a circle that's named, each formula mentions the next. The search for it isn't proved, so its answer is checked on every refusal. So are indexes, operands' types, a row's size, column numbers, and that names and formulas are UTF-8. A failed check throws `Stopped`, as does a call that runs out of memory or stack. That frees what the call held, and leaves the `Report` usable.
+Checked at run time: that in a circle that's named, each formula mentions the next. The search for it isn't proved, so its answer is checked on every refusal. So are indexes, operands' types, a row's size, row and column numbers, that a lone row has no totals, and that names and formulas are UTF-8. A failed check throws `Stopped`, as does a call that runs out of memory or stack. That frees what the call held, and leaves the `Report` usable.
 
-Only tested: parsing (so the rule for commas) and looking up names, the type check, that a refusal names a circle whenever there is one, that a correct report is accepted and never crashes on a row, explanations, the words of messages, the memory limit, and the C++ layer. Thousands of random reports, with every type, operator and built-in function and numbers of up to 1,000 digits, are compared with a plain model in each value, cause, call and step of an explanation. Thousands more are spoiled with wrong types or circles, and have to be refused just when a plain check says so. Thousands more go through both the C++ layer and the C interface beneath it, which have to agree in every field of each value, call, step, cause and problem. Each call from C++ is also run out of memory, at each of its allocations in turn. Compiling, filling, reading, tracing and explaining have their memory counted at rising limits, and have to give the whole answer or `Stopped`.
+Only tested: totals (so their groups, values and blanks, that subtotals add up, and that the rows' order doesn't matter), parsing (so the rule for commas) and looking up names, the type check, that a refusal names a circle whenever there is one, that a correct report is accepted and never crashes on a row, explanations, the words of messages, the memory limit, and the C++ layer. Thousands of random reports, with every type, operator and built-in function and numbers of up to 1,000 digits, are compared with a plain model in each value, cause, call and step of an explanation. So are thousands of random tables, with every kind of total, and the rows that each covered. Thousands more reports are spoiled with wrong types or circles, and have to be refused just when a plain check says so. Thousands more go through both the C++ layer and the C interface beneath it, which have to agree in every field of each value, call, step, cause and problem. Each call from C++ is also run out of memory, at each of its allocations in turn. Compiling, filling, reading, tracing and explaining have their memory counted at rising limits, and have to give the whole answer or `Stopped`.
