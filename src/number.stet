@@ -83,6 +83,17 @@ pub proof fn order_in_more_places(a: Number, b: Number, places: Int) {
   prove b.in_places(places) == b.in_places(least) * big.power(10, places - least)
 }
 
+pub proof fn sum_in_more_places(total: Number, a: Number, b: Number, places: Int) {
+  require is_sum(total, a, b), places >= total.places
+
+  claim total.in_places(places) == a.in_places(places) + b.in_places(places)
+
+  big.exponents_add(10, total.places - a.places, places - total.places)
+  big.exponents_add(10, total.places - b.places, places - total.places)
+  prove a.in_places(places) == a.in_places(total.places) * big.power(10, places - total.places)
+  prove b.in_places(places) == b.in_places(total.places) * big.power(10, places - total.places)
+}
+
 // The units of the nearest number that has `places` places, with a half going away from zero.
 pub spec fn Number.nearest_units(self, places: Int) -> Int {
   if places >= @places { return @in_places(places) }

@@ -1,0 +1,69 @@
+// Proves that a tally stays right as each cell is added.
+
+part of tally
+
+proof fn one_more_blank(aggregate: Aggregate, so_far: Datum?, entries: [Entry], entry: Entry) {
+  require is_combined_from(so_far, aggregate, entries), entry.cell is :blank(_)
+
+  claim is_combined_from(so_far, aggregate, entries + [entry])
+
+  prove every places: Size {
+    units_in(places, entries + [entry]) == units_in(places, entries)
+  }
+}
+
+proof fn one_more_value(
+  aggregate: Aggregate,
+  was: Datum?,
+  now: Datum?,
+  entries: [Entry],
+  entry: Entry,
+  next: Datum,
+) {
+  require is_combined_from(was, aggregate, entries), combines(aggregate, was, next, now)
+  require entry.cell == :known(next)
+
+  claim is_combined_from(now, aggregate, entries + [entry])
+
+  prove (entries + [entry])[entries.size] == entry
+
+  if next is :number(b) {
+    prove every places: Size {
+      units_in(places, entries + [entry]) == units_in(places, entries) + b.in_places(places)
+    }
+  }
+
+  if aggregate is :lowest | :highest {
+    if (was, now) is (some(best), some(winner)) and winner != best {
+      prove every earlier in entries {
+        if earlier.cell is :known(other) { yields_to(other, winner, direction_of(aggregate)) }
+      } by {
+        if earlier.cell is :known(other) {
+          yielding_is_transitive(other, best, winner, direction_of(aggregate))
+        }
+      }
+    }
+  } else if aggregate != :count
+      and (was, next, now) is (some(:number(a)), :number(b), some(:number(c))) {
+    prove every places: Size {
+      if places >= c.places {
+        c.in_places(places) == a.in_places(places) + b.in_places(places)
+      }
+    } by {
+      number.sum_in_more_places(c, a, b, places)
+    }
+  }
+}
+
+proof fn yielding_is_transitive(a: Datum, b: Datum, c: Datum, direction: Int) {
+  require direction == 1 or direction == -1, yields_to(a, b, direction), yields_to(b, c, direction)
+
+  claim yields_to(a, c, direction)
+
+  if (a, b, c) is (:number(x), :number(y), :number(z)) {
+    places = max(x.places, max(y.places, z.places))
+    number.order_in_more_places(x, y, places)
+    number.order_in_more_places(y, z, places)
+    number.order_in_more_places(x, z, places)
+  }
+}
