@@ -346,7 +346,44 @@ pub fn Number.compare(self, other: Number) -> Int {
 }
 
 // The same number, without the zeros at the end of its fraction.
-pub fn Number.shortest(self) -> Number { @without_zeros_after(0) }
+pub fn Number.shortest(self) -> Number {
+  claim result.is_shortest_form_of(self)
+
+  @without_zeros_after(0)
+}
+
+pub spec fn Number.is_shortest_form_of(self, long: Number) -> Bool {
+  @places <= long.places
+    and @in_places(long.places) == long.units.value()
+    and (@places == 0 or @units.value() % 10 != 0)
+}
+
+// Two numbers are equal just when their shortest forms are the same.
+pub proof fn shortest_is_unique(a: Number, short_a: Number, b: Number, short_b: Number) {
+  require short_a.is_shortest_form_of(a), short_b.is_shortest_form_of(b)
+
+  claim (short_a == short_b) == (exact_order(a, b) == 0)
+
+  places = max(a.places, b.places)
+  big.exponents_add(10, a.places - short_a.places, places - a.places)
+  big.exponents_add(10, b.places - short_b.places, places - b.places)
+  prove short_a.in_places(places) == a.in_places(places)
+  prove short_b.in_places(places) == b.in_places(places)
+  order_in_more_places(short_a, short_b, places)
+  prove exact_order(short_a, short_b) == exact_order(a, b)
+  longer_ends_in_zero(short_a, short_b)
+  longer_ends_in_zero(short_b, short_a)
+  short_a.units.equals_by_value(short_b.units)
+}
+
+proof fn longer_ends_in_zero(short: Number, long: Number) {
+  claim if short.places < long.places { short.in_places(long.places) % 10 == 0 }
+
+  if short.places < long.places {
+    tens = short.units.value() * big.power(10, long.places - short.places - 1)
+    prove short.in_places(long.places) == 10 * tens
+  }
+}
 
 // How many digits come before the point. That's 0 for 0.5, and -1 for 0.05.
 fn Number.whole_digits(self) -> Int { @units.magnitude.decimal().size - @places }
