@@ -114,7 +114,7 @@ pub spec fn is_missing(outcome: Outcome) -> Bool {
 }
 
 // This stands in for the outcome of a formula that can't be worked out, as with mixed-up types.
-spec fn nonsense() -> Outcome {
+pub spec fn nonsense() -> Outcome {
   began(Fault { reason: :bad_argument }, Span { start: 0, end: 0 })
 }
 

@@ -106,6 +106,11 @@ pub proof fn more_totals_change_nothing(
   }
 }
 
+// Whether it has each cell that the earlier row had worked out.
+pub spec fn Row.has_cells_of(self, earlier: Row) -> Bool {
+  every column, cell in earlier.cells { cell is none or @cells.get(column) == some(cell) }
+}
+
 spec fn has_inputs(cells: [Outcome?], plan: Plan, inputs: [Value]) -> Bool {
   every column, input in inputs {
     cells.get(column) is some(some(cell))
@@ -167,14 +172,14 @@ pub fn Row.work_out(
 
   claim every inputs: List<Value> {
     if (old self).is_filled_to(start, plan, inputs, totals, at) {
-      @is_filled_to(end, plan, inputs, totals, at)
+      @is_filled_to(end, plan, inputs, totals, at) and @has_cells_of(old self)
     }
   }
 
   for done in start..end {
     invariant every inputs: List<Value> {
       if (old self).is_filled_to(start, plan, inputs, totals, at) {
-        @is_filled_to(done, plan, inputs, totals, at)
+        @is_filled_to(done, plan, inputs, totals, at) and @has_cells_of(old self)
       }
     }
 
@@ -192,7 +197,7 @@ fn Row.work_out_next(
 ) {
   claim every inputs: List<Value> {
     if (old self).is_filled_to(done, plan, inputs, totals, at) {
-      @is_filled_to(done + 1, plan, inputs, totals, at)
+      @is_filled_to(done + 1, plan, inputs, totals, at) and @has_cells_of(old self)
     }
   }
 

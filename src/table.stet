@@ -5,14 +5,20 @@ import ./exchange { Answer, Value }
 import ./plan { Plan }
 import ./row { Row }
 import ./syntax { Expr }
-import ./totals { Totaled, Totals, no_totals }
+import ./totals as totaling { Totaled, Totals, no_totals }
 
 // Rows that were filled in together. They're numbered from 0.
 pub type Table { pub readonly rows: List<Row>, pub readonly totals: Totals }
 
+// Whether each cell holds what its formula means, and each total is that of the finished rows.
 pub spec fn Table.is_filled_from(self, plan: Plan, inputs: [List<Value>]) -> Bool {
   @rows.size == inputs.size
-    and every at, filled in @rows { filled.is_filled_from(plan, inputs[at], @totals, at) }
+    and (every at, filled in @rows { filled.is_filled_from(plan, inputs[at], @totals, at) })
+    and are_totals_of(@totals, @rows)
+}
+
+spec fn are_totals_of(totals: Totals, rows: [Row]) -> Bool {
+  every total, totaled in totals { totaled.is_of(total, rows) }
 }
 
 pub fn fill(plan: Plan, inputs: [List<Value>], call: fn(Size, [Value]) -> Answer) -> Table {
@@ -26,7 +32,7 @@ pub fn fill(plan: Plan, inputs: [List<Value>], call: fn(Size, [Value]) -> Answer
   // table. With no totals there's one pass, which calls the functions just as lone rows would.
   var done: Size = 0
   while done < plan.order.size {
-    invariant done <= plan.order.size and rows.size == inputs.size
+    invariant done <= plan.order.size and rows.size == inputs.size and are_totals_of(totals, rows)
     invariant every at, filling in rows { filling.is_filled_to(done, plan, inputs[at], totals, at) }
 
     spec before = totals
@@ -38,8 +44,10 @@ pub fn fill(plan: Plan, inputs: [List<Value>], call: fn(Size, [Value]) -> Answer
     }
 
     end = end_of_pass(plan, done)
+    spec unfilled = rows
     for at in 0..rows.size {
       invariant rows.size == inputs.size
+      invariant every each_row in 0..rows.size { rows[each_row].has_cells_of(unfilled[each_row]) }
       invariant every above in 0..at {
         rows[above].is_filled_to(end, plan, inputs[above], totals, above)
       }
@@ -49,6 +57,10 @@ pub fn fill(plan: Plan, inputs: [List<Value>], call: fn(Size, [Value]) -> Answer
       }
 
       rows[at].work_out(plan, done, end, totals, at, call)
+    }
+
+    prove every total, totaled in totals { totaled.is_of(total, rows) } by {
+      totaling.more_cells_change_nothing(totaled, total, unfilled, rows)
     }
 
     done = end
@@ -63,6 +75,7 @@ pub fn fill(plan: Plan, inputs: [List<Value>], call: fn(Size, [Value]) -> Answer
 
 fn add_totals(edit totals: Totals, formula: Expr, rows: [Row]) {
   claim every total, totaled in old totals { totals.get(total) == totaled }
+  claim if are_totals_of(old totals, rows) { are_totals_of(totals, rows) }
 
   for (total, _) in formula.total_list() {
     if not totals.has(total) { totals[total] = Totaled.of(total, rows) }

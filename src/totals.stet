@@ -1,9 +1,12 @@
 // Works out a total for every row of a table at once, so that each row is counted only once.
 
+part proofs/totaling
+
 import ./grouping { Grouping }
+import ./meaning
 import ./row { Row }
 import ./syntax { Total }
-import ./tally { Tally, Verdict }
+import ./tally { Entry, Tally, Verdict }
 
 // The totals that have been worked out. Formulas that have the same total share it.
 pub type Totals = Map<Total, Totaled>
@@ -13,8 +16,51 @@ pub const no_totals = Totals()
 // Each group has one verdict, or for a running sum, one for each of its rows.
 pub type Totaled { is_running: Bool, grouping: Grouping, verdicts: List<List<Verdict>> }
 
+// Whether this is what the total comes to in each of these rows.
+pub spec fn Totaled.is_of(self, total: Total, rows: [Row]) -> Bool {
+  @is_running == (total.aggregate == :running_sum)
+    and @grouping.counts_each_row_once()
+    and @grouping.is_of(total, rows)
+    and @verdicts.size == @grouping.groups.size
+    and every group, members in @grouping.groups {
+      are_verdicts_on(@verdicts[group], total, members, rows)
+    }
+}
+
+spec fn are_verdicts_on(verdicts: [Verdict], total: Total, members: [Size], rows: [Row]) -> Bool {
+  entries = entries_of(total.column, members, rows)
+  are_worked_out(total.column, members, rows)
+    and if total.aggregate == :running_sum {
+      verdicts.size == members.size and every position, verdict in verdicts {
+        verdict.is_total_of(:running_sum, entries[..position + 1])
+      }
+    } else {
+      verdicts.size == 1 and verdicts[0].is_total_of(total.aggregate, entries)
+    }
+}
+
+spec fn are_worked_out(column: Size, members: [Size], rows: [Row]) -> Bool {
+  every at in members {
+    rows.get(at) is some(row) and row.cells.get(column) is some(some(_))
+  }
+}
+
+spec fn entries_of(column: Size, members: [Size], rows: [Row]) -> [Entry] {
+  members.map(at => Entry {
+    row: at,
+    column,
+    cell: if rows.get(at) is some(row) and row.cells.get(column) is some(some(cell)) {
+      cell
+    } else {
+      meaning.nonsense()
+    },
+  })
+}
+
 // The total's columns have to have been worked out.
 pub fn Totaled.of(total: Total, rows: [Row]) -> Totaled {
+  claim result.is_of(total, rows)
+
   is_running = total.aggregate == :running_sum
   grouping = Grouping.of(total, rows)
   verdicts = grouping.groups.map(members => verdicts_down(total, members, rows))
@@ -22,13 +68,25 @@ pub fn Totaled.of(total: Total, rows: [Row]) -> Totaled {
 }
 
 fn verdicts_down(total: Total, members: [Size], rows: [Row]) -> List<Verdict> {
+  claim are_verdicts_on(result, total, members, rows)
+
+  spec entries = entries_of(total.column, members, rows)
   is_running = total.aggregate == :running_sum
   var tally = Tally(total.aggregate), verdicts = List<Verdict>()
-  for row in members {
+  for done, row in members {
+    invariant tally.aggregate == total.aggregate and tally.entries == entries[..done]
+    invariant are_worked_out(total.column, members[..done], rows)
+    invariant if is_running { verdicts.size == done }
+    invariant every position, verdict in verdicts {
+      position < done and verdict.is_total_of(:running_sum, entries[..position + 1])
+    }
+
     tally.add(row, total.column, rows[row].cell(total.column))
+    prove tally.entries == entries[..done + 1]
     if is_running { verdicts.push(tally.verdict()) }
   }
 
+  prove tally.entries == entries
   if is_running { verdicts } else { [tally.verdict()] }
 }
 

@@ -1,4 +1,5 @@
-// Proves that two rows get the same key just when their keys' cells are equal.
+// Proves that two rows get the same key just when their keys' cells are equal, and that a
+// grouping stays right while the rest of its table is filled in.
 
 part of grouping
 
@@ -18,4 +19,23 @@ proof fn same_key_if_equal(keys: [Size], a: Row, key_a: [Datum], b: Row, key_b: 
       number.shortest_is_unique(x, short_x, y, short_y)
     }
   }
+}
+
+pub proof fn more_cells_change_nothing(made: Grouping, total: Total, rows: [Row], later: [Row]) {
+  require made.is_of(total, rows)
+  require later.size == rows.size, every at in 0..rows.size { later[at].has_cells_of(rows[at]) }
+
+  claim made.is_of(total, later)
+
+  prove every at, seat in made.seats { is_seat_of(seat, total, later, at) } by {
+    seat_is_kept(seat, total, rows, later, at)
+  }
+}
+
+proof fn seat_is_kept(seat: Seat, total: Total, rows: [Row], later: [Row], at: Int) {
+  require is_seat_of(seat, total, rows, at)
+  require later.size == rows.size,
+    every other in 0..rows.size { later[other].has_cells_of(rows[other]) }
+
+  claim is_seat_of(seat, total, later, at)
 }
