@@ -53,6 +53,14 @@ spec fn Verdict.follows_from(self, sum: Number, aggregate: Aggregate, entries: [
 
 // The first cell that's missing, or the first that's an error.
 spec fn first_blank(entries: [Entry], is_missing: Bool) -> Culprit? {
+  claim if result is some(culprit) {
+    any entry in entries {
+      (entry.row, entry.column) == (culprit.row, culprit.column)
+        and entry.cell is :blank(blank)
+        and blank.fault.reason == culprit.reason
+    }
+  }
+
   last = try entries.last()
   if first_blank(entries[..entries.size - 1], is_missing) is some(earlier) { return earlier }
 
@@ -76,7 +84,7 @@ spec fn is_sum_of(sum: Number, entries: [Entry]) -> Bool {
     and any entry in entries { entry.cell is :known(:number(x)) and x.places == sum.places }
 }
 
-spec fn units_in(places: Int, entries: [Entry]) -> Int {
+pub spec fn units_in(places: Int, entries: [Entry]) -> Int {
   entries.sum(entry => if entry.cell is :known(:number(x)) { x.in_places(places) } else { 0 })
 }
 

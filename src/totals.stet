@@ -116,3 +116,61 @@ pub spec fn Totaled.verdict_at(self, row: Int) -> Verdict? {
     :ungrouped(culprit) => :spoiled(culprit)
   }
 }
+
+// The harm that no total may do.
+
+// A blank total never blames a cell that has a value, or gives a reason that isn't that cell's.
+pub proof fn blame_is_real(totaled: Totaled, total: Total, rows: [Row], row: Int) {
+  require totaled.is_of(total, rows)
+
+  claim if totaled.verdict_at(row) is some(:spoiled(culprit)) {
+    (culprit.column == total.column or total.keys.has(culprit.column))
+      and rows.get(culprit.row) is some(blamed)
+      and blamed.cells.get(culprit.column) is some(some(:blank(blank)))
+      and blank.fault.reason == culprit.reason
+  }
+}
+
+// No row is lost or counted twice: however a column is grouped, the groups' sums come to the same,
+// to the last place. With no keys, that's the grand total.
+pub proof fn subtotals_add_up(
+  one: Totaled,
+  other: Totaled,
+  column: Size,
+  keys: List<Size>,
+  other_keys: List<Size>,
+  rows: [Row],
+) {
+  spec total = Total { aggregate: :sum, column, keys }
+  spec other_total = Total { aggregate: :sum, column, keys: other_keys }
+
+  require one.is_of(total, rows), one.has_no_blank()
+  require other.is_of(other_total, rows), other.has_no_blank()
+
+  claim one.sum_of_groups() == other.sum_of_groups()
+
+  groups_add_up(one, total, rows)
+  groups_add_up(other, other_total, rows)
+}
+
+spec fn Totaled.has_no_blank(self) -> Bool {
+  (every seat in @grouping.seats { seat is :member(_, _) })
+    and every verdicts in @verdicts { verdicts.get(0) is some(:known(_)) }
+}
+
+// These count in 10^-1000, which is the last place that a cell can have.
+spec fn Totaled.sum_of_groups(self) -> Int {
+  range_list(0, @verdicts.size).sum(group => @subtotal(group))
+}
+
+spec fn Totaled.subtotal(self, group: Int) -> Int {
+  if @verdicts.get(group) is some(verdicts) and verdicts.get(0) is some(verdict) {
+    units(verdict)
+  } else {
+    0
+  }
+}
+
+spec fn units(verdict: Verdict) -> Int {
+  if verdict is :known(:number(x)) { x.in_places(1000) } else { 0 }
+}
