@@ -47,23 +47,23 @@ static void print_report(const Report &report) {
   std::vector<size_t> shown{0};
   for (size_t column = inputs.size(); column < columns.size(); column++) shown.push_back(column);
 
-  std::vector<Row> rows;
-  for (auto &invoice : invoices) rows.push_back(report.fill(invoice));
+  Table table = report.fill_table(invoices);
 
   for (size_t column : shown) std::cout << ' ' << std::setw(12) << columns[column].name;
-  for (auto &row : rows) {
+  for (size_t row = 0; row < table.size(); row++) {
     std::cout << '\n';
-    for (size_t column : shown) std::cout << ' ' << std::setw(12) << display(row[column]);
+    for (size_t column : shown) std::cout << ' ' << std::setw(12) << display(table.value(row, column));
   }
 
   std::cout << "\n\n";
-  for (auto &row : rows) {
+  for (size_t row = 0; row < table.size(); row++) {
     for (size_t column : shown) {
-      if (auto cause = row.why_blank(column)) std::cout << display(row[0]) << ": " << cause->message << '\n';
+      auto cause = table.why_blank(row, column);
+      if (cause) std::cout << display(table.value(row, 0)) << ": " << cause->message << '\n';
     }
   }
 
-  std::cout << '\n' << display(rows[0][0]) << ": " << rows[0].explain(shown.back()).text;
+  std::cout << '\n' << display(table.value(0, 0)) << ": " << table.explain(0, shown.back()).text;
 }
 
 // Each pair of arguments adds a column: its name, and then its formula.
@@ -77,6 +77,7 @@ int main(int argc, char **argv) {
       {"margin %", "round(100 * profit / price, 1)"},
       {"profit", "price - cost"},
       {"dollars", "round(price * dollars_per(currency), 2)"},
+      {"balance", "running_sum(dollars)"},
       {"days overdue", "if(paid, 0, max(0, today() - due))"},
   };
   for (int i = 1; i < argc; i += 2) formulas.push_back({argv[i], argv[i + 1]});
