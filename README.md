@@ -106,7 +106,7 @@ A total is blank because of the first of these that exists, taking rows from the
 To count a missing amount as zero, define `known` as `coalesce(amount, 0)`, and write `sum(known)`. To group the rows whose key is missing, define `area` as `coalesce(region, "(none)")`, and write `sum(amount, area)`. A damaged amount or key is still an error.
 
 ## What's proved, and what's tested
-The proofs start from a formula that's been parsed, end where the C++ layer begins, and are about calls that return. [src/meaning.stet](src/meaning.stet) says what a formula means, and [proved.stet](proved.stet) what none may do.
+The proofs start from a formula that's been parsed, end where the C++ layer begins, and are about calls that return. [src/meaning.stet](src/meaning.stet) says what a formula means, and [proved.stet](proved.stet) what none may do. [src/totals.stet](src/totals.stet) does both for totals.
 
 Proved of a whole formula:
 - Each cell of a filled row or table holds what its formula means, given the row's other cells, the table's totals and some answers from your functions. That covers which parts are worked out, and a blank's reason, position and source. That your functions get just those calls, with those arguments, and that those answers are theirs, is only tested.
@@ -120,6 +120,12 @@ Proved of the operators and built-in functions, as a formula calls them:
 - A date or a count of days is right to the day, and is given whenever the calendar has one.
 - An operator's result has the type that the check gave it.
 
+Proved of a table's totals:
+- Two rows are in one group just when their keys are equal, and no row is in a group twice. A row is in none just when blank rule 1 or 2 says so, and its total then blames that key.
+- A group's total is what the section on totals says, given the finished table's cells. That covers its value and places, the limit on digits, and the cell that blank rule 3 or 4 blames.
+- If none is blank, the groups' sums of a column add up to the same however it's grouped, so subtotals add up exactly to the grand total.
+- The cell that a blank total blames is in one of its columns, and is really blank for that reason.
+
 Proved of compiling, and of what goes in and out:
 - A report keeps the names and the types that you declared, and a refusal has at least one problem.
 - A report's order has each formula once, after every formula that it mentions, so no circle is accepted.
@@ -128,4 +134,4 @@ Proved of compiling, and of what goes in and out:
 
 Checked at run time: that in a circle that's named, each formula mentions the next. The search for it isn't proved, so its answer is checked on every refusal. So are indexes, operands' types, a row's size, row and column numbers, that a lone row has no totals, and that names and formulas are UTF-8. A failed check throws `Stopped`, as does a call that runs out of memory or stack. That frees what the call held, and leaves the `Report` usable.
 
-Only tested: totals (so their groups, values and blanks, that subtotals add up, and that the rows' order doesn't matter), parsing (so the rule for commas) and looking up names, the type check, that a refusal names a circle whenever there is one, that a correct report is accepted and never crashes on a row, explanations, the words of messages, the memory limit, and the C++ layer. Thousands of random reports, with every type, operator and built-in function and numbers of up to 1,000 digits, are compared with a plain model in each value, cause, call and step of an explanation. So are thousands of random tables, with every kind of total, and the rows that each covered. Thousands more reports are spoiled with wrong types or circles, and have to be refused just when a plain check says so. Thousands more go through both the C++ layer and the C interface beneath it, which have to agree in every field of each value, call, step, cause and problem. Each call from C++ is also run out of memory, at each of its allocations in turn. Compiling, filling, reading, tracing and explaining have their memory counted at rising limits, and have to give the whole answer or `Stopped`.
+Only tested: that reordering rows changes no total, `has_totals`, `covered_rows`, a table's speed, parsing (so the rule for commas, and which columns a total names) and looking up names, the type check, that a refusal names a circle whenever there is one, that a correct report is accepted and never crashes on a row, explanations, the words of messages, the memory limit, and the C++ layer. Thousands of random reports, with every type, operator and built-in function and numbers of up to 1,000 digits, are compared with a plain model in each value, cause, call and step of an explanation. So are thousands of random tables, with every kind of total, and the rows that each covered. Thousands more reports are spoiled with wrong types or circles, and have to be refused just when a plain check says so. Thousands more go through both the C++ layer and the C interface beneath it, which have to agree in every field of each value, call, step, cause and problem. Each call from C++ is also run out of memory, at each of its allocations in turn. Compiling, filling, reading, tracing and explaining have their memory counted at rising limits, and have to give the whole answer or `Stopped`.
