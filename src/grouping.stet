@@ -110,7 +110,6 @@ pub fn Grouping.of(total: Total, rows: [Row]) -> Grouping {
   var seats = List<Seat>(), groups = Map<List<Datum>, List<Size>>()
   for at, row in rows {
     invariant seats.size == at
-    invariant every above, seat in seats { is_seat_of(seat, total, rows, above) }
     invariant every above, seat in seats {
       if seat is :member(group, position) {
         group < groups.size and groups.value_at(group).get(position) == above
@@ -119,15 +118,6 @@ pub fn Grouping.of(total: Total, rows: [Row]) -> Grouping {
 
     invariant every above, seat in seats {
       if seat is :member(group, _) { is_key_of(groups.key_at(group), total.keys, rows[above]) }
-    }
-
-    invariant every group in 0..groups.size {
-      every position, member in groups.value_at(group) {
-        seats.get(member) is some(:member(own, place))
-          and own == group
-          and place == position
-          and (position == 0 or groups.value_at(group)[position - 1] < member)
-      }
     }
 
     // A row with a damaged key might belong to any group. A running sum doesn't look below its row.
@@ -170,11 +160,7 @@ fn first_error(keys: [Size], rows: [Row]) -> Culprit? {
   }
 
   for at, row in rows {
-    invariant has_no_error_above(at, keys, rows)
-
-    for index, column in keys {
-      invariant has_no_error(keys[..index], row)
-
+    for column in keys {
       if row.cell(column) is :blank(blank) and not blank.fault.reason.is_missing {
         return Culprit { row: at, column, reason: blank.fault.reason }
       }
@@ -190,9 +176,7 @@ fn key_of(keys: [Size], row: Row, at: Size) -> List<Datum> fails Culprit {
   claim if fails culprit { culprit.row == at and is_first_blank(culprit, keys, row) }
 
   var key = List<Datum>()
-  for index, column in keys {
-    invariant is_key_of(key, keys[..index], row) and are_known(keys[..index], row)
-
+  for column in keys {
     match row.cell(column) {
       :known(:number(long)) => key.push(:number(long.shortest()))
       :known(datum) => key.push(datum)

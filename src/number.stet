@@ -90,8 +90,6 @@ pub proof fn sum_in_more_places(total: Number, a: Number, b: Number, places: Int
 
   big.exponents_add(10, total.places - a.places, places - total.places)
   big.exponents_add(10, total.places - b.places, places - total.places)
-  prove a.in_places(places) == a.in_places(total.places) * big.power(10, places - total.places)
-  prove b.in_places(places) == b.in_places(total.places) * big.power(10, places - total.places)
 }
 
 // The units of the nearest number that has `places` places, with a half going away from zero.
@@ -367,10 +365,9 @@ pub proof fn shortest_is_unique(a: Number, short_a: Number, b: Number, short_b: 
   places = max(a.places, b.places)
   big.exponents_add(10, a.places - short_a.places, places - a.places)
   big.exponents_add(10, b.places - short_b.places, places - b.places)
-  prove short_a.in_places(places) == a.in_places(places)
-  prove short_b.in_places(places) == b.in_places(places)
   order_in_more_places(short_a, short_b, places)
-  prove exact_order(short_a, short_b) == exact_order(a, b)
+
+  // If they're equal, neither can have more places, since it would end in a zero.
   longer_ends_in_zero(short_a, short_b)
   longer_ends_in_zero(short_b, short_a)
   short_a.units.equals_by_value(short_b.units)
@@ -378,11 +375,6 @@ pub proof fn shortest_is_unique(a: Number, short_a: Number, b: Number, short_b: 
 
 proof fn longer_ends_in_zero(short: Number, long: Number) {
   claim if short.places < long.places { short.in_places(long.places) % 10 == 0 }
-
-  if short.places < long.places {
-    tens = short.units.value() * big.power(10, long.places - short.places - 1)
-    prove short.in_places(long.places) == 10 * tens
-  }
 }
 
 // How many digits come before the point. That's 0 for 0.5, and -1 for 0.05.

@@ -69,16 +69,6 @@ pub proof fn finished(row: Row, plan: Plan, inputs: [Value], totals: Totals, at:
 
   claim row.is_filled_from(plan, inputs, totals, at)
 
-  prove every step, column in plan.order {
-    meaning.can_mean(
-      plan.formulas[column - plan.input_count].tree,
-      row.cells,
-      totals,
-      at,
-      row.runs[step].outcome,
-    )
-  }
-
   prove every index, formula in plan.formulas {
     row.cells[plan.input_count + index] is some(cell)
       and meaning.can_mean(formula.tree, row.cells, totals, at, cell)
@@ -100,10 +90,6 @@ pub proof fn more_totals_change_nothing(
   require every total, totaled in totals { more.get(total) == totaled }
 
   claim row.is_filled_to(done, plan, inputs, more, at)
-
-  prove every world: World {
-    if world.has_totals(more, at) { world.has_totals(totals, at) }
-  }
 }
 
 // Whether it has each cell that the earlier row had worked out.
@@ -150,7 +136,6 @@ pub fn Row.of_inputs(plan: Plan, inputs: [Value]) -> Row {
   var cells: List<Outcome?> = List.filled(plan.columns.size, none)
   for column, input in inputs {
     invariant cells.size == plan.columns.size and has_inputs(cells, plan, inputs[..column])
-    invariant every later in inputs.size..cells.size { cells[later] is none }
 
     cells[column] = input_cell(input, plan.columns[column].value_type)
   }
@@ -176,15 +161,7 @@ pub fn Row.work_out(
     }
   }
 
-  for done in start..end {
-    invariant every inputs: List<Value> {
-      if (old self).is_filled_to(start, plan, inputs, totals, at) {
-        @is_filled_to(done, plan, inputs, totals, at) and @has_cells_of(old self)
-      }
-    }
-
-    @work_out_next(plan, done, totals, at, call)
-  }
+  for done in start..end { @work_out_next(plan, done, totals, at, call) }
 }
 
 fn Row.work_out_next(

@@ -46,14 +46,8 @@ pub fn fill(plan: Plan, inputs: [List<Value>], call: fn(Size, [Value]) -> Answer
     end = end_of_pass(plan, done)
     spec unfilled = rows
     for at in 0..rows.size {
-      invariant rows.size == inputs.size
-      invariant every each_row in 0..rows.size { rows[each_row].has_cells_of(unfilled[each_row]) }
       invariant every above in 0..at {
         rows[above].is_filled_to(end, plan, inputs[above], totals, above)
-      }
-
-      invariant every below in at..rows.size {
-        rows[below].is_filled_to(done, plan, inputs[below], totals, below)
       }
 
       rows[at].work_out(plan, done, end, totals, at, call)

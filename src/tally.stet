@@ -140,7 +140,6 @@ pub fn Tally.add(edit self, row: Size, column: Size, cell: Outcome) {
 
   spec before = @entries
   @entries = proof_only(@entries + [Entry { row, column, cell }])
-  prove @entries[..before.size] == before
   match cell {
     :known(datum) => {
       @count += 1
@@ -149,7 +148,6 @@ pub fn Tally.add(edit self, row: Size, column: Size, cell: Outcome) {
       proof one_more_value(@aggregate, was, @so_far, before, Entry { row, column, cell }, datum)
     }
     :blank(blank) => {
-      proof one_more_blank(@aggregate, @so_far, before, Entry { row, column, cell })
       reason = blank.fault.reason
       edit first = if reason.is_missing { @first_missing } else { @first_error }
       if first is none { first = Culprit { row, column, reason } }

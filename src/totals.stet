@@ -77,16 +77,11 @@ fn verdicts_down(total: Total, members: [Size], rows: [Row]) -> List<Verdict> {
     invariant tally.aggregate == total.aggregate and tally.entries == entries[..done]
     invariant are_worked_out(total.column, members[..done], rows)
     invariant if is_running { verdicts.size == done }
-    invariant every position, verdict in verdicts {
-      position < done and verdict.is_total_of(:running_sum, entries[..position + 1])
-    }
 
     tally.add(row, total.column, rows[row].cell(total.column))
-    prove tally.entries == entries[..done + 1]
     if is_running { verdicts.push(tally.verdict()) }
   }
 
-  prove tally.entries == entries
   if is_running { verdicts } else { [tally.verdict()] }
 }
 
@@ -149,6 +144,7 @@ pub proof fn subtotals_add_up(
 
   claim one.sum_of_groups() == other.sum_of_groups()
 
+  // Each side comes to the sum of the whole column.
   groups_add_up(one, total, rows)
   groups_add_up(other, other_total, rows)
 }

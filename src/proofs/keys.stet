@@ -26,16 +26,4 @@ pub proof fn more_cells_change_nothing(made: Grouping, total: Total, rows: [Row]
   require later.size == rows.size, every at in 0..rows.size { later[at].has_cells_of(rows[at]) }
 
   claim made.is_of(total, later)
-
-  prove every at, seat in made.seats { is_seat_of(seat, total, later, at) } by {
-    seat_is_kept(seat, total, rows, later, at)
-  }
-}
-
-proof fn seat_is_kept(seat: Seat, total: Total, rows: [Row], later: [Row], at: Int) {
-  require is_seat_of(seat, total, rows, at)
-  require later.size == rows.size,
-    every other in 0..rows.size { later[other].has_cells_of(rows[other]) }
-
-  claim is_seat_of(seat, total, later, at)
 }

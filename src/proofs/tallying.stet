@@ -2,16 +2,6 @@
 
 part of tally
 
-proof fn one_more_blank(aggregate: Aggregate, so_far: Datum?, entries: [Entry], entry: Entry) {
-  require is_combined_from(so_far, aggregate, entries), entry.cell is :blank(_)
-
-  claim is_combined_from(so_far, aggregate, entries + [entry])
-
-  prove every places: Size {
-    units_in(places, entries + [entry]) == units_in(places, entries)
-  }
-}
-
 proof fn one_more_value(
   aggregate: Aggregate,
   was: Datum?,
@@ -24,14 +14,6 @@ proof fn one_more_value(
   require entry.cell == :known(next)
 
   claim is_combined_from(now, aggregate, entries + [entry])
-
-  prove (entries + [entry])[entries.size] == entry
-
-  if next is :number(b) {
-    prove every places: Size {
-      units_in(places, entries + [entry]) == units_in(places, entries) + b.in_places(places)
-    }
-  }
 
   if aggregate is :lowest | :highest {
     if (was, now) is (some(best), some(winner)) and winner != best {

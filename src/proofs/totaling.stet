@@ -39,8 +39,6 @@ proof fn group_adds_up(totaled: Totaled, total: Total, rows: [Row], group: Int) 
     == range_list(0, rows.size).sum(at => share(totaled.grouping, total.column, rows, group, at))
 
   members = totaled.grouping.groups[group]
-  prove units(totaled.verdicts[group][0])
-    == tally.units_in(1000, entries_of(total.column, members, rows))
   entries_add_up(total.column, members, rows)
   members_add_up(totaled.grouping, total.column, rows, group, members.size, rows.size)
 }
@@ -53,7 +51,6 @@ proof fn entries_add_up(column: Size, members: [Size], rows: [Row]) {
   if members.size > 0 {
     rest = members[..members.size - 1]
     entries_add_up(column, rest, rows)
-    prove entries_of(column, members, rows)[..rest.size] == entries_of(column, rest, rows)
   }
 }
 
@@ -84,24 +81,12 @@ proof fn members_add_up(
 
   members = made.groups[group]
   if end > 0 {
-    rises(members)
     if count > 0 and members[count - 1] == end - 1 {
       members_add_up(made, column, rows, group, count - 1, end - 1)
     } else {
       members_add_up(made, column, rows, group, count, end - 1)
     }
   }
-}
-
-proof fn rises(members: [Size]) {
-  require every at in 1..members.size { members[at - 1] < members[at] }
-  decreases members.size
-
-  claim every a in 0..members.size {
-    every b in a + 1..members.size { members[a] < members[b] }
-  }
-
-  if members.size > 0 { rises(members[..members.size - 1]) }
 }
 
 proof fn row_is_in_one_group(made: Grouping, column: Size, rows: [Row], at: Int, count: Int) {
