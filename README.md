@@ -122,7 +122,7 @@ Proved of the operators and built-in functions, as a formula calls them:
 
 Proved of a table's totals:
 - Two rows are in one group just when their keys are equal, and no row is in a group twice. A row is in none just when blank rule 1 or 2 says so, and its total then blames that key.
-- A group's total is what the section on totals says, given the finished table's cells. That covers its value and places, the limit on digits, and the cell that blank rule 3 or 4 blames.
+- A group's total is what the section on totals says, given the finished table's cells. That covers its value and places, when a sum has too many digits, and the cell that blank rule 3 or 4 blames.
 - If none is blank, the groups' sums of a column add up to the same however it's grouped, so subtotals add up exactly to the grand total.
 - The cell that a blank total blames is in one of its columns, and is really blank for that reason.
 

@@ -155,15 +155,16 @@ pub fn Tally.add(edit self, row: Size, column: Size, cell: Outcome) {
   }
 }
 
-// At least one cell has to have been added.
 pub fn Tally.verdict(self) -> Verdict {
+  require @count > 0 or @first_error is not none or @first_missing is not none, "a group has a row"
+
   claim result.is_total_of(@aggregate, @entries)
 
   if @first_error is some(culprit) { return :spoiled(culprit) }
   if @aggregate == :count { return :known(:number(Number.whole(@count))) }
   if @first_missing is some(culprit) { return :spoiled(culprit) }
 
-  so_far = @so_far else panic("a group has a row")
+  so_far = @so_far else panic("every cell had a value")
   :known(finish(@aggregate, so_far, @count) catch fault { return :declined(fault) })
 }
 
