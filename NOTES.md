@@ -1,7 +1,7 @@
 # Notes
 
 ## Open questions
-None.
+- **Should `where` leave out a row whose condition is blank?** The ticket on `where` leaves out "all the others", but that would count a missing condition as false, against rule 2. So a condition that's missing or an error makes its group's total blank, even a `count`, and is named as the cause. To leave out the missing ones, total where a column of `coalesce(late, false)` is true.
 
 ## Rules that must always hold
 1. My sums, differences and products are exact, to the last digit.
@@ -16,6 +16,7 @@ None.
 10. Each row counts once: if no cell is blank, my subtotals, one for each group, add up exactly to my grand total.
 11. Reordering my rows never changes a total's value, or whether it's missing or an error, unless it depends on a running sum or my functions' answers change.
 12. A blank total leads me to the row and cell that really caused it.
+13. The `x` of a row that `where` leaves out never changes my total.
 
 ## Other rules
 - A blank on the left of `and` or `or` makes the result blank, even where SQL would settle it from the right side.
@@ -33,7 +34,9 @@ None.
 - A quotient has at least as many places as its dividend, and no trailing zeros beyond those.
 - A result that needs more than 1,000 digits is blank, and is never rounded to fit. That includes 33 months of interest, written as a product of `(1 + 0.05 / 12)`, unless the formula rounds as it goes.
 - An `average` is an error whenever its `sum` has too many digits, even if the quotient would fit.
-- A total covers its whole group, even the rows that `count` leaves out. One that's blank because of a key has no group, and its explanation says that it covered 0 rows.
+- A total covers its whole group, or with `where`, the rows of it whose condition is true. That includes the rows whose `x` is missing, which `count` doesn't count. One that's blank because of a key has no group, and its explanation says that it covered 0 rows.
+- A row whose condition is blank isn't covered, and its `x` isn't looked at. That condition takes the place of its `x` in the search for a blank total's cause, so an error in either comes before any that's missing.
+- `where` doesn't excuse a row's keys, so a damaged key in a row that's left out still spoils every group. Rule 13 is about `x` as the column that's totaled: if it's also a key, or the condition depends on it, it still counts as that.
 - A name in parentheses isn't a column's name, so `sum((amount))` is a syntax mistake, as is `sum()`.
 - A report has totals even if they're all in branches that can never be taken.
 - A table with no totals calls the caller's functions just as its rows would, one after another. With totals, a column may be finished in every row before the next is begun.
