@@ -12,7 +12,7 @@ import ./value { Datum, Fault, Reason }
 // The cell that makes a total blank.
 pub data Culprit { row: Size, column: Size, reason: Reason }
 
-// What a total came to. It's `declined` if every cell was there, and it still has no answer.
+// What a total came to. It's `declined` if no cell was blank, and it still has no answer.
 pub type Verdict = known(Datum) | declined(Fault) | spoiled(Culprit)
 
 // A cell that a total covers.
@@ -26,12 +26,21 @@ pub spec fn Verdict.is_total_of(self, aggregate: Aggregate, entries: [Entry]) ->
   }
 
   if first_blank(entries, true) is some(culprit) { return self == :spoiled(culprit) }
+  if entries.is_empty() { return @is_total_of_no_rows(aggregate) }
   if aggregate is :lowest | :highest {
     return self is :known(best) and is_extreme_of(best, direction_of(aggregate), entries)
   }
 
   any sum: Number {
     is_sum_of(sum, entries) and @follows_from(sum, aggregate, entries)
+  }
+}
+
+spec fn Verdict.is_total_of_no_rows(self, aggregate: Aggregate) -> Bool {
+  if aggregate is :sum | :running_sum {
+    self is :known(:number(zero)) and zero.units.value() == 0 and zero.places == 0
+  } else {
+    self is :declined(fault) and fault.reason == :no_condition_held
   }
 }
 
@@ -156,16 +165,23 @@ pub fn Tally.add(edit self, row: Size, column: Size, cell: Outcome) {
 }
 
 pub fn Tally.verdict(self) -> Verdict {
-  require @count > 0 or @first_error is not none or @first_missing is not none, "a group has a row"
-
   claim result.is_total_of(@aggregate, @entries)
 
   if @first_error is some(culprit) { return :spoiled(culprit) }
   if @aggregate == :count { return :known(:number(Number.whole(@count))) }
   if @first_missing is some(culprit) { return :spoiled(culprit) }
 
-  so_far = @so_far else panic("every cell had a value")
+  so_far = @so_far else return of_no_rows(@aggregate)
   :known(finish(@aggregate, so_far, @count) catch fault { return :declined(fault) })
+}
+
+// Every group has a row, so only a condition can leave a total with none.
+fn of_no_rows(aggregate: Aggregate) -> Verdict {
+  match aggregate {
+    :sum | :running_sum | :count => :known(:number(Number.whole(0)))
+    :average | :lowest | :highest =>
+      :declined(Fault { reason: :no_condition_held, detail: "no row met the condition" })
+  }
 }
 
 fn combine(aggregate: Aggregate, edit so_far: Datum?, next: Datum) {

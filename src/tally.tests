@@ -44,3 +44,8 @@ test "the first error spoils a total, or else the first missing cell" {
     == if aggregate == :count { "2" } else { "missing_input in 1" }
   expect total(:count, "gone") == "0"
 }
+
+test "with no cells, a sum or a count is 0, and the others are missing" {
+  expect total(each(:sum, :running_sum, :count), "") == "0"
+  expect total(each(:average, :lowest, :highest), "") == "no_condition_held"
+}
