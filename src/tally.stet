@@ -15,17 +15,17 @@ pub data Culprit { row: Size, column: Size, reason: Reason }
 // What a total came to. It's `declined` if no cell was blank, and it still has no answer.
 pub type Verdict = known(Datum) | declined(Fault) | spoiled(Culprit)
 
-// A cell that a total covers.
-pub spec data Entry { row: Size, column: Size, cell: Outcome }
+// A cell that a total covers, or a blank condition, which leaves it unknown whether to cover a row.
+pub spec data Entry { row: Size, column: Size, cell: Outcome, is_condition: Bool }
 
 // Whether this is what the total of these cells comes to.
 pub spec fn Verdict.is_total_of(self, aggregate: Aggregate, entries: [Entry]) -> Bool {
-  if first_blank(entries, false) is some(culprit) { return self == :spoiled(culprit) }
+  if first_blank(aggregate, entries, false) is some(culprit) { return self == :spoiled(culprit) }
+  if first_blank(aggregate, entries, true) is some(culprit) { return self == :spoiled(culprit) }
   if aggregate == :count {
     return self is :known(:number(count)) and is_count_of(count, entries)
   }
 
-  if first_blank(entries, true) is some(culprit) { return self == :spoiled(culprit) }
   if entries.is_empty() { return @is_total_of_no_rows(aggregate) }
   if aggregate is :lowest | :highest {
     return self is :known(best) and is_extreme_of(best, direction_of(aggregate), entries)
@@ -60,8 +60,8 @@ spec fn Verdict.follows_from(self, sum: Number, aggregate: Aggregate, entries: [
   }
 }
 
-// The first cell that's missing, or the first that's an error.
-spec fn first_blank(entries: [Entry], is_missing: Bool) -> Culprit? {
+// The first cell that spoils the total by being missing, or the first that's an error.
+spec fn first_blank(aggregate: Aggregate, entries: [Entry], is_missing: Bool) -> Culprit? {
   claim if result is some(culprit) {
     any entry in entries {
       (entry.row, entry.column) == (culprit.row, culprit.column)
@@ -71,10 +71,13 @@ spec fn first_blank(entries: [Entry], is_missing: Bool) -> Culprit? {
   }
 
   last = try entries.last()
-  if first_blank(entries[..entries.size - 1], is_missing) is some(earlier) { return earlier }
+  if first_blank(aggregate, entries[..entries.size - 1], is_missing) is some(earlier) {
+    return earlier
+  }
 
   :blank(blank) = last.cell else return none
   if meaning.is_missing(last.cell) != is_missing { return none }
+  if is_missing and aggregate == :count and not last.is_condition { return none }
   Culprit { row: last.row, column: last.column, reason: blank.fault.reason }
 }
 
@@ -126,8 +129,8 @@ pub type Tally {
   pub readonly entries: ProofOnly<List<Entry>> = proof_only([]),
 }
   claim @count == @entries.count(entry => entry.cell is :known(_))
-  claim @first_error == first_blank(@entries, false)
-    and @first_missing == first_blank(@entries, true)
+  claim @first_error == first_blank(@aggregate, @entries, false)
+    and @first_missing == first_blank(@aggregate, @entries, true)
   claim is_combined_from(@so_far, @aggregate, @entries)
 
 spec fn is_combined_from(so_far: Datum?, aggregate: Aggregate, entries: [Entry]) -> Bool {
@@ -143,21 +146,24 @@ spec fn is_combined_from(so_far: Datum?, aggregate: Aggregate, entries: [Entry])
 
 pub fn Tally.new(aggregate: Aggregate) -> Tally { Tally { aggregate } }
 
-// The cell has to have a type that the total takes.
-pub fn Tally.add(edit self, row: Size, column: Size, cell: Outcome) {
-  claim @entries == old @entries + [Entry { row, column, cell }] and @aggregate == old @aggregate
+// The cell has to have a type that the total takes, or if it's a condition, to be blank.
+pub fn Tally.add(edit self, row: Size, column: Size, cell: Outcome, is_condition: Bool = false) {
+  spec entry = Entry { row, column, cell, is_condition }
+  claim @entries == old @entries + [entry] and @aggregate == old @aggregate
 
   spec before = @entries
-  @entries = proof_only(@entries + [Entry { row, column, cell }])
+  @entries = proof_only(@entries + [entry])
   match cell {
     :known(datum) => {
       @count += 1
       spec was = @so_far
       combine(@aggregate, edit @so_far, datum)
-      proof one_more_value(@aggregate, was, @so_far, before, Entry { row, column, cell }, datum)
+      proof one_more_value(@aggregate, was, @so_far, before, entry, datum)
     }
     :blank(blank) => {
       reason = blank.fault.reason
+      if reason.is_missing and @aggregate == :count and not is_condition { return }
+
       edit first = if reason.is_missing { @first_missing } else { @first_error }
       if first is none { first = Culprit { row, column, reason } }
     }
@@ -168,8 +174,8 @@ pub fn Tally.verdict(self) -> Verdict {
   claim result.is_total_of(@aggregate, @entries)
 
   if @first_error is some(culprit) { return :spoiled(culprit) }
-  if @aggregate == :count { return :known(:number(Number.whole(@count))) }
   if @first_missing is some(culprit) { return :spoiled(culprit) }
+  if @aggregate == :count { return :known(:number(Number.whole(@count))) }
 
   so_far = @so_far else return of_no_rows(@aggregate)
   :known(finish(@aggregate, so_far, @count) catch fault { return :declined(fault) })

@@ -9,9 +9,12 @@ fn cell_of(word: Str) -> Outcome {
   :blank(Blank { fault: Fault { reason }, span: Span.empty() })
 }
 
+// A word that ends with ? is a blank condition.
 fn total(aggregate: Aggregate, words: Str) -> Text {
   var tally = Tally(aggregate)
-  for row, word in words.words().list() { tally.add(row, 0, cell_of(word)) }
+  for row, word in words.words().list() {
+    tally.add(row, 0, cell_of(word.trim_suffix("?")), is_condition: word.ends_with("?"))
+  }
 
   match tally.verdict() {
     :known(datum) => "{datum}"
@@ -48,4 +51,11 @@ test "the first error spoils a total, or else the first missing cell" {
 test "with no cells, a sum or a count is 0, and the others are missing" {
   expect total(each(:sum, :running_sum, :count), "") == "0"
   expect total(each(:average, :lowest, :highest), "") == "no_condition_held"
+}
+
+test "a blank condition spoils any total, even a count, and errors still come first" {
+  aggregate = each(Aggregate.all)
+  expect total(aggregate, "1 gone? gone") == "missing_input in 1"
+  expect total(aggregate, each("gone? 1 bad", "gone 1 bad? bad")) == "bad_input in 2"
+  expect total(aggregate, "gone gone?") == "missing_input in {Int(aggregate == :count)}"
 }

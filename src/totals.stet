@@ -54,6 +54,7 @@ spec fn entries_of(column: Size, members: [Size], rows: [Row]) -> [Entry] {
     } else {
       meaning.nonsense()
     },
+    is_condition: false,
   })
 }
 
