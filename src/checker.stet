@@ -35,7 +35,11 @@ pub fn Scope.type_of(self, expr: Expr) -> Type fails Mistake {
     }
     :builtin(builtin) => builtin_type(builtin, operands, expr.span)
     :call(function) => call_type(@functions[function], operands, expr.span)
-    :total(total) => total_type(total.aggregate, operands[0])
+    :total(total) => {
+      found = total_type(total.aggregate, operands[0])
+      if total.condition is not none { operands[operands.size - 1].must_be(:boolean) }
+      found
+    }
   }
 }
 

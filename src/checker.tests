@@ -47,6 +47,12 @@ test "a total takes the types that it can add up or order, and keys of any type"
   expect checked("lowest(boolean)").starts_with("boolean|expected a number, text or a date")
 }
 
+test "what follows where has to be a condition" {
+  expect checked("highest(date, text where boolean)") == "date"
+  name = each("number", "text", "date")
+  expect checked("count(boolean, boolean where {name})").starts_with("{name}|expected a condition")
+}
+
 test "every branch is checked, even one that can't be taken" {
   expect checked("if(true, 1, text)") == "text|expected a number, but this is text"
   expect checked("if(true, 1, 2, 3)") == "2|expected a condition, but this is a number"

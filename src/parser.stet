@@ -201,21 +201,26 @@ fn Parser.call(edit self, name: Str, start: Size) -> Expr fails Mistake {
 fn Parser.total(edit self, aggregate: Aggregate, start: Size) -> Expr fails Mistake {
   _ = @input.eat_token("(")
   @enter(start)
-  var operands: List<Expr> = [@named_column()]
-  while @input.eat_token(",") { operands.push(@named_column()) }
-  @close("\",\" or \")\"")
+  var operands: List<Expr> = [@named_column("this")]
+  while @input.eat_token(",") { operands.push(@named_column("this")) }
 
-  columns = operands.map(operand => {
+  _ = @input.skip_to_token()
+  has_condition = @eat_keyword("where")
+  if has_condition { operands.push(@named_column("the condition")) }
+  @close(if has_condition { "\")\" after the condition" } else { "\",\" or \")\"" })
+
+  var columns = operands.map(operand => {
     :column(column) = operand.form else panic("those are mentions")
     column
   })
 
-  total = Total { aggregate, column: columns[0], keys: copy columns[1..] }
+  condition = if has_condition { columns.pop() } else { none }
+  total = Total { aggregate, column: columns[0], keys: copy columns[1..], condition }
   Expr { form: :total(total), operands, span: @span_since(start) }
 }
 
-// Reads an argument of a total, which can only be a column's name.
-fn Parser.named_column(edit self) -> Expr fails Mistake {
+// Reads an argument of a total, which can only be a column's name. A mistake calls it `what`.
+fn Parser.named_column(edit self, what: Str) -> Expr fails Mistake {
   start = @token_start()
   end = @argument_end()
   if end == start { fail @expected("a column's name") }
@@ -226,20 +231,30 @@ fn Parser.named_column(edit self) -> Expr fails Mistake {
     fail Mistake {
       kind: :bad_syntax,
       span: Span { start, end },
-      message: "a total takes only the names of columns: give this a column of its own",
+      message: "a total takes only the names of columns: give {what} a column of its own",
     }
   }
 
   @column(name, start)
 }
 
-// Where the next argument ends, even if it makes no sense.
+// Where the next argument ends, even if it makes no sense. `where` ends it only straight after a
+// value, since anywhere else that word is a column's name.
 fn Parser.argument_end(self) -> Size {
-  var ahead = @input, end = @input.offset(), depth = 0
+  var ahead = @input, end = @input.offset(), depth = 0, is_after_value = false
   while ahead.skip_to_token() is some(mark) and not (depth == 0 and mark is ',' | ')') {
-    if mark == '(' { depth += 1 }
-    if mark == ')' { depth -= 1 }
-    if mark is '"' | '[' { skip_quotation(edit ahead) } else { _ = ahead.next() }
+    word = copy ahead.eat_chars_while(is_word_char)
+    if depth == 0 and is_after_value and word.equals_no_case_ascii("where") { break }
+
+    if word.is_empty() {
+      if mark == '(' { depth += 1 }
+      if mark == ')' { depth -= 1 }
+      if mark is '"' | '[' { skip_quotation(edit ahead) } else { _ = ahead.next() }
+      is_after_value = mark is ')' | '"' | '['
+    } else {
+      is_after_value = key(word) is not ("and" | "or" | "not")
+    }
+
     end = ahead.offset()
   }
 

@@ -1,5 +1,5 @@
 fn names() -> Names {
-  columns = ["a", "b", "c", "Unit Price", "größe", "x]y", "order", "मूल्य"]
+  columns = ["a", "b", "c", "Unit Price", "größe", "x]y", "order", "मूल्य", "where"]
   var names = Names { columns: Map(), functions: Map.of_pairs([("rate", 0)]) }
   for index, name in columns { names.columns[key(name)] = index }
   names
@@ -15,7 +15,10 @@ fn shape(expr: Expr) -> Text {
     :chain(operators) => operators.map(operator => operator.symbol).join("")
     :builtin(builtin) => copy builtin.word
     :call(function) => "call{function}"
-    :total(total) => "{total.aggregate.name}:{total.column}{total.keys}"
+    :total(total) => {
+      condition = total.condition.map(column => "?{column}") else ""
+      "{total.aggregate.name}:{total.column}{total.keys}{condition}"
+    }
   }
 
   "{head}({expr.operands.map(operand => shape(operand)).join(" ")})"
@@ -88,9 +91,33 @@ test "anything else in a total is pointed at, with advice" {
     "sum(a)",
     "sqrt(a)",
     "not a",
+    "not where",
+    "a * where",
   )
-  expect refusal(each("sum({argument})", "count(a, {argument} , b)"))
+  expect refusal(each("sum({argument})", "count(a, {argument} , b)", "sum({argument} where b)"))
     == "{argument}|a total takes only the names of columns: give this a column of its own"
+  expect refusal("sum(a where {argument})")
+    == "{argument}|a total takes only the names of columns: give the condition a column of its own"
+}
+
+test "a total may end with a condition" {
+  expect parsed(each("sum(a where b)", "sum([a]Where[b])", "sum(a\nWHERE\tb )"))
+    == "sum:0[]?1(#0 #1)"
+  expect parsed("count(a, c, [x]]y] where b)") == "count:0[2, 5]?1(#0 #2 #5 #1)"
+  expect refusal("sum(a where)") == `)|expected a column's name, but found ")"`
+  expect refusal("sum(a where b, c)") == `,|expected ")" after the condition, but found ","`
+  expect refusal("sum(a where b where c)")
+    == `where|expected ")" after the condition, but found "where"`
+  expect refusal("sum(a where late)") == `late|there's no column named "late"`
+  expect refusal("abs(a where b)") == `where|expected an operator, "," or ")", but found "where"`
+
+  argument = each("where b", "a whereb", "a [where] b")
+  expect refusal(each("sum({argument})", "sum(a, {argument})")).starts_with("{argument}|")
+}
+
+test "a column may be called where" {
+  expect parsed("where + sum(where, where)") == "+(#8 sum:8[8](#8 #8))"
+  expect parsed("sum(where, where where where)") == "sum:8[8]?8(#8 #8 #8)"
 }
 
 test "nesting is limited, and length isn't" {
@@ -102,7 +129,7 @@ test "nesting is limited, and length isn't" {
 
 const tokens: List<Text> = [
   "a", "[", "]", "\"", "(", ")", ",", " ", "-", "*", "<", "=", "not", "or", "if", "rate", "1", ".",
-  "é", "sum(",
+  "é", "sum(", "where",
 ]
 
 test "any text is parsed or refused, with a span that's inside it" (picks: List<u8>, tail: Text) {

@@ -15,7 +15,8 @@ pub data Expr { form: Form, operands: List<Expr>, span: Span }
 // - `column` and `call` have a position among the columns, or the caller's functions.
 // - A `chain` such as `a - b + c` has an operator between each two operands. It's flat, so that a
 //   long sum doesn't make a deep tree.
-// - A `total` has its columns as operands too, since they're mentions. They aren't evaluated.
+// - A `total` has its columns as operands too, with any condition last, since they're mentions.
+//   They aren't evaluated.
 pub type Form =
   | literal(Datum)
   | column(Size)
@@ -44,8 +45,9 @@ pub fn Builtin.named(word: Str) -> Builtin? {
 // The ways to total a column.
 pub type Aggregate = sum | count | average | lowest | highest | running_sum
 
-// A total of `column`, over the rows that have the same values in the columns `keys`.
-pub data Total { aggregate: Aggregate, column: Size, keys: List<Size> }
+// A total of `column`, over the rows that have the same values in the columns `keys`. If it has
+// a `condition`, it covers just those of them where that column is true.
+pub data Total { aggregate: Aggregate, column: Size, keys: List<Size>, condition: Size? = none }
 
 pub type ProblemKind = bad_name | bad_syntax | unknown_name | circle | wrong_type
 

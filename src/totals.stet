@@ -2,8 +2,8 @@
 
 part proofs/totaling
 
+import ./evaluator { Outcome }
 import ./grouping { Grouping }
-import ./meaning
 import ./row { Row }
 import ./syntax { Total }
 import ./tally { Entry, Tally, Verdict }
@@ -28,34 +28,46 @@ pub spec fn Totaled.is_of(self, total: Total, rows: [Row]) -> Bool {
 }
 
 spec fn are_verdicts_on(verdicts: [Verdict], total: Total, members: [Size], rows: [Row]) -> Bool {
-  entries = entries_of(total.column, members, rows)
-  are_worked_out(total.column, members, rows)
+  (every at in members { is_worked_out(total, at, rows) })
     and if total.aggregate == :running_sum {
       verdicts.size == members.size and every position, verdict in verdicts {
-        verdict.is_total_of(:running_sum, entries[..position + 1])
+        verdict.is_total_of(:running_sum, entries_of(total, members[..position + 1], rows))
       }
     } else {
-      verdicts.size == 1 and verdicts[0].is_total_of(total.aggregate, entries)
+      verdicts.size == 1
+        and verdicts[0].is_total_of(total.aggregate, entries_of(total, members, rows))
     }
 }
 
-spec fn are_worked_out(column: Size, members: [Size], rows: [Row]) -> Bool {
-  every at in members {
-    rows.get(at) is some(row) and row.cells.get(column) is some(some(_))
-  }
+// Whether this row has the cells that the total needs of it.
+spec fn is_worked_out(total: Total, at: Size, rows: [Row]) -> Bool {
+  (if total.condition is some(column) { cell_at(column, at, rows) is not none })
+    and if is_met(total, at, rows) { cell_at(total.column, at, rows) is not none }
 }
 
-spec fn entries_of(column: Size, members: [Size], rows: [Row]) -> [Entry] {
-  members.map(at => Entry {
-    row: at,
-    column,
-    cell: if rows.get(at) is some(row) and row.cells.get(column) is some(some(cell)) {
-      cell
-    } else {
-      meaning.nonsense()
-    },
-    is_condition: false,
-  })
+// Whether the total's condition is true in this row, if it has one.
+spec fn is_met(total: Total, at: Int, rows: [Row]) -> Bool {
+  if total.condition is some(column) { cell_at(column, at, rows) is some(:known(:boolean(true))) }
+}
+
+spec fn entries_of(total: Total, members: [Size], rows: [Row]) -> [Entry] {
+  members.filter_map(at => entry_of(total, at, rows))
+}
+
+// A row whose condition is false has none.
+spec fn entry_of(total: Total, at: Size, rows: [Row]) -> Entry? {
+  if is_met(total, at, rows) {
+    cell = try cell_at(total.column, at, rows)
+    return Entry { row: at, column: total.column, cell, is_condition: false }
+  }
+
+  column = try total.condition
+  some(:blank(blank)) = cell_at(column, at, rows) else return none
+  Entry { row: at, column, cell: :blank(blank), is_condition: true }
+}
+
+spec fn cell_at(column: Size, at: Int, rows: [Row]) -> Outcome? {
+  try (try rows.get(at)).cells.get(column)
 }
 
 // The total's columns have to have been worked out.
@@ -71,19 +83,30 @@ pub fn Totaled.of(total: Total, rows: [Row]) -> Totaled {
 fn verdicts_down(total: Total, members: [Size], rows: [Row]) -> List<Verdict> {
   claim are_verdicts_on(result, total, members, rows)
 
-  spec entries = entries_of(total.column, members, rows)
   is_running = total.aggregate == :running_sum
   var tally = Tally(total.aggregate), verdicts = List<Verdict>()
   for done, row in members {
-    invariant tally.aggregate == total.aggregate and tally.entries == entries[..done]
-    invariant are_worked_out(total.column, members[..done], rows)
+    invariant tally.aggregate == total.aggregate
+      and tally.entries == entries_of(total, members[..done], rows)
+    invariant every at in members[..done] { is_worked_out(total, at, rows) }
     invariant if is_running { verdicts.size == done }
 
-    tally.add(row, total.column, rows[row].cell(total.column))
+    if meets(total, rows[row]) {
+      tally.add(row, total.column, rows[row].cell(total.column))
+    } else if total.condition is some(column) and rows[row].cell(column) is :blank(_) {
+      // Leaving this row out would count its blank as false.
+      tally.add(row, column, rows[row].cell(column), is_condition: true)
+    }
+
     if is_running { verdicts.push(tally.verdict()) }
   }
 
   if is_running { verdicts } else { [tally.verdict()] }
+}
+
+fn meets(total: Total, row: Row) -> Bool {
+  column = total.condition else return true
+  row.cell(column) is :known(:boolean(true))
 }
 
 pub fn Totaled.verdict(self, row: Size) -> Verdict {
@@ -120,7 +143,9 @@ pub proof fn blame_is_real(totaled: Totaled, total: Total, rows: [Row], row: Int
   require totaled.is_of(total, rows)
 
   claim if totaled.verdict_at(row) is some(:spoiled(culprit)) {
-    (culprit.column == total.column or total.keys.has(culprit.column))
+    (culprit.column == total.column
+        or total.keys.has(culprit.column)
+        or culprit.column == total.condition)
       and rows.get(culprit.row) is some(blamed)
       and blamed.cells.get(culprit.column) is some(some(:blank(blank)))
       and blank.fault.reason == culprit.reason

@@ -13,7 +13,7 @@ pub proof fn more_cells_change_nothing(totaled: Totaled, total: Total, rows: [Ro
   prove every group, members in totaled.grouping.groups {
     are_verdicts_on(totaled.verdicts[group], total, members, later)
   } by {
-    prove entries_of(total.column, members, later) == entries_of(total.column, members, rows)
+    prove entries_of(total, members, later) == entries_of(total, members, rows)
   }
 }
 
@@ -39,18 +39,19 @@ proof fn group_adds_up(totaled: Totaled, total: Total, rows: [Row], group: Int) 
     == range_list(0, rows.size).sum(at => share(totaled.grouping, total.column, rows, group, at))
 
   members = totaled.grouping.groups[group]
-  entries_add_up(total.column, members, rows)
+  entries_add_up(total, members, rows)
   members_add_up(totaled.grouping, total.column, rows, group, members.size, rows.size)
 }
 
-proof fn entries_add_up(column: Size, members: [Size], rows: [Row]) {
+proof fn entries_add_up(total: Total, members: [Size], rows: [Row]) {
   decreases members.size
 
-  claim tally.units_in(1000, entries_of(column, members, rows)) == units_of(column, members, rows)
+  claim tally.units_in(1000, entries_of(total, members, rows))
+    == units_of(total.column, members, rows)
 
   if members.size > 0 {
     rest = members[..members.size - 1]
-    entries_add_up(column, rest, rows)
+    entries_add_up(total, rest, rows)
   }
 }
 
