@@ -13,8 +13,14 @@ pub type Totals = Map<Total, Totaled>
 
 pub const no_totals = Totals()
 
-// Each group has one verdict, or for a running sum, one for each of its rows.
-pub type Totaled { is_running: Bool, grouping: Grouping, verdicts: List<List<Verdict>> }
+// Each group has one verdict, or for a running sum, one for each of its rows. If the total has a
+// condition, `met` has the rows of each group where that's true.
+pub type Totaled {
+  is_running: Bool,
+  grouping: Grouping,
+  verdicts: List<List<Verdict>>,
+  met: List<List<Size>>?,
+}
 
 // Whether this is what the total comes to in each of these rows.
 pub spec fn Totaled.is_of(self, total: Total, rows: [Row]) -> Bool {
@@ -77,7 +83,11 @@ pub fn Totaled.of(total: Total, rows: [Row]) -> Totaled {
   is_running = total.aggregate == :running_sum
   grouping = Grouping.of(total, rows)
   verdicts = grouping.groups.map(members => verdicts_down(total, members, rows))
-  Totaled { is_running, grouping, verdicts }
+  met = total.condition.map(_ => {
+    grouping.groups.map(members => members.filter(row => meets(total, rows[row])))
+  })
+
+  Totaled { is_running, grouping, verdicts, met }
 }
 
 fn verdicts_down(total: Total, members: [Size], rows: [Row]) -> List<Verdict> {
@@ -120,11 +130,9 @@ pub fn Totaled.verdict(self, row: Size) -> Verdict {
 
 // The rows that this row's total covers, from the top down. A row that's in no group has none.
 pub fn Totaled.covered(self, row: Size) -> [Size] {
-  match @grouping.seats[row] {
-    :member(group, position) if @is_running => @grouping.groups[group][..position + 1]
-    :member(group, _) => @grouping.groups[group]
-    :ungrouped(_) => []
-  }
+  :member(group, _) = @grouping.seats[row] else return []
+  members = if @met is some(met) { met[group][..] } else { @grouping.groups[group][..] }
+  if @is_running { members[..members.partition_point(at => at <= row)] } else { members }
 }
 
 // This is none if the table has no such row.

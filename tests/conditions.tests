@@ -147,6 +147,30 @@ test "totals that differ only in their conditions are kept apart" {
   ]) == everywhere("0.00")
 }
 
+// The line of a total's only step, and the rows that it covered.
+fn explained(formula: Str, row: Size, rows: [List<Value>] = invoices()) -> (Text, List<Size>?) {
+  report = compile(["it: {formula}"])
+  filled = report.fill_table(rows, answer)
+  explanation = report.explain_in(filled, row, 3)
+  [step] = explanation.steps else panic("a total is one step")
+  line = explanation.text.lines()[1].trim_prefix("  {formula} -> ")
+  (line, report.covered_rows(filled, row, 3, step.span))
+}
+
+test "an explanation counts just the covered rows, and gives those on request" {
+  expect explained("sum(amount, customer where late)", 2) == ("149.80, over 2 rows", [0, 3])
+  expect explained("sum(amount, customer where late)", 1) == ("0, over 0 rows", [])
+  expect explained("lowest(amount, customer where late)", 1) == ("blank, over 0 rows", none)
+  expect explained("running_sum(amount where late)", 2) == ("100.10, over 1 row", [0])
+  expect explained("running_sum(amount where late)", 3) == ("149.80, over 2 rows", [0, 3])
+
+  var rows = invoices()
+  rows[0][1] = :blank
+  expect explained("count(amount where late)", 4, rows) == ("1, over 2 rows", [0, 3])
+  rows[0][2] = :blank
+  expect explained("count(amount where late)", 4, rows) == ("blank, over 1 row", none)
+}
+
 fn refusal_of(formula: Str) -> Text {
   _ = compile(["c: {formula}"]) catch refusal {
     return refusal.problems.map(problem => "{problem.kind.name}: {problem.message}").join("\n")
