@@ -17,6 +17,7 @@ pub data Drawer {
   columns: Map<Int, Type> = Map(),
   functions: List<Function> = [],
   has_totals: Bool = false,
+  has_conditions: Bool = false,
 }
 
 pub fn Drawer.below(edit self, count: Int) -> Int { @rng.below(count) }
@@ -133,7 +134,9 @@ fn Drawer.total(edit self, wanted: Type) -> Term {
   name = @one_of(if wanted == :number { names[..] } else { names[..2] })
   var operands: List<Term> = [@mention(if name == "count" { @any_type() } else { wanted })]
   for _ in 0..[0, 0, 1, 1, 1, 2, 3][@below(7)] { operands.push(@mention(Type.all[@below(4)])) }
-  Term { kind: :total(name), operands }
+  if not @has_conditions or @below(4) == 0 { return Term { kind: :total(name), operands } }
+
+  Term { kind: :total_where(name), operands: operands + [@mention(:boolean)] }
 }
 
 fn Drawer.mention(edit self, wanted: Type) -> Term {
@@ -250,6 +253,7 @@ pub fn write(edit term: Term, edit text: Text, least_tightness: Int = 0) {
       write(edit operand, edit text, own + 1)
     }
     :builtin(name) | :total(name) => write_call(name, edit term.operands, edit text)
+    :total_where(name) => write_call(name, edit term.operands, edit text, before_last: " where ")
     :call(function) => write_call("f{function}", edit term.operands, edit text)
   }
 
@@ -257,10 +261,14 @@ pub fn write(edit term: Term, edit text: Text, least_tightness: Int = 0) {
   term.span = Span { start, end: text.size }
 }
 
-fn write_call(name: Str, edit operands: [Term], edit text: Text) {
+fn write_call(name: Str, edit operands: [Term], edit text: Text, before_last: Str = ", ") {
   text.add("{name}(")
+  last = operands.size - 1
   for at, edit operand in operands {
-    if at > 0 { text.add(", ") }
+    if at > 0 {
+      text.add(if at == last { before_last } else { ", " })
+    }
+
     write(edit operand, edit text)
   }
 

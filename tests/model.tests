@@ -6,8 +6,8 @@ import ../src/value { Reason }
 import ./calendar
 import ./exact { Exact }
 
-// A formula. A `chain` has an operator between each two operands. `span` is set when the formula
-// is written out.
+// A formula. A `chain` has an operator between each two operands, and a `total_where` has its
+// condition last. `span` is set when the formula is written out.
 pub data Term { kind: Kind, operands: List<Term> = [], span: Span = Span.empty() }
 
 pub type Kind =
@@ -18,6 +18,7 @@ pub type Kind =
   | builtin(Text)
   | call(Int)
   | total(Text)
+  | total_where(Text)
 
 // A date is a count of days, and a blank has the row and column of each cell that it came through.
 pub type Result =
@@ -83,7 +84,7 @@ fn Model.result_of(edit self, term: Term) -> Result {
   match term.kind {
     :constant(constant) => constant
     :mention(column) => @read(@row, column)
-    :total(name) => @total(name, term)
+    :total(name) | :total_where(name) => @total(name, term)
     :prefixed(_) => match @work_out(term.operands[0]) {
       :number(x) => :number(x.negated())
       :truth(holds) => :truth(not holds)
@@ -113,12 +114,13 @@ fn Model.read(self, row: Int, column: Int) -> Result {
 
 // This looks through the whole table again for each row.
 fn Model.total(edit self, name: Str, term: Term) -> Result {
-  columns = term.operands.filter_map(operand => if operand.kind is :mention(column) {
+  var columns = term.operands.filter_map(operand => if operand.kind is :mention(column) {
     column
   } else {
     none
   })
 
+  condition = if term.kind is :total_where(_) { columns.pop() } else { none }
   keys = columns[1..]
   table = List.filled_by(if name == "running_sum" { @row + 1 } else { @rows.size }, row => Int(row))
   @covered[term.span] = []
@@ -133,13 +135,30 @@ fn Model.total(edit self, name: Str, term: Term) -> Result {
       and combine("=", @read(row, key), @read(@row, key)) is :truth(true)
   }))
 
-  @covered[term.span] = group
+  // Each row has its `x` if it's covered, and otherwise its condition, which is false or blank.
+  var covered = List<Int>(), needed = List<Result>()
+  for row in group {
+    if condition is some(column) and @read(row, column) is not :truth(true) {
+      needed.push(@read(row, column))
+    } else {
+      covered.push(row)
+      needed.push(@read(row, columns[0]))
+    }
+  }
 
-  cells = group.map(row => @read(row, columns[0]))
-  if cells.first_where(cell => cell.is_error()) is some(error) { return error }
+  @covered[term.span] = covered
+
+  if needed.first_where(cell => cell.is_error()) is some(error) { return error }
+  for at, cell in needed {
+    if cell.is_missing() and not (name == "count" and covered.has(group[at])) { return cell }
+  }
+
+  cells = covered.map(row => @read(row, columns[0]))
   count: Result = :number(Exact.of(cells.count(cell => not cell.is_missing())))
   if name == "count" { return count }
-  if cells.first_where(cell => cell.is_missing()) is some(missing) { return missing }
+  if cells.is_empty() and name is "average" | "lowest" | "highest" {
+    return @made_at(term.span, :blank(:no_condition_held, []))
+  }
 
   longest_first = cells.sorted_by(cell => if cell is :number(x) { -x.places } else { 0 })
   if name == "lowest" { return first_at_the_end(longest_first, -1) }

@@ -19,8 +19,8 @@ const column_count = input_count + 6
 // `terms` has each computed column's formula, which mentions only those before it in that Map.
 pub data Sample { drawer: Drawer, terms: Map<Int, Term>, texts: Map<Int, Text> }
 
-pub fn Sample.new(seed: u64, has_totals: Bool = false) -> Sample {
-  var drawer = Drawer { rng: random.new(seed), has_totals }
+pub fn Sample.new(seed: u64, has_totals: Bool = false, has_conditions: Bool = false) -> Sample {
+  var drawer = Drawer { rng: random.new(seed), has_totals, has_conditions }
   for column, input_type in input_types { drawer.columns[column] = input_type }
   for index, result_type in Type.all {
     parameters = List.filled_by(drawer.below(5), _ => drawer.any_type())
@@ -112,7 +112,7 @@ fn add_steps(
 
   lines.add("{"  ".repeat(depth + 1)}{text} -> {ending}\n")
 
-  if result is none or term.kind is :total(_) { return }
+  if result is none or term.kind is :total(_) | :total_where(_) { return }
   for operand in term.operands {
     add_steps(edit steps, edit lines, operand, depth + 1, formula, model)
   }
@@ -216,7 +216,7 @@ pub fn check_against_model(take sample: Sample) -> List<Result> {
 }
 
 fn has_total(term: Term) -> Bool {
-  term.kind is :total(_) or term.operands.any(operand => has_total(operand))
+  term.kind is :total(_) | :total_where(_) or term.operands.any(operand => has_total(operand))
 }
 
 // Returns how each total that was worked out came out, and how many rows it covered.
@@ -300,4 +300,19 @@ test "the library agrees with the model on 2,000 tables" {
 
 test "the library agrees with the model on any table" (seed: u64, has_totals: Bool) {
   _ = check_table_against_model(Sample(seed, has_totals))
+}
+
+test "the library agrees with the model on 2,000 tables whose totals have conditions" {
+  set_time_limit(120s)
+
+  var totals = List<(Result, Int)>()
+  for seed in 0..2000 {
+    sample = Sample(u64(seed), has_totals: true, has_conditions: true)
+    totals.append(check_table_against_model(sample))
+  }
+
+  // Many cover several rows, and many of each kind cover none.
+  expect totals.count(((result, size)) => result is not :blank(_, _) and size > 2) > 1000
+  expect totals.count(((result, size)) => result is :number(_) and size == 0) > 1000
+  expect totals.count(((result, _)) => result is :blank(:no_condition_held, [])) > 1000
 }
