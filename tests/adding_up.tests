@@ -40,8 +40,13 @@ fn exact(cell: Value) -> Number? {
   Number.read(digits)
 }
 
+// This cuts across the groups.
+const positive = "positive: amount > 0"
+
 test "the subtotals add up to the grand total, to the last place" {
-  report = compile(["sub: sum(amount, year, region)", "grand: sum(amount)"])
+  ending = each("", " where positive")
+  report =
+    compile(["sub: sum(amount, year, region{ending})", "grand: sum(amount{ending})", positive])
   var checked = 0
   for seed in 0..1000 {
     var drawer = Drawer { rng: random.new(u64(seed)) }
@@ -82,9 +87,20 @@ test "reordering the rows changes no total, and no missing one into an error" (s
   drawer.rng.shuffle(edit order)
 
   for aggregate in Aggregate.all.filter(other => other != :running_sum) {
-    for arguments in ["amount", "year", "amount, region", "amount, region, year"] {
-      report =
-        compile(["a: {aggregate.name}({arguments})", "b: is_missing(a)", "c: highest(a, year)"])
+    for arguments in [
+      "amount",
+      "year",
+      "amount, region",
+      "amount, region, year",
+      "year where positive",
+      "year, region where positive",
+    ] {
+      report = compile([
+        "a: {aggregate.name}({arguments})",
+        "b: is_missing(a)",
+        "c: highest(a, year)",
+        positive,
+      ])
       before = report.fill_table(rows, answer)
       after = report.fill_table(order.map(row => rows[row]), answer)
       for now, was in order {
@@ -99,12 +115,16 @@ test "a blank total blames only cells that are at fault, until they've all been 
 ) {
   var drawer = Drawer { rng: random.new(seed) }
   spoiled = drawer.spoiled_sales()
+  ending = each("", " where positive")
   for aggregate in Aggregate.all {
-    report = compile(["a: {aggregate.name}(copied, region, year)", "copied: amount"])
+    report =
+      compile(["a: {aggregate.name}(copied, region, year{ending})", "copied: amount", positive])
     for row in 0..spoiled.size {
       var rows = copy spoiled
       while report.why_blank_in(report.fill_table(rows, answer), row, 3) is some(cause)
           and cause.reason != :too_many_digits {
+        if not ending.is_empty() and cause.reason == :no_condition_held { break }
+
         (at, column) = (try cause.rows.last(), try cause.path.last())
         expect rows[at][column]
           == if cause.reason == :missing_input { :blank } else { :boolean(true) }
@@ -113,6 +133,28 @@ test "a blank total blames only cells that are at fault, until they've all been 
         expect at == row or column == 0 or cause.reason == :bad_input
         expect at <= row or aggregate != :running_sum
         rows[at][column] = if column == 2 { text("a") } else { number("10") }
+      }
+    }
+  }
+}
+
+test "the amount of a row that's left out changes no total, cause or explanation" (seed: u64) {
+  var drawer = Drawer { rng: random.new(seed) }
+  rows = drawer.spoiled_sales()
+  var changed = copy rows
+  for edit row in changed {
+    if exact(row[1]) is some(year) and not year.units.is_zero() { continue }
+
+    choices: List<Value> = [:blank, drawer.unusable(:number), drawer.value(:number).as_value()]
+    row[0] = choices[drawer.below(3)]
+  }
+
+  for aggregate in Aggregate.all {
+    for arguments in ["amount", "amount, region"] {
+      report = compile(["a: {aggregate.name}({arguments} where dated)", "dated: year <> 0"])
+      (before, after) = (report.fill_table(rows, answer), report.fill_table(changed, answer))
+      for row in 0..rows.size {
+        expect report.explain_in(after, row, 3) == report.explain_in(before, row, 3)
       }
     }
   }
