@@ -146,7 +146,8 @@ const std::vector<std::vector<std::string>> forms{
     {"(not B)", "(B or B)", "(B and B)", "(T < T)", "is_missing(N)", "f2(D, T, N, B, N)"},
     {"(D + N)", "max(D, D)", "if(B, D, D)", "f3(T, D)"},
 };
-const std::vector<std::string> totals{"sum(n, b)", "running_sum(n)", "count(t, b)", "average(n)", "lowest(n, b, t)"};
+const std::vector<std::string> totals{"sum(n, b)",       "running_sum(n)", "count(t, b)",          "average(n)",
+                                      "lowest(n, b, t)", "sum(n where b)", "highest(n, t where b)"};
 const std::vector<std::vector<columns_Type>> parameters{{}, {2}, {3, 1, 0, 2, 0}, {1, 3}};
 
 // `mentions` has the names of earlier formulas, and any totals, for each type.

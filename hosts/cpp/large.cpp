@@ -177,6 +177,42 @@ static bool other_rows_cost_nothing() {
   return cost_in(100'000) < 10 * cost_in(4);
 }
 
+// Every other row is late, so each even customer has two late rows, and each odd one has none.
+static Table late_totals(long count) {
+  auto rows = purchases(count);
+  for (long i = 0; i < count; i++) rows[i].emplace_back(i % 2 == 1);
+  return Report({{"amount", Type::number}, {"customer", Type::number}, {"late", Type::boolean}},
+                {{"a", "sum(amount, customer where late)"},
+                 {"b", "average(amount where late)"},
+                 {"c", "running_sum(customer where late)"}})
+      .fill_table(rows);
+}
+
+static bool large_table_with_conditions() {
+  std::clock_t start = std::clock();
+  Table table = late_totals(100'000);
+  long running = 0;
+  for (size_t row = 0; row < table.size(); row++) {
+    if (row % 2) running += 1 + row % 50'000;
+    if (table.value(row, 3) != Value(Decimal{row % 2 ? "0.02" : "0"}) ||
+        table.value(row, 4) != Value(Decimal{"0.01"}) || table.value(row, 5) != whole(running)) {
+      return false;
+    }
+  }
+  return std::clock() - start < 10 * CLOCKS_PER_SEC;
+}
+
+// An explanation doesn't go through the group to count the rows that met its condition.
+static bool other_conditions_cost_nothing() {
+  auto cost_in = [](long count) {
+    Table table = late_totals(count);
+    return cost_of([&] {
+      for (size_t column : {3, 4, 5}) table.explain(table.size() - 1, column);
+    });
+  };
+  return cost_in(100'000) < 10 * cost_in(4);
+}
+
 static void timed(const char *name, bool (*is_right)()) {
   auto start = std::chrono::steady_clock::now();
   if (!is_right()) {
@@ -199,6 +235,8 @@ static void *run_all(void *) {
   timed("a table of 100,000 rows and 50,000 groups", large_table);
   timed("that table in 1 MiB", large_table_in_little_memory);
   timed("questions about one of 100,000 rows", other_rows_cost_nothing);
+  timed("a table of 100,000 rows whose totals have conditions", large_table_with_conditions);
+  timed("questions about one of those rows", other_conditions_cost_nothing);
   return nullptr;
 }
 

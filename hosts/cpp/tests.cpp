@@ -167,6 +167,17 @@ static void a_total_is_explained_and_traced() {
   CHECK(cause.message == "subtotal needs amount in row 4, which is missing");
 }
 
+static void a_total_may_cover_no_rows() {
+  Report report(sale_inputs, {{"a", "sum(amount, region where small)"},
+                              {"b", "average(amount, region where small)"},
+                              {"small", "amount < 1"}});
+  Table table = report.fill_table(sales);
+  Step step = table.explain(0, 2).steps.at(0);
+  CHECK(step.value == Value(Decimal{"0.20"}) && table.covered_rows(0, 2, step) == std::vector<size_t>{2});
+  CHECK(table.value(1, 2) == Value(Decimal{"0"}) && table.covered_rows(1, 2, step) == std::vector<size_t>{});
+  CHECK(table.why_blank(1, 3)->reason == Reason::no_condition_held);
+}
+
 static void a_lone_row_is_stopped_if_there_are_totals() {
   Report report(sale_inputs, {{"a", "sum(amount)"}});
   auto stopped = thrown<Stopped>([&] { report.fill(sales[0]); });
@@ -245,6 +256,7 @@ int main() {
   a_table_is_read_after_its_report_is_gone();
   a_short_row_stops_a_table_before_any_call();
   a_total_is_explained_and_traced();
+  a_total_may_cover_no_rows();
   a_lone_row_is_stopped_if_there_are_totals();
   threads_share_a_table_and_its_report();
   threads_share_a_report();
