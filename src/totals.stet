@@ -161,17 +161,18 @@ pub proof fn blame_is_real(totaled: Totaled, total: Total, rows: [Row], row: Int
 }
 
 // No row is lost or counted twice: however a column is grouped, the groups' sums come to the same,
-// to the last place. With no keys, that's the grand total.
+// to the last place, if they have the same condition. With no keys, that's the grand total.
 pub proof fn subtotals_add_up(
   one: Totaled,
   other: Totaled,
   column: Size,
   keys: List<Size>,
   other_keys: List<Size>,
+  condition: Size?,
   rows: [Row],
 ) {
-  spec total = Total { aggregate: :sum, column, keys }
-  spec other_total = Total { aggregate: :sum, column, keys: other_keys }
+  spec total = Total { aggregate: :sum, column, keys, condition }
+  spec other_total = Total { aggregate: :sum, column, keys: other_keys, condition }
 
   require one.is_of(total, rows), one.has_no_blank()
   require other.is_of(other_total, rows), other.has_no_blank()

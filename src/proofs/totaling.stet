@@ -13,17 +13,37 @@ pub proof fn more_cells_change_nothing(totaled: Totaled, total: Total, rows: [Ro
   prove every group, members in totaled.grouping.groups {
     are_verdicts_on(totaled.verdicts[group], total, members, later)
   } by {
-    prove entries_of(total, members, later) == entries_of(total, members, rows)
+    same_entries_same_verdicts(totaled.verdicts[group], total, members, rows, later)
   }
 }
 
-// The numbers of these rows, added up as counts of 10^-1000.
-spec fn units_of(column: Size, members: [Size], rows: [Row]) -> Int {
-  members.sum(at => unit_at(column, at, rows))
+proof fn same_entries_same_verdicts(
+  verdicts: [Verdict],
+  total: Total,
+  members: [Size],
+  rows: [Row],
+  other: [Row],
+) {
+  require are_verdicts_on(verdicts, total, members, rows)
+  require every at in members {
+    is_worked_out(total, at, other) and entry_of(total, at, other) == entry_of(total, at, rows)
+  }
+
+  claim are_verdicts_on(verdicts, total, members, other)
+
+  prove entries_of(total, members, other) == entries_of(total, members, rows)
+  prove every end in 1..=members.size {
+    entries_of(total, members[..end], other) == entries_of(total, members[..end], rows)
+  }
 }
 
-spec fn unit_at(column: Size, at: Int, rows: [Row]) -> Int {
-  if rows.get(at) is some(row) and row.cells.get(column) is some(some(:known(:number(x)))) {
+// The numbers of those of these rows that meet the condition, added up as counts of 10^-1000.
+spec fn units_of(total: Total, members: [Size], rows: [Row]) -> Int {
+  members.sum(at => unit_at(total, at, rows))
+}
+
+spec fn unit_at(total: Total, at: Int, rows: [Row]) -> Int {
+  if is_met(total, at, rows) and cell_at(total.column, at, rows) is some(:known(:number(x))) {
     x.in_places(1000)
   } else {
     0
@@ -36,18 +56,17 @@ proof fn group_adds_up(totaled: Totaled, total: Total, rows: [Row], group: Int) 
   require totaled.verdicts[group][0] is :known(_)
 
   claim units(totaled.verdicts[group][0])
-    == range_list(0, rows.size).sum(at => share(totaled.grouping, total.column, rows, group, at))
+    == range_list(0, rows.size).sum(at => share(totaled.grouping, total, rows, group, at))
 
   members = totaled.grouping.groups[group]
   entries_add_up(total, members, rows)
-  members_add_up(totaled.grouping, total.column, rows, group, members.size, rows.size)
+  members_add_up(totaled.grouping, total, rows, group, members.size, rows.size)
 }
 
 proof fn entries_add_up(total: Total, members: [Size], rows: [Row]) {
   decreases members.size
 
-  claim tally.units_in(1000, entries_of(total, members, rows))
-    == units_of(total.column, members, rows)
+  claim tally.units_in(1000, entries_of(total, members, rows)) == units_of(total, members, rows)
 
   if members.size > 0 {
     rest = members[..members.size - 1]
@@ -55,9 +74,9 @@ proof fn entries_add_up(total: Total, members: [Size], rows: [Row]) {
   }
 }
 
-spec fn share(made: Grouping, column: Size, rows: [Row], group: Int, at: Int) -> Int {
+spec fn share(made: Grouping, total: Total, rows: [Row], group: Int, at: Int) -> Int {
   if made.seats.get(at) is some(:member(own, _)) and own == group {
-    unit_at(column, at, rows)
+    unit_at(total, at, rows)
   } else {
     0
   }
@@ -66,7 +85,7 @@ spec fn share(made: Grouping, column: Size, rows: [Row], group: Int, at: Int) ->
 // The group's first `count` members are those that it has above the row `end`.
 proof fn members_add_up(
   made: Grouping,
-  column: Size,
+  total: Total,
   rows: [Row],
   group: Int,
   count: Int,
@@ -77,60 +96,59 @@ proof fn members_add_up(
   require every position, at in made.groups[group] { (position < count) == (at < end) }
   decreases end
 
-  claim units_of(column, made.groups[group][..count], rows)
-    == range_list(0, end).sum(at => share(made, column, rows, group, at))
+  claim units_of(total, made.groups[group][..count], rows)
+    == range_list(0, end).sum(at => share(made, total, rows, group, at))
 
   members = made.groups[group]
   if end > 0 {
     if count > 0 and members[count - 1] == end - 1 {
-      members_add_up(made, column, rows, group, count - 1, end - 1)
+      members_add_up(made, total, rows, group, count - 1, end - 1)
     } else {
-      members_add_up(made, column, rows, group, count, end - 1)
+      members_add_up(made, total, rows, group, count, end - 1)
     }
   }
 }
 
-proof fn row_is_in_one_group(made: Grouping, column: Size, rows: [Row], at: Int, count: Int) {
+proof fn row_is_in_one_group(made: Grouping, total: Total, rows: [Row], at: Int, count: Int) {
   require count >= 0
   decreases count
 
-  claim range_list(0, count).sum(group => share(made, column, rows, group, at))
+  claim range_list(0, count).sum(group => share(made, total, rows, group, at))
     == if made.seats.get(at) is some(:member(own, _)) and own < count {
-      unit_at(column, at, rows)
+      unit_at(total, at, rows)
     } else {
       0
     }
 
-  if count > 0 { row_is_in_one_group(made, column, rows, at, count - 1) }
+  if count > 0 { row_is_in_one_group(made, total, rows, at, count - 1) }
 }
 
 proof fn groups_add_up(totaled: Totaled, total: Total, rows: [Row]) {
   require totaled.is_of(total, rows), total.aggregate == :sum, totaled.has_no_blank()
 
-  claim totaled.sum_of_groups()
-    == range_list(0, rows.size).sum(at => unit_at(total.column, at, rows))
+  claim totaled.sum_of_groups() == range_list(0, rows.size).sum(at => unit_at(total, at, rows))
 
   made = totaled.grouping
   count = totaled.verdicts.size
   prove every group in 0..count {
     units(totaled.verdicts[group][0])
-      == range_list(0, rows.size).sum(at => share(made, total.column, rows, group, at))
+      == range_list(0, rows.size).sum(at => share(made, total, rows, group, at))
   } by {
     group_adds_up(totaled, total, rows, group)
   }
 
   prove every at in 0..rows.size {
-    unit_at(total.column, at, rows)
-      == range_list(0, count).sum(group => share(made, total.column, rows, group, at))
+    unit_at(total, at, rows)
+      == range_list(0, count).sum(group => share(made, total, rows, group, at))
   } by {
-    row_is_in_one_group(made, total.column, rows, at, count)
+    row_is_in_one_group(made, total, rows, at, count)
   }
 
   sum_by_rows_or_columns(
     range_list(0, count),
     range_list(0, rows.size),
-    (group, at) => share(made, total.column, rows, group, at),
+    (group, at) => share(made, total, rows, group, at),
     group => totaled.subtotal(group),
-    at => unit_at(total.column, at, rows),
+    at => unit_at(total, at, rows),
   )
 }
