@@ -160,6 +160,64 @@ pub proof fn blame_is_real(totaled: Totaled, total: Total, rows: [Row], row: Int
   }
 }
 
+// What's right for one table is right for any other that has the same keys and conditions, and the
+// same cell wherever the condition is true. So the cell of a row that's left out changes nothing.
+pub proof fn left_out_cells_change_nothing(
+  totaled: Totaled,
+  total: Total,
+  condition: Size,
+  rows: [Row],
+  other: [Row],
+) {
+  require totaled.is_of(total, rows), total.condition == condition, other.size == rows.size
+  require every at in 0..rows.size {
+    (every key in total.keys { cell_at(key, at, other) == cell_at(key, at, rows) })
+      and cell_at(condition, at, other) == cell_at(condition, at, rows)
+      and if cell_at(condition, at, rows) is some(:known(:boolean(true))) {
+        cell_at(total.column, at, other) == cell_at(total.column, at, rows)
+      }
+  }
+
+  claim totaled.is_of(total, other)
+
+  prove every group, members in totaled.grouping.groups {
+    are_verdicts_on(totaled.verdicts[group], total, members, other)
+  } by {
+    same_entries_same_verdicts(totaled.verdicts[group], total, members, rows, other)
+  }
+}
+
+// A blank condition never counts as false, or as true: each row with the same keys gets a blank
+// total, unless that's a running sum which ends above it.
+pub proof fn blank_condition_is_never_passed_over(
+  totaled: Totaled,
+  total: Total,
+  rows: [Row],
+  at: Size,
+  row: Size,
+) {
+  require totaled.is_of(total, rows), at < rows.size, row < rows.size
+  require total.condition is some(column) and cell_at(column, at, rows) is some(:blank(_))
+  require grouping.have_equal_keys(total.keys, rows[at], rows[row])
+  require total.aggregate != :running_sum or at <= row
+
+  claim totaled.verdict_at(row) is some(:spoiled(_))
+
+  if totaled.grouping.seats[row] is :member(group, position) {
+    members = totaled.grouping.groups[group]
+    seen = if totaled.is_running { members[..position + 1] } else { members[..] }
+    prove totaled.grouping.seats[at] is :member(own, _) and own == group
+    if totaled.grouping.seats[at] is :member(_, place) {
+      if place > position { members_go_down(totaled.grouping, group, position, place) }
+      prove place < seen.size and seen[place] == at
+      if (totaled.verdict_at(row), entry_of(total, at, rows)) is (some(verdict), some(entry)) {
+        prove entries_of(total, seen, rows).has(entry)
+        tally.blank_condition_spoils(verdict, total.aggregate, entries_of(total, seen, rows), entry)
+      }
+    }
+  }
+}
+
 // No row is lost or counted twice: however a column is grouped, the groups' sums come to the same,
 // to the last place, if they have the same condition. With no keys, that's the grand total.
 pub proof fn subtotals_add_up(

@@ -1,4 +1,4 @@
-// Proves that a tally stays right as each cell is added.
+// Proves that a tally stays right as each cell is added, and that a blank condition spoils it.
 
 part of tally
 
@@ -47,5 +47,30 @@ proof fn yielding_is_transitive(a: Datum, b: Datum, c: Datum, direction: Int) {
     number.order_in_more_places(x, y, places)
     number.order_in_more_places(y, z, places)
     number.order_in_more_places(x, z, places)
+  }
+}
+
+pub proof fn blank_condition_spoils(
+  verdict: Verdict,
+  aggregate: Aggregate,
+  entries: [Entry],
+  entry: Entry,
+) {
+  require verdict.is_total_of(aggregate, entries)
+  require entries.has(entry), entry.is_condition, entry.cell is :blank(_)
+
+  claim verdict is :spoiled(_)
+
+  blank_condition_is_found(aggregate, entries, entry)
+}
+
+proof fn blank_condition_is_found(aggregate: Aggregate, entries: [Entry], entry: Entry) {
+  require entries.has(entry), entry.is_condition, entry.cell is :blank(_)
+  decreases entries.size
+
+  claim first_blank(aggregate, entries, meaning.is_missing(entry.cell)) is not none
+
+  if entries.last() != entry {
+    blank_condition_is_found(aggregate, entries[..entries.size - 1], entry)
   }
 }
