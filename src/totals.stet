@@ -206,14 +206,8 @@ pub proof fn blank_condition_is_never_passed_over(
   if totaled.grouping.seats[row] is :member(group, position) {
     members = totaled.grouping.groups[group]
     seen = if totaled.is_running { members[..position + 1] } else { members[..] }
-    prove totaled.grouping.seats[at] is :member(own, _) and own == group
-    if totaled.grouping.seats[at] is :member(_, place) {
-      if place > position { members_go_down(totaled.grouping, group, position, place) }
-      prove place < seen.size and seen[place] == at
-      if (totaled.verdict_at(row), entry_of(total, at, rows)) is (some(verdict), some(entry)) {
-        prove entries_of(total, seen, rows).has(entry)
-        tally.blank_condition_spoils(verdict, total.aggregate, entries_of(total, seen, rows), entry)
-      }
+    if (totaled.verdict_at(row), entry_of(total, at, rows)) is (some(verdict), some(entry)) {
+      tally.blank_condition_spoils(verdict, total.aggregate, entries_of(total, seen, rows), entry)
     }
   }
 }

@@ -37,16 +37,6 @@ proof fn same_entries_same_verdicts(
   }
 }
 
-proof fn members_go_down(made: Grouping, group: Int, above: Int, below: Int) {
-  require made.counts_each_row_once(), 0 <= group < made.groups.size
-  require 0 <= above < below < made.groups[group].size
-  decreases below
-
-  claim made.groups[group][above] < made.groups[group][below]
-
-  if above < below - 1 { members_go_down(made, group, above, below - 1) }
-}
-
 // The numbers of those of these rows that meet the condition, added up as counts of 10^-1000.
 spec fn units_of(total: Total, members: [Size], rows: [Row]) -> Int {
   members.sum(at => unit_at(total, at, rows))
