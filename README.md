@@ -95,15 +95,24 @@ A value is a number, text, a condition or a date, and is never converted to anot
 
 Further arguments are keys, of any type. `sum(amount, region, year)` covers this row's group: the rows whose keys all equal this row's, as by `=`. With no keys, the group is the table.
 
-Every argument is a column's name, so in place of `sum(price * quantity)`, give `price * quantity` a column of its own. That column may use totals too, but each argument is a mention, and can make a circle. If one of your functions has a total's name, the name means your function in that report.
+Any total may end with `where` and the name of one column of conditions, with no comma before it. It then covers just the rows of its group where that's true, and an explanation counts only those. A row where it's false still gets its group's total, and its `x` may be missing or damaged. If no row is covered, `sum`, `running_sum` and `count` are 0, and the others are missing, as is an `if` with no true condition. `where` ignores case, and a column may still have that name.
+
+| `customer` | `amount` | `late` | `sum(amount, customer where late)` | `average(amount, customer where late)` |
+|-|-|-|-|-|
+| Ann | 100.10 | true | 149.80 | 74.90 |
+| Bo | 50 | false | 0 | Missing: no row met the condition |
+| Ann | 0.20 | false | 149.80 | 74.90 |
+| Ann | 49.7 | true | 149.80 | 74.90 |
+
+Every argument is a column's name, and so is the condition. So in place of `sum(price * quantity)`, give `price * quantity` a column of its own. That column may use totals too, but each argument is a mention, and can make a circle. If one of your functions has a total's name, the name means your function in that report.
 
 A total is blank because of the first of these that exists, taking rows from the top and keys from the left. It's then missing or an error, as that cell is.
 1. A key that's an error in any row, since that row might belong to any group.
 2. A key that's missing in this row, which is then in no group.
-3. An `x` in the group that's an error.
-4. An `x` in the group that's missing, except for `count`.
+3. A condition in the group, or a covered row's `x`, that's an error.
+4. A condition in the group that's missing, or except for `count`, a covered row's `x` that is.
 
-To count a missing amount as zero, define `known` as `coalesce(amount, 0)`, and write `sum(known)`. To group the rows whose key is missing, define `area` as `coalesce(region, "(none)")`, and write `sum(amount, area)`. A damaged amount or key is still an error.
+To count a missing amount as zero, define `known` as `coalesce(amount, 0)`, and write `sum(known)`. To group the rows whose key is missing, define `area` as `coalesce(region, "(none)")`, and write `sum(amount, area)`. To leave out the rows whose condition is missing, define `overdue` as `coalesce(late, false)`, and write `sum(amount where overdue)`. A damaged amount, key or condition is still an error.
 
 ## What's proved, and what's tested
 The proofs start from a formula that's been parsed, end where the C++ layer begins, and are about calls that return. [src/meaning.stet](src/meaning.stet) says what a formula means, and [proved.stet](proved.stet) what none may do. [src/totals.stet](src/totals.stet) does both for totals.
@@ -122,8 +131,10 @@ Proved of the operators and built-in functions, as a formula calls them:
 
 Proved of a table's totals:
 - Two rows are in one group just when their keys are equal, and no row is in a group twice. A row is in none just when blank rule 1 or 2 says so, and its total then blames that key.
-- A group's total is what the section on totals says, given the finished table's cells. That covers its value and places, when a sum has too many digits, and the cell that blank rule 3 or 4 blames.
-- If none is blank, the groups' sums of a column add up to the same however it's grouped, so subtotals add up exactly to the grand total.
+- A group's total is what the section on totals says, given the finished table's cells. That covers its value and places, with or without `where`, what it is with no rows, when a sum has too many digits, and the cell that blank rule 3 or 4 blames.
+- If none is blank, the groups' sums of a column add up to the same however it's grouped, so subtotals add up exactly to a grand total that has the same condition, or like them has none.
+- The `x` of a row that `where` leaves out makes no difference to what the total has to be, so long as the keys and conditions stay the same.
+- A blank condition never counts as false or true. It makes its group's total blank, or a running sum from that row down.
 - The cell that a blank total blames is in one of its columns, and is really blank for that reason.
 
 Proved of compiling, and of what goes in and out:
@@ -134,4 +145,4 @@ Proved of compiling, and of what goes in and out:
 
 Checked at run time: that in a circle that's named, each formula mentions the next. The search for it isn't proved, so its answer is checked on every refusal. So are indexes, operands' types, a row's size, row and column numbers, that a lone row has no totals, and that names and formulas are UTF-8. A failed check throws `Stopped`, as does a call that runs out of memory or stack. That frees what the call held, and leaves the `Report` usable.
 
-Only tested: that reordering rows changes no total, `has_totals`, `covered_rows`, a table's speed, parsing (so the rule for commas, and which columns a total names) and looking up names, the type check, that a refusal names a circle whenever there is one, that a correct report is accepted and never crashes on a row, explanations, the words of messages, the memory limit, and the C++ layer. Thousands of random reports, with every type, operator and built-in function and numbers of up to 1,000 digits, are compared with a plain model in each value, cause, call and step of an explanation. So are thousands of random tables, with every kind of total, and the rows that each covered. Thousands more reports are spoiled with wrong types or circles, and have to be refused just when a plain check says so. Thousands more go through both the C++ layer and the C interface beneath it, which have to agree in every field of each value, call, step, cause and problem. Each call from C++ is also run out of memory, at each of its allocations in turn. Compiling, filling, reading, tracing and explaining have their memory counted at rising limits, and have to give the whole answer or `Stopped`.
+Only tested: that reordering rows changes no total, `has_totals`, `covered_rows` and the count of rows in an explanation, a table's speed, parsing (so the rule for commas, and which columns a total names) and looking up names, the type check, that a refusal names a circle whenever there is one, that a correct report is accepted and never crashes on a row, explanations, the words of messages, the memory limit, and the C++ layer. Thousands of random reports, with every type, operator and built-in function and numbers of up to 1,000 digits, are compared with a plain model in each value, cause, call and step of an explanation. So are thousands of random tables, with every kind of total, with and without conditions, and the rows that each covered. Thousands more reports are spoiled with wrong types or circles, and have to be refused just when a plain check says so. Thousands more go through both the C++ layer and the C interface beneath it, which have to agree in every field of each value, call, step, cause and problem. Each call from C++ is also run out of memory, at each of its allocations in turn. Compiling, filling, reading, tracing and explaining have their memory counted at rising limits, and have to give the whole answer or `Stopped`.
