@@ -115,34 +115,40 @@ A total is blank because of the first of these that exists, taking rows from the
 To count a missing amount as zero, define `known` as `coalesce(amount, 0)`, and write `sum(known)`. To group the rows whose key is missing, define `area` as `coalesce(region, "(none)")`, and write `sum(amount, area)`. To leave out the rows whose condition is missing, define `overdue` as `coalesce(late, false)`, and write `sum(amount where overdue)`. A damaged amount, key or condition is still an error.
 
 ## What's proved, and what's tested
-The proofs start from a formula that's been parsed, end where the C++ layer begins, and are about calls that return. [src/meaning.stet](src/meaning.stet) says what a formula means, and [proved.stet](proved.stet) what none may do. [src/totals.stet](src/totals.stet) does both for totals.
+[src/meaning.stet](src/meaning.stet) says what a formula means, and [proved.stet](proved.stet) what none may do. [src/totals.stet](src/totals.stet) does both for totals. The proofs are about calls that return, and they all rest on three jobs that are only tested:
+- Reading a formula's text, which includes the rule for commas, and finding the columns that it mentions.
+- Making just the calls to your functions that a formula asks for, and handing back their answers or failures.
+- Passing values through the C++ layer.
 
 Proved of a whole formula:
-- Each cell of a filled row or table holds what its formula means, given the row's other cells, the table's totals and some answers from your functions. That covers which parts are worked out, and a blank's reason, position and source. That your functions get just those calls, with those arguments, and that those answers are theirs, is only tested.
-- A branch that isn't taken isn't worked out, so it causes no error, and none of those calls is from it.
+- Each cell of a filled row or table holds what its formula means, given the row's other cells, the table's totals and the answers that it was handed. That covers which parts are worked out, and a blank's reason, position and source.
+- A branch that isn't taken isn't worked out, so it can't spoil the cell, and asks for none of your functions. A column or a total that it mentions is still worked out on its own, and takes time and memory.
 - If a part that's worked out is an error, so is the cell, and `coalesce` and `is_missing` can't hide it. Without those two, a blank in any part that's worked out makes the cell blank, so it never counts as zero. Here a total is one part, and the cells that it covers aren't parts.
 
 Proved of the operators and built-in functions, as a formula calls them:
 - `+`, `-` and `*` on numbers are exact, and are blank just when the answer needs more than 1,000 digits.
 - `/` gives the true quotient, rounded half to even at 28 significant digits or more. It's blank only for a zero divisor or too many digits, and those are errors.
-- Comparisons, `abs` and `round` go by every digit, and `round` is blank just for bad places or too many digits. `min` and `max` give the first argument that no other is beyond.
+- Comparisons, `abs` and `round` go by every digit, and `round` is blank just for bad places or too many digits. `min` and `max` give the least and the greatest argument, or the first of several that tie.
 - A date or a count of days is right to the day, and is given whenever the calendar has one.
-- An operator's result has the type that the check gave it.
+- An operator's result has the right type for its operands. Working out a whole formula's type is only tested.
 
 Proved of a table's totals:
 - Two rows are in one group just when their keys are equal, and no row is in a group twice. A row is in none just when blank rule 1 or 2 says so, and its total then blames that key.
 - A group's total is what the section on totals says, given the finished table's cells. That covers its value and places, with or without `where`, what it is with no rows, when a sum has too many digits, and the cell that blank rule 3 or 4 blames.
-- If none is blank, the groups' sums of a column add up to the same however it's grouped, so subtotals add up exactly to a grand total that has the same condition, or like them has none.
-- The `x` of a row that `where` leaves out makes no difference to what the total has to be, so long as the keys and conditions stay the same.
+- If no row's total is blank, the subtotals, one for each group, add up exactly to the grand total. Any `where` has to be the same in both. A row with a missing key is in no subtotal, so then they may not add up.
+- A total stays right whatever `x` is in a row that `where` leaves out, unless that `x` also changes a key or a condition.
 - A blank condition never counts as false or true. It makes its group's total blank, or a running sum from that row down.
 - The cell that a blank total blames is in one of its columns, and is really blank for that reason.
 
 Proved of compiling, and of what goes in and out:
 - A report keeps the names and the types that you declared, and a refusal has at least one problem.
 - A report's order has each formula once, after every formula that it mentions, so no circle is accepted.
-- An input or an answer that's accepted has its declared type, and keeps every digit, as does a cell's value on its way out. Every good one is accepted, only a blank one is missing, and any other is an error.
+- Every good input of the declared type is accepted. A blank one is missing, and one that's damaged or of another type is an error. That an input of more than 1,000 digits is an error is only tested.
+- An input keeps every digit on its way in, and so does a cell's value on its way out.
 - A cell has a cause exactly when it's blank. The cause's path follows each blank's source, from row to row, to a cell with no source, and gives that cell's reason and position.
 
 Checked at run time: that in a circle that's named, each formula mentions the next. The search for it isn't proved, so its answer is checked on every refusal. So are indexes, operands' types, a row's size, row and column numbers, that a lone row has no totals, and that names and formulas are UTF-8. A failed check throws `Stopped`, as does a call that runs out of memory or stack. That frees what the call held, and leaves the `Report` usable.
 
-Only tested: that reordering rows changes no total, `has_totals`, `covered_rows` and the count of rows in an explanation, a table's speed, parsing (so the rule for commas, and which columns a total names) and looking up names, the type check, that a refusal names a circle whenever there is one, that a correct report is accepted and never crashes on a row, explanations, the words of messages, the memory limit, and the C++ layer. Thousands of random reports, with every type, operator and built-in function and numbers of up to 1,000 digits, are compared with a plain model in each value, cause, call and step of an explanation. So are thousands of random tables, with every kind of total, with and without conditions, and the rows that each covered. Thousands more reports are spoiled with wrong types or circles, and have to be refused just when a plain check says so. Thousands more go through both the C++ layer and the C interface beneath it, which have to agree in every field of each value, call, step, cause and problem. Each call from C++ is also run out of memory, at each of its allocations in turn. Compiling, filling, reading, tracing and explaining have their memory counted at rising limits, and have to give the whole answer or `Stopped`.
+Only tested, besides the three jobs above: that reordering rows changes no total, `has_totals`, `covered_rows` and the count of rows in an explanation, a table's speed, looking up names, the type check, that a refusal names a circle whenever there is one, that a correct report is accepted and never crashes on a row, explanations, the words of messages, and the memory limit.
+
+Thousands of random reports, with every type, operator and built-in function and numbers of up to 1,000 digits, are compared with a plain model in each value, cause, call and step of an explanation. So are thousands of random tables, with every kind of total, with and without conditions, and the rows that each covered. Thousands more reports are spoiled with wrong types or circles, and have to be refused just when a plain check says so. Thousands more go through both the C++ layer and the C interface beneath it, which have to agree in every field of each value, call, step, cause and problem. Each call from C++ is also run out of memory, at each of its allocations in turn. Compiling, filling, reading, tracing and explaining have their memory counted at rising limits, and have to give the whole answer or `Stopped`.
