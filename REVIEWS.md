@@ -27,3 +27,24 @@ In a scratch copy, each of these slips made a sentence false, and `stet prove` s
 - Leaving a total's condition out of its mentions, against "no circle is accepted".
 
 README.md also said that subtotals add up "if none is blank", which reads as no group's sum. The claim needs every row to be in a group too, as item 3 shows.
+
+## 2027-01-07, of a42ad71
+**One bug, which only affects programs that call the library on fibers.** I found no wrong value. I looked where the last review didn't, from C++, against a release built as README.md says:
+- 200,000 random formulas without totals, against a new model in exact fractions. They mixed every operator with few parentheses, and had dates, functions that fail, and numbers at the edges of 64-bit words. All agreed in value, reason and calls.
+- 150,000 random formulas, with columns and a function called `where` and the like, against the library from before `where` (2a37da8). Every value, explanation and refusal was the same.
+- Threads with 16 KiB to 1 MiB of stack, fibers that take turns in the middle of a fill, rows freed inside a function or on another thread, calls before and after `main`, limits and indexes near 2^32 and 2^63, and 200,000 rounds of calls that leaked nothing. The project's C++ tests pass against the release too.
+- About 150 odd names, formulas and inputs, under valgrind, and 24 shapes of large report at two sizes each. None took over a second.
+
+### Bug: on a fiber, running out of stack kills the process
+- **Input.** Make a fiber with `makecontext` and 128 KiB of stack, above a guard page. On it, construct `Report({{"x", Type::number}}, {{"y", formula}})`, where `formula` is `x` inside 50 pairs of parentheses, or inside 50 of `if(x = 0, 0, …)`. Both are within the limit of 64 levels.
+- **Right answer.** A report, or `Stopped`. README.md says that "a call that runs out of memory or stack" throws `Stopped` and frees what it held, and columns.hpp says the same. README.md does advise 1 MiB for each thread, but the only risk that it gives for less is `Stopped`.
+- **What happened.** The process died of SIGSEGV, so one customer's formula can take down the host. On a *thread* with 128 KiB, both formulas throw `Stopped`, and on a fiber with 1 MiB, the deepest formula works. With 128 KiB the crashes begin at 44 `if`s, and with 64 KiB at 21.
+
+### For the owner to decide
+I saw each of these, and none is clearly ruled out. The last review's six aren't repeated.
+
+1. **README.md's `coalesce(late, false)` can drop a row that is late.** Let `late` be `days > 30 or disputed`, and `overdue` be `coalesce(late, false)`. One invoice of 100 is 40 days old. Another of 500 is disputed, and its `days` is missing. `sum(amount where overdue)` is 100, with no cause. With `disputed or days > 30` it's 600. NOTES.md says that a blank on the left of `or` wins, but customers who know SQL won't expect the order to matter.
+2. **A column whose name is a number is silently read as that number.** With inputs called `2026` and `2025`, which hold 900 and 400, `2026 - 2025` is 1. Only `[2026] - [2025]` is 500. Should the first be refused, as `1,000` is?
+3. **A date written as `2027-01-06` can be taken for a subtraction.** With `due` 2027-01-31, `due - 2027-01-06` is accepted, and gives the date 2021-07-07 and not 25 days. `due > 2027-01-06` is refused for its type.
+4. **Keys that look the same can be in different groups.** `José` with its accent as one character, and as two, get separate subtotals. NOTES.md says that text is compared exactly, though columns' names treat those two as the same.
+5. **"Names ignore case" doesn't hold for Turkish.** `SATIŞ` doesn't find the column `Satış`, nor `il` the column `İl`, and one report can have both `Satış` and `SATIŞ`. The other way round, the German words `Maße` and `Masse` are one name.
