@@ -1,32 +1,20 @@
 // Which commas part two arguments, and which are refused as thousands separators.
 
-import ../columns { Report }
-import ../src/exchange { Value }
-import ../src/plan { Formula, Input, Problem }
-import ../src/syntax { Span }
-import ./helpers { answer, number, text }
+import ./helpers { Reading, number, reading_beside, syntax_mistake, text }
 
-type Reading = computed(Value) | refused(List<Problem>)
-
-// `price` is 250.00, `q1` is 5, and the column named `1,000` is 7.
 fn reading_of(formula: Str) -> Reading {
-  inputs = ["price", "q1", "1,000"].map(name => Input { name, value_type: :number })
-  report = Report.compile(inputs, [Formula { name: "a", text: formula }], []) catch refusal {
-    return :refused(refusal.problems)
-  }
-
-  :computed(report.fill([number("250.00"), number("5"), number("7")], answer).value(3))
+  reading_beside(
+    [("price", number("250.00")), ("q1", number("5")), ("1,000", number("7"))],
+    formula,
+  )
 }
 
 fn refused_at(comma: Size) -> Reading {
-  :refused([
-    Problem {
-      kind: :bad_syntax,
-      name: "a",
-      span: Span { start: comma, end: comma + 1 },
-      message: "this looks like a thousands separator: leave the comma out, or put a space after it",
-    },
-  ])
+  syntax_mistake(
+    comma,
+    comma + 1,
+    "this looks like a thousands separator: leave the comma out, or put a space after it",
+  )
 }
 
 test "a thousands separator is refused, with advice" {

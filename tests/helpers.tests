@@ -1,7 +1,8 @@
 import ../columns { Report }
 import ../src/checker { Function }
 import ../src/exchange { Answer, Day, Value }
-import ../src/plan { Formula, Input }
+import ../src/plan { Formula, Input, Problem }
+import ../src/syntax { Span }
 
 // Compiles definitions such as "margin: price - cost", beside five inputs and two functions.
 pub fn compile(definitions: [Str]) -> Report {
@@ -48,4 +49,27 @@ pub fn answer(function: Size, arguments: [Value]) -> Answer {
   if arguments == [text("XXX")] { return :failed(copy "the service is down".bytes) }
   if arguments == [text("BAD")] { return :value(text("1.10")) }
   :value(:blank)
+}
+
+// What becomes of a formula.
+pub type Reading = computed(Value) | refused(List<Problem>)
+
+// Works out the formula of a column called `a`, beside inputs that have these names and values.
+// Each value is a number or a date.
+pub fn reading_beside(cells: [(Text, Value)], formula: Str) -> Reading {
+  inputs = cells.map(((name, value)) => Input {
+    name,
+    value_type: if value is :date(_) { :date } else { :number },
+  })
+
+  report = Report.compile(inputs, [Formula { name: "a", text: formula }], []) catch refusal {
+    return :refused(refusal.problems)
+  }
+
+  :computed(report.fill(cells.map(((_, value)) => value), answer).value(cells.size))
+}
+
+// The reading of a formula that has a syntax mistake.
+pub fn syntax_mistake(start: Size, end: Size, message: Str) -> Reading {
+  :refused([Problem { kind: :bad_syntax, name: "a", span: Span { start, end }, message }])
 }
