@@ -45,3 +45,62 @@ test "a date in quotes or in a name is left alone" {
   expect reading_of(`"2027-01-06"`) == :computed(text("2027-01-06"))
   expect reading_of("[2027-01-06] + q2027-01-06") == :computed(number("4"))
 }
+
+// A date may go in place of each #. In most of them, a number would be accepted.
+const places: List<Text> = [
+  "#",
+  "(#)",
+  "-#",
+  "due-#",
+  "due - #+1",
+  "due > #",
+  "1-#-1",
+  "2*#/2",
+  "1.5/#",
+  "q2027-#",
+  "max(0,#,1)",
+  "if(false,\n#)",
+  "not # = 0",
+]
+
+test "no date is read as arithmetic, in any order or place" (y: u16, m: u8, d: u8) {
+  year = (Int(y) % 10_000).zero_pad(4)
+  for (month_width, day_width) in [(1, 1), (1, 2), (2, 1), (2, 2)] {
+    month = (1 + Int(m) % 12).zero_pad(month_width)
+    day = (1 + Int(d) % 31).zero_pad(day_width)
+    for parts in [[year, month, day], [day, month, year], [month, day, year]] {
+      for mark in ["-", "/"] {
+        for place in places {
+          formula = place.replace("#", parts.join(mark))
+          expect reading_of(formula) is :refused([problem])
+            and problem.kind == :bad_syntax
+            and problem.message.contains("date(year, month, day)")
+        }
+      }
+    }
+  }
+}
+
+// What could be a day or a month, what could be a year, and what could be neither.
+const shorts: List<Text> = ["6", "01", "99"]
+const years: List<Text> = ["2027", "0001"]
+const others: List<Text> = ["100", "02027", "1.", ".5", "20.5", "2027.", "q2027", "(1)"]
+
+test "three numbers are refused just when they could be a date, and otherwise need no spaces" {
+  parts = shorts + years + others
+  (left, right) = (each("-", "/", "+", " -"), each("-", "/", "*", "/ "))
+  for first in parts {
+    for middle in parts {
+      for last in parts {
+        formula = "{first}{left}{middle}{right}{last}"
+        could_be_date = (left, right) is ("-", "-") | ("/", "/")
+          and shorts.has(middle)
+          and ((years.has(first) and shorts.has(last)) or (shorts.has(first) and years.has(last)))
+        spaced = reading_of("{first} {left} {middle} {right} {last}")
+        expect spaced is :computed(_)
+        expect reading_of(formula)
+          == if could_be_date { refused_at(0, formula.size) } else { spaced }
+      }
+    }
+  }
+}
