@@ -17,6 +17,7 @@
 11. Reordering my rows never changes a total's value, or whether it's missing or an error, unless it depends on a running sum or my functions' answers change.
 12. A blank total leads me to the row and cell that really caused it.
 13. The `x` of a row that `where` leaves out never changes my total.
+14. A date that I write with two hyphens or two slashes, and with a year of four digits first or last, is never silently read as arithmetic.
 
 ## Other rules
 - A blank on the left of `and` or `or` makes the result blank, even where SQL would settle it from the right side.

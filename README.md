@@ -80,6 +80,8 @@ A value is a number, text, a condition or a date, and is never converted to anot
 
 **Commas.** Write `1000`, and not `1,000`. A comma is refused as a syntax mistake if directly before it is a number with no point, other than a lone `0`, and directly after it is a number with exactly three digits before any point. Leave the comma out, or put a space after it if you meant two arguments. Any other comma, as in `1,5` or `0,100`, parts two arguments. Quoted text, names and inputs are unaffected. A point is always a decimal point, so `min(price, 1.000,50)` is the least of `price`, 1.000 and 50.
 
+**Dates.** Write `date(2027, 1, 6)`, and not `2027-01-06`. Three numbers with no points are refused as a syntax mistake if they're joined by two hyphens or two slashes, with no spaces, and the first or the last has four digits, and the other two have one or two each. That includes `12/31/2026`, and `1200/12/30` too, so add spaces if you meant arithmetic. Quoted text and names are unaffected. Other forms, such as `06-01-27` and `2027-01`, are still arithmetic.
+
 **Blanks.** Whatever needs a blank is blank too. A blank is either *missing* (an input with no value, an `if` with no true condition, or a function with no answer) or an *error* (such as a damaged input, division by zero, or a function that threw). `coalesce` and `is_missing` pass an error on, so `coalesce(discount, 0)` doesn't turn an unreadable discount into 0.
 
 **Branches.** `if`, `and`, `or` and `coalesce` go from left to right, and don't work out what they don't need.
@@ -116,7 +118,7 @@ To count a missing amount as zero, define `known` as `coalesce(amount, 0)`, and 
 
 ## What's proved, and what's tested
 [src/meaning.stet](src/meaning.stet) says what a formula means, and [proved.stet](proved.stet) what none may do. [src/totals.stet](src/totals.stet) does both for totals. The proofs are about calls that return, and they all rest on three jobs that are only tested:
-- Reading a formula's text, which includes the rule for commas, and finding the columns that it mentions.
+- Reading a formula's text, which includes the rules for commas and dates, and finding the columns that it mentions.
 - Making just the calls to your functions that a formula asks for, and handing back their answers or failures.
 - Passing values through the C++ layer.
 

@@ -141,6 +141,7 @@ fn Parser.atom(edit self) -> Expr fails Mistake {
     literal = Number.read(digits)
       else fail @mistake_since(start, "expected a number of at most {max_digits} digits")
     @refuse_separator_after(digits)
+    @refuse_date_from(digits, start)
     return @leaf(:literal(:number(literal)), start)
   }
 
@@ -165,6 +166,25 @@ fn Parser.refuse_separator_after(self, digits: Str) fails Mistake {
       kind: :bad_syntax,
       span: Span { start: @input.offset(), end: @input.offset() + 1 },
       message: "this looks like a thousands separator: leave the comma out, or put a space after it",
+    }
+  }
+}
+
+// Otherwise `due - 2027-01-06` would go back 2,034 days. `first` is the number that was just read.
+fn Parser.refuse_date_from(self, first: Str, start: Size) fails Mistake {
+  mark = if @input.peek_byte() == '/' { "/" } else { "-" }
+  var ahead = @input
+  if not ahead.eat(mark) { return }
+  middle = ahead.eat_while(number_chars)
+  if not ahead.eat(mark) { return }
+  last = ahead.eat_while(number_chars)
+
+  if (first.size, middle.size, last.size) is (4, 1 | 2, 1 | 2) | (1 | 2, 1 | 2, 4)
+      and not (first.has('.') or middle.has('.') or last.has('.')) {
+    fail Mistake {
+      kind: :bad_syntax,
+      span: Span { start, end: ahead.offset() },
+      message: "this looks like a date: write date(year, month, day), or add spaces if you meant arithmetic",
     }
   }
 }
