@@ -1,7 +1,7 @@
 // Columns whose names are numbers, such as one for each year.
 
 import ../columns { Report }
-import ../src/plan { Input, Problem }
+import ../src/plan { Formula, Input, Problem }
 import ./helpers { Reading, answer, formulas_of, number, reading_beside, syntax_mistake, text }
 
 fn reading_of(formula: Str) -> Reading {
@@ -53,4 +53,75 @@ test "a formula's name counts too, wherever it's defined" {
   change: List<Str> = ["change: 2026 - 2025"]
   expect problems_in(each(by_year + change, change + by_year)) is [problem]
     and (problem.name, problem.kind) == ("change", :bad_syntax)
+}
+
+// Several of these are the same number, and some are another with a zero in front.
+const numbers: List<Text> = [
+  "0", "00", "7", "07", "007", "2026", "02026", "1.5", "1.50", ".5", "0.5", "7.",
+]
+
+// A number may go in place of each #.
+const places: List<Text> = [
+  "#",
+  "-#",
+  "(#)*3",
+  "3-#-3",
+  "max(-3,#)",
+  "if(false, #, 3)",
+  "if(not # = 3,\n#)",
+]
+
+// What, if anything, has one of those numbers as its name.
+type Owner = nothing | input | spaced_input | formula
+
+// Works out a column called `own`. Every other column holds 900.
+fn reading_among(owners: [Owner], own: Str, formula: Str) -> Reading {
+  var inputs = List<Input>(), formulas: List<Formula> = [Formula { name: own, text: formula }]
+  for at, name in numbers {
+    if name == own { continue }
+    match owners[at] {
+      :nothing => {}
+      :input => inputs.push(Input { name, value_type: :number })
+      :spaced_input => inputs.push(Input { name: " {name}\u{a0}", value_type: :number })
+      :formula => formulas.push(Formula { name, text: "900" })
+    }
+  }
+
+  report = Report.compile(inputs, formulas, []) catch refusal { return :refused(refusal.problems) }
+  :computed(report.fill(inputs.map(_ => number("900")), answer).value(inputs.size))
+}
+
+// What a message has between these two phrases.
+fn between(message: Str, before: Str, after: Str) -> Text {
+  (message.cut_text(before).1 else panic("{message} lacks {before}")).cut_text(after).0
+}
+
+test "a number is refused just when it's another column's name, and both ways out work" (
+  owners: [Owner; 12],
+  pick: u8,
+) {
+  own = numbers.get(Int(pick) % 16) else "a"
+  for at, digits in numbers {
+    for place in places {
+      formula = place.replace("#", digits)
+      reading = reading_among(owners, own, formula)
+      if owners[at] == :nothing or digits == own {
+        expect reading is :computed(_) and reading == reading_beside([], formula)
+        continue
+      }
+
+      expect reading is :refused([_])
+      :refused([problem]) = reading else return
+      expect (problem.kind, problem.name) == (:bad_syntax, own)
+      expect problem.span.start == place.find('#') and problem.span.within(formula) == digits
+
+      as_column = between(problem.message, "write ", " for the column")
+      expect reading_among(owners, own, place.replace("#", as_column))
+        == reading_beside([], place.replace("#", "900"))
+
+      as_number = between(problem.message, ", or ", " for the number")
+      expect reading_among(owners, own, place.replace("#", as_number))
+        == reading_beside([], formula)
+    }
+  }
 }
