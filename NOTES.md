@@ -18,6 +18,7 @@
 12. A blank total leads me to the row and cell that really caused it.
 13. The `x` of a row that `where` leaves out never changes my total.
 14. A date that I write with two hyphens or two slashes, and with a year of four digits first or last, is never silently read as arithmetic.
+15. Another column's name that's a number is never silently read as that number.
 
 ## Other rules
 - A blank on the left of `and` or `or` makes the result blank, even where SQL would settle it from the right side.
@@ -38,6 +39,8 @@
 - A total covers its whole group, or with `where`, the rows of it whose condition is true. That includes the rows whose `x` is missing, which `count` doesn't count. One that's blank because of a key has no group, and its explanation says that it covered 0 rows.
 - A row whose condition is blank isn't covered, and its `x` isn't looked at. That condition takes the place of its `x` in the search for a blank total's cause, so an error in either comes before any that's missing.
 - `where` doesn't excuse a row's keys, so a damaged key in a row that's left out still spoils every group. Rule 13 is about `x` as the column that's totaled: if it's also a key, or the condition depends on it, it still counts as that.
+- If a number names a column, and so does that number with a zero in front, the mistake's message adds as many zeros as it takes. A minus sign isn't part of a number.
+- A number that has several syntax mistakes is reported for a thousands separator or a date before it's reported as a column's name. An argument of a total gets the advice on brackets only if it's just such a number, as in `sum(2026)`. Any other, even a date, is told that a total takes only names.
 - A name in parentheses isn't a column's name, so `sum((amount))` is a syntax mistake, as is `sum()`.
 - A report has totals even if they're all in branches that can never be taken.
 - A table with no totals calls the caller's functions just as its rows would, one after another. With totals, a column may be finished in every row before the next is begun.

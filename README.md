@@ -82,6 +82,8 @@ A value is a number, text, a condition or a date, and is never converted to anot
 
 **Dates.** Write `date(2027, 1, 6)`, and not `2027-01-06`. Three numbers with no points are refused as a syntax mistake if they're joined by two hyphens or two slashes, with no spaces, and the first or the last has four digits, and the other two have one or two each. That includes `12/31/2026`, and `1200/12/30` too, so add spaces if you meant arithmetic. Quoted text and names are unaffected. Other forms, such as `06-01-27` and `2027-01`, are still arithmetic.
 
+**Names that are numbers.** If a column is called `2026`, write `[2026]` for the column, and `02026` for the number. A number is refused as a syntax mistake if putting it in brackets would name another column, whether an input or a formula, even in `date(2026, 1, 6)`. A formula may still use the number that's its own name, so the column `2026` can be `if(year = 2026, amount, 0)`. Other names that read as formulas, such as `1-30`, `-5` or `true`, need brackets too, and aren't caught.
+
 **Blanks.** Whatever needs a blank is blank too. A blank is either *missing* (an input with no value, an `if` with no true condition, or a function with no answer) or an *error* (such as a damaged input, division by zero, or a function that threw). `coalesce` and `is_missing` pass an error on, so `coalesce(discount, 0)` doesn't turn an unreadable discount into 0.
 
 **Branches.** `if`, `and`, `or` and `coalesce` go from left to right, and don't work out what they don't need.
@@ -118,7 +120,7 @@ To count a missing amount as zero, define `known` as `coalesce(amount, 0)`, and 
 
 ## What's proved, and what's tested
 [src/meaning.stet](src/meaning.stet) says what a formula means, and [proved.stet](proved.stet) what none may do. [src/totals.stet](src/totals.stet) does both for totals. The proofs are about calls that return, and they all rest on three jobs that are only tested:
-- Reading a formula's text, which includes the rules for commas and dates, and finding the columns that it mentions.
+- Reading a formula's text, which includes the rules for commas, dates and names that are numbers, and finding the columns that it mentions.
 - Making just the calls to your functions that a formula asks for, and handing back their answers or failures.
 - Passing values through the C++ layer.
 

@@ -24,8 +24,9 @@ pub fn is_plain_name(name: Str) -> Bool {
     and key(name) is not ("and" | "or" | "not" | "true" | "false")
 }
 
-pub fn parse(formula: Str, names: Names) -> Expr fails Mistake {
-  var parser = Parser { input: scan.new(formula), names }
+// `own_column` is the one whose formula this is.
+pub fn parse(formula: Str, names: Names, own_column: Int? = none) -> Expr fails Mistake {
+  var parser = Parser { input: scan.new(formula), names, own_column }
   root = parser.chain(:disjunction)
   if parser.input.skip_to_token() is not none { fail parser.expected("an operator") }
   root
@@ -74,7 +75,7 @@ fn is_word_char(c: Char) -> Bool {
 const digit_chars = ascii_set("0123456789")
 const number_chars = ascii_set("0123456789.")
 
-type Parser { input: scan.Scanner, names: read Names, nesting: Size = 0 }
+type Parser { input: scan.Scanner, names: read Names, own_column: Int?, nesting: Size = 0 }
 
 // Reads one or more operands, joined by the operators of one level.
 fn Parser.chain(edit self, level: Level) -> Expr fails Mistake {
@@ -142,6 +143,7 @@ fn Parser.atom(edit self) -> Expr fails Mistake {
       else fail @mistake_since(start, "expected a number of at most {max_digits} digits")
     @refuse_separator_after(digits)
     @refuse_date_from(digits, start)
+    @refuse_column_name(digits, start)
     return @leaf(:literal(:number(literal)), start)
   }
 
@@ -187,6 +189,24 @@ fn Parser.refuse_date_from(self, first: Str, start: Size) fails Mistake {
       message: "this looks like a date: write date(year, month, day), or add spaces if you meant arithmetic",
     }
   }
+}
+
+// Otherwise `2026 - 2025` would be 1, whatever the columns of those names hold.
+fn Parser.refuse_column_name(self, digits: Str, start: Size) fails Mistake {
+  if not @names_another_column(digits) { return }
+
+  var padded = "0{digits}"
+  while @names_another_column(padded) { padded.insert(0, "0") }
+  fail Mistake {
+    kind: :bad_syntax,
+    span: Span { start, end: start + digits.size },
+    message: "a column has this name: write [{digits}] for the column, or {padded} for the number",
+  }
+}
+
+// A number has no case or spaces, so it's its own `key`.
+fn Parser.names_another_column(self, digits: Str) -> Bool {
+  @names.columns.get(digits) is some(column) and @own_column != Int(column)
 }
 
 fn Parser.column(self, name: Str, start: Size) -> Expr fails Mistake {
@@ -248,6 +268,12 @@ fn Parser.named_column(edit self, what: Str) -> Expr fails Mistake {
   is_bracketed = @input.eat("[")
   name = if is_bracketed { @quoted(start, ']') } else { copy @input.eat_chars_while(is_word_char) }
   if @input.offset() != end or not (is_bracketed or is_plain_name(name)) {
+    // The 2026 of `sum(2026)` needs brackets, and not a column of its own.
+    argument = @input.text[start..end]
+    if number_chars.has(argument[0]) and Number.read(argument) is not none {
+      @refuse_column_name(argument, start)
+    }
+
     fail Mistake {
       kind: :bad_syntax,
       span: Span { start, end },

@@ -61,7 +61,8 @@ pub spec fn Plan.is_compiled_from(self, inputs: [Input], formulas: [Formula]) ->
   @input_count == inputs.size
     and @formulas.size == formulas.size
     and every index, formula in formulas {
-      @formulas[index].text == formula.text and is_parse_of(@formulas[index].tree, formula, @names)
+      @formulas[index].text == formula.text
+        and is_parse_of(@formulas[index].tree, formula, @names, inputs.size + index)
     }
 }
 
@@ -148,9 +149,9 @@ pub spec fn is_circle(
   functions: [Function],
 ) -> Bool {
   index_names(names_of(inputs, formulas), functions) returns names and every at, name in circle {
-    any formula in formulas {
+    any index, formula in formulas {
       formula.name == name
-        and parser.parse(formula.text, names) returns tree
+        and parser.parse(formula.text, names, inputs.size + index) returns tree
         and any other, next in formulas {
           next.name == circle[(at + 1) % circle.size] and tree.mentions(inputs.size + other)
         }
@@ -158,8 +159,8 @@ pub spec fn is_circle(
   }
 }
 
-spec fn is_parse_of(tree: Expr, formula: Formula, names: Names) -> Bool {
-  parser.parse(formula.text, names) returns parsed and identical(parsed, tree)
+spec fn is_parse_of(tree: Expr, formula: Formula, names: Names, column: Int) -> Bool {
+  parser.parse(formula.text, names, column) returns parsed and identical(parsed, tree)
 }
 
 fn parse_all(
@@ -172,13 +173,14 @@ fn parse_all(
   claim every problem in problems { problem.circle.is_empty() or (old problems).has(problem) }
   claim every column, parsed in result {
     if parsed is some(tree) {
-      column >= input_count and is_parse_of(tree, formulas[column - input_count], names)
+      column >= input_count and is_parse_of(tree, formulas[column - input_count], names, column)
     }
   }
 
   var trees: List<Expr?> = List.filled(input_count + formulas.size, none)
   for index, formula in formulas {
-    trees[input_count + index] = parser.parse(formula.text, names) catch mistake {
+    column = input_count + index
+    trees[column] = parser.parse(formula.text, names, column) catch mistake {
       problems.push(problem_in(formula.name, mistake))
       continue
     }

@@ -1,6 +1,7 @@
 // Columns whose names are numbers, such as one for each year.
 
 import ../columns { Report }
+import ../src/exchange { Value }
 import ../src/plan { Formula, Input, Problem }
 import ./helpers { Reading, answer, formulas_of, number, reading_beside, syntax_mistake, text }
 
@@ -21,6 +22,16 @@ test "a number that names a column is refused, with both ways out" {
   expect reading_of("[2026] - 2025") == refused_at(9, "2025")
   expect reading_of("date(2026, 1, 6)") == refused_at(5, "2026")
   expect reading_of("sum(2026)") == refused_at(4, "2026")
+}
+
+test "a total's argument is told to use brackets only if it's just that number" {
+  expect reading_of("sum([2026], 2025 )") == refused_at(12, "2025")
+  expect reading_of("sum([2026] where 2025)") == refused_at(17, "2025")
+
+  argument = each("2024", "2026 * 2", "-5", "1.2.3", "2027-01-06")
+  cells: List<(Text, Value)> = [("2026", number("1")), ("-5", number("1")), ("1.2.3", number("1"))]
+  expect reading_beside(cells, "sum({argument})") is :refused([problem])
+    and problem.message.starts_with("a total takes only the names of columns")
 }
 
 test "brackets give the column, and any other spelling gives the number" {
@@ -66,7 +77,7 @@ const places: List<Text> = [
   "-#",
   "(#)*3",
   "3-#-3",
-  "max(-3,#)",
+  "max(-3.5,#)",
   "if(false, #, 3)",
   "if(not # = 3,\n#)",
 ]
