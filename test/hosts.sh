@@ -18,6 +18,9 @@ dist/tests
 build crossing
 dist/crossing
 
+build misuse
+dist/misuse
+
 build stopping
 dist/stopping
 

@@ -53,7 +53,10 @@ static void a_row_that_runs_out_of_stack_keeps_no_memory() {
   Report report({{"x", Type::number}}, {{"y", deep}});
 
   long before = blocks_held;
-  run_on_thread(128 * 1024, [&] { CHECK(thrown<Stopped>([&] { report.fill({Decimal{"1"}}); }).has_value()); });
+  run_on_thread(128 * 1024, [&] {
+    auto stopped = thrown<Stopped>([&] { report.fill({Decimal{"1"}}); });
+    CHECK(stopped && stopped->what() == std::string("the stack ran out"));
+  });
   CHECK(blocks_held == before);
   CHECK(report.fill({Decimal{"1"}})[1] == Value(Decimal{"1"}));
 }
