@@ -19,6 +19,7 @@
 13. The `x` of a row that `where` leaves out never changes my total.
 14. A date that I write with two hyphens or two slashes, and with a year of four digits first or last, is never silently read as arithmetic.
 15. Another column's name that's a number is never silently read as that number.
+16. When I misuse a call, or it runs out of stack, `Stopped` says what's wrong in plain words, with no source position or code.
 
 ## Other rules
 - A blank on the left of `and` or `or` makes the result blank, even where SQL would settle it from the right side.
@@ -45,6 +46,7 @@
 - A report has totals even if they're all in branches that can never be taken.
 - A table with no totals calls the caller's functions just as its rows would, one after another. With totals, a column may be finished in every row before the next is begun.
 - The interface numbers rows from 0, as it does columns, and a lone row is row 0. Only messages count from 1.
+- `Stopped` names only a call's first misuse. Names come before formulas, totals before a lone row's size, and a row's number before a column's. If the memory limit has no room for what's passed in, or for the name that the message would give, it says that memory ran out instead. A `Type` that's none of the four isn't a listed misuse, and is stopped in the runtime's words.
 - A row keeps what the caller's functions answered, so those copies count toward the memory limit. A limit of 0 stops every call.
 - If a caller's function uses another report, and lets that one's `Stopped` escape, it has failed like any function that throws. Its cell is an error, with that message.
 - Dates are in the years 0 to 9999. The library has no clock, so today's date is an input or one of the caller's functions.

@@ -61,6 +61,20 @@ The limit applies separately to compiling, and to each later call on the report,
 
 A call that needs more throws `Stopped`, with a message such as "memory ran out: the limit is 268435456 bytes", and never gives part of an answer. It frees what it held, and the report, its rows and its tables stay usable.
 
+## Misuse
+A call that's misused throws `Stopped` too, and the report stays usable. Its message says what's wrong, and counts from 1.
+
+| Misuse | Message |
+|-|-|
+| A formula isn't UTF-8 | the formula of label isn't UTF-8 |
+| The name of an input, a formula or a function isn't | the name of input 2 isn't UTF-8 |
+| The name that's given to `find` isn't | the name to find isn't UTF-8 |
+| `fill`, on a report that has totals | a report with totals has to fill a table |
+| A lone row has the wrong size | a row needs one value for each input |
+| A table's row has the wrong size | row 3 needs one value for each input |
+| A row is past the last | there's no such row |
+| A column is past the last | there's no such column |
+
 ## Formulas
 A value is a number, text, a condition or a date, and is never converted to another type. A column's type comes from its formula.
 

@@ -34,6 +34,9 @@ export fn Report.compile(inputs: [Input], formulas: [Formula], functions: [Funct
   Report { plan: plan.compile(inputs, formulas, functions) }
 }
 
+// A name or a formula that isn't UTF-8 stops a call, and this lets the caller say which it is.
+export fn is_utf8(bytes: [u8]) -> Bool { bytes.utf8() is not none }
+
 // Each column's name and type.
 export fn Report.columns(self) -> [Column] { @plan.columns }
 

@@ -51,6 +51,9 @@ public:
     heap_.limit = budget.left;
     columns_TryStatus status = columns_TRY(&heap_, call(value_));
     if (status == columns_OUT_OF_MEMORY) budget.run_out();
+    if (status == columns_OUT_OF_STACK) throw Stopped("the stack ran out");
+
+    // These words cite the library's source, so each misuse is checked before the call, and gets plain ones.
     if (status != columns_RETURNED) throw Stopped(columns_stopped());
   }
   Owned(const Owned &) = delete;
@@ -187,6 +190,22 @@ struct Caller {
   }
 };
 
+bool is_utf8(std::string_view text) { return columns_is_utf8({lend_bytes(text).data, text.size()}); }
+
+template <class Item> void check_names(const std::vector<Item> &items, const std::string &noun) {
+  for (size_t i = 0; i < items.size(); i++) {
+    if (!is_utf8(items[i].name)) throw Stopped("the name of " + noun + " " + std::to_string(i + 1) + " isn't UTF-8");
+  }
+}
+
+void check_texts(const std::vector<Formula> &formulas, Budget budget) {
+  for (auto &formula : formulas) {
+    if (is_utf8(formula.text)) continue;
+    budget.spend(2 * formula.name.size());  // A name may be of any length, and the message copies it as it grows.
+    throw Stopped("the formula of " + formula.name + " isn't UTF-8");
+  }
+}
+
 using Compiled = Owned<columns_ReportOrRefusal>;
 
 Compiled compile(const std::vector<Input> &inputs, const std::vector<Formula> &formulas,
@@ -194,6 +213,10 @@ Compiled compile(const std::vector<Input> &inputs, const std::vector<Formula> &f
   auto lent_inputs = lend_list(inputs, budget, lend_input);
   auto lent_formulas = lend_list(formulas, budget, lend_formula);
   auto lent_functions = lend_list(functions, budget, lend_function);
+  check_names(inputs, "input");
+  check_names(formulas, "formula");
+  check_names(functions, "function");
+  check_texts(formulas, budget);
   return Compiled(budget, [&](auto &result) {
     result = columns_Report_compile({lent_inputs.data(), lent_inputs.size()},
                                     {lent_formulas.data(), lent_formulas.size()},
@@ -209,6 +232,10 @@ template <class T> struct Filled {
 
   const columns_Report *report() const { return &(*compiled)->ok; }
 
+  void check_column(size_t column) const {
+    if (column >= columns_Report_columns(report()).size) throw Stopped("there's no such column");
+  }
+
   std::shared_ptr<const Compiled> compiled;
   Owned<T> cells;
   Budget budget;
@@ -219,13 +246,15 @@ template <class T> struct Filled {
 struct Report::State {
   State(const std::vector<Input> &inputs, const std::vector<Formula> &formulas, const std::vector<Function> &functions,
         Budget budget)
-      : compiled(compile(inputs, formulas, functions, budget)), functions(functions), budget(budget) {
+      : compiled(compile(inputs, formulas, functions, budget)), input_count(inputs.size()), functions(functions),
+        budget(budget) {
     if (compiled->kind != columns_ReportOrRefusal_ok) throw Refused(copy_list(compiled->failed.problems, copy_problem));
   }
 
   const columns_Report *report() const { return &compiled->ok; }
 
   Compiled compiled;
+  size_t input_count;
   std::vector<Function> functions;
   Budget budget;  // Each call starts with a copy.
 };
@@ -236,6 +265,13 @@ struct Row::State : Filled<columns_Row> {
 
 struct Table::State : Filled<columns_Table> {
   using Filled::Filled;
+
+  size_t size() const { return copy_index(columns_Table_size(&*cells)); }
+
+  void check_cell(size_t row, size_t column) const {
+    if (row >= size()) throw Stopped("there's no such row");
+    check_column(column);
+  }
 };
 
 Report::Report(const std::vector<Input> &inputs, const std::vector<Formula> &formulas,
@@ -249,6 +285,7 @@ std::vector<Column> Report::columns() const {
 }
 
 std::optional<size_t> Report::find(std::string_view name) const {
+  if (!is_utf8(name)) throw Stopped("the name to find isn't UTF-8");
   return copy_found_index(*Owned<columns_IntOrNone>(state_->budget, [&](auto &found) {
     found = columns_Report_find(state_->report(), {name.data(), name.size()});
   }));
@@ -261,6 +298,8 @@ bool Report::has_totals() const { return columns_Report_has_totals(state_->repor
 Row Report::fill(const std::vector<Value> &inputs) const {
   Budget budget = state_->budget;
   auto lent = lend_list(inputs, budget, lend_value);
+  if (has_totals()) throw Stopped("a report with totals has to fill a table");
+  if (inputs.size() != state_->input_count) throw Stopped("a row needs one value for each input");
 
   Caller caller{state_->functions};
   std::shared_ptr<const Compiled> compiled(state_, &state_->compiled);
@@ -273,6 +312,11 @@ Table Report::fill_table(const std::vector<std::vector<Value>> &rows) const {
   Budget budget = state_->budget;
   auto values = lend_list(rows, budget, [&](auto &inputs) { return lend_list(inputs, budget, lend_value); });
   auto lent = lend_list(values, budget, lend_row);
+  for (size_t i = 0; i < rows.size(); i++) {
+    if (rows[i].size() != state_->input_count) {
+      throw Stopped("row " + std::to_string(i + 1) + " needs one value for each input");
+    }
+  }
 
   Caller caller{state_->functions};
   std::shared_ptr<const Compiled> compiled(state_, &state_->compiled);
@@ -282,44 +326,51 @@ Table Report::fill_table(const std::vector<std::vector<Value>> &rows) const {
 }
 
 Value Row::operator[](size_t column) const {
+  state_->check_column(column);
   return copy_value(*Owned<columns_Value>(state_->budget, [&](auto &value) {
     value = columns_Row_value(&*state_->cells, int64_t(column));
   }));
 }
 
 std::optional<Cause> Row::why_blank(size_t column) const {
+  state_->check_column(column);
   return copy_cause(*Owned<columns_CauseOrNone>(state_->budget, [&](auto &cause) {
     cause = columns_Report_why_blank(state_->report(), &*state_->cells, int64_t(column));
   }));
 }
 
 Explanation Row::explain(size_t column) const {
+  state_->check_column(column);
   return copy_explanation(*Owned<columns_Explanation>(state_->budget, [&](auto &explanation) {
     explanation = columns_Report_explain(state_->report(), &*state_->cells, int64_t(column));
   }));
 }
 
-size_t Table::size() const { return copy_index(columns_Table_size(&*state_->cells)); }
+size_t Table::size() const { return state_->size(); }
 
 Value Table::value(size_t row, size_t column) const {
+  state_->check_cell(row, column);
   return copy_value(*Owned<columns_Value>(state_->budget, [&](auto &value) {
     value = columns_Table_value(&*state_->cells, int64_t(row), int64_t(column));
   }));
 }
 
 std::optional<Cause> Table::why_blank(size_t row, size_t column) const {
+  state_->check_cell(row, column);
   return copy_cause(*Owned<columns_CauseOrNone>(state_->budget, [&](auto &cause) {
     cause = columns_Report_why_blank_in(state_->report(), &*state_->cells, int64_t(row), int64_t(column));
   }));
 }
 
 Explanation Table::explain(size_t row, size_t column) const {
+  state_->check_cell(row, column);
   return copy_explanation(*Owned<columns_Explanation>(state_->budget, [&](auto &explanation) {
     explanation = columns_Report_explain_in(state_->report(), &*state_->cells, int64_t(row), int64_t(column));
   }));
 }
 
 std::optional<std::vector<size_t>> Table::covered_rows(size_t row, size_t column, const Step &step) const {
+  state_->check_cell(row, column);
   columns_Span span{int64_t(step.span.start), int64_t(step.span.end)};
   Owned<columns_IntListOrNone> rows(state_->budget, [&](auto &found) {
     found = columns_Report_covered_rows(state_->report(), &*state_->cells, int64_t(row), int64_t(column), &span);

@@ -87,6 +87,9 @@ struct Refused : std::runtime_error {
 // a row of the wrong size, a lone row of a report that has totals, a row or column that doesn't
 // exist, and a name or formula that isn't UTF-8. The call has freed what it held, and the report, its
 // rows and its tables can still be used.
+//
+// what() says what's wrong in plain words, as in "row 3 needs one value for each input" or "the name of
+// input 2 isn't UTF-8". Those numbers count from 1.
 struct Stopped : std::runtime_error {
   using std::runtime_error::runtime_error;
 };

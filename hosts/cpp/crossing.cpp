@@ -339,37 +339,9 @@ void compare(const Sample &sample) {
   compare_table(sample, report, compiled.ok);
 }
 
-void misuse_is_stopped_in_the_librarys_words() {
-  Report report({{"x", Type::text}}, {});
-  Row row = report.fill({Blank{}});
-  Table table = report.fill_table({{Blank{}}});
-  std::function<void()> misuses[] = {
-      [&] { report.fill({}); },
-      [&] { report.fill({Blank{}, Blank{}}); },
-      [&] { report.find("\xff"); },
-      [&] { row[size_t(1) << 32]; },
-      [&] { row.why_blank(size_t(1) << 32); },
-      [&] { row.explain(size_t(1) << 32); },
-      [&] { report.fill_table({{Blank{}}, {}}); },
-      [&] { table.value(size_t(1) << 32, 0); },
-      [&] { table.value(0, size_t(1) << 32); },
-      [&] { table.why_blank(size_t(1) << 32, 0); },
-      [&] { table.why_blank(0, size_t(1) << 32); },
-      [&] { table.explain(size_t(1) << 32, 0); },
-      [&] { table.explain(0, size_t(1) << 32); },
-      [&] { table.covered_rows(size_t(1) << 32, 0, {}); },
-      [&] { table.covered_rows(0, size_t(1) << 32, {}); },
-  };
-  for (auto &misuse : misuses) {
-    auto stopped = thrown<Stopped>(misuse);
-    CHECK(stopped && stopped->what() == std::string(columns_stopped()));
-  }
-}
-
 } // namespace
 
 int main() {
-  misuse_is_stopped_in_the_librarys_words();
   for (int i = 0; i < 3'000; i++) {
     compare(draw_sample(i % 2'000 < 10, i % 2, i >= 2'000));
     columns_free_heap(&heap);

@@ -255,6 +255,24 @@ static void any_limit_gives_every_problem_or_none() {
   }
 }
 
+static void a_message_that_names_a_column_is_limited_too() {
+  std::vector<Formula> formulas{{repeat("n", 100'000), "\xe9"}};
+  std::string message = "the formula of " + formulas[0].name + " isn't UTF-8";
+  auto is_named = [&](size_t limit) {
+    try {
+      Report({}, formulas, {}, limit);
+    } catch (const Stopped &stopped) {
+      if (stopped.what() != message) throw;
+      return true;
+    }
+    return false;
+  };
+  for (size_t limit = 1'000;; limit += limit / 20) {
+    if (auto named = within(limit, [&] { return is_named(limit); })) return CHECK(*named);
+    CHECK(limit < mebibyte);
+  }
+}
+
 static void what_the_caller_passes_in_is_limited_too() {
   constexpr size_t limit = 20'000;
   std::vector<Input> inputs(10'000);
@@ -302,6 +320,7 @@ int main() {
   any_limit_gives_the_whole_table_or_none();
   a_table_of_copies_is_stopped_at_the_default_limit();
   any_limit_gives_every_problem_or_none();
+  a_message_that_names_a_column_is_limited_too();
   what_the_caller_passes_in_is_limited_too();
   each_call_has_the_whole_limit_to_itself();
   std::cout << "C++ tests of the memory limit passed\n";

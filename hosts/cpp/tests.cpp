@@ -181,7 +181,7 @@ static void a_total_may_cover_no_rows() {
 static void a_lone_row_is_stopped_if_there_are_totals() {
   Report report(sale_inputs, {{"a", "sum(amount)"}});
   auto stopped = thrown<Stopped>([&] { report.fill(sales[0]); });
-  CHECK(stopped && std::string(stopped->what()).find("has_totals") != std::string::npos);
+  CHECK(stopped && stopped->what() == std::string("a report with totals has to fill a table"));
   CHECK(report.has_totals() && report.fill_table({}).size() == 0);
 
   Report twice({{"x", Type::number}}, {{"y", "x * 2"}});
