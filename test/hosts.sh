@@ -24,6 +24,9 @@ dist/misuse
 build stopping
 dist/stopping
 
+build stack
+dist/stack
+
 build memory
 dist/memory
 

@@ -1,6 +1,4 @@
 // Runs large reports on a thread with a small stack, checks their answers and prints their times.
-#include <pthread.h>
-
 #include <algorithm>
 #include <chrono>
 #include <cstdlib>
@@ -11,9 +9,6 @@
 #include "columns.hpp"
 
 using namespace columns;
-
-// README.md tells hosts to leave this much. The deepest formula uses about half of it.
-constexpr size_t stack_bytes = 1024 * 1024;
 
 static Value whole(long number) { return Decimal{std::to_string(number)}; }
 
@@ -223,7 +218,7 @@ static void timed(const char *name, bool (*is_right)()) {
             << " s" << std::endl;
 }
 
-static void *run_all(void *) {
+static void run_all() {
   timed("a million rows of five formulas", many_rows);
   timed("100,000 columns", many_columns);
   timed("a circle of 100,000 columns", long_circle);
@@ -237,12 +232,6 @@ static void *run_all(void *) {
   timed("questions about one of 100,000 rows", other_rows_cost_nothing);
   timed("a table of 100,000 rows whose totals have conditions", large_table_with_conditions);
   timed("questions about one of those rows", other_conditions_cost_nothing);
-  return nullptr;
 }
 
-int main() {
-  pthread_attr_t attributes;
-  pthread_t thread;
-  return pthread_attr_init(&attributes) || pthread_attr_setstacksize(&attributes, stack_bytes) ||
-         pthread_create(&thread, &attributes, run_all, nullptr) || pthread_join(thread, nullptr);
-}
+int main() { run_on_thread(enough_stack, run_all); }

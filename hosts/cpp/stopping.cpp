@@ -36,17 +36,6 @@ static const columns_Allocator allocator{
         },
 };
 
-static void run_on_thread(size_t stack_bytes, std::function<void()> action) {
-  auto run = [](void *given) -> void * {
-    (*static_cast<std::function<void()> *>(given))();
-    return nullptr;
-  };
-  pthread_attr_t attributes;
-  pthread_t thread;
-  CHECK(!pthread_attr_init(&attributes) && !pthread_attr_setstacksize(&attributes, stack_bytes));
-  CHECK(!pthread_create(&thread, &attributes, run, &action) && !pthread_join(thread, nullptr));
-}
-
 static void a_row_that_runs_out_of_stack_keeps_no_memory() {
   std::string deep = "x";
   for (int i = 0; i < 64; i++) deep = "if(false or true and 1 = 0 + 1 * " + deep + ", 1)";
@@ -70,7 +59,7 @@ static void a_thread_can_be_canceled_in_a_function() {
   Report report({}, {{"a", "wait()"}}, {wait});
 
   bool went_on = false;
-  run_on_thread(1024 * 1024, [&] {
+  run_on_thread(enough_stack, [&] {
     report.fill({});
     went_on = true;
   });
@@ -105,7 +94,7 @@ static void a_thread_can_end_in_any_call_of_a_function() {
     long before = blocks_held;
     for (int call = 0; call < 3; call++) {
       calls_left = call;
-      run_on_thread(1024 * 1024, [&] {
+      run_on_thread(enough_stack, [&] {
         AsksAtTheEnd asks{row};
         report.fill({});
         CHECK(false);
