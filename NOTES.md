@@ -19,7 +19,8 @@
 13. The `x` of a row that `where` leaves out never changes my total.
 14. A date that I write with two hyphens or two slashes, and with a year of four digits first or last, is never silently read as arithmetic.
 15. Another column's name that's a number is never silently read as that number.
-16. When I misuse a call, or it runs out of stack, `Stopped` says what's wrong in plain words, with no source position or code.
+16. When I misuse a call, or it runs out of a thread's own stack, `Stopped` says what's wrong in plain words, with no source position or code.
+17. The stack that README.md asks for is enough for any call and formula, on a thread or a fiber.
 
 ## Other rules
 - A blank on the left of `and` or `or` makes the result blank, even where SQL would settle it from the right side.

@@ -49,7 +49,7 @@ out/demo
 out/demo late '[days overdue] > 30 and not paid'   # Adds a column.
 out/demo a 'b + 1' b 'a * 2'                       # a: the formulas go in a circle: a -> b -> a
 ```
-test/hosts.sh builds and runs the C++ tests. A row of five formulas takes about 4 µs. Threads can share a `Report`. Give each 1 MiB of stack, or a deeply nested formula may throw `Stopped`. A `Row` that you keep takes about 1 KB, and 100 bytes for each column.
+test/hosts.sh builds and runs the C++ tests. A row of five formulas takes about 4 µs. Threads can share a `Report`. A `Row` that you keep takes about 1 KB, and 100 bytes for each column.
 
 ## Memory
 Formulas and texts may be of any length, but each mention of a text copies it, so a call's memory is limited. The default is 256 MiB.
@@ -60,6 +60,11 @@ Report trusted(inputs, formulas, functions, Report::no_memory_limit);
 The limit applies separately to compiling, and to each later call on the report, its rows or its tables, so it doesn't bound the rows that you keep, or several threads together. A whole table is filled in one call, so the default is enough for about 200,000 rows of five columns. Copying a result for you may take about as much again. What your functions allocate doesn't count.
 
 A call that needs more throws `Stopped`, with a message such as "memory ran out: the limit is 268435456 bytes", and never gives part of an answer. It frees what it held, and the report, its rows and its tables stay usable.
+
+## Stack
+**1 MiB of stack is enough for any call and formula,** on a thread or a fiber. The library takes at most half of that, and leaves the rest to your own code, which includes your functions.
+
+Only a thread's own stack is checked. On a thread with too little, a call throws `Stopped`, with "the stack ran out", so long as it had a few KiB left to do that. The library can't measure a fiber's stack, such as one from `makecontext`, so **too little on a fiber kills the process.**
 
 ## Misuse
 A call that's misused throws `Stopped` too, and the report stays usable. Its message says what's wrong, and counts from 1.
@@ -165,8 +170,8 @@ Proved of compiling, and of what goes in and out:
 - An input keeps every digit on its way in, and so does a cell's value on its way out.
 - A cell has a cause exactly when it's blank. The cause's path follows each blank's source, from row to row, to a cell with no source, and gives that cell's reason and position.
 
-Checked at run time: that in a circle that's named, each formula mentions the next. The search for it isn't proved, so its answer is checked on every refusal. So are indexes, operands' types, a row's size, row and column numbers, that a lone row has no totals, and that names and formulas are UTF-8. A failed check throws `Stopped`, as does a call that runs out of memory or stack. That frees what the call held, and leaves the `Report` usable.
+Checked at run time: that in a circle that's named, each formula mentions the next. The search for it isn't proved, so its answer is checked on every refusal. So are indexes, operands' types, a row's size, row and column numbers, that a lone row has no totals, and that names and formulas are UTF-8. A failed check throws `Stopped`, as does a call that runs out of memory, or of a thread's own stack. That frees what the call held, and leaves the `Report` usable.
 
-Only tested, besides the three jobs above: that reordering rows changes no total, `has_totals`, `covered_rows` and the count of rows in an explanation, a table's speed, looking up names, the type check, that a refusal names a circle whenever there is one, that a correct report is accepted and never crashes on a row, explanations, the words of messages, and the memory limit.
+Only tested, besides the three jobs above: that reordering rows changes no total, `has_totals`, `covered_rows` and the count of rows in an explanation, a table's speed, looking up names, the type check, that a refusal names a circle whenever there is one, that a correct report is accepted and never crashes on a row, explanations, the words of messages, the memory limit, and that 1 MiB of stack is enough.
 
-Thousands of random reports, with every type, operator and built-in function and numbers of up to 1,000 digits, are compared with a plain model in each value, cause, call and step of an explanation. So are thousands of random tables, with every kind of total, with and without conditions, and the rows that each covered. Thousands more reports are spoiled with wrong types or circles, and have to be refused just when a plain check says so. Thousands more go through both the C++ layer and the C interface beneath it, which have to agree in every field of each value, call, step, cause and problem. Each call from C++ is also run out of memory, at each of its allocations in turn. Compiling, filling, reading, tracing and explaining have their memory counted at rising limits, and have to give the whole answer or `Stopped`.
+Thousands of random reports, with every type, operator and built-in function and numbers of up to 1,000 digits, are compared with a plain model in each value, cause, call and step of an explanation. So are thousands of random tables, with every kind of total, with and without conditions, and the rows that each covered. Thousands more reports are spoiled with wrong types or circles, and have to be refused just when a plain check says so. Thousands more go through both the C++ layer and the C interface beneath it, which have to agree in every field of each value, call, step, cause and problem. Each call from C++ is also run out of memory, at each of its allocations in turn. Compiling, filling, reading, tracing and explaining have their memory counted at rising limits, and have to give the whole answer or `Stopped`. The deepest formulas go through every call on fibers, above a guard page, and on threads of rising sizes.

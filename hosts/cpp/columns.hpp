@@ -1,5 +1,9 @@
 // The C++20 interface to computed report columns. It owns the library's memory, and turns its
 // failures into exceptions. All text is UTF-8.
+//
+// 1 MiB of stack is enough for any call and formula, and leaves half for your own code and functions.
+// Only a thread's own stack is checked, and a call needs a few KiB of it even to throw Stopped. Too
+// little stack on a fiber kills the process.
 #pragma once
 
 #include <cstdint>
@@ -83,10 +87,10 @@ struct Refused : std::runtime_error {
   std::vector<Problem> problems;
 };
 
-// The library stopped a call, because it was misused or ran out of memory or stack. The misuses are
-// a row of the wrong size, a lone row of a report that has totals, a row or column that doesn't
-// exist, and a name or formula that isn't UTF-8. The call has freed what it held, and the report, its
-// rows and its tables can still be used.
+// The library stopped a call, because it was misused, or ran out of memory or of a thread's own stack.
+// The misuses are a row of the wrong size, a lone row of a report that has totals, a row or column
+// that doesn't exist, and a name or formula that isn't UTF-8. The call has freed what it held, and the
+// report, its rows and its tables can still be used.
 //
 // what() says what's wrong in plain words, as in "row 3 needs one value for each input" or "the name of
 // input 2 isn't UTF-8". Those numbers count from 1.
