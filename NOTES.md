@@ -23,7 +23,6 @@
 17. The stack that README.md asks for is enough for any call and formula, on a thread or a fiber.
 
 ## Other rules
-- A blank on the left of `and` or `or` makes the result blank, even where SQL would settle it from the right side.
 - The first blank that a formula needs decides, from left to right, even if a later part would have been an error. So with `a` missing and `b` damaged, `coalesce(a + b, 0)` is 0, and `coalesce(b + a, 0)` is an error. A `coalesce` of missing values blames its last.
 - `min` and `max` give the first of several equal values, which shows in its trailing zeros.
 - Empty text and zero are values, and aren't missing.

@@ -105,7 +105,7 @@ A value is a number, text, a condition or a date, and is never converted to anot
 
 **Blanks.** Whatever needs a blank is blank too. A blank is either *missing* (an input with no value, an `if` with no true condition, or a function with no answer) or an *error* (such as a damaged input, division by zero, or a function that threw). `coalesce` and `is_missing` pass an error on, so `coalesce(discount, 0)` doesn't turn an unreadable discount into 0.
 
-**Branches.** `if`, `and`, `or` and `coalesce` go from left to right, and don't work out what they don't need.
+**Branches.** `if`, `and`, `or` and `coalesce` go from left to right, and don't work out what they don't need. A blank on the left of `and` or `or` decides, and makes the result blank, unlike in SQL. So if `days` is missing, `days > 30 or disputed` is missing too, even where `disputed` is true.
 
 ## Totals
 | Write | For |
@@ -135,7 +135,21 @@ A total is blank because of the first of these that exists, taking rows from the
 3. A condition in the group, or a covered row's `x`, that's an error.
 4. A condition in the group that's missing, or except for `count`, a covered row's `x` that is.
 
-To count a missing amount as zero, define `known` as `coalesce(amount, 0)`, and write `sum(known)`. To group the rows whose key is missing, define `area` as `coalesce(region, "(none)")`, and write `sum(amount, area)`. To leave out the rows whose condition is missing, define `overdue` as `coalesce(late, false)`, and write `sum(amount where overdue)`. A damaged amount, key or condition is still an error.
+To count a missing amount as zero, define `known` as `coalesce(amount, 0)`, and write `sum(known)`. To group the rows whose key is missing, define `area` as `coalesce(region, "(none)")`, and write `sum(amount, area)`. A damaged amount, key or condition is still an error.
+
+**`coalesce` around a condition or a total hides any missing value beneath it,** even one in another column or row, and the cell then has no cause to trace. So put it around just the part that may be missing, or test for the case that you mean.
+
+To total the invoices that are known to be old or disputed, define `overdue` like this, and write `sum(amount where overdue)`:
+```
+coalesce(days > 30, false) or coalesce(disputed, false)
+```
+`coalesce(days > 30 or disputed, false)` would drop a disputed invoice whose `days` is missing, and so would `coalesce(late, false)` if `late` were that condition.
+
+To show 0 for a customer who has nothing late, write:
+```
+if(count(late, customer where late) = 0, 0, highest(amount, customer where late))
+```
+In the table above that's 100.10 for Ann and 0 for Bo, and if one of Ann's late amounts is missing, hers is missing because of that cell. `coalesce(highest(amount, customer where late), 0)` would show 0 for her too.
 
 ## What's proved, and what's tested
 [src/meaning.stet](src/meaning.stet) says what a formula means, and [proved.stet](proved.stet) what none may do. [src/totals.stet](src/totals.stet) does both for totals. The proofs are about calls that return, and they all rest on three jobs that are only tested:
