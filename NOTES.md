@@ -1,7 +1,7 @@
 # Notes
 
 ## Open questions
-- **Should `where` leave out a row whose condition is blank?** The ticket on `where` leaves out "all the others", but that would count a missing condition as false, against rule 2. So a condition that's missing or an error makes its group's total blank, even a `count`, and is named as the cause. To leave out the missing ones, total where a column of `coalesce(late, false)` is true.
+None.
 
 ## Rules that must always hold
 1. My sums, differences and products are exact, to the last digit.
@@ -21,6 +21,7 @@
 15. Another column's name that's a number is never silently read as that number.
 16. When I misuse a call, or it runs out of a thread's own stack, `Stopped` says what's wrong in plain words, with no source position or code.
 17. The stack that README.md asks for is enough for any call and formula, on a thread or a fiber.
+18. A condition of `where` that's missing or an error never counts as false. It makes its group's total blank, even a `count`, or a running sum from that row down.
 
 ## Other rules
 - The first blank that a formula needs decides, from left to right, even if a later part would have been an error. So with `a` missing and `b` damaged, `coalesce(a + b, 0)` is 0, and `coalesce(b + a, 0)` is an error. A `coalesce` of missing values blames its last.
