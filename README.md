@@ -36,7 +36,7 @@ table.why_blank(3, 2)->message;                  // subtotal needs amount in row
 Explanation explanation = table.explain(0, 2);   // sum(amount, region) -> 100.30, over 2 rows
 table.covered_rows(0, 2, explanation.steps[0]);  // 0 and 2.
 ```
-Rows are numbered from 0, as in a cause's `rows`, which has one for each cell on its `path`. Only messages count from 1. A table's time is in proportion to its rows, however many groups there are: 100,000 rows with three totals are filled and read in about 0.3 s.
+Rows are numbered from 0, as in a cause's `rows`, which has one for each cell on its `path`, and a lone row is row 0. Only messages count from 1. A table's time is in proportion to its rows, however many groups there are: 100,000 rows with three totals are filled and read in about 0.3 s.
 
 ## Building
 You need Stet, and gcc or clang with C++20. For your own program, put its files in place of demo.cpp. Ship out/columns.licenses.txt with it.
@@ -81,21 +81,23 @@ A call that's misused throws `Stopped` too, and the report stays usable. Its mes
 | A column is past the last | there's no such column |
 
 ## Formulas
-A value is a number, text, a condition or a date, and is never converted to another type. A column's type comes from its formula.
+A value is a number, text, a condition or a date, and is never converted to another type. A column's type comes from its formula. A formula nests at most 64 levels deep.
 
 | Write | For |
 |-|-|
-| `price`, `[Unit Price]` | Another column. Names and keywords ignore case, and `]]` in brackets is `]` |
+| `price`, `[Unit Price]` | Another column. In brackets, `]]` is `]` |
 | `12.50`, `"say ""hi"""`, `true`, `date(2027, 1, 6)` | A value |
 | `*` `/`, then `+` `-` | Arithmetic. A date plus or minus whole days is a date, and a date minus a date is days |
 | `=` `<>` `<` `<=` `>` `>=`, then `not`, `and`, `or` | Conditions. `==` and `!=` work too |
 | `if(condition, value, condition, value, …, otherwise)` | The first value whose condition holds. With no `otherwise`, the result may be missing |
 | `coalesce(a, b, …)`, `is_missing(a)` | The first value that isn't missing, and whether one is |
-| `round(x, places)`, `abs(x)`, `min(a, b, …)`, `max(a, b, …)` | The usual. `round` takes a half away from zero, and `places` may be negative |
+| `round(x, places)`, `abs(x)`, `min(a, b, …)`, `max(a, b, …)` | The usual. `round` takes a half away from zero, and `places` may be negative. `min` and `max` give the first of several equal values |
 | `sum(x)`, `count(x)`, `average(x)`, `lowest(x)`, `highest(x)`, `running_sum(x)` | A total of the column `x`, as below |
 | `name(a, …)` | One of your functions |
 
-**Numbers.** `+`, `-` and `*` are exact, and keep trailing zeros. `/` keeps at least 28 significant digits, and rounds half to even, which is why `1 / 3 * 3` isn't quite 1. So multiply before you divide: `round(100.03 * 6 / 12, 2)` is 50.02, but `round(100.03 / 12 * 6, 2)` loses a cent, and is 50.01. A number has at most 1,000 digits, and a formula nests at most 64 levels deep.
+**Names.** Names and keywords ignore case. Names also ignore their outer spaces, and whether an accented letter is one character or two. Case goes by Unicode's default rules, and not by Turkish ones, so `SATIŞ` doesn't find the column `Satış`, nor `il` the column `İl`, and one report can have both `Satış` and `SATIŞ`. By the same rules, `Maße` and `Masse` are one name, so a report can't have both.
+
+**Numbers.** `+`, `-` and `*` are exact, and keep trailing zeros. `/` keeps at least 28 significant digits, and rounds half to even, which is why `1 / 3 * 3` isn't quite 1. So multiply before you divide: `round(100.03 * 6 / 12, 2)` is 50.02, but `round(100.03 / 12 * 6, 2)` loses a cent, and is 50.01. A result that needs more than 1,000 digits is an error, and is never rounded to fit. A product of 33 months of `(1 + 0.05 / 12)` is that long, unless the formula rounds as it goes.
 
 **Commas.** Write `1000`, and not `1,000`. A comma is refused as a syntax mistake if directly before it is a number with no point, other than a lone `0`, and directly after it is a number with exactly three digits before any point. Leave the comma out, or put a space after it if you meant two arguments. Any other comma, as in `1,5` or `0,100`, parts two arguments. Quoted text, names and inputs are unaffected. A point is always a decimal point, so `min(price, 1.000,50)` is the least of `price`, 1.000 and 50.
 
