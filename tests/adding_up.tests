@@ -1,22 +1,15 @@
 // The rules that totals must always keep, tried on random tables without the model.
 
 import random
-import ../columns { Report }
 import ../src/exchange { Value }
 import ../src/number as numbers { Number }
-import ../src/plan { Input }
 import ../src/syntax { Aggregate }
 import ./drawing { Drawer }
-import ./helpers { answer, formulas_of, number, text }
+import ./helpers { Dataset, answer, inputs_of, number, text }
 
-// The inputs are columns 0 to 2.
-fn compile(definitions: [Str]) -> Report {
-  inputs = [
-    Input { name: "amount", value_type: :number },
-    Input { name: "year", value_type: :number },
-    Input { name: "region", value_type: :text },
-  ]
-  Report.compile(inputs, formulas_of(definitions), [])
+// The tests draw their own rows for this.
+const ledger = Dataset {
+  inputs: inputs_of([("amount", :number), ("year", :number), ("region", :text)]),
 }
 
 // The first three are one year, and the last two another.
@@ -45,8 +38,11 @@ const positive = "positive: amount > 0"
 
 test "the subtotals add up to the grand total, to the last place" {
   ending = each("", " where positive")
-  report =
-    compile(["sub: sum(amount, year, region{ending})", "grand: sum(amount{ending})", positive])
+  report = ledger.compile([
+    "sub: sum(amount, year, region{ending})",
+    "grand: sum(amount{ending})",
+    positive,
+  ])
   var checked = 0
   for seed in 0..1000 {
     var drawer = Drawer { rng: random.new(u64(seed)) }
@@ -95,7 +91,7 @@ test "reordering the rows changes no total, and no missing one into an error" (s
       "year where positive",
       "year, region where positive",
     ] {
-      report = compile([
+      report = ledger.compile([
         "a: {aggregate.name}({arguments})",
         "b: is_missing(a)",
         "c: highest(a, year)",
@@ -117,8 +113,11 @@ test "a blank total blames only cells that are at fault, until they've all been 
   spoiled = drawer.spoiled_sales()
   ending = each("", " where positive")
   for aggregate in Aggregate.all {
-    report =
-      compile(["a: {aggregate.name}(copied, region, year{ending})", "copied: amount", positive])
+    report = ledger.compile([
+      "a: {aggregate.name}(copied, region, year{ending})",
+      "copied: amount",
+      positive,
+    ])
     for row in 0..spoiled.size {
       var rows = copy spoiled
       while report.why_blank_in(report.fill_table(rows, answer), row, 3) is some(cause)
@@ -151,7 +150,7 @@ test "the amount of a row that's left out changes no total, cause or explanation
 
   for aggregate in Aggregate.all {
     for arguments in ["amount", "amount, region"] {
-      report = compile(["a: {aggregate.name}({arguments} where dated)", "dated: year <> 0"])
+      report = ledger.compile(["a: {aggregate.name}({arguments} where dated)", "dated: year <> 0"])
       (before, after) = (report.fill_table(rows, answer), report.fill_table(changed, answer))
       for row in 0..rows.size {
         expect report.explain_in(after, row, 3) == report.explain_in(before, row, 3)

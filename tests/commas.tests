@@ -1,15 +1,10 @@
 // Which commas part two arguments, and which are refused as thousands separators.
 
-import ./helpers { Reading, number, reading_beside, syntax_mistake, text }
+import ./helpers { Reading, number, one_row, syntax_mistake, text }
 
-fn reading_of(formula: Str) -> Reading {
-  reading_beside(
-    [("price", number("250.00")), ("q1", number("5")), ("1,000", number("7"))],
-    formula,
-  )
-}
+const prices = one_row([("price", number("250.00")), ("q1", number("5")), ("1,000", number("7"))])
 
-fn refused_at(comma: Size) -> Reading {
+fn separator_at(comma: Size) -> Reading {
   syntax_mistake(
     comma,
     comma + 1,
@@ -18,28 +13,29 @@ fn refused_at(comma: Size) -> Reading {
 }
 
 test "a thousands separator is refused, with advice" {
-  expect reading_of("min(price, 1,000)") == refused_at(12)
-  expect reading_of("min(price, 1,500)") == refused_at(12)
-  expect reading_of("if(price > 100, 2,500.00)") == refused_at(17)
-  expect reading_of("min(price, 1,00,000)") == refused_at(15)
-  expect reading_of("price * 1,000") == refused_at(9)
+  expect prices.reading_of("min(price, 1,000)") == separator_at(12)
+  expect prices.reading_of("min(price, 1,500)") == separator_at(12)
+  expect prices.reading_of("if(price > 100, 2,500.00)") == separator_at(17)
+  expect prices.reading_of("min(price, 1,00,000)") == separator_at(15)
+  expect prices.reading_of("price * 1,000") == separator_at(9)
 }
 
 test "any other comma parts two arguments" {
-  expect reading_of("min(price, 1, 500)") == :computed(number("1"))
-  expect reading_of(each("max(0,100)", "max(1.5,100)", "max(q1,100)")) == :computed(number("100"))
-  expect reading_of("max(1,1000)") == :computed(number("1000"))
-  expect reading_of("max(1,5)") == :computed(number("5"))
-  expect reading_of("round(price * 100,2)") == :computed(number("25000.00"))
+  expect prices.reading_of("min(price, 1, 500)") == :computed(number("1"))
+  expect prices.reading_of(each("max(0,100)", "max(1.5,100)", "max(q1,100)"))
+    == :computed(number("100"))
+  expect prices.reading_of("max(1,1000)") == :computed(number("1000"))
+  expect prices.reading_of("max(1,5)") == :computed(number("5"))
+  expect prices.reading_of("round(price * 100,2)") == :computed(number("25000.00"))
 }
 
 test "a point is always a decimal point" {
-  expect reading_of("min(price, 1.000,50)") == :computed(number("1.000"))
+  expect prices.reading_of("min(price, 1.000,50)") == :computed(number("1.000"))
 }
 
 test "a comma in quotes or brackets is left alone" {
-  expect reading_of(`"1,000"`) == :computed(text("1,000"))
-  expect reading_of("[1,000]") == :computed(number("7"))
+  expect prices.reading_of(`"1,000"`) == :computed(text("1,000"))
+  expect prices.reading_of("[1,000]") == :computed(number("7"))
 }
 
 // Writes 1234567 as 1,234,567, or with groups of 2 as 12,34,567.
@@ -75,7 +71,7 @@ test "no number with thousands separators is read as two" (extra: u32, zeros: u8
     for (sign, cents) in [("", ""), ("-", ""), ("", ".50"), ("-", ".")] {
       for group_size in [2, 3] {
         formula = place.replace("#", "{sign}{grouped(amount, group_size)}{cents}")
-        expect reading_of(formula) is :refused([problem])
+        expect prices.reading_of(formula) is :refused([problem])
           and problem.kind == :bad_syntax
           and problem.span.within(formula) == ","
       }
@@ -92,10 +88,10 @@ const not_groups: List<Text> = ["5", "00", "1000", "1.5", ".500", "-10", "-100",
 test "a comma is refused just where it could be a separator, and otherwise needs no space" {
   for left in heads + not_heads {
     for right in groups + not_groups {
-      spaced = reading_of("max({left}, {right})")
+      spaced = prices.reading_of("max({left}, {right})")
       expect spaced is :computed(_)
-      expect reading_of("max({left},{right})")
-        == if heads.has(left) and groups.has(right) { refused_at(4 + left.size) } else { spaced }
+      expect prices.reading_of("max({left},{right})")
+        == if heads.has(left) and groups.has(right) { separator_at(4 + left.size) } else { spaced }
     }
   }
 }

@@ -2,19 +2,14 @@ import ../columns { Report }
 import ../src/checker { Function }
 import ../src/plan { Problem }
 import ../src/syntax { Span }
-import ./helpers { compile }
-
-fn problems_in(definitions: [Str]) -> List<Problem> {
-  _ = compile(definitions) catch refusal { return refusal.problems }
-  []
-}
+import ./helpers { billing }
 
 fn summary(definitions: [Str]) -> List<Text> {
-  problems_in(definitions).map(problem => "{problem.name}: {problem.kind.name}")
+  billing.problems_in(definitions).map(problem => "{problem.name}: {problem.kind.name}")
 }
 
 test "formulas can be given in any order, and get their types from each other" {
-  report = compile(["good: margin > 0.2", "margin: profit / price", "profit: price - cost"])
+  report = billing.compile(["good: margin > 0.2", "margin: profit / price", "profit: price - cost"])
   expect report.order() == [7, 6, 5]
   expect report.columns().map(column => column.value_type.name).join(" ")
     == "number number text boolean date boolean number number"
@@ -24,7 +19,7 @@ test "formulas can be given in any order, and get their types from each other" {
 test "a report may be empty" { expect Report.compile([], [], []).columns().is_empty() }
 
 test "a circle is refused and named" {
-  expect problems_in(["outside: a", "a: price + b", "b: 2 * c", "c: A"]) == [
+  expect billing.problems_in(["outside: a", "a: price + b", "b: 2 * c", "c: A"]) == [
     Problem {
       kind: :circle,
       name: "a",
@@ -37,7 +32,7 @@ test "a circle is refused and named" {
 
 test "a mention makes a circle wherever it is" {
   text = each("a", "-a", "1 + 2 * a", "if(false, a, 1)", "if(true, 1, a)", "rate(a)", "not (a)")
-  expect problems_in(["a: {text}"]).map(problem => problem.circle) == [["a"]]
+  expect billing.problems_in(["a: {text}"]).map(problem => problem.circle) == [["a"]]
 }
 
 test "each broken formula is reported, and those that depend on one aren't" {

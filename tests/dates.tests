@@ -1,15 +1,11 @@
 // Which numbers are refused as a date, and which are arithmetic.
 
-import ./helpers { Reading, date, number, reading_beside, syntax_mistake, text }
+import ./helpers { Reading, date, number, one_row, syntax_mistake, text }
 
-fn reading_of(formula: Str) -> Reading {
-  reading_beside(
-    [("due", date(2027, 1, 31)), ("2027-01-06", number("1")), ("q2027", number("10"))],
-    formula,
-  )
-}
+const terms =
+  one_row([("due", date(2027, 1, 31)), ("2027-01-06", number("1")), ("q2027", number("10"))])
 
-fn refused_at(start: Size, end: Size) -> Reading {
+fn date_at(start: Size, end: Size) -> Reading {
   syntax_mistake(
     start,
     end,
@@ -18,32 +14,32 @@ fn refused_at(start: Size, end: Size) -> Reading {
 }
 
 test "a date that's written with hyphens or slashes is refused, with advice" {
-  expect reading_of("due - 2027-01-06") == refused_at(6, 16)
-  expect reading_of("due - 2027-1-6") == refused_at(6, 14)
-  expect reading_of("due - 06-01-2027") == refused_at(6, 16)
-  expect reading_of("due - 2027/1/1") == refused_at(6, 14)
-  expect reading_of("due - 12/31/2026") == refused_at(6, 16)
-  expect reading_of("due > 2027-01-06") == refused_at(6, 16)
-  expect reading_of("date(2027-01-06)") == refused_at(5, 15)
-  expect reading_of(each("2027-99-99", "1200/12/30")) == refused_at(0, 10)
+  expect terms.reading_of("due - 2027-01-06") == date_at(6, 16)
+  expect terms.reading_of("due - 2027-1-6") == date_at(6, 14)
+  expect terms.reading_of("due - 06-01-2027") == date_at(6, 16)
+  expect terms.reading_of("due - 2027/1/1") == date_at(6, 14)
+  expect terms.reading_of("due - 12/31/2026") == date_at(6, 16)
+  expect terms.reading_of("due > 2027-01-06") == date_at(6, 16)
+  expect terms.reading_of("date(2027-01-06)") == date_at(5, 15)
+  expect terms.reading_of(each("2027-99-99", "1200/12/30")) == date_at(0, 10)
 }
 
 test "either piece of advice works" {
-  expect reading_of("due - date(2027, 1, 6)") == :computed(number("25"))
-  expect reading_of("due - 2027 - 01 - 06") == :computed(date(2021, 7, 7))
+  expect terms.reading_of("due - date(2027, 1, 6)") == :computed(number("25"))
+  expect terms.reading_of("due - 2027 - 01 - 06") == :computed(date(2021, 7, 7))
 }
 
 test "other forms are arithmetic" {
-  expect reading_of("100-10-5") == :computed(number("85"))
-  expect reading_of("06-01-27") == :computed(number("-22"))
-  expect reading_of("2027-01") == :computed(number("2026"))
-  expect reading_of("1200/12-30") == :computed(number("70"))
-  expect reading_of("1200/12/2.5") == :computed(number("40"))
+  expect terms.reading_of("100-10-5") == :computed(number("85"))
+  expect terms.reading_of("06-01-27") == :computed(number("-22"))
+  expect terms.reading_of("2027-01") == :computed(number("2026"))
+  expect terms.reading_of("1200/12-30") == :computed(number("70"))
+  expect terms.reading_of("1200/12/2.5") == :computed(number("40"))
 }
 
 test "a date in quotes or in a name is left alone" {
-  expect reading_of(`"2027-01-06"`) == :computed(text("2027-01-06"))
-  expect reading_of("[2027-01-06] + q2027-01-06") == :computed(number("4"))
+  expect terms.reading_of(`"2027-01-06"`) == :computed(text("2027-01-06"))
+  expect terms.reading_of("[2027-01-06] + q2027-01-06") == :computed(number("4"))
 }
 
 // A date may go in place of each #. In most of them, a number would be accepted.
@@ -72,7 +68,7 @@ test "no date is read as arithmetic, in any order or place" (y: u16, m: u8, d: u
       for mark in ["-", "/"] {
         for place in places {
           formula = place.replace("#", parts.join(mark))
-          expect reading_of(formula) is :refused([problem])
+          expect terms.reading_of(formula) is :refused([problem])
             and problem.kind == :bad_syntax
             and problem.message.contains("date(year, month, day)")
         }
@@ -96,10 +92,10 @@ test "three numbers are refused just when they could be a date, and otherwise ne
         could_be_date = (left, right) is ("-", "-") | ("/", "/")
           and shorts.has(middle)
           and ((years.has(first) and shorts.has(last)) or (shorts.has(first) and years.has(last)))
-        spaced = reading_of("{first} {left} {middle} {right} {last}")
+        spaced = terms.reading_of("{first} {left} {middle} {right} {last}")
         expect spaced is :computed(_)
-        expect reading_of(formula)
-          == if could_be_date { refused_at(0, formula.size) } else { spaced }
+        expect terms.reading_of(formula)
+          == if could_be_date { date_at(0, formula.size) } else { spaced }
       }
     }
   }

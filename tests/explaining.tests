@@ -1,16 +1,16 @@
 import ../columns { Report }
 import ../src/exchange { Value }
 import ../src/plan { Formula, Input }
-import ./helpers { answer, compile, invoice, number, text }
+import ./helpers { answer, billing, invoice, number, text }
 
-fn explained(definitions: [Str], name: Str, inputs: [Value] = invoice()) -> List<Text> {
-  report = compile(definitions)
+fn lone_explanation(definitions: [Str], name: Str, inputs: [Value] = invoice()) -> List<Text> {
+  report = billing.compile(definitions)
   column = report.find(name) else panic("there's no column {name}")
   report.explain(report.fill(inputs, answer), column).text.lines().map(line => copy line)
 }
 
 test "a value is explained part by part" {
-  expect explained(["overdue: if(paid, 0,\n  max(0, today() - due))"], "overdue") == [
+  expect lone_explanation(["overdue: if(paid, 0,\n  max(0, today() - due))"], "overdue") == [
     "overdue is 36",
     "  if(paid, 0, max(0, today() - due)) -> 36",
     "    paid -> false",
@@ -23,7 +23,7 @@ test "a value is explained part by part" {
 }
 
 test "a line break in quotes isn't shown as a space" {
-  expect explained(["a: currency = \"E\n  R\""], "a", invoice(currency: text("E R")))
+  expect lone_explanation(["a: currency = \"E\n  R\""], "a", invoice(currency: text("E R")))
     == ["a is false", `  currency = "E`, `  R" -> false`, `    currency -> "E R"`]
 }
 
@@ -55,7 +55,7 @@ test "an explanation changes only the line breaks between a formula's words" (
 }
 
 test "the deepest formula is explained all the way down" {
-  report = compile(["a: {"-".repeat(64)}price"])
+  report = billing.compile(["a: {"-".repeat(64)}price"])
   steps = report.explain(report.fill(invoice(), answer), 5).steps
   expect steps.size == 65
   for depth, step in steps {
@@ -66,7 +66,7 @@ test "the deepest formula is explained all the way down" {
 
 test "a blank's explanation ends with its cause" {
   definitions = ["share: (profit + 1) / (price * 2)", "profit: price - cost"]
-  expect explained(definitions, "share", invoice(cost: :blank)) == [
+  expect lone_explanation(definitions, "share", invoice(cost: :blank)) == [
     "share is blank",
     "  (profit + 1) / (price * 2) -> blank",
     "    (profit + 1) -> blank",
@@ -78,18 +78,18 @@ test "a blank's explanation ends with its cause" {
 }
 
 test "a blank that was replaced still shows" {
-  expect explained(["a: coalesce(cost, 0)"], "a", invoice(cost: :blank))
+  expect lone_explanation(["a: coalesce(cost, 0)"], "a", invoice(cost: :blank))
     == ["a is 0", "  coalesce(cost, 0) -> 0", "    cost -> blank"]
 }
 
 test "inputs and constants are explained too" {
-  expect explained([], "currency") == [`currency is "EUR"`]
-  expect explained([], "cost", invoice(cost: :blank)) == ["cost is blank", "cost is missing"]
-  expect explained(["a: 1.0"], "a") == ["a is 1.0", "  1.0 -> 1.0"]
+  expect lone_explanation([], "currency") == [`currency is "EUR"`]
+  expect lone_explanation([], "cost", invoice(cost: :blank)) == ["cost is blank", "cost is missing"]
+  expect lone_explanation(["a: 1.0"], "a") == ["a is 1.0", "  1.0 -> 1.0"]
 }
 
 test "each cell is explained by the answers that it was given" {
-  report = compile([`a: b + rate("x") + rate("x")`, `b: rate("x")`])
+  report = billing.compile([`a: b + rate("x") + rate("x")`, `b: rate("x")`])
   var calls = 0
   row = report.fill(invoice(), (_, _) => {
     calls += 1

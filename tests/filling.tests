@@ -2,10 +2,10 @@ import ../columns { Report }
 import ../src/checker { Function }
 import ../src/exchange { Answer, Value }
 import ../src/plan { Formula }
-import ./helpers { answer, compile, date, invoice, number, text }
+import ./helpers { answer, billing, date, invoice, number, text }
 
 fn computed(definitions: [Str], inputs: [Value]) -> List<Value> {
-  row = compile(definitions).fill(inputs, answer)
+  row = billing.compile(definitions).fill(inputs, answer)
   List.filled_by(definitions.size, index => row.value(inputs.size + index))
 }
 
@@ -86,10 +86,11 @@ test "a function gets its arguments in the order that they're written" {
 
 test "a column is worked out once, however often it's mentioned" {
   var calls = 0
-  _ = compile(["a: b + b * b", "b: rate(currency)"]).fill(invoice(), (function, arguments) => {
-    calls += 1
-    answer(function, arguments)
-  })
+  _ = billing.compile(["a: b + b * b", "b: rate(currency)"])
+    .fill(invoice(), (function, arguments) => {
+      calls += 1
+      answer(function, arguments)
+    })
 
   expect calls == 1
 }
@@ -103,7 +104,8 @@ test "a number that keeps growing goes blank, and doesn't use up the memory" {
 }
 
 test "no input or answer stops a row" (inputs: [Value; 5], given: Answer) {
-  report = compile(["a: if(paid, price / cost, rate(currency))", "b: max(due, today()) + price"])
+  report =
+    billing.compile(["a: if(paid, price / cost, rate(currency))", "b: max(due, today()) + price"])
   row = report.fill(inputs, (_, _) => given)
   expect row.value(5) is :blank | :number(_) and row.value(6) is :blank | :date(_)
 }

@@ -1,15 +1,11 @@
 // Columns whose names are numbers, such as one for each year.
 
-import ../columns { Report }
-import ../src/exchange { Value }
-import ../src/plan { Formula, Input, Problem }
-import ./helpers { Reading, answer, formulas_of, number, reading_beside, syntax_mistake, text }
+import ./helpers { Reading, answer, number, one_row, syntax_mistake, text }
 
-fn reading_of(formula: Str) -> Reading {
-  reading_beside([("2026", number("900")), ("2025", number("400"))], formula)
-}
+const years = one_row([("2026", number("900")), ("2025", number("400"))])
+const no_inputs = one_row([])
 
-fn refused_at(start: Size, name: Str) -> Reading {
+fn name_at(start: Size, name: Str) -> Reading {
   syntax_mistake(
     start,
     start + name.size,
@@ -18,51 +14,41 @@ fn refused_at(start: Size, name: Str) -> Reading {
 }
 
 test "a number that names a column is refused, with both ways out" {
-  expect reading_of("2026 - 2025") == refused_at(0, "2026")
-  expect reading_of("[2026] - 2025") == refused_at(9, "2025")
-  expect reading_of("date(2026, 1, 6)") == refused_at(5, "2026")
-  expect reading_of("sum(2026)") == refused_at(4, "2026")
+  expect years.reading_of("2026 - 2025") == name_at(0, "2026")
+  expect years.reading_of("[2026] - 2025") == name_at(9, "2025")
+  expect years.reading_of("date(2026, 1, 6)") == name_at(5, "2026")
+  expect years.reading_of("sum(2026)") == name_at(4, "2026")
 }
 
 test "a total's argument is told to use brackets only if it's just that number" {
-  expect reading_of("sum([2026], 2025 )") == refused_at(12, "2025")
-  expect reading_of("sum([2026] where 2025)") == refused_at(17, "2025")
+  expect years.reading_of("sum([2026], 2025 )") == name_at(12, "2025")
+  expect years.reading_of("sum([2026] where 2025)") == name_at(17, "2025")
 
   argument = each("2024", "2026 * 2", "-5", "1.2.3", "2027-01-06")
-  cells: List<(Text, Value)> = [("2026", number("1")), ("-5", number("1")), ("1.2.3", number("1"))]
-  expect reading_beside(cells, "sum({argument})") is :refused([problem])
+  oddly_named = one_row([("2026", number("1")), ("-5", number("1")), ("1.2.3", number("1"))])
+  expect oddly_named.reading_of("sum({argument})") is :refused([problem])
     and problem.message.starts_with("a total takes only the names of columns")
 }
 
 test "brackets give the column, and any other spelling gives the number" {
-  expect reading_of("[2026] - [2025]") == :computed(number("500"))
-  expect reading_of("[2026] - 02025") == :computed(number("-1125"))
-  expect reading_of("2026.0 - 2024") == :computed(number("2.0"))
-  expect reading_of(`"2026"`) == :computed(text("2026"))
-  expect reading_beside([], "2026 - 2025") == :computed(number("1"))
+  expect years.reading_of("[2026] - [2025]") == :computed(number("500"))
+  expect years.reading_of("[2026] - 02025") == :computed(number("-1125"))
+  expect years.reading_of("2026.0 - 2024") == :computed(number("2.0"))
+  expect years.reading_of(`"2026"`) == :computed(text("2026"))
+  expect no_inputs.reading_of("2026 - 2025") == :computed(number("1"))
 }
 
+const payment = one_row([("year", number("2026")), ("amount", number("70"))])
 const by_year: List<Str> = ["2026: if(year = 2026, amount, 0)", "2025: if(year = 2025, amount, 0)"]
 
-// The inputs are columns 0 and 1.
-fn compile(definitions: [Str]) -> Report {
-  inputs = ["year", "amount"].map(name => Input { name, value_type: :number })
-  Report.compile(inputs, formulas_of(definitions), [])
-}
-
-fn problems_in(definitions: [Str]) -> List<Problem> {
-  _ = compile(definitions) catch refusal { return refusal.problems }
-  []
-}
-
 test "a formula may use the number that's its own name" {
-  row = compile(by_year + ["change: [2026] - [2025]"]).fill([number("2026"), number("70")], answer)
+  row = payment.compile(by_year + ["change: [2026] - [2025]"]).fill(payment.rows[0], answer)
   expect [2, 3, 4].map(column => row.value(column)) == [number("70"), number("0"), number("70")]
 }
 
 test "a formula's name counts too, wherever it's defined" {
   change: List<Str> = ["change: 2026 - 2025"]
-  expect problems_in(each(by_year + change, change + by_year)) is [problem]
+  expect payment.problems_in(each(by_year + change, change + by_year)) is [problem]
     and (problem.name, problem.kind) == ("change", :bad_syntax)
 }
 
@@ -87,19 +73,19 @@ type Owner = nothing | input | spaced_input | formula
 
 // Works out a column called `own`. Every other column holds 900.
 fn reading_among(owners: [Owner], own: Str, formula: Str) -> Reading {
-  var inputs = List<Input>(), formulas: List<Formula> = [Formula { name: own, text: formula }]
+  var inputs = List<Text>(), formulas = List<Text>()
   for at, name in numbers {
     if name == own { continue }
     match owners[at] {
       :nothing => {}
-      :input => inputs.push(Input { name, value_type: :number })
-      :spaced_input => inputs.push(Input { name: " {name}\u{a0}", value_type: :number })
-      :formula => formulas.push(Formula { name, text: "900" })
+      :input => inputs.push(name)
+      :spaced_input => inputs.push(" {name}\u{a0}")
+      :formula => formulas.push("{name}: 900")
     }
   }
 
-  report = Report.compile(inputs, formulas, []) catch refusal { return :refused(refusal.problems) }
-  :computed(report.fill(inputs.map(_ => number("900")), answer).value(inputs.size))
+  beside = one_row(inputs.map(name => (name[..], number("900"))))
+  beside.reading_of(formula, own, formulas.map(definition => definition[..]))
 }
 
 // What a message has between these two phrases.
@@ -117,7 +103,7 @@ test "a number is refused just when it's another column's name, and both ways ou
       formula = place.replace("#", digits)
       reading = reading_among(owners, own, formula)
       if owners[at] == :nothing or digits == own {
-        expect reading is :computed(_) and reading == reading_beside([], formula)
+        expect reading is :computed(_) and reading == no_inputs.reading_of(formula)
         continue
       }
 
@@ -128,11 +114,11 @@ test "a number is refused just when it's another column's name, and both ways ou
 
       as_column = between(problem.message, "write ", " for the column")
       expect reading_among(owners, own, place.replace("#", as_column))
-        == reading_beside([], place.replace("#", "900"))
+        == no_inputs.reading_of(place.replace("#", "900"))
 
       as_number = between(problem.message, ", or ", " for the number")
       expect reading_among(owners, own, place.replace("#", as_number))
-        == reading_beside([], formula)
+        == no_inputs.reading_of(formula)
     }
   }
 }

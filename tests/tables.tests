@@ -1,10 +1,10 @@
 // Tables of reports that have no totals.
 
 import ../src/exchange { Answer, Value }
-import ./helpers { answer, compile, invoice, number, text }
+import ./helpers { answer, billing, invoice, number, text }
 
 test "a table may be empty" {
-  expect compile(["a: price"]).fill_table([], answer).size() == 0
+  expect billing.compile(["a: price"]).fill_table([], answer).size() == 0
 }
 
 // Each answer is new, so a call that's out of turn changes a cell.
@@ -14,7 +14,7 @@ fn next_number(edit calls: Int) -> Answer {
 }
 
 test "a table answers as its rows would, one after another" {
-  report = compile(["a: b + rate(currency) * cost", "b: price / rate(currency)"])
+  report = billing.compile(["a: b + rate(currency) * cost", "b: price / rate(currency)"])
   inputs = [invoice(), invoice(cost: :blank), invoice(price: text("x")), invoice(currency: :blank)]
 
   var table_calls = 0, row_calls = 0

@@ -1,11 +1,11 @@
 import ../src/cause { Cause }
 import ../src/exchange { Value }
 import ../src/syntax { Span }
-import ./helpers { answer, compile, date, invoice, number, text }
+import ./helpers { answer, billing, date, invoice, number, text }
 
 // The cause for the first of the definitions.
 fn cause_in(definitions: [Str], inputs: [Value]) -> Cause? {
-  report = compile(definitions)
+  report = billing.compile(definitions)
   report.why_blank(report.fill(inputs, answer), inputs.size)
 }
 

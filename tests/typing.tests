@@ -3,7 +3,7 @@
 import ../src/exchange { Value }
 import ../src/operators { Operator }
 import ../src/syntax { Builtin }
-import ./helpers { answer, compile, invoice, number }
+import ./helpers { answer, billing, invoice, number }
 
 // There's one of each type.
 const operands: List<Text> = ["price", "currency", "paid", "due"]
@@ -15,7 +15,7 @@ fn argument_lists(most: Int) -> List<Text> {
 
 // Returns whether the formula was accepted.
 fn gives_its_type(formula: Str) -> Bool {
-  report = compile(["a: {formula}"]) catch refusal {
+  report = billing.compile(["a: {formula}"]) catch refusal {
     expect refusal.problems.map(problem => problem.kind) == [:wrong_type]
     return false
   }
