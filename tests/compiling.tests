@@ -1,3 +1,5 @@
+// The order of formulas, circles, and which problems a refusal has.
+
 import ../columns { Report }
 import ../src/checker { Function }
 import ../src/plan { Problem }

@@ -1,3 +1,5 @@
+// How a cell that has no total is explained.
+
 import ../columns { Report }
 import ../src/exchange { Value }
 import ../src/plan { Formula, Input }

@@ -82,6 +82,17 @@ pub const ann_and_bo = Dataset {
   ],
 }
 
+// Those invoices, and then the same with no usable amount in two rows that aren't late.
+pub fn ann_and_bo_either_way() -> Dataset {
+  var invoices = ann_and_bo
+  if each(false, true) {
+    invoices.rows[1][1] = :blank
+    invoices.rows[2][1] = number("4x")
+  }
+
+  invoices
+}
+
 // A column of `ann_and_bo` that has one cell in all of Ann's rows, and another in Bo's.
 pub fn by_customer(ann: Str, bo: Str) -> List<Text> { [ann, bo, ann, ann, bo] }
 

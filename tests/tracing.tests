@@ -1,3 +1,5 @@
+// How a blank cell that has no total is traced to its cause.
+
 import ../src/cause { Cause }
 import ../src/exchange { Value }
 import ../src/syntax { Span }

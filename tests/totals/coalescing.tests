@@ -1,8 +1,8 @@
 // What `coalesce` hides when it's around a condition or a total, and the formulas that README.md
 // gives instead.
 
-import ../src/exchange { Value }
-import ./helpers { Dataset, ann_and_bo, by_customer, inputs_of, number, text }
+import ../../src/exchange { Value }
+import ../helpers { Dataset, ann_and_bo, by_customer, inputs_of, number, text }
 
 fn whole(given: u8?) -> Value { given.map(known => number("{known}")) else :blank }
 fn truth(given: Bool?) -> Value { given.map(known => Value.boolean(known)) else :blank }

@@ -1,11 +1,11 @@
 // The rules that totals must always keep, tried on random tables without the model.
 
 import random
-import ../src/exchange { Value }
-import ../src/number as numbers { Number }
-import ../src/syntax { Aggregate }
-import ./drawing { Drawer }
-import ./helpers { Dataset, answer, inputs_of, number, text }
+import ../../src/exchange { Value }
+import ../../src/number as numbers { Number }
+import ../../src/syntax { Aggregate }
+import ../drawing { Drawer }
+import ../helpers { Dataset, answer, inputs_of, number, text }
 
 // The tests draw their own rows for this.
 const ledger = Dataset {

@@ -1,6 +1,6 @@
 // Columns whose names are numbers, such as one for each year.
 
-import ./helpers { Reading, answer, number, one_row, syntax_mistake, text }
+import ../helpers { Reading, answer, number, one_row, syntax_mistake, text }
 
 const years = one_row([("2026", number("900")), ("2025", number("400"))])
 const no_inputs = one_row([])

@@ -1,6 +1,6 @@
 // Which numbers are refused as a date, and which are arithmetic.
 
-import ./helpers { Reading, date, number, one_row, syntax_mistake, text }
+import ../helpers { Reading, date, number, one_row, syntax_mistake, text }
 
 const terms =
   one_row([("due", date(2027, 1, 31)), ("2027-01-06", number("1")), ("q2027", number("10"))])

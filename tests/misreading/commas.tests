@@ -1,6 +1,6 @@
 // Which commas part two arguments, and which are refused as thousands separators.
 
-import ./helpers { Reading, number, one_row, syntax_mistake, text }
+import ../helpers { Reading, number, one_row, syntax_mistake, text }
 
 const prices = one_row([("price", number("250.00")), ("q1", number("5")), ("1,000", number("7"))])
 
