@@ -4,7 +4,7 @@ import ../columns { Report }
 import ../src/checker { Function }
 import ../src/exchange { Answer, Value }
 import ../src/plan { Formula }
-import ./helpers { answer, billing, date, invoice, number, text }
+import ./helpers { answer, billing, date, invoice, number, one_row, text }
 
 fn computed(definitions: [Str], inputs: [Value]) -> List<Value> {
   row = billing.compile(definitions).fill(inputs, answer)
@@ -33,6 +33,12 @@ test "a row is filled in, whatever the order of its formulas" {
 test "dividing before multiplying can lose a cent, as README.md shows" {
   expect computed(["a: round(100.03 * 6 / 12, 2)", "b: round(100.03 / 12 * 6, 2)"], invoice())
     == [number("50.02"), number("50.01")]
+}
+
+test "33 months of interest have too many digits, as README.md says" {
+  month = " * (1 + 0.05 / 12)"
+  expect one_row([]).down("round(1000{month.repeat(32)}, 2)") == ["1142.31"]
+  expect one_row([]).down("round(1000{month.repeat(33)}, 2)") == ["too_many_digits: it in 1"]
 }
 
 test "a blank reaches only the columns that need it" {

@@ -5,7 +5,7 @@ import ../helpers { Reading, answer, number, one_row, syntax_mistake, text }
 const years = one_row([("2026", number("900")), ("2025", number("400"))])
 const no_inputs = one_row([])
 
-fn name_at(start: Size, name: Str) -> Reading {
+pub fn name_at(start: Size, name: Str) -> Reading {
   syntax_mistake(
     start,
     start + name.size,

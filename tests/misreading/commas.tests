@@ -4,7 +4,7 @@ import ../helpers { Reading, number, one_row, syntax_mistake, text }
 
 const prices = one_row([("price", number("250.00")), ("q1", number("5")), ("1,000", number("7"))])
 
-fn separator_at(comma: Size) -> Reading {
+pub fn separator_at(comma: Size) -> Reading {
   syntax_mistake(
     comma,
     comma + 1,

@@ -5,7 +5,7 @@ import ../helpers { Reading, date, number, one_row, syntax_mistake, text }
 const terms =
   one_row([("due", date(2027, 1, 31)), ("2027-01-06", number("1")), ("q2027", number("10"))])
 
-fn date_at(start: Size, end: Size) -> Reading {
+pub fn date_at(start: Size, end: Size) -> Reading {
   syntax_mistake(
     start,
     end,

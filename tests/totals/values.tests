@@ -1,6 +1,9 @@
 // What each total comes to, with and without keys and `where`.
 
-import ../helpers { Dataset, ann_and_bo, ann_and_bo_either_way, by_customer, sale, sales }
+import ../../src/exchange { Value }
+import ../helpers {
+  Dataset, ann_and_bo, ann_and_bo_either_way, by_customer, inputs_of, number, sale, sales, text,
+}
 
 test "a total covers the table, or this row's group" {
   expect sales.down("sum(amount)") == sales.everywhere("200.00")
@@ -23,6 +26,20 @@ test "a total's columns may be computed, and may use totals" {
   k = `k: if(region = "North", 1.5, 1.50)`
   expect sales.down("sum(amount, k)", [k]) == sales.everywhere("200.00")
   expect sales.down("lowest(k)", [k]) == sales.everywhere("1.50")
+}
+
+test "running sums can share out an amount so that the rounded shares add up" {
+  a: List<Value> = [text("A"), number("10"), number("100.00")]
+  shipments = Dataset {
+    inputs: inputs_of([("invoice", :text), ("amount", :number), ("freight", :number)]),
+    rows: [a, [text("B"), number("5"), number("7.50")], a, a],
+  }
+
+  to_here = "round(freight * running_sum(amount, invoice) / sum(amount, invoice), 2)"
+  above = "round(freight * (running_sum(amount, invoice) - amount) / sum(amount, invoice), 2)"
+  expect shipments.down("{to_here} - {above}") == ["33.33", "7.50", "33.34", "33.33"]
+  expect shipments.down("sum(share, invoice)", ["share: {to_here} - {above}"])
+    == ["100.00", "7.50", "100.00", "100.00"]
 }
 
 test "only a sum's final answer is held to 1,000 digits" {
