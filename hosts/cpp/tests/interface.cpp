@@ -262,5 +262,5 @@ int main() {
   threads_share_a_report();
   one_threads_stop_leaves_the_others_alone();
   a_function_that_is_stopped_has_failed_like_any_other();
-  std::cout << "C++ tests passed\n";
+  std::cout << "C++ tests of the interface passed\n";
 }
