@@ -8,6 +8,11 @@
 #include <iostream>
 #include <optional>
 #include <string>
+#include <vector>
+
+#include "columns.hpp"
+
+using Values = std::vector<columns::Value>;
 
 #define CHECK(...) check((__VA_ARGS__), #__VA_ARGS__, __FILE__, __LINE__)
 
@@ -26,10 +31,27 @@ template <class Error, class Action> std::optional<Error> thrown(Action action) 
   return std::nullopt;
 }
 
+// The message with which the action was stopped, or nothing if it wasn't.
+template <class Action> std::string why_stopped(Action action) {
+  auto stopped = thrown<columns::Stopped>(action);
+  CHECK(!stopped || *stopped->what());
+  return stopped ? stopped->what() : "";
+}
+
 inline std::string repeat(const std::string &text, int count) {
   std::string repeated;
   for (int i = 0; i < count; i++) repeated += text;
   return repeated;
+}
+
+constexpr int max_nesting = 64;
+
+// Calls `function` at each of `depth` levels around `core`, and goes through every level of precedence
+// between one call and the next, which takes the most stack. The function is "if", or else one that takes a
+// condition. The formula is 1 if `core` and the function's answers are.
+inline std::string deepest_formula(const std::string &function, const std::string &core, int depth = max_nesting) {
+  return repeat(function + "(false or true and 1 = 0 + 1 * ", depth) + core +
+         repeat(function == "if" ? ", 1)" : ")", depth);
 }
 
 // README.md and columns.hpp tell hosts to leave this much.

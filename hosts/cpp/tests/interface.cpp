@@ -6,10 +6,9 @@
 #include "columns.hpp"
 
 using namespace columns;
-using Values = std::vector<Value>;
 
 static void every_type_crosses_both_ways() {
-  std::vector<Value> values{Decimal{"-123456789012345678901234567890.10"}, std::string("a\0é", 4), std::string(),
+  Values values{Decimal{"-123456789012345678901234567890.10"}, std::string("a\0é", 4), std::string(),
                             true, Date{2024, 2, 29}};
   std::vector<Type> types{Type::number, Type::text, Type::text, Type::boolean, Type::date};
   for (size_t i = 0; i < values.size(); i++) {
@@ -117,33 +116,12 @@ static void a_function_may_use_another_report() {
   CHECK(row[0] == Value(Blank{}) && row[1] == Value(Decimal{"6.0"}));
 }
 
-static void misuse_throws_and_harms_nothing() {
-  Report report({{"x", Type::text}}, {{"y", "x"}});
-  Row row = report.fill({std::string("\xff")});
-  CHECK(thrown<Stopped>([&] { report.fill({}); }).has_value());
-  CHECK(thrown<Stopped>([&] { row[2]; }).has_value());
-  CHECK(thrown<Stopped>([&] { row.why_blank(2); }).has_value());
-  CHECK(thrown<Stopped>([&] { row[size_t(-1)]; }).has_value());
-  CHECK(thrown<Stopped>([] { Report({}, {{"a", "\"\xff\""}}); }).has_value());
-  CHECK(row[1] == Value(Blank{}));
-
-  row = report.fill({std::string("ok")});
-  CHECK(row[1] == Value(std::string("ok")));
-}
-
 static void a_table_is_read_after_its_report_is_gone() {
   Table table = Report({{"x", Type::number}}, {{"y", "6 / x"}}).fill_table({{Decimal{"2"}}, {Blank{}}});
   CHECK(table.size() == 2 && table.value(0, 1) == Value(Decimal{"3"}) && !table.why_blank(0, 1));
   CHECK(table.why_blank(1, 1)->rows == std::vector<size_t>{1, 1});
   CHECK(table.explain(1, 1).text.ends_with("y needs x, which is missing\n"));
-  CHECK(thrown<Stopped>([&] { table.value(2, 0); }).has_value());
-}
-
-static void a_short_row_stops_a_table_before_any_call() {
-  int calls = 0;
-  Function next{"next", {}, Type::number, [&](const Values &) { return Decimal{std::to_string(++calls)}; }};
-  Report report({{"x", Type::number}}, {{"y", "next()"}}, {next});
-  CHECK(thrown<Stopped>([&] { report.fill_table({{Blank{}}, {}}); }) && calls == 0);
+  CHECK(why_stopped([&] { table.value(2, 0); }) == "there's no such row");
 }
 
 static const std::vector<Input> sale_inputs{{"region", Type::text}, {"amount", Type::number}};
@@ -180,8 +158,7 @@ static void a_total_may_cover_no_rows() {
 
 static void a_lone_row_is_stopped_if_there_are_totals() {
   Report report(sale_inputs, {{"a", "sum(amount)"}});
-  auto stopped = thrown<Stopped>([&] { report.fill(sales[0]); });
-  CHECK(stopped && stopped->what() == std::string("a report with totals has to fill a table"));
+  CHECK(why_stopped([&] { report.fill(sales[0]); }) == "a report with totals has to fill a table");
   CHECK(report.has_totals() && report.fill_table({}).size() == 0);
 
   Report twice({{"x", Type::number}}, {{"y", "x * 2"}});
@@ -252,9 +229,7 @@ int main() {
   a_blank_step_differs_from_a_skipped_one();
   an_exception_only_blanks_its_cell();
   a_function_may_use_another_report();
-  misuse_throws_and_harms_nothing();
   a_table_is_read_after_its_report_is_gone();
-  a_short_row_stops_a_table_before_any_call();
   a_total_is_explained_and_traced();
   a_total_may_cover_no_rows();
   a_lone_row_is_stopped_if_there_are_totals();

@@ -10,7 +10,6 @@
 #include "columns.hpp"
 
 using namespace columns;
-using Values = std::vector<Value>;
 
 struct Meter {
   size_t held, peak;
@@ -104,8 +103,7 @@ static void many_mentions_of_a_long_text_leave_memory_for_others() {
 static void a_huge_explanation_is_stopped_and_its_cell_is_kept() {
   Row row = Report(note_input, {{"a", "note = note" + repeat(" and note = note", 1'999)}}).fill({long_note});
   CHECK(row[1] == Value(true));
-  auto stopped = thrown<Stopped>([&] { row.explain(1); });
-  CHECK(stopped && stopped->what() == std::string("memory ran out: the limit is 268435456 bytes"));
+  CHECK(why_stopped([&] { row.explain(1); }) == "memory ran out: the limit is 268435456 bytes");
   CHECK(row[1] == Value(true));
 }
 

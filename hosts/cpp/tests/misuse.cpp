@@ -3,13 +3,6 @@
 #include "columns.hpp"
 
 using namespace columns;
-using Values = std::vector<Value>;
-
-// Why the action was stopped, or nothing if it wasn't.
-template <class Action> static std::string why_stopped(Action action) {
-  auto stopped = thrown<Stopped>(action);
-  return stopped ? stopped->what() : "";
-}
 
 static void text_that_is_not_utf8_is_identified() {
   CHECK(why_stopped([] { Report({}, {{"label", "\"caf\xe9\""}}); }) == "the formula of label isn't UTF-8");
@@ -27,6 +20,24 @@ static void a_misused_report_says_how_and_still_works() {
   CHECK(why_stopped([&] { table.value(2, 0); }) == "there's no such row");
   CHECK(why_stopped([&] { table.explain(0, 3); }) == "there's no such column");
   CHECK(table.value(1, 2) == Value(Decimal{"2"}) && report.fill_table({sale}).value(0, 2) == sale[1]);
+}
+
+// An input's text that isn't UTF-8 is damaged data, and not a misuse.
+static void a_misused_row_and_its_report_still_work() {
+  Report report({{"x", Type::text}}, {{"y", "x"}});
+  Row row = report.fill({"\xff"});
+
+  CHECK(why_stopped([&] { report.fill({}); }) == "a row needs one value for each input");
+  CHECK(why_stopped([&] { row[2]; }) == "there's no such column");
+  CHECK(row[1] == Value(Blank{}) && report.fill({"ok"})[1] == Value("ok"));
+}
+
+static void a_short_row_stops_a_table_before_any_call() {
+  int calls = 0;
+  Function next{"next", {}, Type::number, [&](const Values &) { return Decimal{std::to_string(++calls)}; }};
+  Report report({{"x", Type::number}}, {{"y", "next()"}}, {next});
+  CHECK(why_stopped([&] { report.fill_table({{Blank{}}, {}}); }) == "row 2 needs one value for each input");
+  CHECK(calls == 0);
 }
 
 // Puts the bytes at the end of each name and formula in turn.
@@ -115,6 +126,8 @@ static void any_question_says_which_of_its_numbers_is_too_large() {
 int main() {
   text_that_is_not_utf8_is_identified();
   a_misused_report_says_how_and_still_works();
+  a_misused_row_and_its_report_still_work();
+  a_short_row_stops_a_table_before_any_call();
   any_name_or_formula_is_identified_just_if_it_is_not_utf8();
   any_row_of_the_wrong_size_is_identified();
   any_question_says_which_of_its_numbers_is_too_large();

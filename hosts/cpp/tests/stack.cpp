@@ -32,13 +32,13 @@ static void run_on_fiber(size_t stack_bytes, const std::function<void()> &action
 static const Value one = Decimal{"1"};
 
 static Report compile(const std::string &formula) {
-  Function count_one{"one", {Type::boolean}, Type::number, [](const std::vector<Value> &) { return one; }};
-  Function boom{"boom", {}, Type::number, [](const std::vector<Value> &) -> Value { throw std::runtime_error("down"); }};
+  Function count_one{"one", {Type::boolean}, Type::number, [](const Values &) { return one; }};
+  Function boom{"boom", {}, Type::number, [](const Values &) -> Value { throw std::runtime_error("down"); }};
   return Report({{"x", Type::number}}, {{"y", formula}}, {count_one, boom});
 }
 
-static std::string nested(const std::string &open, const std::string &core, const std::string &close, int depth = 64) {
-  return repeat(open, depth) + core + repeat(close, depth);
+static std::string nested(const std::string &open, const std::string &core, const std::string &close) {
+  return repeat(open, max_nesting) + core + repeat(close, max_nesting);
 }
 
 // Makes every kind of call, with 1 for `x`.
@@ -60,9 +60,6 @@ static void check_every_call(const std::string &formula, const Value &expected) 
   }
 }
 
-// A level takes most stack when it goes through every level of precedence.
-static const std::string every_level = "(false or true and 1 = 0 + 1 * ";
-
 static void check_deepest_formulas() {
   check_every_call(nested("(", "x", ")"), one);
   check_every_call(nested("if(x = 0, 0, ", "x", ")"), one);
@@ -73,13 +70,13 @@ static void check_deepest_formulas() {
   check_every_call(nested("is_missing(false or true and true = ", "true", ")"), false);
 
   std::string nines = repeat("9", 1000);
-  for (auto [open, close] : {std::pair{"if" + every_level, ", 1)"}, {"one" + every_level, ")"}}) {
-    check_every_call(nested(open, "x", close), one);
-    check_every_call(nested(open, nines + " / " + nines, close), one);
-    check_every_call(nested(open, "sum(x)", close, 63), one);
-    check_every_call(nested(open, "boom()", close, 63), Blank{});
+  for (auto function : {"if", "one"}) {
+    check_every_call(deepest_formula(function, "x"), one);
+    check_every_call(deepest_formula(function, nines + " / " + nines), one);
+    check_every_call(deepest_formula(function, "sum(x)", max_nesting - 1), one);
+    check_every_call(deepest_formula(function, "boom()", max_nesting - 1), Blank{});
     for (auto mistake : {"(x)", "x +", "\"x\"", "y"}) {
-      CHECK(thrown<Refused>([&] { compile(nested(open, mistake, close)); }).has_value());
+      CHECK(thrown<Refused>([&] { compile(deepest_formula(function, mistake)); }).has_value());
     }
   }
 }
@@ -93,8 +90,8 @@ static void a_fiber_with_enough_stack_gets_every_answer() {
 }
 
 static void a_thread_of_any_size_gets_the_answer_or_is_told_why_not() {
-  std::string formula = nested("if" + every_level, "sum(x)", ", 1)", 63);
-  Report totaling = compile(formula), plain = compile(nested("if" + every_level, "x", ", 1)"));
+  std::string formula = deepest_formula("if", "sum(x)", max_nesting - 1);
+  Report totaling = compile(formula), plain = compile(deepest_formula("if", "x"));
   Table table = totaling.fill_table({{one}});
   Row row = plain.fill({one});
   auto steps = table.explain(0, 1).steps;
@@ -113,9 +110,8 @@ static void a_thread_of_any_size_gets_the_answer_or_is_told_why_not() {
   for (size_t stack_bytes = least; stack_bytes <= enough_stack; stack_bytes += 16 * 1024) {
     for (auto &call : calls) {
       run_on_thread(stack_bytes, [&] {
-        auto stopped = thrown<Stopped>(call);
-        CHECK(stopped ? stopped->what() == std::string("the stack ran out") && stack_bytes < enough_stack / 2
-                      : stack_bytes > least);
+        std::string why = why_stopped(call);
+        CHECK(why.empty() ? stack_bytes > least : why == "the stack ran out" && stack_bytes < enough_stack / 2);
       });
     }
   }

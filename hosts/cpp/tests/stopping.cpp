@@ -37,33 +37,12 @@ static const columns_Allocator allocator{
 };
 
 static void a_row_that_runs_out_of_stack_keeps_no_memory() {
-  std::string deep = "x";
-  for (int i = 0; i < 64; i++) deep = "if(false or true and 1 = 0 + 1 * " + deep + ", 1)";
-  Report report({{"x", Type::number}}, {{"y", deep}});
+  Report report({{"x", Type::number}}, {{"y", deepest_formula("if", "x")}});
 
   long before = blocks_held;
-  run_on_thread(128 * 1024, [&] {
-    auto stopped = thrown<Stopped>([&] { report.fill({Decimal{"1"}}); });
-    CHECK(stopped && stopped->what() == std::string("the stack ran out"));
-  });
+  run_on_thread(128 * 1024, [&] { CHECK(why_stopped([&] { report.fill({Decimal{"1"}}); }) == "the stack ran out"); });
   CHECK(blocks_held == before);
   CHECK(report.fill({Decimal{"1"}})[1] == Value(Decimal{"1"}));
-}
-
-static void a_thread_can_be_canceled_in_a_function() {
-  Function wait{"wait", {}, Type::number, [](const std::vector<Value> &) {
-                  pthread_cancel(pthread_self());
-                  pthread_testcancel();
-                  return Blank{};
-                }};
-  Report report({}, {{"a", "wait()"}}, {wait});
-
-  bool went_on = false;
-  run_on_thread(enough_stack, [&] {
-    report.fill({});
-    went_on = true;
-  });
-  CHECK(!went_on);
 }
 
 // Asks the library something as its thread unwinds.
@@ -82,12 +61,12 @@ static void a_thread_can_end_in_any_call_of_a_function() {
   };
   for (auto end : endings) {
     int calls_left = -1;
-    Function one{"one", {}, Type::number, [&](const std::vector<Value> &) {
+    Function one{"one", {}, Type::number, [&](const Values &) {
                    if (calls_left-- == 0) end();
                    return Decimal{"1"};
                  }};
     Report inner({}, {{"a", "one()"}}, {one});
-    Function nested{"nested", {}, Type::number, [&](const std::vector<Value> &) { return inner.fill({})[0]; }};
+    Function nested{"nested", {}, Type::number, [&](const Values &) { return inner.fill({})[0]; }};
     Report report({}, {{"a", "one() + coalesce(nested(), 0) + if(true, one())"}}, {one, nested});
     Row row = report.fill({});
 
@@ -121,7 +100,7 @@ static void every_call_survives_running_out_of_memory() {
   // These are long, so that each copy needs an allocation of its own.
   std::string name(100'000, 'n');
   Value text = std::string(100'000, 't');
-  Function same{"same", {Type::text}, Type::text, [](const std::vector<Value> &given) { return given[0]; }};
+  Function same{"same", {Type::text}, Type::text, [](const Values &given) { return given[0]; }};
   auto compile = [&] {
     return Report({{name, Type::text}}, {{"a", "max(same(" + name + "), \"a\")"}, {"b", "if(a < " + name + ", 1)"}},
                   {same});
@@ -142,7 +121,7 @@ static void every_call_on_a_table_survives_running_out_of_memory() {
   Value text = std::string(100'000, 't');
   std::string name(100'000, 'n');
   Report report({{"x", Type::text}, {name, Type::number}}, {{"a", "highest(x, x)"}, {"b", "sum(" + name + ")"}});
-  std::vector<std::vector<Value>> rows{{text, Decimal{"1"}}, {text, Blank{}}};
+  std::vector<Values> rows{{text, Decimal{"1"}}, {text, Blank{}}};
   Table table = report.fill_table(rows);
   Step step = table.explain(0, 2).steps.at(0);
 
@@ -155,9 +134,8 @@ static void every_call_on_a_table_survives_running_out_of_memory() {
 
 static void memory_can_run_out_with_no_limit() {
   allocations_left = 0;
-  auto stopped = thrown<Stopped>([] { Report({}, {{"a", "1"}}, {}, Report::no_memory_limit); });
+  CHECK(why_stopped([] { Report({}, {{"a", "1"}}, {}, Report::no_memory_limit); }) == "memory ran out");
   allocations_left = LONG_MAX;
-  CHECK(stopped && stopped->what() == std::string("memory ran out"));
 }
 
 int main() {
@@ -166,7 +144,6 @@ int main() {
   every_call_on_a_table_survives_running_out_of_memory();
   memory_can_run_out_with_no_limit();
   a_row_that_runs_out_of_stack_keeps_no_memory();
-  a_thread_can_be_canceled_in_a_function();
   a_thread_can_end_in_any_call_of_a_function();
   CHECK(blocks_held == 0);
   std::cout << "C++ tests of stopped calls passed\n";
