@@ -107,6 +107,22 @@ static void a_huge_explanation_is_stopped_and_its_cell_is_kept() {
   CHECK(row[1] == Value(true));
 }
 
+// Finding the rows works out the formula again, and keeps the value of each part.
+static void asking_for_covered_rows_is_stopped_and_its_cell_is_kept() {
+  auto table_within = [](size_t limit) {
+    std::string condition = "note = note" + repeat(" and note = note", 19);
+    Report report({{"note", Type::text}, {"x", Type::number}}, {{"a", "if(" + condition + ", sum(x))"}}, {}, limit);
+    return report.fill_table({{long_note, Decimal{"5"}}});
+  };
+  Table unlimited = table_within(Report::no_memory_limit), limited = table_within(1'000'000);
+  Step sum = unlimited.explain(0, 2).steps.back();
+  CHECK(sum.text == "sum(x)" && unlimited.covered_rows(0, 2, sum) == std::vector<size_t>{0});
+
+  CHECK(limited.value(0, 2) == Value(Decimal{"5"}));
+  CHECK(why_stopped([&] { limited.covered_rows(0, 2, sum); }) == "memory ran out: the limit is 1000000 bytes");
+  CHECK(limited.value(0, 2) == Value(Decimal{"5"}));
+}
+
 static void the_caller_chooses_the_limit() {
   Values row{std::string(2'000'000, 'n')};
   auto limited_to = [](size_t limit) { return Report(note_input, {{"a", "note"}}, {}, limit); };
@@ -294,6 +310,18 @@ static void what_the_caller_passes_in_is_limited_too() {
   CHECK(!within(limit, [&] { return report.find(std::get<std::string>(long_note)); }));
 }
 
+// The lists for 10,000 rows fit, and the library gets only what they leave.
+static void a_table_shares_its_limit_with_the_rows_passed_in() {
+  constexpr size_t limit = 1'000'000;
+  Report report({{"paid", Type::boolean}}, {}, {}, limit);
+  CHECK(report.fill_table(std::vector(100, Values{true})).size() == 100);
+
+  std::vector rows(10'000, Values{true});
+  size_t before = whole_meter.held;
+  CHECK(!within(limit, [&] { return report.fill_table(rows); }));
+  CHECK(whole_meter.peak - before <= limit + bookkeeping);
+}
+
 static void each_call_has_the_whole_limit_to_itself() {
   Report unlimited(note_input, copies(100, "note"), {}, Report::no_memory_limit);
   Function greedy{"greedy", {Type::text}, Type::text, [&](const Values &given) {
@@ -312,6 +340,7 @@ int main() {
   // This comes first, since it goes by the most that the process has ever held.
   many_mentions_of_a_long_text_leave_memory_for_others();
   a_huge_explanation_is_stopped_and_its_cell_is_kept();
+  asking_for_covered_rows_is_stopped_and_its_cell_is_kept();
   the_caller_chooses_the_limit();
   no_call_passes_the_default_limit();
   any_limit_gives_the_whole_answer_or_none();
@@ -320,6 +349,7 @@ int main() {
   any_limit_gives_every_problem_or_none();
   a_message_that_names_a_column_is_limited_too();
   what_the_caller_passes_in_is_limited_too();
+  a_table_shares_its_limit_with_the_rows_passed_in();
   each_call_has_the_whole_limit_to_itself();
   std::cout << "C++ tests of the memory limit passed\n";
 }
