@@ -1,4 +1,8 @@
 // Puts the C++ interface over the library's generated C one.
+//
+// A call lends its arguments to the library, checks them for misuse, runs with a heap of its own, and copies out
+// the result. Lending comes before checking, so that a call with no room for its arguments says that memory ran
+// out, whatever else is wrong with them. NOTES.md makes that a rule.
 #include "columns.hpp"
 
 #include <exception>
@@ -26,6 +30,8 @@ static_assert(int(Reason::too_many_digits) == columns_Reason_too_many_digits);
 static_assert(int(Reason::bad_argument) == columns_Reason_bad_argument);
 static_assert(int(Reason::function_failed) == columns_Reason_function_failed);
 
+// ---- Memory ----
+
 // The memory that one call may take. `left` is what isn't spent on the lists that it's lent.
 struct Budget {
   size_t limit, left = limit;
@@ -44,6 +50,9 @@ struct Budget {
 
 // The result of a call, with a heap for all that the call allocates. Nothing else can find the
 // memory of a call that's stopped partway.
+//
+// Only is_utf8, Report_columns, Report_order, Report_has_totals and Table_size are called without one. They
+// allocate nothing and can't be stopped, and any list that they give is a view into the report.
 template <class T> class Owned {
 public:
   // A call that stops jumps out of `call`, so that mustn't hold anything with a destructor.
@@ -67,6 +76,13 @@ private:
   } heap_{};
   T value_;
 };
+
+// Makes a call, and returns a copy of its result. The original is freed with the call's heap.
+template <class Call, class Copy> auto copy_result(Budget budget, Call call, Copy copy) {
+  return copy(*Owned<decltype(call())>(budget, [&](auto &result) { result = call(); }));
+}
+
+// ---- From the library to C++ ----
 
 template <class List, class Convert> auto copy_list(const List &list, Convert convert) {
   std::vector<decltype(convert(*list.data))> items;
@@ -106,6 +122,10 @@ std::optional<size_t> copy_found_index(columns_IntOrNone found) {
   return found.is_some ? std::optional(copy_index(found.value)) : std::nullopt;
 }
 
+std::optional<std::vector<size_t>> copy_found_indexes(const columns_IntListOrNone &found) {
+  return found.is_some ? std::optional(copy_list(found.value, copy_index)) : std::nullopt;
+}
+
 Step copy_step(const columns_Step &step) {
   auto value = step.value.is_some ? std::optional(copy_value(step.value.value)) : std::nullopt;
   return {size_t(step.depth), copy_span(step.span), copy_text(step.text), value, copy_found_index(step.column)};
@@ -115,6 +135,8 @@ Explanation copy_explanation(const columns_Explanation &explanation) {
   return {copy_value(explanation.value), copy_list(explanation.steps, copy_step), copy_cause(explanation.cause),
           copy_text(explanation.text)};
 }
+
+// ---- From C++ to the library ----
 
 template <class Item, class Convert> auto lend_list(const std::vector<Item> &items, Budget &budget, Convert convert) {
   using Lent = decltype(convert(items[0]));
@@ -190,6 +212,8 @@ struct Caller {
   }
 };
 
+// ---- Compiling ----
+
 bool is_utf8(std::string_view text) { return columns_is_utf8({lend_bytes(text).data, text.size()}); }
 
 template <class Item> void check_names(const std::vector<Item> &items, const std::string &noun) {
@@ -206,10 +230,8 @@ void check_texts(const std::vector<Formula> &formulas, Budget budget) {
   }
 }
 
-using Compiled = Owned<columns_ReportOrRefusal>;
-
-Compiled compile(const std::vector<Input> &inputs, const std::vector<Formula> &formulas,
-                 const std::vector<Function> &functions, Budget budget) {
+Owned<columns_ReportOrRefusal> compile(const std::vector<Input> &inputs, const std::vector<Formula> &formulas,
+                                       const std::vector<Function> &functions, Budget budget) {
   auto lent_inputs = lend_list(inputs, budget, lend_input);
   auto lent_formulas = lend_list(formulas, budget, lend_formula);
   auto lent_functions = lend_list(functions, budget, lend_function);
@@ -217,66 +239,136 @@ Compiled compile(const std::vector<Input> &inputs, const std::vector<Formula> &f
   check_names(formulas, "formula");
   check_names(functions, "function");
   check_texts(formulas, budget);
-  return Compiled(budget, [&](auto &result) {
+  return Owned<columns_ReportOrRefusal>(budget, [&](auto &result) {
     result = columns_Report_compile({lent_inputs.data(), lent_inputs.size()},
                                     {lent_formulas.data(), lent_formulas.size()},
                                     {lent_functions.data(), lent_functions.size()});
   });
 }
 
-// A row or a table, with the report that filled it in.
-template <class T> struct Filled {
-  template <class Fill>
-  Filled(std::shared_ptr<const Compiled> compiled, Budget filling, Fill fill)
-      : compiled(std::move(compiled)), cells(filling, fill), budget{filling.limit} {}
-
-  const columns_Report *report() const { return &(*compiled)->ok; }
-
-  void check_column(size_t column) const {
-    if (column >= columns_Report_columns(report()).size) throw Stopped("there's no such column");
+// A report that was accepted. Its rows and tables share it, so that they can outlive the Report.
+struct Compiled {
+  Compiled(const std::vector<Input> &inputs, const std::vector<Formula> &formulas,
+           const std::vector<Function> &functions, size_t memory_limit)
+      : result(compile(inputs, formulas, functions, Budget{memory_limit})), input_count(inputs.size()),
+        functions(functions), memory_limit(memory_limit) {
+    if (result->kind != columns_ReportOrRefusal_ok) throw Refused(copy_list(result->failed.problems, copy_problem));
   }
 
-  std::shared_ptr<const Compiled> compiled;
-  Owned<T> cells;
-  Budget budget;
+  const columns_Report *report() const { return &result->ok; }
+
+  // Each call starts with the whole limit.
+  Budget new_budget() const { return Budget{memory_limit}; }
+
+  Owned<columns_ReportOrRefusal> result;
+  size_t input_count;
+  std::vector<Function> functions;
+  size_t memory_limit;
+};
+
+// ---- Rows and tables ----
+
+// The library's calls for a lone row, put as they are for a table. It's row 0 of a table that has no others.
+struct RowCalls {
+  using Inputs = columns_ValueSlice;
+  using Cells = columns_Row;
+
+  static constexpr auto fill = columns_Report_fill;
+  static int64_t size(const Cells *) { return 1; }
+  static auto value(const Cells *cells, int64_t, int64_t column) { return columns_Row_value(cells, column); }
+  static auto why_blank(const columns_Report *report, const Cells *cells, int64_t, int64_t column) {
+    return columns_Report_why_blank(report, cells, column);
+  }
+  static auto explain(const columns_Report *report, const Cells *cells, int64_t, int64_t column) {
+    return columns_Report_explain(report, cells, column);
+  }
+};
+
+struct TableCalls {
+  using Inputs = columns_ValueListSlice;
+  using Cells = columns_Table;
+
+  static constexpr auto fill = columns_Report_fill_table;
+  static constexpr auto size = columns_Table_size;
+  static constexpr auto value = columns_Table_value;
+  static constexpr auto why_blank = columns_Report_why_blank_in;
+  static constexpr auto explain = columns_Report_explain_in;
+};
+
+// A row or a table, with the report that filled it in.
+template <class Calls> class Filled {
+public:
+  using Inputs = typename Calls::Inputs;
+  using Cells = typename Calls::Cells;
+
+  // `budget` is what lending the inputs has left for filling them in.
+  Filled(std::shared_ptr<const Compiled> compiled, Inputs inputs, Budget budget)
+      : compiled_(std::move(compiled)), cells_(fill(*compiled_, inputs, budget)) {}
+
+  size_t size() const { return copy_index(Calls::size(cells())); }
+
+  Value value(size_t row, size_t column) const {
+    return ask(row, column, [&] { return Calls::value(cells(), int64_t(row), int64_t(column)); }, copy_value);
+  }
+
+  std::optional<Cause> why_blank(size_t row, size_t column) const {
+    auto call = [&] { return Calls::why_blank(report(), cells(), int64_t(row), int64_t(column)); };
+    return ask(row, column, call, copy_cause);
+  }
+
+  Explanation explain(size_t row, size_t column) const {
+    auto call = [&] { return Calls::explain(report(), cells(), int64_t(row), int64_t(column)); };
+    return ask(row, column, call, copy_explanation);
+  }
+
+  // This is only for a table.
+  std::optional<std::vector<size_t>> covered_rows(size_t row, size_t column, Span step) const {
+    columns_Span span{int64_t(step.start), int64_t(step.end)};
+    auto call = [&] { return columns_Report_covered_rows(report(), cells(), int64_t(row), int64_t(column), &span); };
+    return ask(row, column, call, copy_found_indexes);
+  }
+
+private:
+  const columns_Report *report() const { return compiled_->report(); }
+  const Cells *cells() const { return &*cells_; }
+
+  // Makes a call about one cell, if there is such a cell.
+  template <class Call, class Copy> auto ask(size_t row, size_t column, Call call, Copy copy) const {
+    if (row >= size()) throw Stopped("there's no such row");
+    if (column >= columns_Report_columns(report()).size) throw Stopped("there's no such column");
+    return copy_result(compiled_->new_budget(), call, copy);
+  }
+
+  static Owned<Cells> fill(const Compiled &compiled, Inputs inputs, Budget budget) {
+    Caller caller{compiled.functions};
+    return Owned<Cells>(budget, [&](Cells &cells) {
+      Calls::fill(compiled.report(), inputs, Caller::call, &caller, &cells);
+    });
+  }
+
+  std::shared_ptr<const Compiled> compiled_;
+  Owned<Cells> cells_;
 };
 
 } // namespace
 
-struct Report::State {
-  State(const std::vector<Input> &inputs, const std::vector<Formula> &formulas, const std::vector<Function> &functions,
-        Budget budget)
-      : compiled(compile(inputs, formulas, functions, budget)), input_count(inputs.size()), functions(functions),
-        budget(budget) {
-    if (compiled->kind != columns_ReportOrRefusal_ok) throw Refused(copy_list(compiled->failed.problems, copy_problem));
-  }
+// ---- The interface ----
 
-  const columns_Report *report() const { return &compiled->ok; }
-
-  Compiled compiled;
-  size_t input_count;
-  std::vector<Function> functions;
-  Budget budget;  // Each call starts with a copy.
+struct Report::State : Compiled {
+  using Compiled::Compiled;
 };
 
-struct Row::State : Filled<columns_Row> {
+struct Row::State : Filled<RowCalls> {
   using Filled::Filled;
 };
 
-struct Table::State : Filled<columns_Table> {
+struct Table::State : Filled<TableCalls> {
   using Filled::Filled;
-
-  size_t size() const { return copy_index(columns_Table_size(&*cells)); }
-
-  void check_cell(size_t row, size_t column) const {
-    if (row >= size()) throw Stopped("there's no such row");
-    check_column(column);
-  }
 };
 
 Report::Report(const std::vector<Input> &inputs, const std::vector<Formula> &formulas,
                const std::vector<Function> &functions, size_t memory_limit)
-    : state_(std::make_shared<State>(inputs, formulas, functions, Budget{memory_limit})) {}
+    : state_(std::make_shared<State>(inputs, formulas, functions, memory_limit)) {}
 
 std::vector<Column> Report::columns() const {
   return copy_list(columns_Report_columns(state_->report()), [](const columns_Column &column) {
@@ -286,9 +378,8 @@ std::vector<Column> Report::columns() const {
 
 std::optional<size_t> Report::find(std::string_view name) const {
   if (!is_utf8(name)) throw Stopped("the name to find isn't UTF-8");
-  return copy_found_index(*Owned<columns_IntOrNone>(state_->budget, [&](auto &found) {
-    found = columns_Report_find(state_->report(), {name.data(), name.size()});
-  }));
+  auto call = [&] { return columns_Report_find(state_->report(), {name.data(), name.size()}); };
+  return copy_result(state_->new_budget(), call, copy_found_index);
 }
 
 std::vector<size_t> Report::order() const { return copy_list(columns_Report_order(state_->report()), copy_index); }
@@ -296,20 +387,15 @@ std::vector<size_t> Report::order() const { return copy_list(columns_Report_orde
 bool Report::has_totals() const { return columns_Report_has_totals(state_->report()); }
 
 Row Report::fill(const std::vector<Value> &inputs) const {
-  Budget budget = state_->budget;
+  Budget budget = state_->new_budget();
   auto lent = lend_list(inputs, budget, lend_value);
   if (has_totals()) throw Stopped("a report with totals has to fill a table");
   if (inputs.size() != state_->input_count) throw Stopped("a row needs one value for each input");
-
-  Caller caller{state_->functions};
-  std::shared_ptr<const Compiled> compiled(state_, &state_->compiled);
-  return Row(std::make_shared<Row::State>(std::move(compiled), budget, [&](auto &row) {
-    columns_Report_fill(state_->report(), {lent.data(), lent.size()}, Caller::call, &caller, &row);
-  }));
+  return Row(std::make_shared<Row::State>(state_, RowCalls::Inputs{lent.data(), lent.size()}, budget));
 }
 
 Table Report::fill_table(const std::vector<std::vector<Value>> &rows) const {
-  Budget budget = state_->budget;
+  Budget budget = state_->new_budget();
   auto values = lend_list(rows, budget, [&](auto &inputs) { return lend_list(inputs, budget, lend_value); });
   auto lent = lend_list(values, budget, lend_row);
   for (size_t i = 0; i < rows.size(); i++) {
@@ -317,65 +403,20 @@ Table Report::fill_table(const std::vector<std::vector<Value>> &rows) const {
       throw Stopped("row " + std::to_string(i + 1) + " needs one value for each input");
     }
   }
-
-  Caller caller{state_->functions};
-  std::shared_ptr<const Compiled> compiled(state_, &state_->compiled);
-  return Table(std::make_shared<Table::State>(std::move(compiled), budget, [&](auto &table) {
-    columns_Report_fill_table(state_->report(), {lent.data(), lent.size()}, Caller::call, &caller, &table);
-  }));
+  return Table(std::make_shared<Table::State>(state_, TableCalls::Inputs{lent.data(), lent.size()}, budget));
 }
 
-Value Row::operator[](size_t column) const {
-  state_->check_column(column);
-  return copy_value(*Owned<columns_Value>(state_->budget, [&](auto &value) {
-    value = columns_Row_value(&*state_->cells, int64_t(column));
-  }));
-}
-
-std::optional<Cause> Row::why_blank(size_t column) const {
-  state_->check_column(column);
-  return copy_cause(*Owned<columns_CauseOrNone>(state_->budget, [&](auto &cause) {
-    cause = columns_Report_why_blank(state_->report(), &*state_->cells, int64_t(column));
-  }));
-}
-
-Explanation Row::explain(size_t column) const {
-  state_->check_column(column);
-  return copy_explanation(*Owned<columns_Explanation>(state_->budget, [&](auto &explanation) {
-    explanation = columns_Report_explain(state_->report(), &*state_->cells, int64_t(column));
-  }));
-}
+Value Row::operator[](size_t column) const { return state_->value(0, column); }
+std::optional<Cause> Row::why_blank(size_t column) const { return state_->why_blank(0, column); }
+Explanation Row::explain(size_t column) const { return state_->explain(0, column); }
 
 size_t Table::size() const { return state_->size(); }
-
-Value Table::value(size_t row, size_t column) const {
-  state_->check_cell(row, column);
-  return copy_value(*Owned<columns_Value>(state_->budget, [&](auto &value) {
-    value = columns_Table_value(&*state_->cells, int64_t(row), int64_t(column));
-  }));
-}
-
-std::optional<Cause> Table::why_blank(size_t row, size_t column) const {
-  state_->check_cell(row, column);
-  return copy_cause(*Owned<columns_CauseOrNone>(state_->budget, [&](auto &cause) {
-    cause = columns_Report_why_blank_in(state_->report(), &*state_->cells, int64_t(row), int64_t(column));
-  }));
-}
-
-Explanation Table::explain(size_t row, size_t column) const {
-  state_->check_cell(row, column);
-  return copy_explanation(*Owned<columns_Explanation>(state_->budget, [&](auto &explanation) {
-    explanation = columns_Report_explain_in(state_->report(), &*state_->cells, int64_t(row), int64_t(column));
-  }));
-}
+Value Table::value(size_t row, size_t column) const { return state_->value(row, column); }
+std::optional<Cause> Table::why_blank(size_t row, size_t column) const { return state_->why_blank(row, column); }
+Explanation Table::explain(size_t row, size_t column) const { return state_->explain(row, column); }
 
 std::optional<std::vector<size_t>> Table::covered_rows(size_t row, size_t column, const Step &step) const {
-  state_->check_cell(row, column);
-  columns_Span span{int64_t(step.span.start), int64_t(step.span.end)};
-  Owned<columns_IntListOrNone> rows(state_->budget, [&](auto &found) {
-    found = columns_Report_covered_rows(state_->report(), &*state_->cells, int64_t(row), int64_t(column), &span);
-  });
-  return rows->is_some ? std::optional(copy_list(rows->value, copy_index)) : std::nullopt;
+  return state_->covered_rows(row, column, step.span);
 }
 
 } // namespace columns
