@@ -1,9 +1,10 @@
+import ./naming { Names }
 import ./parser
 
 // Returns the formula's type, or else the part that's pointed at and the message. Each of the four
 // columns is named after its type.
 fn checked(formula: Str) -> Text {
-  names = parser.Names {
+  names = Names {
     columns: Map.of(Type.all, each_type => (copy each_type.name, Size(Int(each_type)))),
     functions: Map.of_pairs([("rate", 0)]),
   }

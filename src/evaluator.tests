@@ -1,4 +1,5 @@
 import ./checker { Function, Scope }
+import ./naming { Names }
 import ./parser
 import ./value { Reason, Type }
 
@@ -10,7 +11,7 @@ fn blank_cell(reason: Reason) -> Outcome? {
 // number, `unsure` a missing condition and `bad` an unreadable number. `forbidden` mustn't be
 // called.
 fn run(formula: Str) -> Text {
-  names = parser.Names {
+  names = Names {
     columns: Map.of_pairs([("gone", 0), ("unsure", 1), ("bad", 2)]),
     functions: Map.of_pairs([("forbidden", 0)]),
   }

@@ -1,10 +1,11 @@
 // Shows how a cell got its value.
 
+import scan
 import ./cause { Cause }
 import ./evaluator { Outcome }
 import ./exchange { Value }
-import ./parser
 import ./plan { Plan }
+import ./scanning
 import ./syntax { Expr, Span }
 import ./table { Sheet }
 import ./totals { Totals }
@@ -78,7 +79,7 @@ fn Explanation.add_steps(edit self, expr: Expr, depth: Size, replay: Replay) {
     (some(found), _) => shown(found)
   }
 
-  @text.add("{"  ".repeat(depth + 1)}{parser.without_layout(text)} -> {ending}\n")
+  @text.add("{"  ".repeat(depth + 1)}{without_layout(text)} -> {ending}\n")
 
   if outcome is none or expr.form is :total(_) { return }
   for operand in expr.operands { @add_steps(operand, depth + 1, replay) }
@@ -88,5 +89,25 @@ fn shown(outcome: Outcome) -> Text {
   match outcome {
     :known(datum) => "{datum}"
     :blank(_) => "blank"
+  }
+}
+
+const breaks_and_quotes = ascii_set("\r\n\"[]")
+
+// Puts a space in place of each line break and the spaces around it, in a part of a formula that's
+// been parsed. What's in quotes or brackets is left alone, since its line breaks count.
+fn without_layout(part: Str) -> Text {
+  var input = scan.new(part), shown = ""
+  loop {
+    plain = input.eat_until_one_of(breaks_and_quotes)
+    mark = input.peek_byte() else return shown + plain
+    if mark is '\r' | '\n' {
+      shown.add("{plain.trim_end()} ")
+      _ = input.skip_to_token()
+    } else {
+      start = input.offset()
+      scanning.skip_quotation(edit input)
+      shown.add("{plain}{input.text_since(start)}")
+    }
   }
 }

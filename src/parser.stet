@@ -1,28 +1,15 @@
-// Reads the text of a formula.
+// The grammar, which reads the text of a formula into a tree.
 
 import scan
-import unicode
+import ./naming { Names, key }
 import ./number { Number, max_digits }
 import ./operators { Level, Operator }
+import ./scanning { is_word_char }
 import ./syntax { Aggregate, Builtin, Expr, Form, Mistake, Span, Total }
 
 // How deeply parentheses, calls, `not` and `-` may nest. Everything that walks a formula recurses,
 // and does so on the host's stack.
 pub const max_nesting = 64
-
-// The position of each column and each of the caller's functions, by its name's `key`.
-pub data Names { columns: Map<Text, Size>, functions: Map<Text, Size> }
-
-// Names are the same whatever their case.
-pub fn key(name: Str) -> Text { unicode.name_key(name) }
-
-// Whether a formula can use this name without brackets.
-pub fn is_plain_name(name: Str) -> Bool {
-  name.get(0) is some(first)
-    and not first.is_digit()
-    and name.chars.all(is_word_char)
-    and key(name) is not ("and" | "or" | "not" | "true" | "false")
-}
 
 // `own_column` is the one whose formula this is.
 pub fn parse(formula: Str, names: Names, own_column: Int? = none) -> Expr fails Mistake {
@@ -30,46 +17,6 @@ pub fn parse(formula: Str, names: Names, own_column: Int? = none) -> Expr fails 
   root = parser.chain(:disjunction)
   if parser.input.skip_to_token() is not none { fail parser.expected("an operator") }
   root
-}
-
-const breaks_and_quotes = ascii_set("\r\n\"[]")
-
-// Puts a space in place of each line break and the spaces around it, in a part of a formula that's
-// been parsed. What's in quotes or brackets is left alone, since its line breaks count.
-pub fn without_layout(part: Str) -> Text {
-  var input = scan.new(part), shown = ""
-  loop {
-    plain = input.eat_until_one_of(breaks_and_quotes)
-    mark = input.peek_byte() else return shown + plain
-    if mark is '\r' | '\n' {
-      shown.add("{plain.trim_end()} ")
-      _ = input.skip_to_token()
-    } else {
-      start = input.offset()
-      skip_quotation(edit input)
-      shown.add("{plain}{input.text_since(start)}")
-    }
-  }
-}
-
-// Skips what's in the quotes or brackets that come next.
-fn skip_quotation(edit input: scan.Scanner) {
-  closing: Ascii = if input.next() == '"' { '"' } else { ']' }
-  loop {
-    _ = input.eat_until(closing)
-    _ = input.next()
-
-    // Two closing marks together stand for one that's part of the text.
-    if input.peek_byte() != closing { return }
-    _ = input.next()
-  }
-}
-
-fn is_word_char(c: Char) -> Bool {
-  c == '_'
-    or unicode.is_letter(c)
-    or unicode.is_digit(c)
-    or unicode.category(c).label.starts_with("M")
 }
 
 const digit_chars = ascii_set("0123456789")
@@ -148,13 +95,13 @@ fn Parser.atom(edit self) -> Expr fails Mistake {
   }
 
   word = copy @input.eat_chars_while(is_word_char)
-  match key(word) {
-    "true" => @leaf(:literal(:boolean(true)), start)
-    "false" => @leaf(:literal(:boolean(false)), start)
-    "" => fail @expected("a value")
-    "and" | "or" | "not" => fail @mistake_since(start, "expected a value, but found \"{word}\"")
-    _ if @input.rest.trim_start().starts_with("(") => @call(word, start)
-    _ => @column(word, start)
+  if word.is_empty() { fail @expected("a value") }
+
+  match naming.kind_of(word) {
+    :truth(holds) => @leaf(:literal(:boolean(holds)), start)
+    :operator => fail @mistake_since(start, "expected a value, but found \"{word}\"")
+    :name if @input.rest.trim_start().starts_with("(") => @call(word, start)
+    :name => @column(word, start)
   }
 }
 
@@ -267,7 +214,7 @@ fn Parser.named_column(edit self, what: Str) -> Expr fails Mistake {
 
   is_bracketed = @input.eat("[")
   name = if is_bracketed { @quoted(start, ']') } else { copy @input.eat_chars_while(is_word_char) }
-  if @input.offset() != end or not (is_bracketed or is_plain_name(name)) {
+  if @input.offset() != end or not (is_bracketed or naming.is_plain_name(name)) {
     // The 2026 of `sum(2026)` needs brackets, and not a column of its own.
     argument = @input.text[start..end]
     if number_chars.has(argument[0]) and Number.read(argument) is not none {
@@ -295,10 +242,10 @@ fn Parser.argument_end(self) -> Size {
     if word.is_empty() {
       if mark == '(' { depth += 1 }
       if mark == ')' { depth -= 1 }
-      if mark is '"' | '[' { skip_quotation(edit ahead) } else { _ = ahead.next() }
+      if mark is '"' | '[' { scanning.skip_quotation(edit ahead) } else { _ = ahead.next() }
       is_after_value = mark is ')' | '"' | '['
     } else {
-      is_after_value = key(word) is not ("and" | "or" | "not")
+      is_after_value = naming.kind_of(word) != :operator
     }
 
     end = ahead.offset()

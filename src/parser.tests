@@ -46,7 +46,6 @@ test "operators bind as they do in arithmetic and SQL" {
 test "names ignore case, and go in brackets if they aren't plain words" {
   expect parsed("[unit price] * GRÖßE * [x]]y] * मूल्य") == "***(#3 #4 #5 #7)"
   expect parsed("NOT order Or\n  True") == "or(not(#6) true)"
-  expect is_plain_name("net_2") and not ["", "2x", "a b", "Not"].any(name => is_plain_name(name))
 }
 
 test "calls and literals" {

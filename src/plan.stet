@@ -1,8 +1,9 @@
 // Compiles a report's definitions: looks up their names, orders the formulas and checks the types.
 
 import ./checker { Function, Scope }
+import ./naming { Names }
 import ./order { Circle, Mention }
-import ./parser { Names }
+import ./parser
 import ./syntax { Builtin, Expr, Mistake, ProblemKind, Span }
 import ./value { Type }
 
@@ -54,7 +55,7 @@ pub spec fn is_evaluation_order(columns: [Size], input_count: Size, formulas: [C
 
 pub fn Plan.formula(self, column: Size) -> read Compiled { @formulas[column - @input_count] }
 
-pub fn Plan.find(self, name: Str) -> Size? { try @names.columns.get(parser.key(name)) }
+pub fn Plan.find(self, name: Str) -> Size? { try @names.columns.get(naming.key(name)) }
 
 // Whether the plan has just these formulas, so that its order is an order of those.
 pub spec fn Plan.is_compiled_from(self, inputs: [Input], formulas: [Formula]) -> Bool {
@@ -251,7 +252,7 @@ fn index_names(column_names: [Text], functions: [Function]) -> Names fails Refus
 
   var names = Names { columns: Map(), functions: Map() }, problems = List<Problem>()
   for column, name in column_names {
-    key = parser.key(name)
+    key = naming.key(name)
     if key.is_empty() {
       problems.push(bad_name(name, "a column needs a name"))
     } else if names.columns.has(key) {
@@ -262,8 +263,8 @@ fn index_names(column_names: [Text], functions: [Function]) -> Names fails Refus
   }
 
   for index, function in functions {
-    key = parser.key(function.name)
-    if not parser.is_plain_name(function.name) {
+    key = naming.key(function.name)
+    if not naming.is_plain_name(function.name) {
       problems.push(bad_name(function.name, "a function's name has to be a plain word"))
     } else if names.functions.has(key) or Builtin.named(key) is not none {
       problems.push(bad_name(function.name, "another function has this name"))
