@@ -11,7 +11,8 @@ fn checked(formula: Str) -> Text {
 
   column_types: List<Type?> = Type.all.map(each_type => some(each_type))
   functions = [Function { name: "rate", parameters: [:text, :date], result_type: :number }]
-  found = Scope { column_types, functions }.type_of(parser.parse(formula, names)) catch mistake {
+  tree = parser.parse(formula, names, own_column: column_types.size)
+  found = Scope { column_types, functions }.type_of(tree) catch mistake {
     return "{formula[mistake.span.start..mistake.span.end]}|{mistake.message}"
   }
 

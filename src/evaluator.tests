@@ -18,7 +18,7 @@ fn run(formula: Str) -> Text {
 
   column_types: List<Type?> = [:number, :boolean, :number]
   functions = [Function { name: "forbidden", parameters: [:number, :number], result_type: :number }]
-  tree = parser.parse(formula, names)
+  tree = parser.parse(formula, names, own_column: column_types.size)
   _ = Scope { column_types, functions }.type_of(tree)
 
   cells = [blank_cell(:missing_input), blank_cell(:missing_input), blank_cell(:bad_input)]

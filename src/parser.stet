@@ -1,10 +1,11 @@
 // The grammar, which reads the text of a formula into a tree.
 
 import scan
+import ./misreading
 import ./naming { Names, key }
-import ./number { Number, max_digits }
+import ./number { max_digits }
 import ./operators { Level, Operator }
-import ./scanning { is_word_char }
+import ./scanning { Numeral, is_word_char }
 import ./syntax { Aggregate, Builtin, Expr, Form, Mistake, Span, Total }
 
 // How deeply parentheses, calls, `not` and `-` may nest. Everything that walks a formula recurses,
@@ -12,17 +13,14 @@ import ./syntax { Aggregate, Builtin, Expr, Form, Mistake, Span, Total }
 pub const max_nesting = 64
 
 // `own_column` is the one whose formula this is.
-pub fn parse(formula: Str, names: Names, own_column: Int? = none) -> Expr fails Mistake {
+pub fn parse(formula: Str, names: Names, own_column: Size) -> Expr fails Mistake {
   var parser = Parser { input: scan.new(formula), names, own_column }
   root = parser.chain(:disjunction)
   if parser.input.skip_to_token() is not none { fail parser.expected("an operator") }
   root
 }
 
-const digit_chars = ascii_set("0123456789")
-const number_chars = ascii_set("0123456789.")
-
-type Parser { input: scan.Scanner, names: read Names, own_column: Int?, nesting: Size = 0 }
+type Parser { input: scan.Scanner, names: read Names, own_column: Size, nesting: Size = 0 }
 
 // Reads one or more operands, joined by the operators of one level.
 fn Parser.chain(edit self, level: Level) -> Expr fails Mistake {
@@ -84,15 +82,7 @@ fn Parser.atom(edit self) -> Expr fails Mistake {
     return @column(name, start)
   }
 
-  digits = @input.eat_while(number_chars)
-  if not digits.is_empty() {
-    literal = Number.read(digits)
-      else fail @mistake_since(start, "expected a number of at most {max_digits} digits")
-    @refuse_separator_after(digits)
-    @refuse_date_from(digits, start)
-    @refuse_column_name(digits, start)
-    return @leaf(:literal(:number(literal)), start)
-  }
+  if scanning.eat_numeral(edit @input) is some(numeral) { return @number(numeral) }
 
   word = copy @input.eat_chars_while(is_word_char)
   if word.is_empty() { fail @expected("a value") }
@@ -105,55 +95,11 @@ fn Parser.atom(edit self) -> Expr fails Mistake {
   }
 }
 
-// Otherwise `min(price, 1,000)` would be the least of three numbers, and so 0.
-fn Parser.refuse_separator_after(self, digits: Str) fails Mistake {
-  if digits == "0" or digits.has('.') { return }
-
-  var ahead = @input
-  if ahead.eat(",") and ahead.eat_while(digit_chars).size == 3 {
-    fail Mistake {
-      kind: :bad_syntax,
-      span: Span { start: @input.offset(), end: @input.offset() + 1 },
-      message: "this looks like a thousands separator: leave the comma out, or put a space after it",
-    }
-  }
-}
-
-// Otherwise `due - 2027-01-06` would go back 2,034 days. `first` is the number that was just read.
-fn Parser.refuse_date_from(self, first: Str, start: Size) fails Mistake {
-  mark = if @input.peek_byte() == '/' { "/" } else { "-" }
-  var ahead = @input
-  if not ahead.eat(mark) { return }
-  middle = ahead.eat_while(number_chars)
-  if not ahead.eat(mark) { return }
-  last = ahead.eat_while(number_chars)
-
-  if (first.size, middle.size, last.size) is (4, 1 | 2, 1 | 2) | (1 | 2, 1 | 2, 4)
-      and not (first.has('.') or middle.has('.') or last.has('.')) {
-    fail Mistake {
-      kind: :bad_syntax,
-      span: Span { start, end: ahead.offset() },
-      message: "this looks like a date: write date(year, month, day), or add spaces if you meant arithmetic",
-    }
-  }
-}
-
-// Otherwise `2026 - 2025` would be 1, whatever the columns of those names hold.
-fn Parser.refuse_column_name(self, digits: Str, start: Size) fails Mistake {
-  if not @names_another_column(digits) { return }
-
-  var padded = "0{digits}"
-  while @names_another_column(padded) { padded.insert(0, "0") }
-  fail Mistake {
-    kind: :bad_syntax,
-    span: Span { start, end: start + digits.size },
-    message: "a column has this name: write [{digits}] for the column, or {padded} for the number",
-  }
-}
-
-// A number has no case or spaces, so it's its own `key`.
-fn Parser.names_another_column(self, digits: Str) -> Bool {
-  @names.columns.get(digits) is some(column) and @own_column != Int(column)
+fn Parser.number(self, take numeral: Numeral) -> Expr fails Mistake {
+  literal = numeral.value
+    else fail Mistake.of_syntax(numeral.span, "expected a number of at most {max_digits} digits")
+  misreading.check(numeral, @input, @names, @own_column)
+  @leaf(:literal(:number(literal)), numeral.span.start)
 }
 
 fn Parser.column(self, name: Str, start: Size) -> Expr fails Mistake {
@@ -188,12 +134,12 @@ fn Parser.call(edit self, name: Str, start: Size) -> Expr fails Mistake {
 fn Parser.total(edit self, aggregate: Aggregate, start: Size) -> Expr fails Mistake {
   _ = @input.eat_token("(")
   @enter(start)
-  var operands: List<Expr> = [@named_column("this")]
-  while @input.eat_token(",") { operands.push(@named_column("this")) }
+  var operands: List<Expr> = [@named_column(:argument)]
+  while @input.eat_token(",") { operands.push(@named_column(:argument)) }
 
   _ = @input.skip_to_token()
   has_condition = @eat_keyword("where")
-  if has_condition { operands.push(@named_column("the condition")) }
+  if has_condition { operands.push(@named_column(:condition)) }
   @close(if has_condition { "\")\" after the condition" } else { "\",\" or \")\"" })
 
   var columns = operands.map(operand => {
@@ -206,29 +152,35 @@ fn Parser.total(edit self, aggregate: Aggregate, start: Size) -> Expr fails Mist
   Expr { form: :total(total), operands, span: @span_since(start) }
 }
 
-// Reads an argument of a total, which can only be a column's name. A mistake calls it `what`.
-fn Parser.named_column(edit self, what: Str) -> Expr fails Mistake {
+// The parts of a total, and what each is told if it isn't a column's name.
+table TotalPart | advice: Str {
+  argument      | "a total takes only the names of columns: give this a column of its own"
+  condition     | "a total takes only the names of columns: give the condition a column of its own"
+}
+
+fn Parser.named_column(edit self, total_part: TotalPart) -> Expr fails Mistake {
   start = @token_start()
-  end = @argument_end()
-  if end == start { fail @expected("a column's name") }
+  whole = Span { start, end: @argument_end() }
+  if whole.end == start { fail @expected("a column's name") }
 
-  is_bracketed = @input.eat("[")
-  name = if is_bracketed { @quoted(start, ']') } else { copy @input.eat_chars_while(is_word_char) }
-  if @input.offset() != end or not (is_bracketed or naming.is_plain_name(name)) {
+  if scanning.eat_numeral(edit @input) is some(numeral) {
     // The 2026 of `sum(2026)` needs brackets, and not a column of its own.
-    argument = @input.text[start..end]
-    if number_chars.has(argument[0]) and Number.read(argument) is not none {
-      @refuse_column_name(argument, start)
+    if numeral.span == whole and numeral.value is not none {
+      misreading.refuse_column_name(numeral, @names, @own_column)
     }
-
-    fail Mistake {
-      kind: :bad_syntax,
-      span: Span { start, end },
-      message: "a total takes only the names of columns: give {what} a column of its own",
-    }
+  } else if @eat_name(start) is some(name) and @span_since(start) == whole {
+    return @column(name, start)
   }
 
-  @column(name, start)
+  fail Mistake.of_syntax(whole, total_part.advice)
+}
+
+// Reads a name in brackets, or else a word. Returns none if that word isn't a plain name.
+fn Parser.eat_name(edit self, start: Size) -> Text? fails Mistake {
+  if @input.eat("[") { return @quoted(start, ']') }
+
+  word = @input.eat_chars_while(is_word_char)
+  if naming.is_plain_name(word) { word } else { none }
 }
 
 // Where the next argument ends, even if it makes no sense. `where` ends it only straight after a
@@ -319,7 +271,7 @@ fn Parser.leaf(self, take form: Form, start: Size) -> Expr {
 }
 
 fn Parser.mistake_since(self, start: Size, message: Str) -> Mistake {
-  Mistake { kind: :bad_syntax, span: @span_since(start), message }
+  Mistake.of_syntax(@span_since(start), message)
 }
 
 fn Parser.unknown(self, what: Str, name: Str, start: Size) -> Mistake {

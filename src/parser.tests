@@ -5,6 +5,12 @@ fn names() -> Names {
   names
 }
 
+// The formula is that of a column after those.
+fn tree_of(formula: Str) -> Expr {
+  known = names()
+  parse(formula, known, own_column: known.columns.size)
+}
+
 // Writes a tree with its operators first, and with # for a column.
 fn shape(expr: Expr) -> Text {
   head = match expr.form {
@@ -24,11 +30,11 @@ fn shape(expr: Expr) -> Text {
   "{head}({expr.operands.map(operand => shape(operand)).join(" ")})"
 }
 
-fn parsed(formula: Str) -> Text { shape(parse(formula, names())) }
+fn parsed(formula: Str) -> Text { shape(tree_of(formula)) }
 
 // Returns the part that's pointed at, and the message.
 fn refusal(formula: Str) -> Text {
-  _ = parse(formula, names()) catch mistake {
+  _ = tree_of(formula) catch mistake {
     return "{formula[mistake.span.start..mistake.span.end]}|{mistake.message}"
   }
 

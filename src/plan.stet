@@ -160,7 +160,7 @@ pub spec fn is_circle(
   }
 }
 
-spec fn is_parse_of(tree: Expr, formula: Formula, names: Names, column: Int) -> Bool {
+spec fn is_parse_of(tree: Expr, formula: Formula, names: Names, column: Size) -> Bool {
   parser.parse(formula.text, names, column) returns parsed and identical(parsed, tree)
 }
 

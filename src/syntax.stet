@@ -54,6 +54,10 @@ pub type ProblemKind = bad_name | bad_syntax | unknown_name | circle | wrong_typ
 // What's wrong with one formula.
 pub data Mistake { kind: ProblemKind, span: Span, message: Text }
 
+pub fn Mistake.of_syntax(span: Span, message: Str) -> Mistake {
+  Mistake { kind: :bad_syntax, span, message }
+}
+
 // Whether the column is mentioned anywhere, even in a branch that can't be taken.
 pub spec fn Expr.mentions(self, column: Int) -> Bool {
   (@form is :column(own) and own == column) or any operand in @operands { operand.mentions(column) }
