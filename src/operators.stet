@@ -7,20 +7,37 @@ import ./value { Datum, Fault, Type }
 // From the loosest to the tightest. Operators on one level go from left to right.
 pub type Level = disjunction | conjunction | comparison | sum | product
 
-pub table Operator | symbol: Str | level: Level {
-  either           | "or"        | :disjunction
-  both             | "and"       | :conjunction
-  equal            | "="         | :comparison
-  not_equal        | "<>"        | :comparison
-  less             | "<"         | :comparison
-  at_most          | "<="        | :comparison
-  greater          | ">"         | :comparison
-  at_least         | ">="        | :comparison
-  add              | "+"         | :sum
-  subtract         | "-"         | :sum
-  multiply         | "*"         | :product
-  divide           | "/"         | :product
+// A formula may use either symbol, and messages use the first.
+pub table Operator | symbol: Str | other_symbol: Str? | level: Level {
+  either           | "or"        | none               | :disjunction
+  both             | "and"       | none               | :conjunction
+  equal            | "="         | "=="               | :comparison
+  not_equal        | "<>"        | "!="               | :comparison
+  less             | "<"         | none               | :comparison
+  at_most          | "<="        | none               | :comparison
+  greater          | ">"         | none               | :comparison
+  at_least         | ">="        | none               | :comparison
+  add              | "+"         | none               | :sum
+  subtract         | "-"         | none               | :sum
+  multiply         | "*"         | none               | :product
+  divide           | "/"         | none               | :product
 }
+
+// A way to write an operator.
+pub data Spelling { symbol: Text, operator: Operator }
+
+// The longest come first, so that `<=` isn't taken for `<`.
+pub fn Level.spellings(self) -> [Spelling] { spellings_by_level[Int(self)] }
+
+const spellings_by_level: List<List<Spelling>> = Level.all.map(level => {
+  var found = List<Spelling>()
+  for operator in Operator.all.filter(candidate => candidate.level == level) {
+    found.push(Spelling { symbol: operator.symbol, operator })
+    if operator.other_symbol is some(symbol) { found.push(Spelling { symbol, operator }) }
+  }
+
+  found.sorted_by(spelling => -spelling.symbol.size)
+})
 
 // Returns none if the operator doesn't take those types.
 pub fn Operator.result_type(self, left: Type, right: Type) -> Type? {

@@ -222,21 +222,16 @@ fn Parser.quoted(edit self, start: Size, mark: Ascii) -> Text fails Mistake {
 }
 
 fn Parser.eat_operator(edit self, level: Level) -> Operator? {
-  match level {
-    :disjunction if @eat_keyword("or") => :either
-    :conjunction if @eat_keyword("and") => :both
-    :comparison if @input.eat("<>") or @input.eat("!=") => :not_equal
-    :comparison if @input.eat("<=") => :at_most
-    :comparison if @input.eat(">=") => :at_least
-    :comparison if @input.eat("==") or @input.eat("=") => :equal
-    :comparison if @input.eat("<") => :less
-    :comparison if @input.eat(">") => :greater
-    :sum if @input.eat("+") => :add
-    :sum if @input.eat("-") => :subtract
-    :product if @input.eat("*") => :multiply
-    :product if @input.eat("/") => :divide
-    else => none
+  next = (try @input.peek_byte()).lower_ascii()
+  for spelling in level.spellings() {
+    symbol = spelling.symbol
+    if symbol[0] != next { continue }
+
+    is_eaten = if next.is_letter() { @eat_keyword(symbol) } else { @input.eat(symbol) }
+    if is_eaten { return spelling.operator }
   }
+
+  none
 }
 
 fn Parser.eat_keyword(edit self, keyword: Str) -> Bool {

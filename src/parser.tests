@@ -49,6 +49,13 @@ test "operators bind as they do in arithmetic and SQL" {
     == "ororor(<>(#0 #1) <>(#0 #1) =(#0 #1) <=(#0 minus(#1)))"
 }
 
+test "each operator is read in each of its spellings, and a word only if it's whole" {
+  operator = each(Operator.all)
+  symbol = each(operator.symbol, operator.other_symbol else operator.symbol)
+  expect parsed("[a]{each(copy symbol, symbol.upper_ascii())}[b]") == "{operator.symbol}(#0 #1)"
+  expect refusal("a order") == `order|expected an operator, but found "order"`
+}
+
 test "names ignore case, and go in brackets if they aren't plain words" {
   expect parsed("[unit price] * GRÖßE * [x]]y] * मूल्य") == "***(#3 #4 #5 #7)"
   expect parsed("NOT order Or\n  True") == "or(not(#6) true)"
