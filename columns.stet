@@ -8,7 +8,7 @@ import ./src/plan { Column, Formula, Input, Plan, Refusal }
 import ./src/row { Row }
 import ./src/syntax { Span }
 import ./src/table { Table }
-import ./src/totals { no_totals }
+import ./src/totals { no_breakdowns }
 
 // A report's columns, compiled. They're numbered from 0, with the inputs first and then the
 // formulas, each in the order that they were given. Nothing changes a Report, so threads can share
@@ -60,7 +60,7 @@ export fn Report.fill(self, inputs: [Value], call: fn(Size, [Value]) -> Answer) 
   require inputs.size == @plan.input_count, "a row needs one value for each input"
   require not @plan.has_totals, "a report that has totals fills a table, and not a lone row"
 
-  claim result.is_filled_from(@plan, inputs, no_totals, 0)
+  claim result.is_filled_from(@plan, inputs, no_breakdowns, 0)
 
   row.fill(@plan, inputs, call)
 }

@@ -7,7 +7,7 @@ import ./builtins
 import ./meaning { Event, Run, World }
 import ./operators { Operator }
 import ./syntax { Expr, Span, Total }
-import ./totals { Totals }
+import ./totals { Breakdowns }
 import ./value { Datum, Fault }
 
 // Why a formula has no value. `span` is the part of it that was blank first. If that part is a
@@ -25,27 +25,27 @@ pub type Ask = fn(Size, [Datum]) -> Datum fails Fault
 // same span. `events` is for proofs.
 pub type Evaluator {
   pub readonly cells: [Outcome?],
-  pub readonly totals: read Totals,
+  pub readonly breakdowns: read Breakdowns,
   pub readonly row: Size,
   pub parts: Map<Span, Outcome>?,
   pub readonly events: ProofOnly<List<Event>>,
 }
   claim every method { @cells == old @cells and (old @events).is_prefix_of(@events) }
-  claim every method { identical(@totals, old @totals) and @row == old @row }
+  claim every method { identical(@breakdowns, old @breakdowns) and @row == old @row }
 
 pub fn Evaluator.new(
   cells: [Outcome?],
-  totals: Totals,
+  breakdowns: Breakdowns,
   row: Size,
   take parts: Map<Span, Outcome>? = none,
 ) -> Evaluator {
-  Evaluator { cells, totals, row, parts, events: proof_only([]) }
+  Evaluator { cells, breakdowns, row, parts, events: proof_only([]) }
 }
 
 // Whether the world has the cells, the totals and the answers that there have been so far.
 pub spec fn Evaluator.is_in(self, world: World) -> Bool {
   world.has_cells(@cells)
-    and world.has_totals(@totals, @row)
+    and world.has_breakdowns(@breakdowns, @row)
     and @events.is_prefix_of(world.history)
 }
 
@@ -170,8 +170,8 @@ fn Evaluator.read_cell(self, column: Size, span: Span) -> Datum fails Blank {
 }
 
 fn Evaluator.read_total(self, total: Total, span: Span) -> Datum fails Blank {
-  totaled = @totals.get(total) else panic("a total is worked out before its formula")
-  match take totaled.verdict(@row) {
+  breakdown = @breakdowns.get(total) else panic("a total is worked out before its formula")
+  match take breakdown.verdict(@row) {
     :known(datum) => datum
     :declined(fault) => fail Blank { fault, span }
     :spoiled(culprit) => fail Blank {

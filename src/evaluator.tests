@@ -22,7 +22,7 @@ fn run(formula: Str) -> Text {
   _ = Scope { column_types, functions }.type_of(tree)
 
   cells = [blank_cell(:missing_input), blank_cell(:missing_input), blank_cell(:bad_input)]
-  var evaluator = Evaluator(cells, totals.no_totals, 0), was_called = false
+  var evaluator = Evaluator(cells, totals.no_breakdowns, 0), was_called = false
   outcome = evaluator.outcome(tree, (_, arguments) => {
     was_called = true
     arguments[0]

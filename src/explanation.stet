@@ -8,7 +8,7 @@ import ./plan { Plan }
 import ./scanning
 import ./syntax { Expr, Span }
 import ./table { Sheet }
-import ./totals { Totals }
+import ./totals { Breakdowns }
 
 // One part of a formula, whose own parts follow it at the next `depth`. `value` is none if the part
 // wasn't worked out. If it's a mention, `column` is the cell to explain next. A total has no parts.
@@ -29,11 +29,11 @@ pub fn explain(plan: Plan, sheet: Sheet, at: Size, column: Size) -> Explanation 
 
   if column >= plan.input_count {
     formula = plan.formula(column)
-    parts = row.replay(plan, column, sheet.totals(), at)
+    parts = row.replay(plan, column, sheet.breakdowns(), at)
     explanation.add_steps(formula.tree, 0, Replay {
       formula: formula.text,
       parts,
-      totals: sheet.totals(),
+      breakdowns: sheet.breakdowns(),
       row: at,
     })
   }
@@ -49,13 +49,13 @@ pub fn covered_rows(plan: Plan, sheet: Sheet, at: Size, column: Size, span: Span
 
   totals = plan.formula(column).tree.total_list()
   (total, _) = try totals.first_where(((_, place)) => place == span)
-  parts = sheet.row(at).replay(plan, column, sheet.totals(), at)
+  parts = sheet.row(at).replay(plan, column, sheet.breakdowns(), at)
   if parts.get(span) is not some(:known(_)) { return none }
-  copy sheet.totals()[total].covered(at)
+  copy sheet.breakdowns()[total].covered(at)
 }
 
 // How a formula was worked out in one row.
-type Replay { formula: Str, parts: read Map<Span, Outcome>, totals: read Totals, row: Size }
+type Replay { formula: Str, parts: read Map<Span, Outcome>, breakdowns: read Breakdowns, row: Size }
 
 fn Explanation.add_steps(edit self, expr: Expr, depth: Size, replay: Replay) {
   outcome = replay.parts.get(expr.span)
@@ -73,7 +73,7 @@ fn Explanation.add_steps(edit self, expr: Expr, depth: Size, replay: Replay) {
   ending = match (outcome, expr.form) {
     (none, _) => "skipped"
     (some(found), :total(total)) => {
-      count = replay.totals[total].covered(replay.row).size
+      count = replay.breakdowns[total].covered(replay.row).size
       "{shown(found)}, over {count} {if count == 1 { "row" } else { "rows" }}"
     }
     (some(found), _) => shown(found)

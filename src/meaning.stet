@@ -7,7 +7,7 @@ import ./builtins
 import ./evaluator { Blank, Outcome }
 import ./operators { Operator }
 import ./syntax { Builtin, Expr, Span, Total }
-import ./totals { Totals }
+import ./totals { Breakdowns }
 import ./value { Datum, Fault, Reason }
 
 // A part of a formula was worked out, or one of the caller's functions was called and answered.
@@ -17,7 +17,12 @@ pub spec type Reply = answered(Datum) | declined(Fault)
 
 // All that a formula depends on. A caller's function may answer anything, and something else each
 // time, so its answers are looked up in the `history` of the whole formula.
-pub spec data World { cells: List<Outcome?>, totals: Totals, row: Size, history: List<Event> }
+pub spec data World {
+  cells: List<Outcome?>,
+  breakdowns: Breakdowns,
+  row: Size,
+  history: List<Event>,
+}
 
 // Whether it has each of these cells that's been worked out. It may have later ones too.
 pub spec fn World.has_cells(self, cells: [Outcome?]) -> Bool {
@@ -25,8 +30,8 @@ pub spec fn World.has_cells(self, cells: [Outcome?]) -> Bool {
 }
 
 // The same for totals, as this row sees them.
-pub spec fn World.has_totals(self, totals: Totals, row: Size) -> Bool {
-  @row == row and every total, totaled in totals { @totals.get(total) == totaled }
+pub spec fn World.has_breakdowns(self, breakdowns: Breakdowns, row: Size) -> Bool {
+  @row == row and every total, breakdown in breakdowns { @breakdowns.get(total) == breakdown }
 }
 
 // How a part ended, and all that had happened by then.
@@ -36,13 +41,13 @@ pub spec data Run { outcome: Outcome, events: List<Event> }
 pub spec fn can_mean(
   formula: Expr,
   cells: [Outcome?],
-  totals: Totals,
+  breakdowns: Breakdowns,
   row: Size,
   outcome: Outcome,
 ) -> Bool {
   any run: Run {
     run.outcome == outcome
-      and meaning(formula, World { cells, totals, row, history: run.events }, []) == run
+      and meaning(formula, World { cells, breakdowns, row, history: run.events }, []) == run
   }
 }
 
@@ -131,7 +136,7 @@ spec fn mention(column: Size, span: Span, cells: [Outcome?]) -> Outcome {
 }
 
 spec fn totaled(total: Total, span: Span, world: World) -> Outcome {
-  found = world.totals.get(total) else return nonsense()
+  found = world.breakdowns.get(total) else return nonsense()
   match found.verdict_at(world.row) {
     some(:known(datum)) => :known(datum)
     some(:declined(fault)) => began(fault, span)

@@ -5,7 +5,7 @@ import ./exchange { Answer, Value }
 import ./meaning { Run, World }
 import ./plan { Plan }
 import ./syntax { Span }
-import ./totals { Totals, no_totals }
+import ./totals { Breakdowns, no_breakdowns }
 import ./value { Type }
 
 // A row that's been filled in. It keeps what the caller's functions answered, so that explaining a
@@ -24,14 +24,14 @@ pub spec fn Row.is_filled_from(
   self,
   plan: Plan,
   inputs: [Value],
-  totals: Totals,
+  breakdowns: Breakdowns,
   at: Size,
 ) -> Bool {
   @cells.size == plan.columns.size
     and has_inputs(@cells, plan, inputs)
     and every index, formula in plan.formulas {
       @cells[plan.input_count + index] is some(cell)
-        and meaning.can_mean(formula.tree, @cells, totals, at, cell)
+        and meaning.can_mean(formula.tree, @cells, breakdowns, at, cell)
     }
 }
 
@@ -42,7 +42,7 @@ pub spec fn Row.is_filled_to(
   done: Int,
   plan: Plan,
   inputs: [Value],
-  totals: Totals,
+  breakdowns: Breakdowns,
   at: Size,
 ) -> Bool {
   @cells.size == plan.columns.size
@@ -55,7 +55,7 @@ pub spec fn Row.is_filled_to(
     and every step in 0..done {
       every world: World {
         if world.has_cells(@cells)
-            and world.has_totals(totals, at)
+            and world.has_breakdowns(breakdowns, at)
             and world.history == @runs[step].events {
           meaning.meaning(plan.formulas[plan.order[step] - plan.input_count].tree, world, [])
             == @runs[step]
@@ -64,30 +64,30 @@ pub spec fn Row.is_filled_to(
     }
 }
 
-pub proof fn finished(row: Row, plan: Plan, inputs: [Value], totals: Totals, at: Size) {
-  require row.is_filled_to(plan.order.size, plan, inputs, totals, at)
+pub proof fn finished(row: Row, plan: Plan, inputs: [Value], breakdowns: Breakdowns, at: Size) {
+  require row.is_filled_to(plan.order.size, plan, inputs, breakdowns, at)
 
-  claim row.is_filled_from(plan, inputs, totals, at)
+  claim row.is_filled_from(plan, inputs, breakdowns, at)
 
   prove every index, formula in plan.formulas {
     row.cells[plan.input_count + index] is some(cell)
-      and meaning.can_mean(formula.tree, row.cells, totals, at, cell)
+      and meaning.can_mean(formula.tree, row.cells, breakdowns, at, cell)
   } by {
     prove plan.order.has(Size(plan.input_count + index))
   }
 }
 
-pub proof fn more_totals_change_nothing(
+pub proof fn more_breakdowns_change_nothing(
   row: Row,
   done: Int,
   plan: Plan,
   inputs: [Value],
-  totals: Totals,
-  more: Totals,
+  breakdowns: Breakdowns,
+  more: Breakdowns,
   at: Size,
 ) {
-  require row.is_filled_to(done, plan, inputs, totals, at)
-  require every total, totaled in totals { more.get(total) == totaled }
+  require row.is_filled_to(done, plan, inputs, breakdowns, at)
+  require every total, breakdown in breakdowns { more.get(total) == breakdown }
 
   claim row.is_filled_to(done, plan, inputs, more, at)
 }
@@ -119,11 +119,11 @@ spec fn is_input_cell(cell: Outcome, input: Value, wanted: Type) -> Bool {
 pub fn fill(plan: Plan, inputs: [Value], call: fn(Size, [Value]) -> Answer) -> Row {
   require inputs.size == plan.input_count
 
-  claim result.is_filled_from(plan, inputs, no_totals, 0)
+  claim result.is_filled_from(plan, inputs, no_breakdowns, 0)
 
   var lone = Row.of_inputs(plan, inputs)
-  lone.work_out(plan, 0, plan.order.size, no_totals, 0, call)
-  proof finished(lone, plan, inputs, no_totals, 0)
+  lone.work_out(plan, 0, plan.order.size, no_breakdowns, 0, call)
+  proof finished(lone, plan, inputs, no_breakdowns, 0)
   lone
 }
 
@@ -131,7 +131,9 @@ pub fn fill(plan: Plan, inputs: [Value], call: fn(Size, [Value]) -> Answer) -> R
 pub fn Row.of_inputs(plan: Plan, inputs: [Value]) -> Row {
   require inputs.size == plan.input_count
 
-  claim every totals: Totals, at: Size { result.is_filled_to(0, plan, inputs, totals, at) }
+  claim every breakdowns: Breakdowns, at: Size {
+    result.is_filled_to(0, plan, inputs, breakdowns, at)
+  }
 
   var cells: List<Outcome?> = List.filled(plan.columns.size, none)
   for column, input in inputs {
@@ -143,44 +145,45 @@ pub fn Row.of_inputs(plan: Plan, inputs: [Value]) -> Row {
   Row { cells, answers: [], starts: List.filled(plan.columns.size, 0), runs: proof_only([]) }
 }
 
-// Works out the formulas from `start` up to `end` in the plan's order. `totals` has to have theirs.
+// Works out the formulas from `start` up to `end` in the plan's order. Their totals have to be in
+// `breakdowns`.
 pub fn Row.work_out(
   edit self,
   plan: Plan,
   start: Size,
   end: Size,
-  totals: Totals,
+  breakdowns: Breakdowns,
   at: Size,
   call: fn(Size, [Value]) -> Answer,
 ) {
   require start <= end
 
   claim every inputs: List<Value> {
-    if (old self).is_filled_to(start, plan, inputs, totals, at) {
-      @is_filled_to(end, plan, inputs, totals, at) and @has_cells_of(old self)
+    if (old self).is_filled_to(start, plan, inputs, breakdowns, at) {
+      @is_filled_to(end, plan, inputs, breakdowns, at) and @has_cells_of(old self)
     }
   }
 
-  for done in start..end { @work_out_next(plan, done, totals, at, call) }
+  for done in start..end { @work_out_next(plan, done, breakdowns, at, call) }
 }
 
 fn Row.work_out_next(
   edit self,
   plan: Plan,
   done: Size,
-  totals: Totals,
+  breakdowns: Breakdowns,
   at: Size,
   call: fn(Size, [Value]) -> Answer,
 ) {
   claim every inputs: List<Value> {
-    if (old self).is_filled_to(done, plan, inputs, totals, at) {
-      @is_filled_to(done + 1, plan, inputs, totals, at) and @has_cells_of(old self)
+    if (old self).is_filled_to(done, plan, inputs, breakdowns, at) {
+      @is_filled_to(done + 1, plan, inputs, breakdowns, at) and @has_cells_of(old self)
     }
   }
 
   column = plan.order[done]
   @starts[column] = @answers.size
-  var evaluator = Evaluator(@cells, totals, at)
+  var evaluator = Evaluator(@cells, breakdowns, at)
   outcome = evaluator.outcome(plan.formula(column).tree, (function, arguments) => {
     @answers.push(call(function, arguments.map(argument => Value.of(argument))))
     @answers[@answers.size - 1].as_result(plan.functions[function].result_type)
@@ -191,8 +194,14 @@ fn Row.work_out_next(
 }
 
 // Works out a cell's formula again, and returns the outcome of each part that it reaches.
-pub fn Row.replay(self, plan: Plan, column: Size, totals: Totals, at: Size) -> Map<Span, Outcome> {
-  var evaluator = Evaluator(@cells, totals, at, parts: Map())
+pub fn Row.replay(
+  self,
+  plan: Plan,
+  column: Size,
+  breakdowns: Breakdowns,
+  at: Size,
+) -> Map<Span, Outcome> {
+  var evaluator = Evaluator(@cells, breakdowns, at, parts: Map())
   var next = @starts[column]
   _ = evaluator.outcome(plan.formula(column).tree, (function, _) => {
     next += 1

@@ -5,20 +5,20 @@ import ./exchange { Answer, Value }
 import ./plan { Plan }
 import ./row { Row }
 import ./syntax { Expr }
-import ./totals as totaling { Totaled, Totals, no_totals }
+import ./totals { Breakdown, Breakdowns, no_breakdowns }
 
 // Rows that were filled in together. They're numbered from 0.
-pub type Table { pub readonly rows: List<Row>, pub readonly totals: Totals }
+pub type Table { pub readonly rows: List<Row>, pub readonly breakdowns: Breakdowns }
 
 // Whether each cell holds what its formula means, and each total is that of the finished rows.
 pub spec fn Table.is_filled_from(self, plan: Plan, inputs: [List<Value>]) -> Bool {
   @rows.size == inputs.size
-    and (every at, filled in @rows { filled.is_filled_from(plan, inputs[at], @totals, at) })
-    and are_totals_of(@totals, @rows)
+    and (every at, filled in @rows { filled.is_filled_from(plan, inputs[at], @breakdowns, at) })
+    and are_breakdowns_of(@breakdowns, @rows)
 }
 
-spec fn are_totals_of(totals: Totals, rows: [Row]) -> Bool {
-  every total, totaled in totals { totaled.is_of(total, rows) }
+spec fn are_breakdowns_of(breakdowns: Breakdowns, rows: [Row]) -> Bool {
+  every total, breakdown in breakdowns { breakdown.is_of(total, rows) }
 }
 
 pub fn fill(plan: Plan, inputs: [List<Value>], call: fn(Size, [Value]) -> Answer) -> Table {
@@ -26,53 +26,57 @@ pub fn fill(plan: Plan, inputs: [List<Value>], call: fn(Size, [Value]) -> Answer
 
   claim result.is_filled_from(plan, inputs)
 
-  var rows = inputs.map(given => Row.of_inputs(plan, given)), totals = Totals()
+  var rows = inputs.map(given => Row.of_inputs(plan, given)), breakdowns = Breakdowns()
 
   // A total needs its columns in every row, so each formula that has one starts a new pass down the
   // table. With no totals there's one pass, which calls the functions just as lone rows would.
   var done: Size = 0
   while done < plan.order.size {
-    invariant done <= plan.order.size and rows.size == inputs.size and are_totals_of(totals, rows)
-    invariant every at, filling in rows { filling.is_filled_to(done, plan, inputs[at], totals, at) }
+    invariant done <= plan.order.size
+      and rows.size == inputs.size
+      and are_breakdowns_of(breakdowns, rows)
+    invariant every at, filling in rows {
+      filling.is_filled_to(done, plan, inputs[at], breakdowns, at)
+    }
 
-    spec before = totals
-    add_totals(edit totals, plan.formula(plan.order[done]).tree, rows)
+    spec before = breakdowns
+    add_breakdowns(edit breakdowns, plan.formula(plan.order[done]).tree, rows)
     prove every at, filling in rows {
-      filling.is_filled_to(done, plan, inputs[at], totals, at)
+      filling.is_filled_to(done, plan, inputs[at], breakdowns, at)
     } by {
-      row.more_totals_change_nothing(filling, done, plan, inputs[at], before, totals, at)
+      row.more_breakdowns_change_nothing(filling, done, plan, inputs[at], before, breakdowns, at)
     }
 
     end = end_of_pass(plan, done)
     spec unfilled = rows
     for at in 0..rows.size {
       invariant every above in 0..at {
-        rows[above].is_filled_to(end, plan, inputs[above], totals, above)
+        rows[above].is_filled_to(end, plan, inputs[above], breakdowns, above)
       }
 
-      rows[at].work_out(plan, done, end, totals, at, call)
+      rows[at].work_out(plan, done, end, breakdowns, at, call)
     }
 
-    prove every total, totaled in totals { totaled.is_of(total, rows) } by {
-      totaling.more_cells_change_nothing(totaled, total, unfilled, rows)
+    prove every total, breakdown in breakdowns { breakdown.is_of(total, rows) } by {
+      totals.more_cells_change_nothing(breakdown, total, unfilled, rows)
     }
 
     done = end
   }
 
-  prove every at, filled in rows { filled.is_filled_from(plan, inputs[at], totals, at) } by {
-    row.finished(filled, plan, inputs[at], totals, at)
+  prove every at, filled in rows { filled.is_filled_from(plan, inputs[at], breakdowns, at) } by {
+    row.finished(filled, plan, inputs[at], breakdowns, at)
   }
 
-  Table { rows, totals }
+  Table { rows, breakdowns }
 }
 
-fn add_totals(edit totals: Totals, formula: Expr, rows: [Row]) {
-  claim every total, totaled in old totals { totals.get(total) == totaled }
-  claim if are_totals_of(old totals, rows) { are_totals_of(totals, rows) }
+fn add_breakdowns(edit breakdowns: Breakdowns, formula: Expr, rows: [Row]) {
+  claim every total, breakdown in old breakdowns { breakdowns.get(total) == breakdown }
+  claim if are_breakdowns_of(old breakdowns, rows) { are_breakdowns_of(breakdowns, rows) }
 
   for (total, _) in formula.total_list() {
-    if not totals.has(total) { totals[total] = Totaled.of(total, rows) }
+    if not breakdowns.has(total) { breakdowns[total] = Breakdown.of(total, rows) }
   }
 }
 
@@ -113,10 +117,10 @@ pub fn Sheet.row(self, at: Size) -> read Row {
   }
 }
 
-pub fn Sheet.totals(self) -> read Totals {
+pub fn Sheet.breakdowns(self) -> read Breakdowns {
   match self {
-    :lone(_) => no_totals
-    :table(filled) => filled.totals
+    :lone(_) => no_breakdowns
+    :table(filled) => filled.breakdowns
   }
 }
 

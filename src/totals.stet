@@ -1,4 +1,8 @@
 // Works out a total for every row of a table at once, so that each row is counted only once.
+//
+// A `Total` is what a formula asks for, such as `sum(amount, region)`, and its `Breakdown` is the
+// answer in each row. To make one, a `Grouping` puts the rows into groups, and a `Tally` goes down
+// each group and gives a `Verdict`.
 
 part specs/totaling, proofs/totaling
 
@@ -9,13 +13,13 @@ import ./syntax { Total }
 import ./tally { Entry, Tally, Verdict }
 
 // The totals that have been worked out. Formulas that have the same total share it.
-pub type Totals = Map<Total, Totaled>
+pub type Breakdowns = Map<Total, Breakdown>
 
-pub const no_totals = Totals()
+pub const no_breakdowns = Breakdowns()
 
 // Each group has one verdict, or for a running sum, one for each of its rows. If the total has a
 // condition, `met` has the rows of each group where that's true.
-pub type Totaled {
+pub type Breakdown {
   is_running: Bool,
   grouping: Grouping,
   verdicts: List<List<Verdict>>,
@@ -23,7 +27,7 @@ pub type Totaled {
 }
 
 // The total's columns have to have been worked out.
-pub fn Totaled.of(total: Total, rows: [Row]) -> Totaled {
+pub fn Breakdown.of(total: Total, rows: [Row]) -> Breakdown {
   claim result.is_of(total, rows)
 
   is_running = total.aggregate == :running_sum
@@ -33,7 +37,7 @@ pub fn Totaled.of(total: Total, rows: [Row]) -> Totaled {
     grouping.groups.map(members => members.filter(row => meets(total, rows[row])))
   })
 
-  Totaled { is_running, grouping, verdicts, met }
+  Breakdown { is_running, grouping, verdicts, met }
 }
 
 fn verdicts_down(total: Total, members: [Size], rows: [Row]) -> List<Verdict> {
@@ -65,7 +69,7 @@ fn meets(total: Total, row: Row) -> Bool {
   row.cell(column) is :known(:boolean(true))
 }
 
-pub fn Totaled.verdict(self, row: Size) -> Verdict {
+pub fn Breakdown.verdict(self, row: Size) -> Verdict {
   claim result == @verdict_at(row)
 
   match @grouping.seats[row] {
@@ -75,7 +79,7 @@ pub fn Totaled.verdict(self, row: Size) -> Verdict {
 }
 
 // The rows that this row's total covers, from the top down. A row that's in no group has none.
-pub fn Totaled.covered(self, row: Size) -> [Size] {
+pub fn Breakdown.covered(self, row: Size) -> [Size] {
   :member(group, _) = @grouping.seats[row] else return []
   members = if @met is some(met) { met[group][..] } else { @grouping.groups[group][..] }
   if @is_running { members[..members.partition_point(at => at <= row)] } else { members }

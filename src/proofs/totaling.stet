@@ -3,17 +3,22 @@
 
 part of totals
 
-pub proof fn more_cells_change_nothing(totaled: Totaled, total: Total, rows: [Row], later: [Row]) {
-  require totaled.is_of(total, rows)
+pub proof fn more_cells_change_nothing(
+  breakdown: Breakdown,
+  total: Total,
+  rows: [Row],
+  later: [Row],
+) {
+  require breakdown.is_of(total, rows)
   require later.size == rows.size, every at in 0..rows.size { later[at].has_cells_of(rows[at]) }
 
-  claim totaled.is_of(total, later)
+  claim breakdown.is_of(total, later)
 
-  grouping.more_cells_change_nothing(totaled.grouping, total, rows, later)
-  prove every group, members in totaled.grouping.groups {
-    are_verdicts_on(totaled.verdicts[group], total, members, later)
+  grouping.more_cells_change_nothing(breakdown.grouping, total, rows, later)
+  prove every group, members in breakdown.grouping.groups {
+    are_verdicts_on(breakdown.verdicts[group], total, members, later)
   } by {
-    same_entries_same_verdicts(totaled.verdicts[group], total, members, rows, later)
+    same_entries_same_verdicts(breakdown.verdicts[group], total, members, rows, later)
   }
 }
 
@@ -51,16 +56,18 @@ spec fn unit_at(total: Total, at: Int, rows: [Row]) -> Int {
 }
 
 // A group's sum is that of the rows that are seated in it.
-proof fn group_adds_up(totaled: Totaled, total: Total, rows: [Row], group: Int) {
-  require totaled.is_of(total, rows), total.aggregate == :sum, 0 <= group < totaled.verdicts.size
-  require totaled.verdicts[group][0] is :known(_)
+proof fn group_adds_up(breakdown: Breakdown, total: Total, rows: [Row], group: Int) {
+  require breakdown.is_of(total, rows),
+    total.aggregate == :sum,
+    0 <= group < breakdown.verdicts.size
+  require breakdown.verdicts[group][0] is :known(_)
 
-  claim units(totaled.verdicts[group][0])
-    == range_list(0, rows.size).sum(at => share(totaled.grouping, total, rows, group, at))
+  claim units(breakdown.verdicts[group][0])
+    == range_list(0, rows.size).sum(at => share(breakdown.grouping, total, rows, group, at))
 
-  members = totaled.grouping.groups[group]
+  members = breakdown.grouping.groups[group]
   entries_add_up(total, members, rows)
-  members_add_up(totaled.grouping, total, rows, group, members.size, rows.size)
+  members_add_up(breakdown.grouping, total, rows, group, members.size, rows.size)
 }
 
 proof fn entries_add_up(total: Total, members: [Size], rows: [Row]) {
@@ -123,18 +130,18 @@ proof fn row_is_in_one_group(made: Grouping, total: Total, rows: [Row], at: Int,
   if count > 0 { row_is_in_one_group(made, total, rows, at, count - 1) }
 }
 
-proof fn groups_add_up(totaled: Totaled, total: Total, rows: [Row]) {
-  require totaled.is_of(total, rows), total.aggregate == :sum, totaled.has_no_blank()
+proof fn groups_add_up(breakdown: Breakdown, total: Total, rows: [Row]) {
+  require breakdown.is_of(total, rows), total.aggregate == :sum, breakdown.has_no_blank()
 
-  claim totaled.sum_of_groups() == range_list(0, rows.size).sum(at => unit_at(total, at, rows))
+  claim breakdown.sum_of_groups() == range_list(0, rows.size).sum(at => unit_at(total, at, rows))
 
-  made = totaled.grouping
-  count = totaled.verdicts.size
+  made = breakdown.grouping
+  count = breakdown.verdicts.size
   prove every group in 0..count {
-    units(totaled.verdicts[group][0])
+    units(breakdown.verdicts[group][0])
       == range_list(0, rows.size).sum(at => share(made, total, rows, group, at))
   } by {
-    group_adds_up(totaled, total, rows, group)
+    group_adds_up(breakdown, total, rows, group)
   }
 
   prove every at in 0..rows.size {
@@ -148,7 +155,7 @@ proof fn groups_add_up(totaled: Totaled, total: Total, rows: [Row]) {
     range_list(0, count),
     range_list(0, rows.size),
     (group, at) => share(made, total, rows, group, at),
-    group => totaled.subtotal(group),
+    group => breakdown.subtotal(group),
     at => unit_at(total, at, rows),
   )
 }

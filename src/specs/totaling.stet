@@ -3,7 +3,7 @@
 part of totals
 
 // Whether this is what the total comes to in each of these rows.
-pub spec fn Totaled.is_of(self, total: Total, rows: [Row]) -> Bool {
+pub spec fn Breakdown.is_of(self, total: Total, rows: [Row]) -> Bool {
   @is_running == (total.aggregate == :running_sum)
     and @grouping.counts_each_row_once()
     and @grouping.is_of(total, rows)
@@ -57,7 +57,7 @@ spec fn cell_at(column: Size, at: Int, rows: [Row]) -> Outcome? {
 }
 
 // This is none if the table has no such row.
-pub spec fn Totaled.verdict_at(self, row: Int) -> Verdict? {
+pub spec fn Breakdown.verdict_at(self, row: Int) -> Verdict? {
   match try @grouping.seats.get(row) {
     :member(group, position) =>
       try (try @verdicts.get(group)).get(if @is_running { position } else { 0 })
@@ -68,10 +68,10 @@ pub spec fn Totaled.verdict_at(self, row: Int) -> Verdict? {
 // The harm that no total may do.
 
 // A blank total never blames a cell that has a value, or gives a reason that isn't that cell's.
-pub proof fn blame_is_real(totaled: Totaled, total: Total, rows: [Row], row: Int) {
-  require totaled.is_of(total, rows)
+pub proof fn blame_is_real(breakdown: Breakdown, total: Total, rows: [Row], row: Int) {
+  require breakdown.is_of(total, rows)
 
-  claim if totaled.verdict_at(row) is some(:spoiled(culprit)) {
+  claim if breakdown.verdict_at(row) is some(:spoiled(culprit)) {
     (culprit.column == total.column
         or total.keys.has(culprit.column)
         or culprit.column == total.condition)
@@ -84,13 +84,13 @@ pub proof fn blame_is_real(totaled: Totaled, total: Total, rows: [Row], row: Int
 // What's right for one table is right for any other that has the same keys and conditions, and the
 // same cell wherever the condition is true. So the cell of a row that's left out changes nothing.
 pub proof fn left_out_cells_change_nothing(
-  totaled: Totaled,
+  breakdown: Breakdown,
   total: Total,
   condition: Size,
   rows: [Row],
   other: [Row],
 ) {
-  require totaled.is_of(total, rows), total.condition == condition, other.size == rows.size
+  require breakdown.is_of(total, rows), total.condition == condition, other.size == rows.size
   require every at in 0..rows.size {
     (every key in total.keys { cell_at(key, at, other) == cell_at(key, at, rows) })
       and cell_at(condition, at, other) == cell_at(condition, at, rows)
@@ -99,35 +99,35 @@ pub proof fn left_out_cells_change_nothing(
       }
   }
 
-  claim totaled.is_of(total, other)
+  claim breakdown.is_of(total, other)
 
-  prove every group, members in totaled.grouping.groups {
-    are_verdicts_on(totaled.verdicts[group], total, members, other)
+  prove every group, members in breakdown.grouping.groups {
+    are_verdicts_on(breakdown.verdicts[group], total, members, other)
   } by {
-    same_entries_same_verdicts(totaled.verdicts[group], total, members, rows, other)
+    same_entries_same_verdicts(breakdown.verdicts[group], total, members, rows, other)
   }
 }
 
 // A blank condition never counts as false, or as true: each row with the same keys gets a blank
 // total, unless that's a running sum which ends above it.
 pub proof fn blank_condition_is_never_passed_over(
-  totaled: Totaled,
+  breakdown: Breakdown,
   total: Total,
   rows: [Row],
   at: Size,
   row: Size,
 ) {
-  require totaled.is_of(total, rows), at < rows.size, row < rows.size
+  require breakdown.is_of(total, rows), at < rows.size, row < rows.size
   require total.condition is some(column) and cell_at(column, at, rows) is some(:blank(_))
   require grouping.have_equal_keys(total.keys, rows[at], rows[row])
   require total.aggregate != :running_sum or at <= row
 
-  claim totaled.verdict_at(row) is some(:spoiled(_))
+  claim breakdown.verdict_at(row) is some(:spoiled(_))
 
-  if totaled.grouping.seats[row] is :member(group, position) {
-    members = totaled.grouping.groups[group]
-    seen = if totaled.is_running { members[..position + 1] } else { members[..] }
-    if (totaled.verdict_at(row), entry_of(total, at, rows)) is (some(verdict), some(entry)) {
+  if breakdown.grouping.seats[row] is :member(group, position) {
+    members = breakdown.grouping.groups[group]
+    seen = if breakdown.is_running { members[..position + 1] } else { members[..] }
+    if (breakdown.verdict_at(row), entry_of(total, at, rows)) is (some(verdict), some(entry)) {
       tally.blank_condition_spoils(verdict, total.aggregate, entries_of(total, seen, rows), entry)
     }
   }
@@ -136,8 +136,8 @@ pub proof fn blank_condition_is_never_passed_over(
 // No row is lost or counted twice: however a column is grouped, the groups' sums come to the same,
 // to the last place, if they have the same condition. With no keys, that's the grand total.
 pub proof fn subtotals_add_up(
-  one: Totaled,
-  other: Totaled,
+  one: Breakdown,
+  other: Breakdown,
   column: Size,
   keys: List<Size>,
   other_keys: List<Size>,
@@ -157,17 +157,17 @@ pub proof fn subtotals_add_up(
   groups_add_up(other, other_total, rows)
 }
 
-spec fn Totaled.has_no_blank(self) -> Bool {
+spec fn Breakdown.has_no_blank(self) -> Bool {
   (every seat in @grouping.seats { seat is :member(_, _) })
     and every verdicts in @verdicts { verdicts.get(0) is some(:known(_)) }
 }
 
 // These count in 10^-1000, which is the last place that a cell can have.
-spec fn Totaled.sum_of_groups(self) -> Int {
+spec fn Breakdown.sum_of_groups(self) -> Int {
   range_list(0, @verdicts.size).sum(group => @subtotal(group))
 }
 
-spec fn Totaled.subtotal(self, group: Int) -> Int {
+spec fn Breakdown.subtotal(self, group: Int) -> Int {
   if @verdicts.get(group) is some(verdicts) and verdicts.get(0) is some(verdict) {
     units(verdict)
   } else {
