@@ -2,7 +2,7 @@
 
 part specs/tallying, proofs/tallying
 
-import ./evaluator { Outcome }
+import ./evaluator { Blank, Outcome }
 import ./meaning
 import ./number { Number }
 import ./operators { Operator }
@@ -15,26 +15,33 @@ pub data Culprit { row: Size, column: Size, reason: Reason }
 // What a total came to. It's `declined` if no cell was blank, and it still has no answer.
 pub type Verdict = known(Datum) | declined(Fault) | spoiled(Culprit)
 
+// The first cell of each kind that spoils a total.
+type FirstBlanks { error: Culprit? = none, missing: Culprit? = none }
+
+fn FirstBlanks.note(edit self, culprit: Culprit) {
+  edit first = if culprit.reason.is_missing { @missing } else { @error }
+  if first is none { first = culprit }
+}
+
 // `count` and `so_far` are of the cells that have values. A sum so far may have any number of
 // digits, since later rows may bring it back within the limit. `entries` is for proofs.
 pub type Tally {
   pub readonly aggregate: Aggregate,
   count: Size = 0,
   so_far: Datum? = none,
-  first_error: Culprit? = none,
-  first_missing: Culprit? = none,
+  blanks: FirstBlanks = FirstBlanks {},
   pub readonly entries: ProofOnly<List<Entry>> = proof_only([]),
 }
   claim @count == @entries.count(entry => entry.cell is :known(_))
-  claim @first_error == first_blank(@aggregate, @entries, false)
-    and @first_missing == first_blank(@aggregate, @entries, true)
+  claim @blanks.error == first_blank(@aggregate, @entries, :error)
+    and @blanks.missing == first_blank(@aggregate, @entries, :missing)
   claim is_combined_from(@so_far, @aggregate, @entries)
 
 pub fn Tally.new(aggregate: Aggregate) -> Tally { Tally { aggregate } }
 
-// The cell has to have a type that the total takes, or if it's a condition, to be blank.
-pub fn Tally.add(edit self, row: Size, column: Size, cell: Outcome, is_condition: Bool = false) {
-  spec entry = Entry { row, column, cell, is_condition }
+// Adds a cell that the total covers, which has to have a type that the total takes.
+pub fn Tally.add(edit self, row: Size, column: Size, cell: Outcome) {
+  spec entry = Entry { row, column, cell, is_condition: false }
   claim @entries == old @entries + [entry] and @aggregate == old @aggregate
 
   spec before = @entries
@@ -47,20 +54,27 @@ pub fn Tally.add(edit self, row: Size, column: Size, cell: Outcome, is_condition
       proof one_more_value(@aggregate, was, @so_far, before, entry, datum)
     }
     :blank(blank) => {
-      reason = blank.fault.reason
-      if reason.is_missing and @aggregate == :count and not is_condition { return }
-
-      edit first = if reason.is_missing { @first_missing } else { @first_error }
-      if first is none { first = Culprit { row, column, reason } }
+      // A count just doesn't count a cell that's missing.
+      if blank.fault.reason.is_missing and @aggregate == :count { return }
+      @blanks.note(Culprit { row, column, reason: blank.fault.reason })
     }
   }
+}
+
+// This spoils any total, even a count, since leaving the row out would take the blank for false.
+pub fn Tally.add_blank_condition(edit self, row: Size, column: Size, blank: Blank) {
+  spec entry = Entry { row, column, cell: :blank(blank), is_condition: true }
+  claim @entries == old @entries + [entry] and @aggregate == old @aggregate
+
+  @entries = proof_only(@entries + [entry])
+  @blanks.note(Culprit { row, column, reason: blank.fault.reason })
 }
 
 pub fn Tally.verdict(self) -> Verdict {
   claim result.is_total_of(@aggregate, @entries)
 
-  if @first_error is some(culprit) { return :spoiled(culprit) }
-  if @first_missing is some(culprit) { return :spoiled(culprit) }
+  if @blanks.error is some(culprit) { return :spoiled(culprit) }
+  if @blanks.missing is some(culprit) { return :spoiled(culprit) }
   if @aggregate == :count { return :known(:number(Number.whole(@count))) }
 
   so_far = @so_far else return of_no_rows(@aggregate)

@@ -1,4 +1,3 @@
-import ./evaluator { Blank }
 import ./syntax { Span }
 
 // A cell is a number, or else "gone" if it's missing and "bad" if it's damaged.
@@ -13,7 +12,10 @@ fn cell_of(word: Str) -> Outcome {
 fn total(aggregate: Aggregate, words: Str) -> Text {
   var tally = Tally(aggregate)
   for row, word in words.words().list() {
-    tally.add(row, 0, cell_of(word.trim_suffix("?")), is_condition: word.ends_with("?"))
+    match cell_of(word.trim_suffix("?")) {
+      :blank(blank) if word.ends_with("?") => tally.add_blank_condition(row, 0, blank)
+      cell => tally.add(row, 0, cell)
+    }
   }
 
   match tally.verdict() {

@@ -6,8 +6,8 @@
 
 part specs/totaling, proofs/totaling
 
-import ./evaluator { Outcome }
-import ./grouping { Grouping }
+import ./evaluator { Blank, Outcome }
+import ./grouping { Grouping, Seat }
 import ./row { Row }
 import ./syntax { Total }
 import ./tally { Entry, Tally, Verdict }
@@ -17,27 +17,41 @@ pub type Breakdowns = Map<Total, Breakdown>
 
 pub const no_breakdowns = Breakdowns()
 
-// Each group has one verdict, or for a running sum, one for each of its rows. If the total has a
-// condition, `met` has the rows of each group where that's true.
+// `seats` says which group each row is in, and the other lists have an item for each group. A group
+// has one verdict, or for a running sum, one for each of its rows. `members` is for proofs.
 pub type Breakdown {
   is_running: Bool,
-  grouping: Grouping,
+  seats: List<Seat>,
   verdicts: List<List<Verdict>>,
-  met: List<List<Size>>?,
+  covered_rows: List<List<Size>>,
+  members: ProofOnly<List<List<Size>>>,
+}
+
+// What a total does with a row of its group. It's `undecided` if the condition, in that column, is
+// blank.
+type Coverage = covered | left_out | undecided(Size, read Blank)
+
+fn coverage(total: Total, row: Row) -> Coverage {
+  column = total.condition else return :covered
+  match row.cell(column) {
+    :known(:boolean(true)) => :covered
+    :known(_) => :left_out
+    :blank(blank) => :undecided(column, blank)
+  }
 }
 
 // The total's columns have to have been worked out.
 pub fn Breakdown.of(total: Total, rows: [Row]) -> Breakdown {
   claim result.is_of(total, rows)
 
-  is_running = total.aggregate == :running_sum
-  grouping = Grouping.of(total, rows)
-  verdicts = grouping.groups.map(members => verdicts_down(total, members, rows))
-  met = total.condition.map(_ => {
-    grouping.groups.map(members => members.filter(row => meets(total, rows[row])))
-  })
-
-  Breakdown { is_running, grouping, verdicts, met }
+  Grouping { seats, groups } = Grouping.of(total, rows)
+  Breakdown {
+    is_running: total.aggregate == :running_sum,
+    seats,
+    verdicts: groups.map(members => verdicts_down(total, members, rows)),
+    members: proof_only(groups),
+    covered_rows: only_covered(total, groups, rows),
+  }
 }
 
 fn verdicts_down(total: Total, members: [Size], rows: [Row]) -> List<Verdict> {
@@ -51,11 +65,10 @@ fn verdicts_down(total: Total, members: [Size], rows: [Row]) -> List<Verdict> {
     invariant every at in members[..done] { is_worked_out(total, at, rows) }
     invariant if is_running { verdicts.size == done }
 
-    if meets(total, rows[row]) {
-      tally.add(row, total.column, rows[row].cell(total.column))
-    } else if total.condition is some(column) and rows[row].cell(column) is :blank(_) {
-      // Leaving this row out would count its blank as false.
-      tally.add(row, column, rows[row].cell(column), is_condition: true)
+    match coverage(total, rows[row]) {
+      :covered => tally.add(row, total.column, rows[row].cell(total.column))
+      :left_out => {}
+      :undecided(column, blank) => tally.add_blank_condition(row, column, blank)
     }
 
     if is_running { verdicts.push(tally.verdict()) }
@@ -64,15 +77,18 @@ fn verdicts_down(total: Total, members: [Size], rows: [Row]) -> List<Verdict> {
   if is_running { verdicts } else { [tally.verdict()] }
 }
 
-fn meets(total: Total, row: Row) -> Bool {
-  column = total.condition else return true
-  row.cell(column) is :known(:boolean(true))
+fn only_covered(total: Total, take groups: List<List<Size>>, rows: [Row]) -> List<List<Size>> {
+  for edit members in groups {
+    members.retain(row => coverage(total, rows[row]) is :covered)
+  }
+
+  groups
 }
 
 pub fn Breakdown.verdict(self, row: Size) -> Verdict {
   claim result == @verdict_at(row)
 
-  match @grouping.seats[row] {
+  match @seats[row] {
     :member(group, position) => @verdicts[group][if @is_running { position } else { 0 }]
     :ungrouped(culprit) => :spoiled(culprit)
   }
@@ -80,7 +96,7 @@ pub fn Breakdown.verdict(self, row: Size) -> Verdict {
 
 // The rows that this row's total covers, from the top down. A row that's in no group has none.
 pub fn Breakdown.covered(self, row: Size) -> [Size] {
-  :member(group, _) = @grouping.seats[row] else return []
-  members = if @met is some(met) { met[group][..] } else { @grouping.groups[group][..] }
-  if @is_running { members[..members.partition_point(at => at <= row)] } else { members }
+  :member(group, _) = @seats[row] else return []
+  rows = @covered_rows[group][..]
+  if @is_running { rows[..rows.partition_point(at => at <= row)] } else { rows }
 }

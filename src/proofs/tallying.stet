@@ -68,7 +68,7 @@ proof fn blank_condition_is_found(aggregate: Aggregate, entries: [Entry], entry:
   require entries.has(entry), entry.is_condition, entry.cell is :blank(_)
   decreases entries.size
 
-  claim first_blank(aggregate, entries, meaning.is_missing(entry.cell)) is not none
+  claim entry.cell is :blank(blank) and first_blank(aggregate, entries, kind_of(blank)) is not none
 
   if entries.last() != entry {
     blank_condition_is_found(aggregate, entries[..entries.size - 1], entry)

@@ -7,8 +7,8 @@ pub spec data Entry { row: Size, column: Size, cell: Outcome, is_condition: Bool
 
 // Whether this is what the total of these cells comes to.
 pub spec fn Verdict.is_total_of(self, aggregate: Aggregate, entries: [Entry]) -> Bool {
-  if first_blank(aggregate, entries, false) is some(culprit) { return self == :spoiled(culprit) }
-  if first_blank(aggregate, entries, true) is some(culprit) { return self == :spoiled(culprit) }
+  if first_blank(aggregate, entries, :error) is some(culprit) { return self == :spoiled(culprit) }
+  if first_blank(aggregate, entries, :missing) is some(culprit) { return self == :spoiled(culprit) }
   if aggregate == :count {
     return self is :known(:number(count)) and is_count_of(count, entries)
   }
@@ -47,8 +47,14 @@ spec fn Verdict.follows_from(self, sum: Number, aggregate: Aggregate, entries: [
   }
 }
 
-// The first cell that spoils the total by being missing, or the first that's an error.
-spec fn first_blank(aggregate: Aggregate, entries: [Entry], is_missing: Bool) -> Culprit? {
+spec type BlankKind = missing | error
+
+spec fn kind_of(blank: Blank) -> BlankKind {
+  if meaning.is_missing(:blank(blank)) { :missing } else { :error }
+}
+
+// The first blank of this kind that spoils the total.
+spec fn first_blank(aggregate: Aggregate, entries: [Entry], kind: BlankKind) -> Culprit? {
   claim if result is some(culprit) {
     any entry in entries {
       (entry.row, entry.column) == (culprit.row, culprit.column)
@@ -58,13 +64,11 @@ spec fn first_blank(aggregate: Aggregate, entries: [Entry], is_missing: Bool) ->
   }
 
   last = try entries.last()
-  if first_blank(aggregate, entries[..entries.size - 1], is_missing) is some(earlier) {
-    return earlier
-  }
+  if first_blank(aggregate, entries[..entries.size - 1], kind) is some(earlier) { return earlier }
 
   :blank(blank) = last.cell else return none
-  if meaning.is_missing(last.cell) != is_missing { return none }
-  if is_missing and aggregate == :count and not last.is_condition { return none }
+  if kind_of(blank) != kind { return none }
+  if kind == :missing and aggregate == :count and not last.is_condition { return none }
   Culprit { row: last.row, column: last.column, reason: blank.fault.reason }
 }
 
