@@ -18,13 +18,13 @@ pub type Breakdowns = Map<Total, Breakdown>
 pub const no_breakdowns = Breakdowns()
 
 // `seats` says which group each row is in, and the other lists have an item for each group. A group
-// has one verdict, or for a running sum, one for each of its rows. `members` is for proofs.
+// has one verdict, or for a running sum, one for each of its rows. `grouping` is for proofs.
 pub type Breakdown {
   is_running: Bool,
   seats: List<Seat>,
   verdicts: List<List<Verdict>>,
   covered_rows: List<List<Size>>,
-  members: ProofOnly<List<List<Size>>>,
+  grouping: ProofOnly<Grouping>,
 }
 
 // What a total does with a row of its group. It's `undecided` if the condition, in that column, is
@@ -44,13 +44,15 @@ fn coverage(total: Total, row: Row) -> Coverage {
 pub fn Breakdown.of(total: Total, rows: [Row]) -> Breakdown {
   claim result.is_of(total, rows)
 
-  Grouping { seats, groups } = Grouping.of(total, rows)
+  grouping = Grouping.of(total, rows)
+  spec whole = grouping
+  Grouping { seats, groups } = take grouping
   Breakdown {
     is_running: total.aggregate == :running_sum,
     seats,
     verdicts: groups.map(members => verdicts_down(total, members, rows)),
-    members: proof_only(groups),
     covered_rows: only_covered(total, groups, rows),
+    grouping: proof_only(whole),
   }
 }
 

@@ -14,8 +14,8 @@ pub proof fn more_cells_change_nothing(
 
   claim breakdown.is_of(total, later)
 
-  grouping.more_cells_change_nothing(breakdown.grouping(), total, rows, later)
-  prove every group, members in breakdown.members {
+  grouping.more_cells_change_nothing(breakdown.grouping, total, rows, later)
+  prove every group, members in breakdown.grouping.groups {
     are_verdicts_on(breakdown.verdicts[group], total, members, later)
   } by {
     same_entries_same_verdicts(breakdown.verdicts[group], total, members, rows, later)
@@ -63,11 +63,11 @@ proof fn group_adds_up(breakdown: Breakdown, total: Total, rows: [Row], group: I
   require breakdown.verdicts[group][0] is :known(_)
 
   claim units(breakdown.verdicts[group][0])
-    == range_list(0, rows.size).sum(at => share(breakdown.grouping(), total, rows, group, at))
+    == range_list(0, rows.size).sum(at => share(breakdown.grouping, total, rows, group, at))
 
-  members = breakdown.members[group]
+  members = breakdown.grouping.groups[group]
   entries_add_up(total, members, rows)
-  members_add_up(breakdown.grouping(), total, rows, group, members.size, rows.size)
+  members_add_up(breakdown.grouping, total, rows, group, members.size, rows.size)
 }
 
 proof fn entries_add_up(total: Total, members: [Size], rows: [Row]) {
@@ -135,7 +135,7 @@ proof fn groups_add_up(breakdown: Breakdown, total: Total, rows: [Row]) {
 
   claim breakdown.sum_of_groups() == range_list(0, rows.size).sum(at => unit_at(total, at, rows))
 
-  made = breakdown.grouping()
+  made = breakdown.grouping
   count = breakdown.verdicts.size
   prove every group in 0..count {
     units(breakdown.verdicts[group][0])

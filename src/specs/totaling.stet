@@ -5,13 +5,14 @@ part of totals
 // Whether this is what the total comes to in each of these rows.
 pub spec fn Breakdown.is_of(self, total: Total, rows: [Row]) -> Bool {
   @is_running == (total.aggregate == :running_sum)
-    and @grouping().counts_each_row_once()
-    and @grouping().is_of(total, rows)
-    and @verdicts.size == @members.size
-    and every group, members in @members { are_verdicts_on(@verdicts[group], total, members, rows) }
+    and @seats == @grouping.seats
+    and @grouping.counts_each_row_once()
+    and @grouping.is_of(total, rows)
+    and @verdicts.size == @grouping.groups.size
+    and every group, members in @grouping.groups {
+      are_verdicts_on(@verdicts[group], total, members, rows)
+    }
 }
-
-spec fn Breakdown.grouping(self) -> Grouping { Grouping { seats: @seats, groups: @members } }
 
 spec fn are_verdicts_on(verdicts: [Verdict], total: Total, members: [Size], rows: [Row]) -> Bool {
   (every at in members { is_worked_out(total, at, rows) })
@@ -101,7 +102,7 @@ pub proof fn left_out_cells_change_nothing(
 
   claim breakdown.is_of(total, other)
 
-  prove every group, members in breakdown.members {
+  prove every group, members in breakdown.grouping.groups {
     are_verdicts_on(breakdown.verdicts[group], total, members, other)
   } by {
     same_entries_same_verdicts(breakdown.verdicts[group], total, members, rows, other)
@@ -124,8 +125,8 @@ pub proof fn blank_condition_is_never_passed_over(
 
   claim breakdown.verdict_at(row) is some(:spoiled(_))
 
-  if breakdown.seats[row] is :member(group, position) {
-    members = breakdown.members[group]
+  if breakdown.grouping.seats[row] is :member(group, position) {
+    members = breakdown.grouping.groups[group]
     seen = if breakdown.is_running { members[..position + 1] } else { members[..] }
     if (breakdown.verdict_at(row), entry_of(total, at, rows)) is (some(verdict), some(entry)) {
       tally.blank_condition_spoils(verdict, total.aggregate, entries_of(total, seen, rows), entry)
@@ -158,7 +159,7 @@ pub proof fn subtotals_add_up(
 }
 
 spec fn Breakdown.has_no_blank(self) -> Bool {
-  (every seat in @seats { seat is :member(_, _) })
+  (every seat in @grouping.seats { seat is :member(_, _) })
     and every verdicts in @verdicts { verdicts.get(0) is some(:known(_)) }
 }
 
