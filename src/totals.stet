@@ -80,6 +80,8 @@ fn verdicts_down(total: Total, members: [Size], rows: [Row]) -> List<Verdict> {
 }
 
 fn only_covered(total: Total, take groups: List<List<Size>>, rows: [Row]) -> List<List<Size>> {
+  if total.condition is none { return groups }
+
   for edit members in groups {
     members.retain(row => coverage(total, rows[row]) is :covered)
   }
