@@ -6,7 +6,8 @@ import ./scanning { Numeral, numeral_chars }
 import ./syntax { Mistake, Span }
 
 // `after` is at the end of the numeral, and `own_column` is the one whose formula this is.
-pub fn check(numeral: Numeral, after: scan.Scanner, names: Names, own_column: Size) fails Mistake {
+pub inline fn check(numeral: Numeral, after: scan.Scanner, names: Names, own_column: Size)
+    fails Mistake {
   // A column's name has to come last. If a column is called `2026`, its advice for `2026-01-06`
   // would be `02026-01-06`, which is accepted as arithmetic.
   refuse_separator(numeral, after)

@@ -26,18 +26,25 @@ pub table Operator | symbol: Str | other_symbol: Str? | level: Level {
 // A way to write an operator.
 pub data Spelling { symbol: Text, operator: Operator }
 
-// The longest come first, so that `<=` isn't taken for `<`.
-pub fn Level.spellings(self) -> [Spelling] { spellings_by_level[Int(self)] }
+// The spellings that begin with this byte, in either case. The longest come first, so that `<=`
+// isn't taken for `<`.
+pub fn spellings_from(first: u8) -> [Spelling] { spellings_by_first_byte[first] }
 
-const spellings_by_level: List<List<Spelling>> = Level.all.map(level => {
-  var found = List<Spelling>()
-  for operator in Operator.all.filter(candidate => candidate.level == level) {
-    found.push(Spelling { symbol: operator.symbol, operator })
-    if operator.other_symbol is some(symbol) { found.push(Spelling { symbol, operator }) }
+const spellings_by_first_byte: List<List<Spelling>> = List.filled_by(256, byte => {
+  all_spellings()
+    .filter(spelling => spelling.symbol[0] == u8(byte).lower_ascii())
+    .sorted_by(spelling => -spelling.symbol.size)
+})
+
+fn all_spellings() -> List<Spelling> {
+  var spellings = List<Spelling>()
+  for operator in Operator.all {
+    spellings.push(Spelling { symbol: operator.symbol, operator })
+    if operator.other_symbol is some(symbol) { spellings.push(Spelling { symbol, operator }) }
   }
 
-  found.sorted_by(spelling => -spelling.symbol.size)
-})
+  spellings
+}
 
 // Returns none if the operator doesn't take those types.
 pub fn Operator.result_type(self, left: Type, right: Type) -> Type? {

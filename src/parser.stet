@@ -44,15 +44,18 @@ fn Parser.chain(edit self, level: Level) -> Expr fails Mistake {
 }
 
 fn Parser.operand(edit self, level: Level) -> Expr fails Mistake {
-  start = @token_start()
   match level {
     :disjunction => @chain(:conjunction)
-    :conjunction if @eat_keyword("not") => @prefixed(:negation, start, level)
-    :conjunction => @chain(:comparison)
+    :conjunction => {
+      start = @token_start()
+      if @eat_keyword("not") { @prefixed(:negation, start, level) } else { @chain(:comparison) }
+    }
     :comparison => @chain(:sum)
     :sum => @chain(:product)
-    :product if @input.eat("-") => @prefixed(:minus, start, level)
-    :product => @atom()
+    :product => {
+      start = @token_start()
+      if @input.eat("-") { @prefixed(:minus, start, level) } else { @atom(start) }
+    }
   }
 }
 
@@ -63,8 +66,7 @@ fn Parser.prefixed(edit self, take form: Form, start: Size, level: Level) -> Exp
   Expr { form, span: Span { start, end: operand.span.end }, operands: [operand] }
 }
 
-fn Parser.atom(edit self) -> Expr fails Mistake {
-  start = @token_start()
+fn Parser.atom(edit self, start: Size) -> Expr fails Mistake {
   if @input.eat("(") {
     @enter(start)
     inner = @chain(:disjunction)
@@ -95,7 +97,7 @@ fn Parser.atom(edit self) -> Expr fails Mistake {
   }
 }
 
-fn Parser.number(self, take numeral: Numeral) -> Expr fails Mistake {
+inline fn Parser.number(self, take numeral: Numeral) -> Expr fails Mistake {
   literal = numeral.value
     else fail Mistake.of_syntax(numeral.span, "expected a number of at most {max_digits} digits")
   misreading.check(numeral, @input, @names, @own_column)
@@ -221,17 +223,21 @@ fn Parser.quoted(edit self, start: Size, mark: Ascii) -> Text fails Mistake {
   }
 }
 
-fn Parser.eat_operator(edit self, level: Level) -> Operator? {
-  next = (try @input.peek_byte()).lower_ascii()
-  for spelling in level.spellings() {
-    symbol = spelling.symbol
-    if symbol[0] != next { continue }
-
-    is_eaten = if next.is_letter() { @eat_keyword(symbol) } else { @input.eat(symbol) }
-    if is_eaten { return spelling.operator }
+inline fn Parser.eat_operator(edit self, level: Level) -> Operator? {
+  first = try @input.peek_byte()
+  for spelling in operators.spellings_from(first) {
+    if spelling.operator.level == level and @eat_symbol(spelling.symbol) {
+      return spelling.operator
+    }
   }
 
   none
+}
+
+// The symbol's first byte has to come next, so one that has no others needn't be compared.
+inline fn Parser.eat_symbol(edit self, symbol: Str) -> Bool {
+  if symbol.size == 1 { return @input.next() is not none }
+  if symbol[0].is_letter() { @eat_keyword(symbol) } else { @input.eat(symbol) }
 }
 
 fn Parser.eat_keyword(edit self, keyword: Str) -> Bool {

@@ -17,7 +17,7 @@ pub const numeral_chars = ascii_set("0123456789.")
 // A run of digits and points. It has no `value` if it isn't a number, like 1.2.3, or is too long.
 pub data Numeral { digits: Str, span: Span, value: Number? }
 
-pub fn eat_numeral(edit input: scan.Scanner) -> Numeral? {
+pub inline fn eat_numeral(edit input: scan.Scanner) -> Numeral? {
   start = input.offset()
   digits = input.eat_while(numeral_chars)
   if digits.is_empty() { return none }
