@@ -1,6 +1,10 @@
 # Computed report columns
-A library for C++ that compiles users' column formulas once, fills in rows with exact decimals, and traces each blank result to its cause. Your program keeps the database and the display.
+This is a library for reporting tools that are written in C++. It lets your customers define their own columns, such as a margin or the days overdue, with formulas that mention other columns. It checks and compiles those formulas once, and then works out each row with exact decimals. It can explain any cell, and it traces a blank one to its cause. Your program keeps the database and the display.
 
+The arithmetic, the totals and the way that a formula is worked out are proved. Reading a formula's text, checking its types and the C++ layer are only tested. [The last section](#whats-proved-and-whats-tested) says just where that line falls.
+
+## A first program
+You need Stet, and gcc or clang with C++20. Save this as example.cpp, in the folder that has this file.
 ```cpp
 #include <iostream>
 #include "columns.hpp"
@@ -12,44 +16,79 @@ int main() {
   size_t margin = *report.find("margin");
 
   Row row = report.fill({Decimal{"80.00"}, Decimal{"60.10"}});
-  std::cout << std::get<Decimal>(row[margin]).digits << '\n';  // 0.25
-  std::cout << row.explain(margin).text;                       // Each part, with its value.
+  std::cout << std::get<Decimal>(row[margin]).digits << '\n';
+  std::cout << row.explain(margin).text;
 
   row = report.fill({Decimal{"80.00"}, Blank{}});
   std::cout << row.why_blank(margin)->message << '\n';
-  // margin needs profit, which needs cost, which is missing
 }
 ```
-`Report`'s constructor throws `Refused` if formulas have mistakes, with each one's column, position and message. Its third argument is your own functions, and its fourth is a memory limit. [columns.hpp](hosts/cpp/columns.hpp) is the whole interface, and [demo.cpp](hosts/cpp/demo.cpp) is a small reporting tool that uses it.
-
-## Tables
-A report that has totals fills all of its rows in one call. `report.has_totals()` says whether it has any, and if so, `fill` throws `Stopped`. Any report can fill a table, which may be empty.
-```cpp
-Report report({{"region", Type::text}, {"amount", Type::number}},
-              {{"subtotal", "sum(amount, region)"}});
-Table table = report.fill_table({{"North", Decimal{"100.10"}},
-                                 {"South", Blank{}},
-                                 {"North", Decimal{"0.20"}},
-                                 {"South", Decimal{"49.70"}}});
-table.value(0, 2);                               // 100.30, in row 0 and column 2.
-table.why_blank(3, 2)->message;                  // subtotal needs amount in row 2, which is missing
-Explanation explanation = table.explain(0, 2);   // sum(amount, region) -> 100.30, over 2 rows
-table.covered_rows(0, 2, explanation.steps[0]);  // 0 and 2.
-```
-Rows are numbered from 0, as in a cause's `rows`, which has one for each cell on its `path`, and a lone row is row 0. Only messages count from 1. A table's time is in proportion to its rows, however many groups there are: 100,000 rows with three totals are filled and read in about 0.3 s.
-
-## Building
-You need Stet, and gcc or clang with C++20. For your own program, put its files in place of demo.cpp. Ship out/columns.licenses.txt with it.
+These commands build the library and the program, and run it. The first checks the proofs and runs the tests, so it takes a few minutes the first time.
 ```sh
 stet release columns.stet --lib c -o out
 cc -O2 -c out/columns_rt.c -o out/columns_rt.o
+c++ -std=c++20 -O2 -Iout -Ihosts/cpp example.cpp hosts/cpp/columns.cpp \
+  out/columns_rt.o out/libcolumns.a -pthread -o out/example
+out/example
+```
+The program prints a margin, how it was worked out, and why the second row has none.
+```text
+0.25
+margin is 0.25
+  round(profit / price, 2) -> 0.25
+    profit / price -> 0.24875
+      profit -> 19.90
+      price -> 80.00
+margin needs profit, which needs cost, which is missing
+```
+Build your own program in the same way, and ship out/columns.licenses.txt with it. [columns.hpp](hosts/cpp/columns.hpp) is the whole interface.
+
+`Report`'s constructor throws `Refused` if formulas have mistakes, with each one's column, position and message. Its third argument is your own functions, and its fourth is a memory limit. Threads can share a `Report`, and a row of five formulas takes about 4 µs.
+
+[demo.cpp](hosts/cpp/demo.cpp) is a small reporting tool that has functions of its own. Once the library is built, you can build it too, and try your own formulas in it.
+```sh
 c++ -std=c++20 -O2 -Iout -Ihosts/cpp hosts/cpp/demo.cpp hosts/cpp/columns.cpp \
   out/columns_rt.o out/libcolumns.a -pthread -o out/demo
 out/demo
-out/demo late '[days overdue] > 30 and not paid'   # Adds a column.
+out/demo late '[days overdue] > 30 and not paid'   # This adds a column.
 out/demo a 'b + 1' b 'a * 2'                       # a: the formulas go in a circle: a -> b -> a
 ```
-test/hosts.sh builds and runs the C++ tests. A row of five formulas takes about 4 µs. Threads can share a `Report`. A `Row` that you keep takes about 1 KB, and 100 bytes for each column.
+
+## Tables
+A report that has totals fills all of its rows in one call. `report.has_totals()` says whether it has any, and if so, `fill` throws `Stopped`. Any report can fill a table, which may be empty. You can build this program as you did the first.
+```cpp
+#include <iostream>
+#include "columns.hpp"
+using namespace columns;
+
+int main() {
+  Report report({{"region", Type::text}, {"amount", Type::number}},
+                {{"subtotal", "sum(amount, region)"}});
+  size_t subtotal = *report.find("subtotal");
+  Table table = report.fill_table({{"North", Decimal{"100.10"}},
+                                   {"South", Blank{}},
+                                   {"North", Decimal{"0.20"}},
+                                   {"South", Decimal{"49.70"}}});
+
+  std::cout << std::get<Decimal>(table.value(0, subtotal)).digits << '\n';
+  Explanation explanation = table.explain(0, subtotal);
+  std::cout << explanation.text;
+  auto covered = table.covered_rows(0, subtotal, explanation.steps[0]);
+  for (size_t row : *covered) std::cout << "covered " << row << '\n';
+
+  std::cout << table.why_blank(3, subtotal)->message << '\n';
+}
+```
+It prints North's subtotal, the rows that it covered, and why South has none.
+```text
+100.30
+subtotal is 100.30
+  sum(amount, region) -> 100.30, over 2 rows
+covered 0
+covered 2
+subtotal needs amount in row 2, which is missing
+```
+Rows and columns are numbered from 0, as in a cause's `rows`, which has one for each cell on its `path`, and a lone row is row 0. Only messages count from 1. A table's time is in proportion to its rows, however many groups there are: 100,000 rows with three totals are filled and read in less than half a second.
 
 ## Memory
 Formulas and texts may be of any length, but each mention of a text copies it, so a call's memory is limited. The default is 256 MiB.
@@ -57,7 +96,11 @@ Formulas and texts may be of any length, but each mention of a text copies it, s
 Report small(inputs, formulas, functions, 16 * 1024 * 1024);  // In bytes.
 Report trusted(inputs, formulas, functions, Report::no_memory_limit);
 ```
-The limit applies separately to compiling, and to each later call on the report, its rows or its tables, so it doesn't bound the rows that you keep, or several threads together. A whole table is filled in one call, so the default is enough for about 200,000 rows of five columns. Copying a result for you may take about as much again. What your functions allocate doesn't count.
+The limit applies separately to compiling, and to each later call on the report, its rows or its tables, so it doesn't bound the rows that you keep, or several threads together. Copying a result for you may take about as much again. What your functions allocate doesn't count.
+
+A whole table is filled in one call, and what it needs depends on its formulas and its groups. With three inputs, two running sums and a group for each row, 160,000 rows fit in the default limit, and 170,000 don't. With only 100 groups, about 220,000 fit.
+
+A `Row` that you keep takes about 2 KB for the first program's report. For one of ten columns it takes about 3 to 5 KB, depending on the formulas, and long texts add to that.
 
 A call that needs more throws `Stopped`, with a message such as "memory ran out: the limit is 268435456 bytes", and never gives part of an answer. It frees what it held, and the report, its rows and its tables stay usable.
 
@@ -154,24 +197,26 @@ if(count(late, customer where late) = 0, 0, highest(amount, customer where late)
 In the table above that's 100.10 for Ann and 0 for Bo, and if one of Ann's late amounts is missing, hers is missing because of that cell. `coalesce(highest(amount, customer where late), 0)` would show 0 for her too.
 
 ## What's proved, and what's tested
-[src/meaning.stet](src/meaning.stet) says what a formula means, and [proved.stet](proved.stet) what none may do. [src/totals.stet](src/totals.stet) does both for totals. The proofs are about calls that return, and they all rest on three jobs that are only tested:
-- Reading a formula's text, which includes the rules for commas, dates and names that are numbers, and finding the columns that it mentions.
-- Making just the calls to your functions that a formula asks for, and handing back their answers or failures.
-- Passing values through the C++ layer.
+`stet prove` checks the proofs, and `stet test --scripts` runs the tests, including those in C++ and the two programs above.
 
-Proved of a whole formula:
+[src/meaning.stet](src/meaning.stet) says what a formula means, and [proved.stet](proved.stet) what none may do. The files in [src/specs/](src/specs) do both for totals. The proofs are about calls that return, and they all rest on three jobs that are only tested:
+- The first is reading a formula's text, which includes the rules for commas, dates and names that are numbers, and finding the columns that it mentions.
+- The second is making just the calls to your functions that a formula asks for, and handing back their answers or failures.
+- The third is passing values through the C++ layer.
+
+These things are proved of a whole formula:
 - Each cell of a filled row or table holds what its formula means, given the row's other cells, the table's totals and the answers that it was handed. That covers which parts are worked out, and a blank's reason, position and source.
 - A branch that isn't taken isn't worked out, so it can't spoil the cell, and asks for none of your functions. A column or a total that it mentions is still worked out on its own, and takes time and memory.
 - If a part that's worked out is an error, so is the cell, and `coalesce` and `is_missing` can't hide it. Without those two, a blank in any part that's worked out makes the cell blank, so it never counts as zero. Here a total is one part, and the cells that it covers aren't parts.
 
-Proved of the operators and built-in functions, as a formula calls them:
+These are proved of the operators and built-in functions, as a formula calls them:
 - `+`, `-` and `*` on numbers are exact, and are blank just when the answer needs more than 1,000 digits.
 - `/` gives the true quotient, rounded half to even at 28 significant digits or more. It's blank only for a zero divisor or too many digits, and those are errors.
 - Comparisons, `abs` and `round` go by every digit, and `round` is blank just for bad places or too many digits. `min` and `max` give the least and the greatest argument, or the first of several that tie.
 - A date or a count of days is right to the day, and is given whenever the calendar has one.
 - An operator's result has the right type for its operands. Working out a whole formula's type is only tested.
 
-Proved of a table's totals:
+These are proved of a table's totals:
 - Two rows are in one group just when their keys are equal, and no row is in a group twice. A row is in none just when blank rule 1 or 2 says so, and its total then blames that key.
 - A group's total is what the section on totals says, given the finished table's cells. That covers its value and places, with or without `where`, what it is with no rows, when a sum has too many digits, and the cell that blank rule 3 or 4 blames.
 - If no row's total is blank, the subtotals, one for each group, add up exactly to the grand total. Any `where` has to be the same in both. A row with a missing key is in no subtotal, so then they may not add up.
@@ -179,15 +224,20 @@ Proved of a table's totals:
 - A blank condition never counts as false or true. It makes its group's total blank, or a running sum from that row down.
 - The cell that a blank total blames is in one of its columns, and is really blank for that reason.
 
-Proved of compiling, and of what goes in and out:
+These are proved of compiling, and of what goes in and out:
 - A report keeps the names and the types that you declared, and a refusal has at least one problem.
 - A report's order has each formula once, after every formula that it mentions, so no circle is accepted.
 - Every good input of the declared type is accepted. A blank one is missing, and one that's damaged or of another type is an error. That an input of more than 1,000 digits is an error is only tested.
 - An input keeps every digit on its way in, and so does a cell's value on its way out.
 - A cell has a cause exactly when it's blank. The cause's path follows each blank's source, from row to row, to a cell with no source, and gives that cell's reason and position.
 
-Checked at run time: that in a circle that's named, each formula mentions the next. The search for it isn't proved, so its answer is checked on every refusal. So are indexes, operands' types, a row's size, row and column numbers, that a lone row has no totals, and that names and formulas are UTF-8. A failed check throws `Stopped`, as does a call that runs out of memory, or of a thread's own stack. That frees what the call held, and leaves the `Report` usable.
+Some things are checked as the library runs. The search for a circle isn't proved, so whenever one is named, the library checks that each of its formulas mentions the next. It also checks indexes, operands' types, a row's size, row and column numbers, that a lone row has no totals, and that names and formulas are UTF-8. A failed check throws `Stopped`, as does a call that runs out of memory, or of a thread's own stack. That frees what the call held, and leaves the `Report` usable.
 
-Only tested, besides the three jobs above: that reordering rows changes no total, `has_totals`, `covered_rows` and the count of rows in an explanation, a table's speed, looking up names, the type check, that a refusal names a circle whenever there is one, that a correct report is accepted and never crashes on a row, explanations, the words of messages, the memory limit, and that 1 MiB of stack is enough.
+Besides the three jobs above, these things are only tested:
+- Names are looked up as described, and the type check refuses just the formulas that mix up types.
+- A refusal names a circle whenever there is one, and a correct report is accepted and never crashes on a row.
+- Reordering rows changes no total, and a table's time is in proportion to its rows.
+- `has_totals`, `covered_rows`, explanations and their counts of rows are right, and so are the words of messages.
+- The memory limit is kept, and 1 MiB of stack is enough.
 
 Thousands of random reports, with every type, operator and built-in function and numbers of up to 1,000 digits, are compared with a plain model in each value, cause, call and step of an explanation. So are thousands of random tables, with every kind of total, with and without conditions, and the rows that each covered. Thousands more reports are spoiled with wrong types or circles, and have to be refused just when a plain check says so. Thousands more go through both the C++ layer and the C interface beneath it, which have to agree in every field of each value, call, step, cause and problem. Each call from C++ is also run out of memory, at each of its allocations in turn. Compiling, filling, reading, tracing and explaining have their memory counted at rising limits, and have to give the whole answer or `Stopped`. The deepest formulas go through every call on fibers, above a guard page, and on threads of rising sizes.

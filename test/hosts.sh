@@ -23,3 +23,16 @@ dist/demo > dist/demo.txt
 diff test/expected/demo.txt dist/demo.txt
 if dist/demo a 'b + 1' b 'a * 2' 2> dist/refusal.txt; then exit 1; fi
 echo 'a: the formulas go in a circle: a -> b -> a' | diff - dist/refusal.txt
+
+# Prints one of README.md's blocks of code, given its language and which of those it is.
+readme_block() {
+  awk -v fence='```'"$1" -v wanted="$2" \
+    '/^```/ { is_inside = $0 == fence && ++seen == wanted; next } is_inside' README.md
+}
+
+for example in 1 2; do
+  readme_block cpp $example > dist/example.cpp
+  build dist/example.cpp dist/example
+  dist/example > dist/example.txt
+  readme_block text $example | diff - dist/example.txt
+done
