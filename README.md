@@ -1,7 +1,7 @@
 # Computed report columns
 This is a library for reporting tools that are written in C++. It lets your customers define their own columns, such as a margin or the days overdue, with formulas that mention other columns. It checks and compiles those formulas once, and then works out each row with exact decimals. It can explain any cell, and it traces a blank one to its cause. Your program keeps the database and the display.
 
-The arithmetic, the totals and the way that a formula is worked out are proved. Reading a formula's text, checking its types and the C++ layer are only tested. [The last section](#whats-proved-and-whats-tested) says just where that line falls.
+The arithmetic, the value of each total and the way that a formula is worked out are proved. Reading a formula's text, checking its types, explanations and the C++ layer are only tested. [The last section](#whats-proved-and-whats-tested) says just where that line falls.
 
 ## A first program
 You need Stet, and gcc or clang with C++20. Save this as example.cpp, in the folder that has this file.
