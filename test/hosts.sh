@@ -12,11 +12,14 @@ build() {
   $cxx "$1" dist/columns.o dist/columns_rt.o dist/c/libcolumns.a -pthread -o "$2"
 }
 
+# The tests are built side by side, but run one at a time, since some compare their own timings.
+builds=
 for source in hosts/cpp/tests/*.cpp; do
-  program="dist/$(basename "$source" .cpp)"
-  build "$source" "$program"
-  "$program"
+  build "$source" "dist/$(basename "$source" .cpp)" &
+  builds="$builds $!"
 done
+for job in $builds; do wait "$job"; done
+for source in hosts/cpp/tests/*.cpp; do "dist/$(basename "$source" .cpp)"; done
 
 build hosts/cpp/demo.cpp dist/demo
 dist/demo > dist/demo.txt
